@@ -1,0 +1,147 @@
+// What is where in the source, as of the last notice.
+//
+// Each place in a listed folder is known, in doubt, or known to be empty. A notice puts the places
+// that it names in doubt, and only a look that no notice has overtaken takes one out of doubt. So
+// the chart may be unfinished, but it's never out of date.
+import ./entries { Entry, Identity, Notice, Place, path_below }
+
+// A count of notices. The caller notes it before it looks at the source, and passes it back with
+// what it saw, after applying the notices that came meanwhile.
+pub type Tick = Int
+
+pub data Home { place: Place, since: Tick }
+
+// The way down to a folder, which hasn't changed after `since`.
+pub data Route { path: Text, since: Tick }
+
+pub type Chart {
+  pub readonly top: Identity,
+  pub readonly now: Tick = 0,
+  pub readonly known: Map<Place, Entry> = Map(),
+  pub readonly homes: Map<Identity, Home> = Map(),
+  pub readonly listed: Set<Identity> = Set(),
+  // For each folder, the names that need a look, and when each was last disturbed.
+  pub readonly doubts: Map<Identity, Map<Text, Tick>> = Map(),
+  lost_at: Tick = 0,
+  due: Set<Identity>,  // the folders that may need a visit
+  // Unfinished folders that can't be reached, under the folder that has to be found first.
+  parked: Map<Identity, Set<Identity>> = Map(),
+}
+  // A folder has one home, so it's never in two places.
+  claim every place, entry in @known {
+    if entry is :folder(id) { @homes.get(id) is some(home) and home.place == place }
+  }
+
+pub fn Chart.new(top: Identity) -> Chart { Chart { top, due: Set.of([top]) } }
+
+pub fn Chart.apply(edit self, notice: Notice) {
+  // Once notifications are lost, nothing is trusted until it's been seen again.
+  claim if notice is :lost { @known.is_empty() and @listed.is_empty() }
+
+  @now += 1
+  match notice {
+    :moved(from, to) => @follow_move(from, to)
+    :arrived(place) | :changed(place) => @doubt(place)
+    :written(_) => {}
+    :lost => self = Chart { top: @top, now: @now, lost_at: @now, due: Set.of([@top]) }
+  }
+}
+
+// A folder that moves to an empty place is followed without a look, which lets a copy finish while
+// tickets keep moving. Any other move puts both places in doubt:
+// - Swapping two names is reported just like a move onto a taken name, and a move back.
+// - Linux drops an event that repeats the one before, so a file that arrives may have been replaced
+//   unannounced. A watched folder's move ends with an event of its own, and a folder that isn't
+//   watched yet has its identity checked when it's visited.
+fn Chart.follow_move(edit self, from: Place, to: Place) {
+  if @known.get(from) is some(:folder(id)) and @is_empty_at(to) {
+    @forget(from)
+    @put(to, :folder(id))
+  } else {
+    @doubt(from)
+    @doubt(to)
+  }
+}
+
+fn Chart.is_empty_at(self, place: Place) -> Bool {
+  @listed.has(place.folder) and not @known.has(place) and @doubted_at(place) is none
+}
+
+fn Chart.doubted_at(self, place: Place) -> Tick? {
+  try (try @doubts.get(place.folder)).get(place.name)
+}
+
+// Asks for a place to be looked at.
+pub fn Chart.doubt(edit self, place: Place) {
+  @forget(place)
+  @doubts.get_or_insert(place.folder, Map())[place.name] = @now
+  @due.add(place.folder)
+}
+
+fn Chart.forget(edit self, place: Place) {
+  if @known.swap_remove(place) is some(:folder(id)) { @homes.swap_remove(id) }
+}
+
+fn Chart.put(edit self, place: Place, entry: Entry) {
+  @forget(place)
+  if entry is :folder(id) {
+    if @homes.get(id) is some(home) { @doubt(home.place) }
+    @homes[id] = Home { place, since: @now }
+    if not @is_finished(id) { @due.add(id) }
+    if @parked.swap_remove(id) is some(waiting) { @due.add_all(waiting) }
+  }
+
+  @known[place] = entry
+}
+
+// Records the names in a watched folder. A name that came or went during the listing has a notice.
+pub fn Chart.record_listing(edit self, folder: Identity, names: [Text], began: Tick) {
+  if began < @lost_at { return }
+  for name in names { @doubt(Place { folder, name }) }
+  @listed.add(folder)
+}
+
+// Records what a look found at a place that's in doubt. Returns false if the look was overtaken.
+pub fn Chart.record_look(edit self, place: Place, found: Entry?, began: Tick) -> Bool {
+  // A look counts unless the place was disturbed after it began.
+  claim result == ((old self).doubted_at(place) is some(disturbed) and disturbed <= began)
+  claim if not result { identical(self, old self) }
+  claim if result and found is some(entry) { @known.get(place) == entry }
+
+  edit names = @doubts.get(place.folder) else return false
+  if (names.get(place.name) else return false) > began { return false }
+  names.swap_remove(place.name)
+  if names.is_empty() { @doubts.swap_remove(place.folder) }
+  if found is some(entry) { @put(place, entry) }
+  true
+}
+
+pub fn Chart.is_finished(self, folder: Identity) -> Bool {
+  @listed.has(folder) and not @doubts.has(folder)
+}
+
+pub fn Chart.names_in_doubt(self, folder: Identity) -> List<Text> {
+  (@doubts.get(folder) else return []).keys()
+}
+
+// Returns none if the folder, or one above it, has moved out of sight.
+pub fn Chart.route(self, folder: Identity) -> Route? {
+  if folder == @top { return Route { path: "", since: 0 } }
+  home = try @homes.get(folder)
+  above = try @route(home.place.folder)
+  Route { path: path_below(above.path, home.place.name), since: max(home.since, above.since) }
+}
+
+// Returns the folders to visit next. Pass each to `reschedule` afterward. There are none once every
+// folder that can be reached is finished.
+pub fn Chart.take_due(edit self) -> List<Identity> {
+  replace(edit @due, Set()).into_list().filter(folder => not @is_finished(folder))
+}
+
+// Makes an unfinished folder due again, as soon as it can be reached.
+pub fn Chart.reschedule(edit self, folder: Identity) {
+  if @is_finished(folder) { return }
+  var highest = folder
+  while @homes.get(highest) is some(home) { highest = home.place.folder }
+  if highest == @top { @due.add(folder) } else { @parked.get_or_insert(highest, Set()).add(folder) }
+}

@@ -1,0 +1,79 @@
+import ./samples { at, id }
+
+fn Chart.fill(edit self, folder: Int, subfolders: [(Str, Int)]) {
+  @record_listing(id(folder), subfolders.map(((name, _)) => Text(name)), @now)
+  for (name, inode) in subfolders {
+    expect @record_look(at(folder, name), :folder(id(inode)), @now)
+  }
+}
+
+fn Chart.path(self, folder: Int) -> Text? { (try @route(id(folder))).path }
+
+// The top (1) has the queues new (2) and done (3), and new has the tickets a (4) and b (5).
+fn two_queues() -> Chart {
+  var chart = Chart(id(1))
+  chart.fill(1, [("new", 2), ("done", 3)])
+  chart.fill(2, [("a", 4), ("b", 5)])
+  for folder in 3..=5 { chart.fill(folder, []) }
+  expect chart.take_due().is_empty()
+  chart
+}
+
+test "a folder that moves to an empty place is followed without a look" {
+  var chart = two_queues()
+  chart.apply(:moved(at(2, "a"), at(3, "a")))
+  chart.apply(:moved(at(1, "done"), at(1, "closed")))
+  expect chart.path(4) == "closed/a"
+  expect chart.route(id(4))?.since == 2
+  expect chart.take_due().is_empty()
+}
+
+test "a swap leaves both places in doubt" {
+  var chart = two_queues()
+  chart.apply(:moved(at(2, "a"), at(2, "b")))
+  chart.apply(:moved(at(2, "b"), at(2, "a")))
+  expect chart.names_in_doubt(id(2)) == ["a", "b"]
+  expect chart.path(4) is none and chart.path(5) is none
+}
+
+test "a look that a notice overtakes doesn't count" {
+  var chart = two_queues()
+  chart.apply(:arrived(at(3, "c")))
+  began = chart.now
+  chart.apply(:changed(at(3, "c")))
+  expect not chart.record_look(at(3, "c"), :folder(id(6)), began)
+  expect chart.record_look(at(3, "c"), none, chart.now)
+  expect chart.is_finished(id(3))
+}
+
+test "a folder that's found somewhere else leaves its old place" {
+  var chart = two_queues()
+  chart.apply(:arrived(at(3, "a")))
+  expect chart.record_look(at(3, "a"), :folder(id(4)), chart.now)
+  expect chart.path(4) == "done/a"
+  expect chart.names_in_doubt(id(2)) == ["a"]
+}
+
+test "work below a folder that's out of sight waits until it's found" {
+  var chart = two_queues()
+  chart.apply(:changed(at(1, "new")))
+  expect chart.record_look(at(1, "new"), none, chart.now)
+  chart.apply(:changed(at(4, "note")))
+  expect chart.take_due() == [id(4)]
+  chart.reschedule(id(4))
+  expect chart.take_due().is_empty()
+
+  chart.apply(:arrived(at(3, "back")))
+  expect chart.record_look(at(3, "back"), :folder(id(2)), chart.now)
+  expect chart.take_due() == [id(4)]
+  expect chart.path(4) == "done/back/a"
+}
+
+test "lost notifications start the scan again, and spoil a listing that's under way" {
+  var chart = two_queues()
+  began = chart.now
+  chart.apply(:lost)
+  chart.record_listing(id(1), [], began)
+  expect chart.take_due() == [id(1)]
+  expect chart.path(4) is none
+}
