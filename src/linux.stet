@@ -1,0 +1,250 @@
+// The real source: a folder on a local disk, watched with inotify.
+import error
+import file_details
+import io
+import system { FsError, OpenFile }
+import tasks
+import unix { Change, Metadata, Watcher }
+import ./entries { Details, Identity }
+import ./pins { Pins }
+import ./source { Sighting, Source, Version }
+
+const spare_descriptors = 32  // for everything but pins
+
+pub type LinuxSource {
+  path: Path,
+  top_folder: io.Folder,
+  top_id: Identity,
+  pub readonly mount: Int?,
+  watcher: Watcher,
+  marker: Marker,
+  entered: OpenFile? = none,
+  opened: (Identity, OpenFile)? = none,
+  pins: Pins<OpenFile> = Pins.new(),
+  max_pins: Int,
+}
+
+// A file of our own in a watched folder. Events arrive in order, so once its renaming has been
+// reported, everything that happened earlier has been too. That takes no timeout, and doesn't need
+// the source to fall quiet.
+type Marker { folder: io.Folder, watch: Int, number: Int = 0 }
+
+// `marker_path` is an empty folder that nothing else uses.
+pub fn LinuxSource.open(path: Path, marker_path: Path) -> LinuxSource {
+  top_folder = io.Folder.open_to_read(path)
+  metadata = file_details.metadata_of(top_folder)
+  (top_id, mount) = identify(top_folder.handle, metadata) catch e { fail io.error(path, e) }
+
+  watcher = match Watch.open() {
+    :ok(opened) => opened
+    :failed(reason) => fail error.other("can't start watching: {reason}")
+  }
+
+  marker_folder = io.Folder.open_to_edit(marker_path)
+  _ = marker_folder.create_new("0", none)
+  watch = add_watch(watcher, marker_path) catch FsError(reason) {
+    fail io.error(marker_path, reason)
+  }
+
+  :ok(max_open, _) =
+    Process.resource_limit(:files) else fail error.other("can't tell how many files may be open")
+
+  marker = Marker { folder: marker_folder, watch }
+  LinuxSource {
+    path,
+    top_folder,
+    top_id,
+    mount,
+    watcher,
+    marker,
+    max_pins: max_open - spare_descriptors,
+  }
+}
+
+pub LinuxSource is Source {
+  fn top(self) -> Identity { @top_id }
+
+  fn watch(edit self, path: Str) -> Int {
+    full_path = if path.is_empty() { @path } else { @path.inside(path) else fail FsError.invalid }
+    number = add_watch(@watcher, full_path) catch FsError(reason) {
+      @check_in_place()
+      fail reason
+    }
+
+    @check_in_place()
+    number
+  }
+
+  fn enter(edit self, path: Str) -> (Identity, Details) {
+    folder = open_below(@top_folder.handle, system.raw_name_bytes(path))
+    metadata = metadata_of(folder)
+    if metadata.kind is not :folder { fail FsError.not_folder }
+    (id, _) = identify(folder, metadata)
+    @entered = folder
+    (id, details_of(metadata))
+  }
+
+  fn list(edit self) -> List<Text> {
+    match FileInfo.read_folder(@entered_folder()) {
+      :ok(found) => found.map(entry => entry.text())
+      :failed(reason) => fail reason
+    }
+  }
+
+  fn look(edit self, name: Str) -> Sighting {
+    if @opened.take() is some((id, file)) { @close_or_pin(id, file) }
+    @sight(system.raw_name_bytes(name))
+  }
+
+  fn read(edit self, at: Int, edit into: [u8]) -> Int {
+    match Disk.read_at(@open_file(), at, edit into) {
+      :ok(size) => size
+      :failed(reason) => fail reason
+    }
+  }
+
+  fn version(edit self) -> Version { version_of(metadata_of(@open_file())) }
+
+  fn catch_up(edit self) -> List<Change> {
+    if @entered is some(folder) { wait_for_changes_under_way(folder) }
+    marker_name = @marker.advance()
+    var changes = List<Change>(), is_done = false
+    while not is_done {
+      :ok(batch) = Watch.read(@watcher) else fail error.other("can't read the notifications")
+      for change in take batch {
+        // When events are lost, the marker's may be among them.
+        is_marker = change.id == @marker.watch
+        if change.kind is :events_lost or (is_marker and change.name == marker_name.bytes) {
+          is_done = true
+        }
+
+        if not is_marker { changes.push(change) }
+      }
+    }
+
+    changes
+  }
+}
+
+// Watches are added by path, and nothing reports that the source's own path leads somewhere else.
+pub fn LinuxSource.check_in_place(self) {
+  stat = io.stat(@path) catch e { fail error.other("{e}") }
+  if not (stat is some(found) and found.device == @top_id.device and found.inode == @top_id.inode) {
+    fail error.other("the source itself was moved or removed")
+  }
+}
+
+fn LinuxSource.entered_folder(self) -> read OpenFile { @entered else panic("a folder is entered") }
+
+fn LinuxSource.open_file(self) -> read OpenFile { (@opened else panic("a file is open")).1 }
+
+fn LinuxSource.sight(edit self, name: [u8]) -> Sighting {
+  folder = @entered_folder()
+  named = match FileInfo.stat(folder.entry(name), false) {
+    :ok(found) => found
+    :failed(:missing) => return :nothing
+    :failed(reason) => fail reason
+  }
+
+  if named.kind is :link {
+    return :other(:link(link_target(folder, name), details_of(named)))
+  }
+
+  if named.kind is not :file | :folder { return :other(:special) }
+
+  // From here on everything comes from one handle, so it's all about the same entry.
+  handle = open_below(folder, name)
+  metadata = metadata_of(handle)
+  (id, mount) = identify(handle, metadata)
+  if mount != @mount { return :other(:unreadable("something else is mounted here")) }
+  if metadata.kind is :folder {
+    @close_or_pin(id, handle)
+    :folder(id, details_of(metadata))
+  } else {
+    @opened = (id, handle)
+    :file(id, details_of(metadata), version_of(metadata))
+  }
+}
+
+fn LinuxSource.close_or_pin(edit self, id: Identity, take handle: OpenFile) {
+  @pins.close_or_hold(id, handle, Process.read_clock(:wall))
+  if @pins.count() < @max_pins { return }
+  @pins.close_old(Process.read_clock(:wall))
+  if @pins.count() < @max_pins { return }
+  _ = tasks.sleep(Duration.from_ms(pins.max_lag / 1_000_000 + 1))
+  @pins.close_old(Process.read_clock(:wall))
+  if @pins.count() >= @max_pins {
+    fail error.other(
+      "too many entries have no birth time in the past, so raise the limit on open files"
+    )
+  }
+}
+
+// Linux shows a rename's result just before it reports it, and keeps the folder locked until it
+// has. Reading from the folder waits for that lock, even if the folder has been removed.
+fn wait_for_changes_under_way(folder: OpenFile) {
+  if FileInfo.read_names(folder, false) is :failed(reason) and reason is not :missing {
+    fail error.other("a folder in the source can no longer be read: {reason}")
+  }
+}
+
+// Renames the marker, and returns its new name.
+fn Marker.advance(edit self) -> Text {
+  name = "{@number + 1}"
+  @folder.rename("{@number}", name, durable: false)
+  @number += 1
+  name
+}
+
+fn add_watch(watcher: Watcher, path: Path) -> Int {
+  match Watch.add(watcher, path) {
+    :ok(number) => number
+    :failed(:full) => fail error.other("out of watches, so raise fs.inotify.max_user_watches")
+    :failed(reason) => fail reason
+  }
+}
+
+// Follows no link, and opens only a folder or a regular file.
+fn open_below(folder: OpenFile, path: [u8]) -> OpenFile {
+  match Disk.open(folder.below(path), :read, :default) {
+    :ok(handle) => handle
+    :failed(reason) => fail reason
+  }
+}
+
+fn link_target(folder: OpenFile, name: [u8]) -> List<u8> {
+  match FileInfo.read_link_in(folder, name) {
+    :ok(target) => target
+    :failed(reason) => fail reason
+  }
+}
+
+fn metadata_of(handle: OpenFile) -> Metadata {
+  match FileInfo.stat_of(handle) {
+    :ok(metadata) => metadata
+    :failed(reason) => fail reason
+  }
+}
+
+// Also returns the number of the entry's mount. Linux before 5.8 gives neither that nor a birth.
+fn identify(handle: OpenFile, metadata: Metadata) -> (Identity, Int?) {
+  id = Identity { device: metadata.device, inode: metadata.inode, born: none }
+  match FileInfo.id_of(handle) {
+    :ok(more) => (Identity { ..id, born: more.created }, more.mount)
+    :unsupported => (id, none)
+    :failed(reason) => fail reason
+  }
+}
+
+fn details_of(metadata: Metadata) -> Details {
+  Details {
+    mode: metadata.mode,
+    user: metadata.user,
+    group: metadata.group,
+    modified: metadata.modified,
+  }
+}
+
+fn version_of(metadata: Metadata) -> Version {
+  Version { size: metadata.size, modified: metadata.modified }
+}

@@ -1,0 +1,41 @@
+// What the chase needs of the tree that it copies. Anything there may change between two calls.
+import error
+import io
+import system { FileTime, FsError }
+import unix { Change }
+import ./entries { Details, Entry, Identity }
+
+// Tells one state of a file's contents from another. A move changes neither field.
+pub data Version { size: Int, modified: FileTime }
+
+pub type Sighting =
+  | folder(Identity, Details)
+  | file(Identity, Details, Version)
+  | other(Entry)
+  | nothing
+
+// An FsError concerns one entry, and the chase goes on. The other failures end it.
+pub trait Source {
+  top(self) -> Identity
+
+  // Watches whichever folder has this path just now, and returns the watch's number.
+  watch(edit self, path: Str) -> Int fails FsError | error.Error
+
+  // Opens whichever folder has this path just now. Later calls stay with it wherever it moves.
+  enter(edit self, path: Str) -> (Identity, Details) fails FsError
+
+  // Returns the names in the entered folder. One that comes or goes meanwhile may be left out.
+  list(edit self) -> List<Text> fails FsError
+
+  // Looks at a name in the entered folder. No other entry will ever have an identity that this
+  // returns. A file stays open until the next look.
+  look(edit self, name: Str) -> Sighting fails FsError | error.Error
+
+  // These two are about the open file. A read returns its size, which is 0 at the end.
+  read(edit self, at: Int, edit into: [u8]) -> Int fails FsError
+  version(edit self) -> Version fails FsError
+
+  // Returns the events since the last call. They include every change to the entered folder that
+  // an earlier call could have seen, or else they say that events were lost.
+  catch_up(edit self) -> List<Change> fails io.Error | error.Error
+}
