@@ -1,0 +1,275 @@
+// A source for tests, in which agents act between any two calls. It's as awkward as Linux is: it
+// reuses inode numbers at once, shows a rename before it reports it, drops an event that repeats
+// the one before, and loses events when its queue is full.
+import random
+import system { FileTime, FsError }
+import unix { Change, ChangeKind }
+import ./entries { Details, Identity }
+import ./source { Sighting, Source, Version }
+
+// Paths begin with "in", which is the source, or "out", which is elsewhere on its disk.
+pub type Action =
+  | move(Text, Text)
+  | swap(Text, Text)
+  | make_folder(Text)
+  | make_file(Text)
+  | remove(Text)
+  | write(Text)
+  | overflow
+
+pub data Node {
+  id: Identity,
+  is_folder: Bool,
+  writes: Int = 0,
+  reads: Int = 0,
+  watched: Bool = false,
+}
+
+pub type BusyTree {
+  pub nodes: List<Node> = [],  // every entry that there has been, by its serial number
+  pub paths: Map<Text, Int> = Map(),
+  pub script: List<(Int, Action)> = [],  // each is done just before the call with that number
+  pub random_actions: Int = 0,           // how many more of those to do
+  pub calls: Int = 0,
+  pub unreadable: Set<Int> = Set(),
+  rng: random.Rng,
+  queue: List<Change> = [],
+  // The last rename may not be fully reported yet. Until it is, its folders are locked.
+  unreported: List<Change> = [],
+  locked: List<Int> = [],
+  pub paths_before_rename: Map<Text, Int>? = none,
+  entered: Int = 0,
+  opened: Int = 0,
+}
+
+const queue_limit = 24
+const details = Details { mode: 0o755, user: 0, group: 0, modified: FileTime.from_seconds(0) }
+
+// A path that ends in a slash is a folder, and those above it have to come first.
+pub fn BusyTree.new(paths: [Str], seed: Int = 0) -> BusyTree {
+  var tree = BusyTree { rng: random.new(u64(seed)) }
+  tree.add("in", true)
+  tree.add("out", true)
+  for path in paths { tree.add("in/{path.trim_suffix("/")}", path.ends_with("/")) }
+  tree
+}
+
+pub fn BusyTree.contents(self, serial: Int) -> Text { "{serial} v{@nodes[serial].writes}" }
+
+pub BusyTree is Source {
+  fn top(self) -> Identity { @nodes[0].id }
+
+  fn watch(edit self, path: Str) -> Int {
+    serial = @find_folder(path)
+    @nodes[serial].watched = true
+    serial
+  }
+
+  fn enter(edit self, path: Str) -> (Identity, Details) {
+    @entered = @find_folder(path)
+    (@nodes[@entered].id, details)
+  }
+
+  // The agents act halfway through, and only the names that are there before and after are seen.
+  fn list(edit self) -> List<Text> {
+    before = @entered_entries()
+    @let_agents_act()
+    @wait_for_lock()
+    if @path_of(@entered) is none { fail FsError.missing }
+    @entered_entries().filter(entry => before.has(entry)).map(entry => entry.0)
+  }
+
+  fn look(edit self, name: Str) -> Sighting {
+    @let_agents_act()
+    folder = @path_of(@entered) else return :nothing
+    serial = @paths.get("{folder}/{name}") else return :nothing
+    if @nodes[serial].is_folder { return :folder(@nodes[serial].id, details) }
+    @opened = serial
+    :file(@nodes[serial].id, details, @opened_version())
+  }
+
+  fn read(edit self, at: Int, edit into: [u8]) -> Int {
+    @let_agents_act()
+    if @unreadable.has(@opened) { fail FsError.other }
+    if at == 0 { @nodes[@opened].reads += 1 }
+    contents = @contents(@opened)
+    rest = contents.bytes[min(at, contents.size)..].first_items(3)
+    for index, byte in rest { into[index] = byte }
+    rest.size
+  }
+
+  fn version(edit self) -> Version { @opened_version() }
+
+  fn catch_up(edit self) -> List<Change> {
+    @let_agents_act()
+    @wait_for_lock()
+    replace(edit @queue, [])
+  }
+}
+
+fn BusyTree.opened_version(self) -> Version {
+  Version { size: @contents(@opened).size, modified: FileTime.from_seconds(@nodes[@opened].writes) }
+}
+
+fn BusyTree.find_folder(edit self, path: Str) -> Int {
+  @let_agents_act()
+  serial = @paths.get("in/{path}".trim_suffix("/")) else fail FsError.missing
+  if not @nodes[serial].is_folder { fail FsError.not_folder }
+  if @unreadable.has(serial) { fail FsError.denied }
+  serial
+}
+
+fn BusyTree.path_of(self, serial: Int) -> Text? {
+  try @paths.filter_map((path, at) => if at == serial { Text(path) } else { none }).first()
+}
+
+fn BusyTree.entered_entries(self) -> List<(Text, Int)> {
+  folder = @path_of(@entered) else return []
+  @paths.filter_map((path, serial) => {
+    (parent, name) = path.cut_last('/')
+    if parent == folder { (Text(try name), serial) } else { none }
+  })
+}
+
+fn BusyTree.let_agents_act(edit self) {
+  for (call, action) in copy @script {
+    if call == @calls { @act(action) }
+  }
+
+  @calls += 1
+  while @random_actions > 0 and @rng.below(3) == 0 {
+    @random_actions -= 1
+    @act(@random_action())
+  }
+}
+
+fn BusyTree.random_action(edit self) -> Action {
+  paths = @paths.keys()
+  folders = paths.filter(path => @nodes[@paths[path]].is_folder)
+  (one, other) = (paths[@rng.below(paths.size)], paths[@rng.below(paths.size)])
+  place = "{folders[@rng.below(folders.size)]}/{["a", "b", "c"][@rng.below(3)]}"
+  match @rng.below(40) {
+    0 => :overflow
+    1..=4 => :make_folder(place)
+    5..=7 => :make_file(place)
+    8..=11 => :remove(one)
+    12..=16 => :swap(one, other)
+    17..=19 => :move(one, other)
+    20..=22 => :write(one)
+    else => :move(one, place)
+  }
+}
+
+// An action that the system would refuse does nothing.
+fn BusyTree.act(edit self, action: Action) {
+  @report_rename(@unreported.size)
+  match action {
+    :move(from, to) => if @can_move(from, to) and @can_replace(from, to) { @rename([(from, to)]) }
+    :swap(a, b) => if @can_move(a, b) and @can_move(b, a) { @rename([(a, b), (b, a)]) }
+    :make_folder(path) | :make_file(path) => if not @paths.has(path) {
+      @add(path, action is :make_folder(_))
+      @emit(@event(path, :created))
+    }
+    :remove(path) => if path.has('/') and @paths.has(path) and not @has_entries(path) {
+      @paths.swap_remove(path)
+      @emit(@event(path, :removed))
+    }
+    :write(path) => if @paths.get(path) is some(serial) and not @nodes[serial].is_folder {
+      @nodes[serial].writes += 1
+      @emit(@event(path, :written))
+    }
+    :overflow => @queue = [Change { id: -1, kind: :events_lost }]
+  }
+}
+
+// Gives the new entry the lowest inode number that's free.
+fn BusyTree.add(edit self, path: Str, is_folder: Bool) {
+  var inode = 1
+  while @paths.any((_, serial) => @nodes[serial].id.inode == inode) { inode += 1 }
+  @paths[path] = @nodes.size
+  @nodes.push(Node { id: Identity { device: 1, inode, born: @nodes.size }, is_folder })
+}
+
+fn BusyTree.has_entries(self, path: Str) -> Bool {
+  @paths.any((other, _) => other.starts_with("{path}/"))
+}
+
+fn BusyTree.can_move(self, from: Str, to: Str) -> Bool {
+  @paths.has(from) and from.has('/') and to.has('/') and not "{to}/".starts_with("{from}/")
+}
+
+fn BusyTree.can_replace(self, from: Str, to: Str) -> Bool {
+  replaced = @paths.get(to) else return true
+  @nodes[replaced].is_folder == @nodes[@paths[from]].is_folder and not @has_entries(to)
+}
+
+fn BusyTree.rename(edit self, moves: [(Text, Text)]) {
+  for (from, to) in moves {
+    (serial, move_id) = (@paths[from], @rng.below(1 << 30))
+    for (path, kind) in [(from, ChangeKind.moved_away), (to, ChangeKind.moved_here)] {
+      if @event(path, kind) is some(event) { @unreported.push(Change { ..event, move_id }) }
+      @locked.push(@paths[path.cut_last('/').0])
+    }
+
+    if @nodes[serial].watched { @unreported.push(Change { id: serial, kind: :watch_ended }) }
+  }
+
+  before = replace(edit @paths, Map())
+  for path, serial in before {
+    if moves.first_where(move => "{path}/".starts_with("{move.0}/")) is some((from, to)) {
+      @paths["{to}{path[from.size..]}"] = serial
+    } else if not moves.any(move => move.1 == path) {
+      @paths[path] = serial
+    }
+  }
+
+  @paths_before_rename = before
+  @report_rename(@rng.below(@unreported.size + 2))
+}
+
+fn BusyTree.wait_for_lock(edit self) {
+  if @locked.has(@entered) { @report_rename(@unreported.size) }
+}
+
+fn BusyTree.report_rename(edit self, count: Int) {
+  is_over = count >= @unreported.size
+  for _ in 0..min(count, @unreported.size) { @emit(@unreported.remove(0)) }
+  if is_over { (@locked, @paths_before_rename) = ([], none) }
+}
+
+fn BusyTree.event(self, path: Str, kind: ChangeKind) -> Change? {
+  (parent, name) = path.cut_last('/')
+  if not @nodes[@paths[parent]].watched { return none }
+  Change { id: @paths[parent], kind, name: copy (try name).bytes }
+}
+
+fn BusyTree.emit(edit self, event: Change?) {
+  change = event else return
+  if @queue.last() is some(last) and Change { ..last, move_id: change.move_id } == change { return }
+  if @queue.size < queue_limit {
+    @queue.push(change)
+  } else if @queue.size == queue_limit {
+    @queue.push(Change { id: -1, kind: :events_lost })
+  }
+}
+
+test "a move takes along what's below it, and a deleted entry's inode is reused" {
+  var tree = BusyTree(["new/", "new/t/", "new/t/note", "done/"])
+  inode = tree.nodes[tree.paths["in/new"]].id.inode
+  for action in [Action.move("in/new/t", "in/done/t"), :remove("in/new"), :make_file("in/f")] {
+    tree.act(action)
+  }
+
+  expect tree.paths.keys().sorted()
+    == ["in", "in/done", "in/done/t", "in/done/t/note", "in/f", "out"]
+  expect tree.nodes[tree.paths["in/f"]].id.inode == inode
+}
+
+test "a rename is fully reported once its folder has been entered and caught up with" (seed: u8) {
+  var tree = BusyTree(["a", "b"], seed)
+  _ = tree.watch("")
+  _ = tree.enter("")
+  tree.act(:swap("in/a", "in/b"))
+  expect tree.catch_up().map(change => "{change.kind} {change.name.utf8_lossy()}")
+    == ["moved_away a", "moved_here b", "moved_away b", "moved_here a"]
+}
