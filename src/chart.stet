@@ -24,7 +24,7 @@ pub type Chart {
   pub readonly doubts: Map<Identity, Map<Text, Tick>> = Map(),
   lost_at: Tick = 0,
   due: Set<Identity>,  // the folders that may need a visit
-  // Unfinished folders that can't be reached, under the folder that has to be found first.
+  // Unfinished folders that can't be reached, under each folder that could bring them back.
   parked: Map<Identity, Set<Identity>> = Map(),
 }
   // A folder has one home, so it's never in two places.
@@ -141,7 +141,14 @@ pub fn Chart.take_due(edit self) -> List<Identity> {
 // Makes an unfinished folder due again, as soon as it can be reached.
 pub fn Chart.reschedule(edit self, folder: Identity) {
   if @is_finished(folder) { return }
-  var highest = folder
-  while @homes.get(highest) is some(home) { highest = home.place.folder }
-  if highest == @top { @due.add(folder) } else { @parked.get_or_insert(highest, Set()).add(folder) }
+  if @route(folder) is not none {
+    @due.add(folder)
+    return
+  }
+
+  var above = folder
+  while @homes.get(above) is some(home) {
+    above = home.place.folder
+    @parked.get_or_insert(above, Set()).add(folder)
+  }
 }

@@ -69,6 +69,19 @@ test "work below a folder that's out of sight waits until it's found" {
   expect chart.path(4) == "done/back/a"
 }
 
+test "work that's out of sight comes back with any folder above it" {
+  var chart = two_queues()
+  chart.apply(:arrived(at(4, "files")))
+  expect chart.record_look(at(4, "files"), :folder(id(6)), chart.now)
+  chart.apply(:changed(at(1, "new")))
+  expect chart.record_look(at(1, "new"), none, chart.now)
+  expect chart.take_due() == [id(6)]
+  chart.reschedule(id(6))
+
+  chart.apply(:moved(at(2, "a"), at(3, "a")))
+  expect chart.take_due() == [id(6)]
+}
+
 test "lost notifications start the scan again, and spoil a listing that's under way" {
   var chart = two_queues()
   began = chart.now

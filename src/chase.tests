@@ -1,0 +1,92 @@
+import ./busy_tree { Action, BusyTree }
+import ./entries { path_below }
+
+const tickets: List<Str> = [
+  "a/", "a/t1/", "a/t1/note", "b/", "b/t2/", "b/t2/note", "b/t3/", "b/t3/files/",
+  "b/t3/files/photo", "c/", "c/t4/", "c/t4/note", "c/t4/log", "c/a/",
+]
+
+fn chased(edit tree: BusyTree) -> Chase {
+  var chase = Chase(tree.top())
+  chase.run(edit tree)
+  chase
+}
+
+fn charted(chart: Chart) -> Map<Text, Entry> {
+  var found = Map<Text, Entry>()
+  for place, entry in chart.known {
+    if chart.route(place.folder) is some(route) {
+      found[path_below(route.path, place.name)] = entry
+    }
+  }
+
+  found
+}
+
+fn really_there(tree: BusyTree, paths: Map<Text, Int>) -> Map<Text, Entry> {
+  var found = Map<Text, Entry>()
+  for path, serial in paths {
+    node = tree.nodes[serial]
+    if path.strip_prefix("in/") is some(below) {
+      found[below] = if node.is_folder { :folder(node.id) } else { :file(node.id) }
+    }
+  }
+
+  found
+}
+
+// The chart has to be the tree as it stood at the end, or before a rename that's still under way.
+fn expect_exact(edit tree: BusyTree) {
+  found = charted(chased(edit tree).chart)
+  if tree.paths_before_rename is some(before) and found == really_there(tree, before) { return }
+  expect found == really_there(tree, tree.paths)
+}
+
+test "a quiet tree is charted" {
+  var tree = BusyTree(tickets)
+  expect_exact(edit tree)
+  expect tree.calls < 100  // So the tests below try every moment.
+}
+
+test "one change at any moment is followed" {
+  var tree = BusyTree(tickets, each(0..3))
+  action = each(
+    Action.move("in/c/t4", "in/a/t4"),
+    :move("in/a/t1", "in/c/t1"),
+    :move("in/b", "in/a/t1/b"),
+    :move("in/c/t4/note", "in/a/t1/note"),
+    :swap("in/a/t1", "in/c/t4"),
+    :swap("in/a", "in/c"),
+  )
+
+  tree.script = [(each(0..100), action)]
+  expect_exact(edit tree)
+}
+
+test "a watch that lands on the wrong folder isn't trusted" {
+  var tree = BusyTree(tickets)
+  call = each(0..100)
+  swap = Action.swap("in/a", "in/c")
+  tree.script = [(call, swap), (call + 1, swap), (call + 20, :move("in/b/t2", "in/a/t2"))]
+  expect_exact(edit tree)
+}
+
+test "a move whose notification is lost is found by scanning again" {
+  var tree = BusyTree(tickets)
+  call = each(0..100)
+  tree.script = [(call, :move("in/c/t4", "in/a/t4")), (call, :overflow)]
+  expect_exact(edit tree)
+}
+
+test "whatever the agents do, the chart ends as the tree really stood" {
+  seed = each(0..3000)
+  var tree = BusyTree(tickets, seed)
+  tree.random_actions = seed % 150
+  expect_exact(edit tree)
+}
+
+test "a folder that can't be read is charted as such" {
+  var tree = BusyTree(tickets)
+  tree.unreadable.add(tree.paths["in/b/t3"])
+  expect charted(chased(edit tree).chart)["b/t3"] == :unreadable("access is denied")
+}
