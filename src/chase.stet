@@ -1,17 +1,33 @@
-// Visits the source's folders until the chart has no doubt left.
+// Visits the source's folders, and copies the files in them, until the chart has no doubt left.
 import error
+import io
 import system { FsError }
 import ./chart { Chart, Tick }
 import ./entries { Entry, Identity, Place }
-import ./source { Source }
+import ./inventory { Inventory }
+import ./source { Source, Version }
 import ./watches { Watches }
+import ./workshop { Workshop }
 
 // More would save system calls, but give a notice longer to overtake each look.
 const looks_per_catch_up = 64
+const bytes_per_catch_up = 1 << 20
 
-pub type Chase { pub readonly chart: Chart, watches: Watches = Watches() }
+pub type Chase {
+  pub readonly chart: Chart,
+  pub readonly inventory: Inventory = Inventory(),
+  workshop: read Workshop,
+  watches: Watches = Watches(),
+  buffer: List<u8>,
+}
 
-pub fn Chase.new(top: Identity) -> Chase { Chase { chart: Chart(top) } }
+pub fn Chase.new(
+  top: Identity,
+  workshop: Workshop,
+  buffer_size: Size = bytes_per_catch_up,
+) -> Chase {
+  Chase { chart: Chart(top), workshop, buffer: List.filled(buffer_size, u8(0)) }
+}
 
 pub fn Chase.run(edit self, edit tree: any Source) {
   loop {
@@ -43,8 +59,9 @@ fn Chase.visit(edit self, edit tree: any Source, folder: Identity) {
 fn Chase.enter(edit self, edit tree: any Source, folder: Identity, path: Str) {
   began = @chart.now
   new_watch = if @watches.has(folder) { none } else { some(tree.watch(path)) }
-  (id, _) = tree.enter(path)
+  (id, details) = tree.enter(path)
   if id != folder { fail FsError.changed }
+  @inventory.note_details(folder, details)
   if new_watch is some(number) {
     // If the folder went away and came back, the watch may be on another.
     @catch_up(edit tree)
@@ -88,11 +105,51 @@ fn Chase.look_at_all(edit self, edit tree: any Source, folder: Identity, names: 
 
 fn Chase.look_at(edit self, edit tree: any Source, name: Str) -> Entry? {
   match tree.look(name) {
-    :folder(id, _) => :folder(id)
-    :file(id, _, _) => :file(id)
+    :folder(id, details) => {
+      @inventory.note_details(id, details)
+      :folder(id)
+    }
+    :file(id, details, version) => {
+      @inventory.note_details(id, details)
+      if @inventory.needs_copy(id, version) { @copy_contents(edit tree, id, version) }
+      :file(id)
+    }
     :other(entry) => entry
     :nothing => none
   }
+}
+
+// Reads through the open file, so it doesn't matter where that goes meanwhile.
+fn Chase.copy_contents(edit self, edit tree: any Source, id: Identity, version: Version) {
+  piece = @inventory.begin_reading(id)
+  is_whole = @read_into(edit tree, @workshop.create_piece(piece), version) catch FsError(reason) {
+    @workshop.discard_piece(piece)
+    @inventory.note_edit(id)
+    fail reason
+  }
+
+  if not is_whole {
+    @workshop.discard_piece(piece)
+    @inventory.note_edit(id)
+  } else if @inventory.keep(id, version) is some(replaced) {
+    @workshop.discard_piece(replaced.piece)
+  }
+}
+
+// Returns false if the file changed while it was read.
+fn Chase.read_into(edit self, edit tree: any Source, piece: io.File, version: Version) -> Bool {
+  var done = 0
+  while done < version.size {
+    size = tree.read(done, edit @buffer)
+    if size == 0 { return false }
+    piece.write_at(done, @buffer[..size])
+    done += size
+
+    // The system's queue of events mustn't fill up during a long copy.
+    if size == @buffer.size { @catch_up(edit tree) }
+  }
+
+  done == version.size and tree.version() == version
 }
 
 fn Chase.catch_up(edit self, edit tree: any Source) {

@@ -1,15 +1,23 @@
+import system { FakeDisk }
 import ./busy_tree { Action, BusyTree }
 import ./entries { path_below }
+
+with Fs, Disk, FileInfo, FileControl = FakeDisk.new()
 
 const tickets: List<Str> = [
   "a/", "a/t1/", "a/t1/note", "b/", "b/t2/", "b/t2/note", "b/t3/", "b/t3/files/",
   "b/t3/files/photo", "c/", "c/t4/", "c/t4/note", "c/t4/log", "c/a/",
 ]
 
-fn chased(edit tree: BusyTree) -> Chase {
-  var chase = Chase(tree.top())
+fn chased(edit tree: BusyTree) -> (Chart, Inventory) {
+  workshop = Workshop.create("backup")
+  var chase = Chase(tree.top(), workshop, buffer_size: 3)
   chase.run(edit tree)
-  chase
+  (chase.chart, chase.inventory)
+}
+
+fn copied_text(inventory: Inventory, id: Identity) -> Text? {
+  io.read_text("backup/work/pieces/{(try inventory.captures.get(id)).piece}")
 }
 
 fn charted(chart: Chart) -> Map<Text, Entry> {
@@ -35,9 +43,19 @@ fn really_there(tree: BusyTree, paths: Map<Text, Int>) -> Map<Text, Entry> {
   found
 }
 
-// The chart has to be the tree as it stood at the end, or before a rename that's still under way.
+// The chart has to be the tree as it stood at the end, or before a rename that's still under way,
+// and each file that nobody wrote to has to have been copied just once.
 fn expect_exact(edit tree: BusyTree) {
-  found = charted(chased(edit tree).chart)
+  (chart, inventory) = chased(edit tree)
+  found = charted(chart)
+  for serial, node in tree.nodes {
+    if node.writes > 0 { continue }
+    expect node.reads <= 1
+    if found.any((_, entry) => entry == :file(node.id)) {
+      expect copied_text(inventory, node.id) == tree.contents(serial)
+    }
+  }
+
   if tree.paths_before_rename is some(before) and found == really_there(tree, before) { return }
   expect found == really_there(tree, tree.paths)
 }
@@ -78,6 +96,20 @@ test "a move whose notification is lost is found by scanning again" {
   expect_exact(edit tree)
 }
 
+test "a ticket that takes a deleted one's name and inode gets its own contents" {
+  var tree = BusyTree(tickets)
+  call = each(0..100)
+  tree.script = [
+    (call, :remove("in/a/t1/note")),
+    (call, :remove("in/a/t1")),
+    (call, :make_folder("in/a/t1")),
+    (call, :make_file("in/a/t1/note")),
+  ]
+
+  if each(false, true) { tree.script.push((call, :overflow)) }
+  expect_exact(edit tree)
+}
+
 test "whatever the agents do, the chart ends as the tree really stood" {
   seed = each(0..3000)
   var tree = BusyTree(tickets, seed)
@@ -88,5 +120,12 @@ test "whatever the agents do, the chart ends as the tree really stood" {
 test "a folder that can't be read is charted as such" {
   var tree = BusyTree(tickets)
   tree.unreadable.add(tree.paths["in/b/t3"])
-  expect charted(chased(edit tree).chart)["b/t3"] == :unreadable("access is denied")
+  expect charted(chased(edit tree).0)["b/t3"] == :unreadable("access is denied")
+}
+
+test "a file that can't be read is charted as such, and leaves no piece" {
+  var tree = BusyTree(["note"])
+  tree.unreadable.add(tree.paths["in/note"])
+  expect charted(chased(edit tree).0)["note"] is :unreadable(_)
+  expect io.list_names("backup/work/pieces").is_empty()
 }

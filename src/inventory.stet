@@ -1,0 +1,53 @@
+// What has been copied. It's all kept by identity, so a move changes nothing here.
+import ./entries { Details, Identity }
+import ./source { Version }
+
+// A file's contents as they were read whole, in the workshop's piece with this number.
+pub data Capture { piece: Int, version: Version }
+
+pub type Inventory {
+  pub readonly captures: Map<Identity, Capture> = Map(),
+  pub readonly details: Map<Identity, Details> = Map(),
+  // The files that have been written to since their last reading began.
+  pub readonly edited: Set<Identity> = Set(),
+  pub readonly kept: Int = 0,  // how many readings were kept, counting those since replaced
+}
+  // No two files share their copied contents.
+  claim every _, capture in @captures { capture.piece < @kept }
+  claim every one, first in @captures {
+    every other, second in @captures { one == other or first.piece != second.piece }
+  }
+
+pub fn Inventory.new() -> Inventory { Inventory {} }
+
+pub fn Inventory.needs_copy(self, id: Identity, version: Version) -> Bool {
+  // A file that was copied and hasn't been edited isn't copied again.
+  claim if @captures.get(id) is some(capture)
+      and capture.version == version
+      and not @edited.has(id) {
+    not result
+  }
+
+  // A file that has only the inode number of one that was copied is copied itself.
+  claim if every copied, _ in @captures { copied.inode != id.inode or copied.born != id.born } {
+    result
+  }
+
+  @edited.has(id) or @captures.get(id)?.version != version
+}
+
+pub fn Inventory.note_details(edit self, id: Identity, details: Details) { @details[id] = details }
+
+pub fn Inventory.note_edit(edit self, id: Identity) { @edited.add(id) }
+
+// Returns the number of the piece to read into, which stays the same until a reading is kept.
+pub fn Inventory.begin_reading(edit self, id: Identity) -> Int {
+  @edited.swap_remove(id)
+  @kept
+}
+
+// Keeps the piece that was just read, and returns the capture that it replaces.
+pub fn Inventory.keep(edit self, id: Identity, version: Version) -> Capture? {
+  @kept += 1
+  @captures.put(id, Capture { piece: @kept - 1, version })
+}
