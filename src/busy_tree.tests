@@ -31,6 +31,7 @@ pub type BusyTree {
   pub script: List<(Int, Action)> = [],  // each is done just before the call with that number
   pub random_actions: Int = 0,           // how many more of those to do
   pub calls: Int = 0,
+  pub edits_keep_time: Bool = false,
   pub unreadable: Set<Int> = Set(),
   rng: random.Rng,
   queue: List<Change> = [],
@@ -108,7 +109,10 @@ pub BusyTree is Source {
 }
 
 fn BusyTree.opened_version(self) -> Version {
-  Version { size: @contents(@opened).size, modified: FileTime.from_seconds(@nodes[@opened].writes) }
+  Version {
+    size: @contents(@opened).size,
+    modified: FileTime.from_seconds(if @edits_keep_time { 0 } else { @nodes[@opened].writes }),
+  }
 }
 
 fn BusyTree.find_folder(edit self, path: Str) -> Int {

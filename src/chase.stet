@@ -2,8 +2,9 @@
 import error
 import io
 import system { FsError }
+import tasks
 import ./chart { Chart, Tick }
-import ./entries { Entry, Identity, Place }
+import ./entries { Entry, Identity, Notice, Place }
 import ./inventory { Inventory }
 import ./source { Source, Version }
 import ./watches { Watches }
@@ -13,11 +14,16 @@ import ./workshop { Workshop }
 const looks_per_catch_up = 64
 const bytes_per_catch_up = 1 << 20
 
+// A file may be edited all day, so this is how often edited files are copied again.
+const edit_rounds = 10
+
 pub type Chase {
   pub readonly chart: Chart,
   pub readonly inventory: Inventory = Inventory(),
   workshop: read Workshop,
   watches: Watches = Watches(),
+  // Places that were written to while it wasn't known which file is there.
+  written: Set<Place> = Set(),
   buffer: List<u8>,
 }
 
@@ -30,6 +36,31 @@ pub fn Chase.new(
 }
 
 pub fn Chase.run(edit self, edit tree: any Source) {
+  @finish_chart(edit tree)
+  for round in 0..edit_rounds {
+    edited = @edited_files()
+    if edited.is_empty() { return }
+    for (place, _) in edited { @chart.doubt(place) }
+
+    // A file that has never held still may be an upload, so give it longer each time to end.
+    if edited.any(((_, id)) => not @inventory.captures.has(id)) {
+      for _ in 0..(1 << round) {
+        _ = tasks.sleep(10ms)
+        @catch_up(edit tree)
+      }
+    }
+
+    @finish_chart(edit tree)
+  }
+}
+
+fn Chase.edited_files(self) -> List<(Place, Identity)> {
+  @chart.known.filter_map((place, entry) => {
+    if entry is :file(id) and @inventory.edited.has(id) { (place, id) } else { none }
+  })
+}
+
+fn Chase.finish_chart(edit self, edit tree: any Source) {
   loop {
     due = @chart.take_due()
     if due.is_empty() { return }
@@ -95,23 +126,31 @@ fn Chase.look_at_all(edit self, edit tree: any Source, folder: Identity, names: 
   var looks = List<(Place, Entry?)>()
   for name in names {
     // If a look fails because its entry was just moved, a notice will overtake it.
-    found = @look_at(edit tree, name) catch FsError(reason) { unreadable(reason) }
-    looks.push((Place { folder, name }, found))
+    place = Place { folder, name }
+    found = @look_at(edit tree, place) catch FsError(reason) { unreadable(reason) }
+    looks.push((place, found))
   }
 
   @catch_up(edit tree)
-  for (place, found) in looks { _ = @chart.record_look(place, found, began) }
+  for (place, found) in looks {
+    if not @chart.record_look(place, found, began) { continue }
+    if @written.swap_remove(place) and found is some(:file(id)) { @inventory.note_edit(id) }
+  }
 }
 
-fn Chase.look_at(edit self, edit tree: any Source, name: Str) -> Entry? {
-  match tree.look(name) {
+fn Chase.look_at(edit self, edit tree: any Source, place: Place) -> Entry? {
+  match tree.look(place.name) {
     :folder(id, details) => {
       @inventory.note_details(id, details)
       :folder(id)
     }
     :file(id, details, version) => {
       @inventory.note_details(id, details)
-      if @inventory.needs_copy(id, version) { @copy_contents(edit tree, id, version) }
+      if @inventory.needs_copy(id, version) {
+        @written.swap_remove(place)  // The writes so far are about to be read.
+        @copy_contents(edit tree, id, version)
+      }
+
       :file(id)
     }
     :other(entry) => entry
@@ -153,7 +192,23 @@ fn Chase.read_into(edit self, edit tree: any Source, piece: io.File, version: Ve
 }
 
 fn Chase.catch_up(edit self, edit tree: any Source) {
-  for notice in @watches.translate(tree.catch_up()) { @chart.apply(notice) }
+  for notice in @watches.translate(tree.catch_up()) { @hear(notice) }
+}
+
+// An edit can keep a file's size and time, so a write is remembered, but only for the file that was
+// written to.
+fn Chase.hear(edit self, notice: Notice) {
+  match notice {
+    :written(place) => if @chart.known.get(place) is some(:file(id)) {
+      @inventory.note_edit(id)
+    } else {
+      @written.add(place)
+    }
+    :moved(_, place) | :arrived(place) | :changed(place) => @written.swap_remove(place)
+    :lost => @written.clear()
+  }
+
+  @chart.apply(notice)
 }
 
 fn unreadable(reason: FsError) -> Entry { :unreadable("{reason.error()}") }

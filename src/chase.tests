@@ -44,13 +44,12 @@ fn really_there(tree: BusyTree, paths: Map<Text, Int>) -> Map<Text, Entry> {
 }
 
 // The chart has to be the tree as it stood at the end, or before a rename that's still under way,
-// and each file that nobody wrote to has to have been copied just once.
+// and a file that nobody wrote to has to have been copied just once.
 fn expect_exact(edit tree: BusyTree) {
   (chart, inventory) = chased(edit tree)
   found = charted(chart)
   for serial, node in tree.nodes {
-    if node.writes > 0 { continue }
-    expect node.reads <= 1
+    if node.writes == 0 { expect node.reads <= 1 }
     if found.any((_, entry) => entry == :file(node.id)) {
       expect copied_text(inventory, node.id) == tree.contents(serial)
     }
@@ -108,6 +107,23 @@ test "a ticket that takes a deleted one's name and inode gets its own contents" 
 
   if each(false, true) { tree.script.push((call, :overflow)) }
   expect_exact(edit tree)
+}
+
+test "an edit at any moment is copied, even if it keeps the file's size and time" {
+  var tree = BusyTree(tickets)
+  tree.edits_keep_time = each(false, true)
+  tree.script = [(each(0..100), :write("in/a/t1/note"))]
+  expect_exact(edit tree)
+}
+
+test "a file that's never left alone doesn't hold the chase up, and no torn reading is kept" {
+  var tree = BusyTree(["log"])
+  first_write = each(0, 9)
+  for call in first_write..5000 { tree.script.push((call, :write("in/log"))) }
+  (_, inventory) = chased(edit tree)
+  log = tree.nodes[2].id
+  expect tree.calls < 5000 and inventory.edited.has(log)
+  expect copied_text(inventory, log) == if first_write == 0 { none } else { "2 v0" }
 }
 
 test "whatever the agents do, the chart ends as the tree really stood" {
