@@ -23,6 +23,9 @@ pub data Node {
   writes: Int = 0,
   reads: Int = 0,
   watched: Bool = false,
+  listed: Bool = false,
+  moves: Int = 0,
+  jumped_behind: Bool = false,  // its last move was into a folder that had been listed
 }
 
 pub type BusyTree {
@@ -77,6 +80,7 @@ pub BusyTree is Source {
     @let_agents_act()
     @wait_for_lock()
     if @path_of(@entered) is none { fail FsError.missing }
+    @nodes[@entered].listed = true
     @entered_entries().filter(entry => before.has(entry)).map(entry => entry.0)
   }
 
@@ -215,6 +219,8 @@ fn BusyTree.rename(edit self, moves: [(Text, Text)]) {
       @locked.push(@paths[path.cut_last('/').0])
     }
 
+    @nodes[serial].moves += 1
+    @nodes[serial].jumped_behind = @nodes[@paths[to.cut_last('/').0]].listed
     if @nodes[serial].watched { @unreported.push(Change { id: serial, kind: :watch_ended }) }
   }
 

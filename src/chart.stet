@@ -41,7 +41,7 @@ pub fn Chart.apply(edit self, notice: Notice) {
   @now += 1
   match notice {
     :moved(from, to) => @follow_move(from, to)
-    :arrived(place) | :changed(place) => @doubt(place)
+    :arrived(place) | :created(place) | :changed(place) => @doubt(place)
     :written(_) => {}
     :lost => self = Chart { top: @top, now: @now, lost_at: @now, due: Set.of([@top]) }
   }

@@ -5,6 +5,7 @@ import system { FsError }
 import tasks
 import ./chart { Chart, Tick }
 import ./entries { Entry, Identity, Notice, Place }
+import ./history { History }
 import ./inventory { Inventory }
 import ./source { Source, Version }
 import ./watches { Watches }
@@ -20,6 +21,7 @@ const edit_rounds = 10
 pub type Chase {
   pub readonly chart: Chart,
   pub readonly inventory: Inventory = Inventory(),
+  pub readonly history: History = History(),
   workshop: read Workshop,
   watches: Watches = Watches(),
   // Places that were written to while it wasn't known which file is there.
@@ -134,6 +136,7 @@ fn Chase.look_at_all(edit self, edit tree: any Source, folder: Identity, names: 
   @catch_up(edit tree)
   for (place, found) in looks {
     if not @chart.record_look(place, found, began) { continue }
+    @history.see(place, found)
     if @written.swap_remove(place) and found is some(:file(id)) { @inventory.note_edit(id) }
   }
 }
@@ -204,11 +207,15 @@ fn Chase.hear(edit self, notice: Notice) {
     } else {
       @written.add(place)
     }
-    :moved(_, place) | :arrived(place) | :changed(place) => @written.swap_remove(place)
+    :moved(_, place) | :arrived(place) | :created(place) | :changed(place) => {
+      @written.swap_remove(place)
+    }
     :lost => @written.clear()
   }
 
   @chart.apply(notice)
+  followed = if notice is :moved(_, to) { @chart.known.get(to)?.identity() } else { none }
+  @history.hear(notice, followed)
 }
 
 fn unreadable(reason: FsError) -> Entry { :unreadable("{reason.error()}") }

@@ -1,6 +1,7 @@
 import system { FakeDisk }
 import ./busy_tree { Action, BusyTree }
 import ./entries { path_below }
+import ./plan { Plan }
 
 with Fs, Disk, FileInfo, FileControl = FakeDisk.new()
 
@@ -9,11 +10,11 @@ const tickets: List<Str> = [
   "b/t3/files/photo", "c/", "c/t4/", "c/t4/note", "c/t4/log", "c/a/",
 ]
 
-fn chased(edit tree: BusyTree) -> (Chart, Inventory) {
+fn chased(edit tree: BusyTree) -> (Chart, Inventory, History) {
   workshop = Workshop.create("backup")
   var chase = Chase(tree.top(), workshop, buffer_size: 3)
   chase.run(edit tree)
-  (chase.chart, chase.inventory)
+  (chase.chart, chase.inventory, chase.history)
 }
 
 fn copied_text(inventory: Inventory, id: Identity) -> Text? {
@@ -44,12 +45,23 @@ fn really_there(tree: BusyTree, paths: Map<Text, Int>) -> Map<Text, Entry> {
 }
 
 // The chart has to be the tree as it stood at the end, or before a rename that's still under way,
-// and a file that nobody wrote to has to have been copied just once.
+// and a file that nobody wrote to has to have been copied just once. Whatever jumped into a folder
+// that had been passed has to be accounted for, and nothing that stayed where it was.
 fn expect_exact(edit tree: BusyTree) {
-  (chart, inventory) = chased(edit tree)
+  (chart, inventory, history) = chased(edit tree)
   found = charted(chart)
+  plan = Plan(chart, inventory)
+  expect plan.is_complete()
+  expect Map.of(plan.items.values(), item => (item.path, item.entry)) == found
+  accounted_for = history.chased(plan)
+  heard_all = history.rescans == 0 and tree.paths_before_rename is none
   for serial, node in tree.nodes {
     if node.writes == 0 { expect node.reads <= 1 }
+    if node.moves == 0 { expect not accounted_for.has(node.id) }
+    if heard_all and node.jumped_behind and found.any((_, entry) => entry.identity() == node.id) {
+      expect accounted_for.has(node.id)
+    }
+
     if found.any((_, entry) => entry == :file(node.id)) {
       expect copied_text(inventory, node.id) == tree.contents(serial)
     }
@@ -88,6 +100,13 @@ test "a watch that lands on the wrong folder isn't trusted" {
   expect_exact(edit tree)
 }
 
+test "an arrival whose event is dropped as a repeat is still found and accounted for" {
+  var tree = BusyTree(tickets)
+  call = each(0..100)
+  tree.script = [(call, :move("in/b/t3", "in/a/x")), (call, :swap("in/c/t4/note", "in/a/x"))]
+  expect_exact(edit tree)
+}
+
 test "a move whose notification is lost is found by scanning again" {
   var tree = BusyTree(tickets)
   call = each(0..100)
@@ -120,7 +139,7 @@ test "a file that's never left alone doesn't hold the chase up, and no torn read
   var tree = BusyTree(["log"])
   first_write = each(0, 9)
   for call in first_write..5000 { tree.script.push((call, :write("in/log"))) }
-  (_, inventory) = chased(edit tree)
+  (_, inventory, _) = chased(edit tree)
   log = tree.nodes[2].id
   expect tree.calls < 5000 and inventory.edited.has(log)
   expect copied_text(inventory, log) == if first_write == 0 { none } else { "2 v0" }

@@ -21,11 +21,16 @@ pub type Entry =
   | special  // a pipe, a socket or a device
   | unreadable(reason: Text)
 
+pub fn Entry.identity(self) -> Identity? {
+  if self is :folder(id) | :file(id) { id } else { none }
+}
+
 // What the system says has happened in the source.
 pub type Notice =
   | moved(from: Place, to: Place)
   | arrived(to: Place)  // moved here from a folder that isn't watched
-  | changed(at: Place)  // created, removed, moved out of sight, or given other metadata
+  | created(at: Place)
+  | changed(at: Place)  // removed, moved out of sight, or given other metadata
   | written(at: Place)
   | lost  // notifications were dropped
 

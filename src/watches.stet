@@ -42,7 +42,8 @@ fn Watches.notice_of(self, change: Change) -> Notice? {
   match change.kind {
     :events_lost => :lost
     :moved_here => :arrived(try @place_of(change))
-    :created | :removed | :moved_away | :metadata_changed => :changed(try @place_of(change))
+    :created => :created(try @place_of(change))
+    :removed | :moved_away | :metadata_changed => :changed(try @place_of(change))
     :written => :written(try @place_of(change))
     // A folder that moves gets `watch_ended`, but Linux goes on watching it.
     :watch_ended | :closed_after_write | :unreadable => none

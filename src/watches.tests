@@ -29,7 +29,8 @@ test "a move from a watch that has no folder yet is an arrival" {
 }
 
 test "every change to a name is passed on" {
-  kind = each(ChangeKind.created, :removed, :moved_away, :metadata_changed)
+  kind = each(ChangeKind.removed, :moved_away, :metadata_changed)
+  expect translated([event(1, :created, "a")]) == [:created(at(10, "a"))]
   expect translated([event(1, kind, "a"), event(1, :written, "a"), event(-1, :events_lost, "")])
     == [:changed(at(10, "a")), :written(at(10, "a")), :lost]
 }
