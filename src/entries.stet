@@ -9,9 +9,9 @@ pub data Identity { device: Int, inode: Int, born: Int? }
 pub data Place { folder: Identity, name: Text }
 
 // The metadata that the copy keeps.
-pub data Details { mode: Mode, user: Account, group: Account, modified: FileTime }
+pub data Details { mode: Mode, user: OwnerId, group: OwnerId, modified: FileTime }
 pub type Mode = Int where 0 <= it <= 0o7777
-pub type Account = Int where 0 <= it < 0xffff_ffff
+pub type OwnerId = Int where 0 <= it < 0xffff_ffff
 
 // What can be at a place. A link is no more than its target, so it needs no identity.
 pub type Entry =

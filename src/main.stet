@@ -4,6 +4,7 @@ import error
 import io
 import system
 import unix
+import ./account
 import ./chase { Chase }
 import ./linux { LinuxSource }
 import ./plan { Plan }
@@ -60,7 +61,9 @@ fn copy_tree(source_path: Path, destination: Path, shop: Workshop) -> Bool {
 
   layout = Plan(hunt.chart, hunt.inventory)
   shop.arrange(layout, hunt.inventory, tree.top())
-  shop.deliver(layout, if layout.is_complete() { "COMPLETE\n" } else { "INCOMPLETE\n" })
+  report = account.describe(layout, hunt.inventory, hunt.history)
+  shop.deliver(layout, report.full_text)
+  Console.print(report.summary)
   layout.is_complete()
 }
 

@@ -25,8 +25,10 @@ fn names_in(folder: Path) -> List<Text> { main_host().run_function(() => io.list
 
 test "a quiet tree is copied" with scenarios {
   with_tickets(() => {
-    expect run_command("in out").exit_code == 0
+    result = run_command("in out")
+    expect result.exit_code == 0 and result.stdout.starts_with("COMPLETE")
     expect names_in("out") == ["account.txt", "copy"]
+    expect read_file("out/account.txt") == result.stdout
     expect contents_of("out/copy") == contents_of("in")
   })
 }
@@ -55,6 +57,15 @@ test "a file that can't be read makes the copy incomplete" with scenarios {
     expect run_command("in out").exit_code == 1
     expect names_in("out") == ["account.txt", "incomplete"]
     expect read_file("out/incomplete/new/t1/note") == "cold food"
+    expect read_file("out/account.txt") == """
+      INCOMPLETE: what could be copied is in "incomplete".
+      It has 5 folders, 2 files and 0 links.
+      Entries chased: 0. File contents copied: 2. Rescans: 0.
+
+      Why it's incomplete:
+        "new/t2/note": access is denied
+
+      """
   })
 }
 

@@ -1,0 +1,81 @@
+// Words the account that goes with the copy.
+import system
+import ./entries { Identity }
+import ./history { History }
+import ./inventory { Inventory }
+import ./plan { Plan }
+import ./workshop { complete_name, incomplete_name }
+
+pub data Account { summary: Text, full_text: Text }
+
+pub fn describe(plan: Plan, inventory: Inventory, history: History) -> Account {
+  items = plan.items.values()
+  chased = history.chased(plan).map((id, paths) => chase_line(history, id, paths))
+  folders = items.count(item => item.entry is :folder(_)).with_noun("folder", "folders")
+  files = items.count(item => item.entry is :file(_)).with_noun("file", "files")
+  links = items.count(item => item.entry is :link(_, _)).with_noun("link", "links")
+  summary = """
+    {verdict(plan)}
+    It has {folders}, {files} and {links}.
+    Entries chased: {chased.size}. File contents copied: {inventory.kept}. Rescans: {history.rescans}.
+    """
+
+  gaps = plan.gaps.map(gap => "{quoted(gap.path)}: {gap.reason}")
+  gone = history.gone(plan).map(id => "{kind_of(history, id)} {quoted(history.first_path(id))}")
+  outdated = items.filter(item => item.entry is :file(id) and inventory.edited.has(id))
+  special = items.filter(item => item.entry is :special)
+  sections = [
+    "{summary}\n",
+    section("Why it's incomplete", gaps),
+    section("Chased", chased),
+    section("Seen, but not in the copy", gone),
+    section(
+      "Still being edited, so copied as it was earlier",
+      outdated.map(item => quoted(item.path)),
+    ),
+    section("Left out as a pipe, a socket or a device", special.map(item => quoted(item.path))),
+  ]
+
+  Account { summary, full_text: sections.join("") }
+}
+
+fn verdict(plan: Plan) -> Text {
+  if plan.is_complete() { return "COMPLETE: the copy is in \"{complete_name}\"." }
+  "INCOMPLETE: what could be copied is in \"{incomplete_name}\"."
+}
+
+fn section(title: Str, lines: [Text]) -> Text {
+  if lines.is_empty() { return "" }
+  "\n{title}:\n" + lines.sorted().map(line => "  {line}\n").join("")
+}
+
+fn chase_line(history: History, id: Identity, paths: [Text]) -> Text {
+  moves = history.trails[id].moves
+  origin = if history.trails[id].came_unseen { "?" } else { quoted(history.first_path(id)) }
+  ends = paths.sorted().map(path => quoted(path)).join(" and ")
+  how = if moves == 0 { "found by its identity" } else { "{moves.with_noun("move", "moves")} seen" }
+  "{kind_of(history, id)} {origin} -> {ends}, {how}"
+}
+
+fn kind_of(history: History, id: Identity) -> Str {
+  if history.folders.has(id) { "folder" } else { "file" }
+}
+
+// A name may hold any bytes, and mustn't be able to forge a line of the account.
+fn quoted(path: Str) -> Text {
+  if path.is_empty() { return "\".\"" }
+  bytes = system.raw_name_bytes(path)
+  var text = "\"", at = 0
+  while at < bytes.size {
+    if bytes.decode_char(at) is some((char, size)) and not char.is_unsafe_to_print() {
+      if char is '"' | '\\' { text.push('\\') }
+      text.push_char(char)
+      at += size
+    } else {
+      text.add("\\x{Int(bytes[at]).hex(2)}")
+      at += 1
+    }
+  }
+
+  text + "\""
+}

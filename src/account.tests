@@ -1,0 +1,75 @@
+import system { FakeDisk }
+import ./busy_tree { Action, BusyTree }
+import ./chase { Chase }
+import ./source { Source }
+import ./workshop { Workshop }
+
+with Fs, Disk, FileInfo, FileControl = FakeDisk.new()
+
+// The actions come together, when everything has been seen but the last ticket's file.
+fn account_after(actions: [Action]) -> Text {
+  var tree = BusyTree(["done/", "new/", "new/t1/", "new/t1/note", "new/t2/", "new/t2/note"])
+  for action in actions { tree.script.push((36, action)) }
+  tree.script.push((36, :remove("in/nothing")))  // Any action ends a rename that's under way.
+  shop = Workshop.create("backup")
+  var hunt = Chase(tree.top(), shop)
+  hunt.run(edit tree)
+  describe(Plan(hunt.chart, hunt.inventory), hunt.inventory, hunt.history).full_text
+}
+
+fn sections_after(actions: [Action]) -> List<Text> {
+  account_after(actions).lines()[4..].map(line => Text(line))
+}
+
+test "a quiet copy has only a summary" {
+  expect account_after([]) == """
+    COMPLETE: the copy is in "copy".
+    It has 4 folders, 2 files and 0 links.
+    Entries chased: 0. File contents copied: 2. Rescans: 0.
+
+    """
+}
+
+test "a ticket is listed with where it began and ended" {
+  expect account_after([:move("in/new/t1", "in/t1"), :move("in/t1", "in/done/t1")]) == """
+    COMPLETE: the copy is in "copy".
+    It has 4 folders, 2 files and 0 links.
+    Entries chased: 1. File contents copied: 2. Rescans: 0.
+
+    Chased:
+      folder "new/t1" -> "done/t1", 2 moves seen
+
+    """
+}
+
+test "a swap chases both tickets" {
+  expect sections_after([:swap("in/new/t1", "in/new/t2")]) == [
+    "Chased:",
+    `  folder "new/t1" -> "new/t2", 1 move seen`,
+    `  folder "new/t2" -> "new/t1", 1 move seen`,
+  ]
+}
+
+test "a move whose notification was lost is listed too" {
+  expect sections_after([:move("in/new/t1", "in/done/t1"), :overflow])
+    == ["Chased:", `  folder "new/t1" -> "done/t1", found by its identity`]
+}
+
+test "an arrival from outside has no known origin" {
+  expect sections_after([:make_folder("out/t3"), :move("out/t3", "in/done/t3")])
+    == ["Chased:", `  folder ? -> "done/t3", 1 move seen`]
+}
+
+test "a new ticket with a deleted one's inode isn't reported as having moved" {
+  expect sections_after([
+    :remove("in/new/t1/note"),
+    :make_file("in/done/x"),
+    :remove("in/new/t1"),
+    :make_folder("in/done/t1"),
+  ]) == ["Seen, but not in the copy:", `  folder "new/t1"`]
+}
+
+test "names keep their letters, and nothing that could forge a line" {
+  expect quoted("جديد/a b") == `"جديد/a b"`
+  expect quoted(system.decode_file_name([10, '"', '\\', 0xff])) == `"\x0a\"\\\xff"`
+}
