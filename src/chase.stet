@@ -27,18 +27,30 @@ pub type Chase {
   // Places that were written to while it wasn't known which file is there.
   written: Set<Place> = Set(),
   buffer: List<u8>,
+  deadline: MonotonicTime,
 }
+
+type OutOfTime {}
 
 pub fn Chase.new(
   top: Identity,
   workshop: Workshop,
+  time_limit: Duration = forever,
   buffer_size: Size = bytes_per_catch_up,
 ) -> Chase {
-  Chase { chart: Chart(top), workshop, buffer: List.filled(buffer_size, u8(0)) }
+  buffer = List.filled(buffer_size, u8(0))
+  Chase { chart: Chart(top), workshop, buffer, deadline: Clock.monotonic() + time_limit }
 }
 
+// At the time limit this returns with the chart unfinished.
 pub fn Chase.run(edit self, edit tree: any Source) {
-  @finish_chart(edit tree)
+  {
+    @finish_chart(edit tree)
+    @follow_edits(edit tree)
+  } catch OutOfTime {} {}
+}
+
+fn Chase.follow_edits(edit self, edit tree: any Source) {
   for round in 0..edit_rounds {
     edited = @edited_files()
     if edited.is_empty() { return }
@@ -196,6 +208,7 @@ fn Chase.read_into(edit self, edit tree: any Source, piece: io.File, version: Ve
 
 fn Chase.catch_up(edit self, edit tree: any Source) {
   for notice in @watches.translate(tree.catch_up()) { @hear(notice) }
+  if Clock.monotonic() > @deadline { fail OutOfTime {} }
 }
 
 // An edit can keep a file's size and time, so a write is remembered, but only for the file that was

@@ -14,11 +14,14 @@ import ./workshop { Workshop }
 // Copies a tree of tickets while they're being moved among queues. Exits with 0 if the copy is
 // complete, with 1 if it's incomplete, and with 2 if there is none.
 data Options {
-  source: cli.File,       // the folder that holds the queues
-  destination: cli.File,  // a new folder, for the copy and its account
+  source: cli.File,          // the folder that holds the queues
+  destination: cli.File,     // a new folder, for the copy and its account
+  give_up_after: Duration?,  // deliver an incomplete copy if the chase takes longer, such as 10m
 }
 
-Options is cli.Cli { source as "SOURCE", destination as "DESTINATION" }
+Options is cli.Cli {
+  source as "SOURCE", destination as "DESTINATION", give_up_after as "--give-up-after TIME"
+}
 
 fn main() -> u8 {
   options = cli.read<Options>("ticket-copy") catch e { return cli.report(e) }
@@ -33,7 +36,7 @@ fn run(options: Options) -> Bool {
   }
 
   shop = Workshop.create(destination)
-  copy_tree(source_path, destination, shop) catch e {
+  copy_tree(options, shop) catch e {
     // This run made the folder, and loose pieces are of no use to anyone.
     io.remove_tree(destination) catch left { _ = report_failure("{left}") }
     fail e
@@ -53,9 +56,10 @@ fn would_be_inside(destination: Path, source_path: Path) -> Bool {
   }
 }
 
-fn copy_tree(source_path: Path, destination: Path, shop: Workshop) -> Bool {
-  var tree = LinuxSource.open(source_path, workshop.marker_path(destination))
-  var hunt = Chase(tree.top(), shop)
+fn copy_tree(options: Options, shop: Workshop) -> Bool {
+  var tree =
+    LinuxSource.open(options.source.path(), workshop.marker_path(options.destination.path()))
+  var hunt = Chase(tree.top(), shop, options.give_up_after else forever)
   hunt.run(edit tree)
   tree.check_in_place()
 

@@ -1,6 +1,7 @@
 // These tests run the real main on a simulated machine.
 import file_details
 import sim
+import tasks
 import server/scenarios { CommandResult, main_host, read_file, run_command }
 
 fn with_tickets(scene: fn()) {
@@ -66,6 +67,27 @@ test "a file that can't be read makes the copy incomplete" with scenarios {
         "new/t2/note": access is denied
 
       """
+  })
+}
+
+test "a run that's held up past its time limit is never wrongly called complete" with scenarios {
+  with_tickets(() => {
+    operation = each(1..=500)
+    (result, _) = sim.pause_at_file_operation(
+      operation,
+      1m,
+      () => run_command("in out --give-up-after 10s"),
+      _ => tasks.sleep(20s),
+    )
+
+    if operation == 100 { expect result.exit_code == 1 }
+    if result.exit_code == 0 {
+      expect contents_of("out/copy") == contents_of("in")
+    } else {
+      expect result.exit_code == 1 and result.stdout.starts_with("INCOMPLETE")
+      expect names_in("out") == ["account.txt", "incomplete"]
+      expect contents_of("out/incomplete").all(entry => contents_of("in").has(entry))
+    }
   })
 }
 

@@ -84,7 +84,8 @@ fn folder_paths(chart: Chart) -> Map<Identity, Text> {
 
 fn lack_of(entry: Entry, chart: Chart, inventory: Inventory) -> Text? {
   match entry {
-    :folder(id) if not chart.is_finished(id) => "not everything in it was looked at"
+    :folder(id) if not chart.is_finished(id) =>
+      "the run stopped before it had seen all that's in it"
     :file(id) if not inventory.captures.has(id) => "it changed each time that it was read"
     :unreadable(reason) => reason
     else => none
