@@ -6,6 +6,7 @@ import system { FsError, OpenFile }
 import tasks
 import unix { Change, Metadata, Watcher }
 import ./entries { Details, Identity }
+import ./mounts
 import ./pins { Pins }
 import ./source { Sighting, Source, Version }
 
@@ -15,7 +16,7 @@ pub type LinuxSource {
   path: Path,
   top_folder: io.Folder,
   top_id: Identity,
-  pub readonly mount: Int?,
+  mount: Int?,
   watcher: Watcher,
   marker: Marker,
   entered: OpenFile? = none,
@@ -34,6 +35,9 @@ pub fn LinuxSource.open(path: Path, marker_path: Path) -> LinuxSource {
   top_folder = io.Folder.open_to_read(path)
   metadata = file_details.metadata_of(top_folder)
   (top_id, mount) = identify(top_folder.handle, metadata) catch e { fail io.error(path, e) }
+  if mount is some(number) {
+    mounts.check_is_trusted(io.read("/proc/self/mountinfo").utf8_lossy(), number)
+  }
 
   watcher = match Watch.open() {
     :ok(opened) => opened

@@ -35,4 +35,8 @@ for destination in out in/out shortcut/out; do
   [ "$code" = 2 ]
 done
 
+code=0
+"$PROGRAM" /dev/pts terminals 2> errors || code=$?
+[ "$code" = 2 ] && grep -q 'may go unnoticed' errors && [ ! -e terminals ] || exit 1
+
 describe in | diff expected -

@@ -1,0 +1,22 @@
+// Refuses a source whose moves could go unnoticed. On a network or FUSE mount, Linux reports only
+// the changes that this machine makes, and some file systems don't keep inode numbers steady.
+import error
+
+const trusted_kinds: List<Str> = [
+  "bcachefs", "btrfs", "ext2", "ext3", "ext4", "f2fs", "overlay", "tmpfs", "xfs", "zfs",
+]
+
+// `mount_table` is the text of /proc/self/mountinfo.
+pub fn check_is_trusted(mount_table: Str, mount: Int) {
+  kind =
+    kind_of(mount_table, mount) else fail error.other("can't tell what the source is stored on")
+  if not trusted_kinds.has(kind) {
+    fail error.other("moves on {kind} may go unnoticed, so run this where the disk is local")
+  }
+}
+
+// A line begins with the mount's number, and its kind follows a lone dash.
+fn kind_of(mount_table: Str, mount: Int) -> Str? {
+  line = try mount_table.split('\n').first_where(each => each.starts_with("{mount} "))
+  (try line.cut_text(" - ").1).cut(' ').0
+}
