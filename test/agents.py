@@ -1,0 +1,187 @@
+#!/usr/bin/env python3
+"""Runs the built program on a real disk while agents move tickets, and checks what it delivers."""
+import fcntl
+import multiprocessing
+import os
+import random
+import shutil
+import signal
+import subprocess
+import sys
+import time
+
+QUEUES = [f"queue-{number}" for number in range(8)]
+NOTE_SIZE = 2000
+
+
+def note_of(ticket):
+    return f"{ticket} ".ljust(NOTE_SIZE, ".")
+
+
+def write(path, text):
+    with open(path, "w") as file:
+        file.write(text)
+
+
+def read(path):
+    with open(path) as file:
+        return file.read()
+
+
+def make_tickets(count):
+    """Returns each ticket's queue."""
+    for folder in ["in", "out"]:
+        shutil.rmtree(folder, ignore_errors=True)
+    for queue in QUEUES:
+        os.makedirs(f"in/{queue}")
+    places = {f"t{number}": QUEUES[number % len(QUEUES)] for number in range(count)}
+    for ticket, queue in places.items():
+        os.mkdir(f"in/{queue}/{ticket}")
+        write(f"in/{queue}/{ticket}/note", note_of(ticket))
+    return places
+
+
+def start():
+    command = [os.environ["PROGRAM"], "in", "out", "--give-up-after", "5m"]
+    return subprocess.Popen(command, stdout=subprocess.PIPE, text=True)
+
+
+def finish(program):
+    """Returns the account, and the kernel's count of the bytes that the program wrote."""
+    os.waitid(os.P_PID, program.pid, os.WEXITED | os.WNOWAIT)
+    counts = dict(line.split(": ") for line in read(f"/proc/{program.pid}/io").splitlines())
+    summary = program.communicate()[0]
+    print(summary, end="")
+    assert program.returncode == 0 and summary.startswith("COMPLETE"), summary
+    return read("out/account.txt"), int(counts["wchar"])
+
+
+def copied_places():
+    places = {}
+    for queue in os.listdir("out/copy"):
+        for ticket in os.listdir(f"out/copy/{queue}"):
+            assert ticket not in places, f"{ticket} is in the copy twice"
+            places[ticket] = queue
+    return places
+
+
+def assert_each_note_written_once(count, account, written):
+    assert 0 <= written - count * NOTE_SIZE - len(account) < NOTE_SIZE, written
+
+
+def agent(places, stop, results):
+    """Moves its own tickets without a pause, and reports each queue that each has been in."""
+    tickets = list(places)
+    visited = {ticket: {queue} for ticket, queue in places.items()}
+    deadline = time.monotonic() + 330
+    while not stop.is_set() and time.monotonic() < deadline:
+        for ticket in random.choices(tickets, k=50):
+            # A ticket keeps to three queues, so that a wrong one can be told.
+            queue = QUEUES[(int(ticket[1:]) + random.choice([0, 3, 5])) % len(QUEUES)]
+            os.rename(f"in/{places[ticket]}/{ticket}", f"in/{queue}/{ticket}")
+            places[ticket] = queue
+            visited[ticket].add(queue)
+    results.put(visited)
+
+
+def agents_that_never_stop(count):
+    places = make_tickets(count)
+    stop, results = multiprocessing.Event(), multiprocessing.Queue()
+    shares = [dict(list(places.items())[first::3]) for first in range(3)]
+    for share in shares:
+        multiprocessing.Process(target=agent, args=(share, stop, results), daemon=True).start()
+
+    account, written = finish(start())
+    stop.set()
+    visited = {ticket: queues for _ in shares for ticket, queues in results.get().items()}
+    copied = copied_places()
+    assert copied.keys() == places.keys(), places.keys() - copied.keys()
+    for ticket, queue in copied.items():
+        assert queue in visited[ticket], (ticket, queue)
+        assert read(f"out/copy/{queue}/{ticket}/note") == note_of(ticket)
+    assert "Chased:" in account
+    assert_each_note_written_once(count, account, written)
+
+
+def start_and_hold_up(places):
+    """Holds the program up with a lease. Also returns a ticket that it has copied by then."""
+    signal.signal(signal.SIGIO, signal.SIG_IGN)
+    leases = {ticket: open(f"in/{places[ticket]}/{ticket}/note") for ticket in ["t0", "t1"]}
+    for lease in leases.values():
+        fcntl.fcntl(lease, fcntl.F_SETLEASE, fcntl.F_WRLCK)
+    program = start()
+
+    def take_wanted_lease():
+        while program.poll() is None:
+            for ticket, lease in leases.items():
+                if fcntl.fcntl(lease, fcntl.F_GETLEASE) != fcntl.F_WRLCK:
+                    return ticket, leases.pop(ticket)
+            time.sleep(0.001)
+        raise AssertionError("the program ended without opening a note")
+
+    copied, lease = take_wanted_lease()
+    lease.close()
+    return program, copied, take_wanted_lease()[1]
+
+
+def replace_with_same_inode(path, make, remove):
+    """Replaces an entry with a new one, which has its inode number if the disk reuses that."""
+    inode = os.stat(path).st_ino
+    remove(path)
+    spares = []
+    for number in range(2000):
+        spares.append(f"{path}-{number}")
+        make(spares[-1])
+        if os.stat(spares[-1]).st_ino == inode:
+            break
+    os.rename(spares.pop(), path)
+    for spare in spares:
+        remove(spare)
+    print(f"{path} has its old inode:", os.stat(path).st_ino == inode)
+
+
+def lost_notifications_and_a_reused_inode(count):
+    places = make_tickets(count)
+    # Young entries are held open, which would keep their inodes from being reused.
+    time.sleep(1.1)
+    program, victim, lease = start_and_hold_up(places)
+    with lease:
+        write("in/flood", "")
+        for _ in range(int(read("/proc/sys/fs/inotify/max_queued_events")) // 4 + 1):
+            os.rename("in/flood", "in/flood-2")
+            os.rename("in/flood-2", "in/flood")
+        os.remove("in/flood")
+
+        # The impostor's note has the old one's path, size and time too.
+        folder = f"in/{places[victim]}/{victim}"
+        old = os.stat(f"{folder}/note")
+        replace_with_same_inode(
+            f"{folder}/note", lambda path: write(path, note_of("impostor")), os.remove
+        )
+        os.utime(f"{folder}/note", ns=(old.st_atime_ns, old.st_mtime_ns))
+        os.rename(f"{folder}/note", "in/note")
+        replace_with_same_inode(folder, os.mkdir, os.rmdir)
+        os.rename("in/note", f"{folder}/note")
+
+        moved = {ticket: queue for ticket, queue in places.items() if ticket != victim}
+        for ticket, queue in moved.items():
+            places[ticket] = QUEUES[QUEUES.index(queue) - 1]
+            os.rename(f"in/{queue}/{ticket}", f"in/{places[ticket]}/{ticket}")
+
+    account, written = finish(program)
+    assert "Rescans: 1." in account
+    assert copied_places() == places
+    assert read(f"out/copy/{places[victim]}/{victim}/note") == note_of("impostor")
+    lines = set(account.splitlines())
+    assert f'  folder "{places[victim]}/{victim}"' in lines
+    for ticket, queue in moved.items():
+        end = f"{places[ticket]}/{ticket}"
+        assert read(f"out/copy/{end}/note") == note_of(ticket)
+        assert f'  folder "{queue}/{ticket}" -> "{end}", found by its identity' in lines
+    assert_each_note_written_once(count + 1, account, written)
+
+
+if __name__ == "__main__":
+    ticket_count = int(sys.argv[1]) if len(sys.argv) > 1 else 3000
+    agents_that_never_stop(ticket_count)
+    lost_notifications_and_a_reused_inode(ticket_count)
