@@ -28,7 +28,7 @@ pub type LinuxSource {
 // A file of our own in a watched folder. Events arrive in order, so once its renaming has been
 // reported, everything that happened earlier has been too. That takes no timeout, and doesn't need
 // the source to fall quiet.
-type Marker { folder: io.Folder, watch: Int, number: Int = 0 }
+type Marker { folder: io.Folder, metadata: Metadata, watch: Int, number: Int = 0 }
 
 // `marker_path` is an empty folder that nothing else uses.
 pub fn LinuxSource.open(path: Path, marker_path: Path) -> LinuxSource {
@@ -53,7 +53,12 @@ pub fn LinuxSource.open(path: Path, marker_path: Path) -> LinuxSource {
   :ok(max_open, _) =
     Process.resource_limit(:files) else fail error.other("can't tell how many files may be open")
 
-  marker = Marker { folder: marker_folder, watch }
+  marker = Marker {
+    metadata: file_details.metadata_of(marker_folder),
+    folder: marker_folder,
+    watch,
+  }
+
   LinuxSource {
     path,
     top_folder,
@@ -161,6 +166,12 @@ fn LinuxSource.sight(edit self, name: [u8]) -> Sighting {
   metadata = metadata_of(handle)
   (id, mount) = identify(handle, metadata)
   if mount != @mount { return :other(:unreadable("something else is mounted here")) }
+
+  // A bind mount can hide this from the check of the paths, and the copy would then copy itself.
+  if metadata.is_same_file(@marker.metadata) {
+    fail error.other("the destination can't be inside the source")
+  }
+
   if metadata.kind is :folder {
     @close_or_pin(id, handle)
     :folder(id, details_of(metadata))

@@ -60,3 +60,10 @@ test "no watch is trusted once the source's own path leads elsewhere" {
   io.make_folders("top/new")
   expect tree.watch(each("new", "done")) fails error.Error { .. }
 }
+
+test "the program's own folder isn't copied, however it came to be in the source" {
+  var tree = open_sample()
+  io.rename("marker", "top/marker")
+  _ = tree.enter("")
+  expect tree.look("marker") fails error.Error { .. }
+}
