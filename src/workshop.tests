@@ -1,0 +1,56 @@
+import system { FakeDisk, FileTime }
+import unix { FakeProcess }
+import ./busy_tree { BusyTree }
+import ./chase { Chase }
+import ./source { Source }
+
+with Fs, Disk, FileInfo, FileControl = FakeDisk.new(), Process = FakeProcess.new()
+
+fn copy_two_tickets() {
+  var tree = BusyTree(["new/", "new/t1/", "new/t1/note", "new/t2/", "new/t2/note"])
+  workshop = Workshop.create("backup")
+  var chase = Chase(tree.top(), workshop)
+  chase.run(edit tree)
+  plan = Plan(chase.chart, chase.inventory)
+  workshop.arrange(plan, chase.inventory, tree.top())
+  workshop.deliver(plan, "COMPLETE")
+}
+
+fn expect_whole_or_unannounced() {
+  if io.exists("backup/account.txt") or io.exists("backup/copy") {
+    expect io.read_text("backup/copy/new/t1/note") == "4 v0"
+    expect io.read_text("backup/copy/new/t2/note") == "6 v0"
+  }
+}
+
+test "after a power cut at any moment, a copy that has its name or its account is whole" {
+  changes = each(0..=60)
+  Disk.power_loss_after = changes
+  copy_two_tickets() catch _ {}
+  Disk.restart(each(0..10))
+  expect_whole_or_unannounced()
+  if changes == 60 { expect io.exists("backup/account.txt") }  // So no moment was left out.
+}
+
+test "the same holds if any one change to the disk fails" {
+  Fs.failing_changes = [each(0..=60)]
+  copy_two_tickets() catch _ {}
+  Disk.restart(each(0..3))
+  expect_whole_or_unannounced()
+}
+
+test "a program stays set-user-ID only if it keeps its owner" {
+  (user, owner, mode) = each((0, 7, 0o6755), (1000, 1000, 0o755))
+  (Process.own_user, Fs.user) = (user, user)
+  folder = io.Folder.open_or_create("/tmp/tree")
+  folder.save("run", "")
+  restore(folder, "run", Details {
+    mode: 0o6755,
+    user: 7,
+    group: 7,
+    modified: FileTime.from_seconds(9),
+  })
+
+  restored = file_details.metadata_in(folder, "run") else panic("it was saved")
+  expect (restored.user, restored.mode, restored.modified.seconds) == (owner, mode, 9)
+}
