@@ -11,10 +11,10 @@ fn account_after(actions: [Action]) -> Text {
   var tree = BusyTree(["done/", "new/", "new/t1/", "new/t1/note", "new/t2/", "new/t2/note"])
   for action in actions { tree.script.push((36, action)) }
   tree.script.push((36, :remove("in/nothing")))  // Any action ends a rename that's under way.
-  shop = Workshop.create("backup")
-  var hunt = Chase(tree.top(), shop)
-  hunt.run(edit tree)
-  describe(Plan(hunt.chart, hunt.inventory), hunt.inventory, hunt.history).full_text
+  workshop = Workshop.create("backup")
+  var chase = Chase(tree.top(), workshop)
+  chase.run(edit tree)
+  describe(Plan(chase.chart, chase.inventory), chase.inventory, chase.history).full_text
 }
 
 fn sections_after(actions: [Action]) -> List<Text> {

@@ -15,7 +15,7 @@ import ./workshop { Workshop }
 const looks_per_catch_up = 64
 const bytes_per_catch_up = 1 << 20
 
-// A file may be edited all day, so this is how often edited files are copied again.
+// A file may be edited all day, so there's a limit to the rounds of copying edited files again.
 const edit_rounds = 10
 
 pub type Chase {
@@ -44,6 +44,11 @@ pub fn Chase.new(
 
 // At the time limit this returns with the chart unfinished.
 pub fn Chase.run(edit self, edit tree: any Source) {
+  // Contents are copied only when the inventory asks for it, and it knows nothing of places.
+  claim before Chase.copy_contents(_, _, id, version) {
+    last Inventory.needs_copy(_, id, version) returned true
+  }
+
   {
     @finish_chart(edit tree)
     @follow_edits(edit tree)
@@ -139,8 +144,9 @@ fn Chase.look_at_all(edit self, edit tree: any Source, folder: Identity, names: 
   began = @chart.now
   var looks = List<(Place, Entry?)>()
   for name in names {
-    // If a look fails because its entry was just moved, a notice will overtake it.
     place = Place { folder, name }
+
+    // If a look fails because its entry was just moved, a notice will overtake it.
     found = @look_at(edit tree, place) catch FsError(reason) { unreadable(reason) }
     looks.push((place, found))
   }
@@ -211,9 +217,11 @@ fn Chase.catch_up(edit self, edit tree: any Source) {
   if Clock.monotonic() > @deadline { fail OutOfTime {} }
 }
 
-// An edit can keep a file's size and time, so a write is remembered, but only for the file that was
-// written to.
+// An edit can keep a file's size and time, so each write is held against the file that it changed.
 fn Chase.hear(edit self, notice: Notice) {
+  // Neither a move nor a loss of notifications makes anything that was copied count for less.
+  claim if notice is not :written(_) { identical(@inventory, old @inventory) }
+
   match notice {
     :written(place) => if @chart.known.get(place) is some(:file(id)) {
       @inventory.note_edit(id)

@@ -9,7 +9,7 @@ import ./chase { Chase }
 import ./linux { LinuxSource }
 import ./plan { Plan }
 import ./source { Source }
-import ./workshop { Workshop }
+import ./workshop { Workshop, marker_path }
 
 // Copies a tree of tickets while they're being moved among queues. Exits with 0 if the copy is
 // complete, with 1 if it's incomplete, and with 2 if there is none.
@@ -35,8 +35,8 @@ fn run(options: Options) -> Bool {
     fail error.other("the destination can't be inside the source")
   }
 
-  shop = Workshop.create(destination)
-  copy_tree(options, shop) catch e {
+  workshop = Workshop.create(destination)
+  copy_tree(options, workshop) catch e {
     // This run made the folder, and loose pieces are of no use to anyone.
     io.remove_tree(destination) catch left { _ = report_failure("{left}") }
     fail e
@@ -56,19 +56,18 @@ fn would_be_inside(destination: Path, source_path: Path) -> Bool {
   }
 }
 
-fn copy_tree(options: Options, shop: Workshop) -> Bool {
-  var tree =
-    LinuxSource.open(options.source.path(), workshop.marker_path(options.destination.path()))
-  var hunt = Chase(tree.top(), shop, options.give_up_after else forever)
-  hunt.run(edit tree)
+fn copy_tree(options: Options, workshop: Workshop) -> Bool {
+  var tree = LinuxSource.open(options.source.path(), marker_path(options.destination.path()))
+  var chase = Chase(tree.top(), workshop, options.give_up_after else forever)
+  chase.run(edit tree)
   tree.check_in_place()
 
-  layout = Plan(hunt.chart, hunt.inventory)
-  shop.arrange(layout, hunt.inventory, tree.top())
-  report = account.describe(layout, hunt.inventory, hunt.history)
-  shop.deliver(layout, report.full_text)
+  plan = Plan(chase.chart, chase.inventory)
+  workshop.arrange(plan, chase.inventory, tree.top())
+  report = account.describe(plan, chase.inventory, chase.history)
+  workshop.deliver(plan, report.full_text)
   Console.print(report.summary)
-  layout.is_complete()
+  plan.is_complete()
 }
 
 fn report_failure(message: Str) -> u8 {

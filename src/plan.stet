@@ -1,6 +1,5 @@
 // Decides what goes where in the copy, and whether the copy may be called complete. It judges by
-// the chart and the inventory alone, so a chase that stopped too soon can't pass for a finished
-// one.
+// the chart and the inventory alone, so a chase that stopped too soon can't pass as finished.
 import ./chart { Chart }
 import ./entries { Entry, Identity, Place, path_below }
 import ./inventory { Inventory }

@@ -91,8 +91,7 @@ fn details_of_copy(inventory: Inventory, id: Identity) -> Details {
   Details { ..inventory.details[id], modified: inventory.captures[id].version.modified }
 }
 
-// Only root can keep owners. Without its owner and group, nothing stays set-user-ID or
-// set-group-ID.
+// Only root can keep owners. Whatever loses its owner loses its set-ID bits too.
 fn restore(tree: io.Folder, path: Str, details: Details, is_link: Bool = false) {
   keeps_owner = Process.user() == 0
   mode = if keeps_owner { details.mode } else { details.mode & 0o1777 }
