@@ -67,3 +67,16 @@ test "the program's own folder isn't copied, however it came to be in the source
   _ = tree.enter("")
   expect tree.look("marker") fails error.Error { .. }
 }
+
+// The fake disk keeps no birth times.
+test "entries that can't be told apart by birth stay open, and running out of room is a failure" {
+  var tree = open_sample()
+  tree.max_pins = 3
+  open_before = Fs.open_count()
+  _ = tree.enter("new/a")
+  _ = tree.look("note")
+  _ = tree.enter("")
+  _ = tree.look("new")
+  expect Fs.open_count() == open_before + 3  // the note, new and the entered folder
+  expect tree.look("done") fails error.Error { .. }
+}
