@@ -38,6 +38,11 @@ pub fn Chart.apply(edit self, notice: Notice) {
   // Once notifications are lost, nothing is trusted until it's been seen again.
   claim if notice is :lost { @known.is_empty() and @listed.is_empty() }
 
+  // A change overtakes every look at its place that has already begun.
+  claim if notice is :arrived(place) | :created(place) | :changed(place) {
+    not @known.has(place) and @doubted_at(place) is some(disturbed) and disturbed > old @now
+  }
+
   @now += 1
   match notice {
     :moved(from, to) => @follow_move(from, to)
