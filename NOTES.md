@@ -17,3 +17,25 @@
 4. A new ticket that gets a deleted ticket's inode number is never taken for the old one.
 5. Every ticket that was chased is in the account.
 6. The source is never changed, and nothing that exists is overwritten.
+
+## Other rules
+- The source has to be on ext2, ext3, ext4, XFS, Btrfs, ZFS, F2FS, bcachefs, tmpfs or an overlay.
+  Anything else is refused, since moves on a network share can go unreported. On an overlay, moving
+  a file of a lower layer makes a new file, which is copied afresh.
+- Something else that's mounted inside the source isn't entered, and makes the copy incomplete. So
+  does a folder whose path is too long for Linux, at about 4,000 bytes.
+- A destination inside the source is refused. The run fails if the source itself is moved or
+  removed, or if there aren't enough watches. A run that fails removes the destination that it made.
+- The destination is private to its owner (mode 700).
+- Modes, modification times, symbolic links and hard links are kept, and owners too when root runs
+  it. For anyone else the set-ID bits are dropped. Extended attributes, ACLs and holes aren't kept,
+  and a folder's time is as it was at its last visit.
+- Pipes, sockets and devices are left out and listed, and the copy can still be complete.
+- A file that's edited during the run is copied again, for up to ten more rounds. If it's still
+  being edited then, the copy has its last whole reading, and the account says so. If it changed
+  during every reading, with pauses of about 10 s in all, the copy is incomplete.
+- An edit that Linux doesn't report, as through a memory map, may be missing from the copy. So may
+  one that keeps the file's size and time, if its notification is lost or the file moves just then.
+- The account counts only the moves that were noticed. A ticket that moves with its queue isn't
+  listed, though the queue is.
+- `--give-up-after` limits the chase, and not the arranging and syncing that follow it.
