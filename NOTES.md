@@ -15,7 +15,7 @@
 2. No ticket is in the copy twice, and each is in a queue where it really was.
 3. Moving a ticket never makes its contents be copied again.
 4. A new ticket that gets a deleted ticket's inode number is never taken for the old one.
-5. Every ticket that was chased is in the account.
+5. Every ticket that was chased is in the account, and never with more moves than it made.
 6. The source is never changed, and nothing that exists is overwritten.
 
 ## Other rules
@@ -36,6 +36,7 @@
   during every reading, with pauses of about 10 s in all, the copy is incomplete.
 - An edit that Linux doesn't report, as through a memory map, may be missing from the copy. So may
   one that keeps the file's size and time, if its notification is lost or the file moves just then.
-- The account counts only the moves that were noticed. A ticket that moves with its queue isn't
-  listed, though the queue is.
+- The account counts only the moves that were noticed, and that are sure to be the ticket's own. So
+  several quick moves may count as one, as they do before the ticket is first seen, or when a move
+  back could be half of a swap. A ticket that moves with its queue isn't listed, though the queue is.
 - `--give-up-after` limits the chase, and not the arranging and syncing that follow it.

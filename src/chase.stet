@@ -234,9 +234,9 @@ fn Chase.hear(edit self, notice: Notice) {
     :lost => @written.clear()
   }
 
+  mover = if notice is :moved(from, _) { @chart.known.get(from)?.identity() } else { none }
   @chart.apply(notice)
-  followed = if notice is :moved(_, to) { @chart.known.get(to)?.identity() } else { none }
-  @history.hear(notice, followed)
+  @history.hear(notice, mover)
 }
 
 fn unreadable(reason: FsError) -> Entry { :unreadable("{reason.error()}") }

@@ -46,7 +46,8 @@ fn really_there(tree: BusyTree, paths: Map<Text, Int>) -> Map<Text, Entry> {
 
 // The chart has to be the tree as it stood at the end, or before a rename that's still under way,
 // and a file that nobody wrote to has to have been copied just once. Whatever jumped into a folder
-// that had been passed has to be accounted for, and nothing that stayed where it was.
+// that had been passed has to be accounted for, with no more moves than it made, and nothing that
+// stayed where it was.
 fn expect_exact(edit tree: BusyTree) {
   (chart, inventory, history) = chased(edit tree)
   found = charted(chart)
@@ -58,6 +59,7 @@ fn expect_exact(edit tree: BusyTree) {
   for serial, node in tree.nodes {
     if node.writes == 0 { expect node.reads <= 1 }
     if node.moves == 0 { expect not accounted_for.has(node.id) }
+    if accounted_for.has(node.id) { expect history.trails[node.id].moves <= node.moves }
     if heard_all and node.jumped_behind and found.any((_, entry) => entry.identity() == node.id) {
       expect accounted_for.has(node.id)
     }

@@ -5,67 +5,79 @@ import ./plan { Plan }
 
 pub data Trail {
   first: Place,               // the earliest place that's known
-  moves: Int = 0,             // only those that were noticed
+  moves: Int = 0,             // only those that were noticed, and are sure to be its own
   came_unseen: Bool = false,  // it had moved to `first` from a place that wasn't seen
+}
+
+// What the notices say has come to a place, until a look tells what's there. Notices name places
+// and not entries, and they can mislead in two ways:
+// - A swap is reported as a move and a move back, which may come in pieces or with others between.
+// - Linux drops an event that repeats the one before, so what arrived may have been replaced.
+data Lead {
+  mover: Identity? = none,  // the entry that set out, if it had been seen there
+  first: Place? = none,     // or else, where an unknown one set out from
+  moves: Int = 1,           // those that aren't in its trail yet
+  // Where its last move began. It's none if that wasn't seen, or if it may have left again.
+  came_from: Place? = none,
 }
 
 pub type History {
   pub readonly trails: Map<Identity, Trail> = Map(),
   pub readonly folders: Set<Identity> = Set(),
   pub readonly rescans: Int = 0,
-  // The moves that brought something to a place, until a look tells what it is. A trail outlasts
-  // a departure, since in a swap that's reported after the arrival.
-  unclaimed: Map<Place, Trail> = Map(),
-  // Where each followed folder went. If something else turns up there, Linux dropped the event of
-  // its arrival as a repeat.
-  expected: Map<Place, Identity> = Map(),
-  last_notice: Notice? = none,
+  // A lead outlasts a departure, since in a swap that's reported after the arrival.
+  leads: Map<Place, Lead> = Map(),
 }
 
 pub fn History.new() -> History { History {} }
 
-// `followed` is the folder that moved, if the chart could tell without a look.
-pub fn History.hear(edit self, notice: Notice, followed: Identity?) {
+// For a move, `mover` is the entry that the chart had at its start.
+pub fn History.hear(edit self, notice: Notice, mover: Identity?) {
   match notice {
-    :moved(from, to) if followed is some(folder) => {
-      @trails[folder].moves += 1
-      @expected.swap_remove(from)
-      @expected[to] = folder
+    :moved(from, to) if mover is some(id) => {
+      @trails[id].moves += 1
+      @leads.swap_remove(from)
+      @leads[to] = Lead { mover, moves: 0, came_from: from }
     }
-    :moved(from, to) => {
-      // A move straight back may be the second half of a swap, which moves another entry.
-      may_be_swap = @last_notice == :moved(to, from)
-      earlier = if may_be_swap { none } else { copy @unclaimed.get(from) }
-      trail = earlier else Trail { first: from }
-      @unclaimed[to] = Trail { ..trail, moves: trail.moves + 1 }
+    :moved(from, to) => @leads[to] = @lead_after_move(from, to)
+    :arrived(to) => @leads[to] = Lead {}
+    :created(place) => { @leads.swap_remove(place) }
+    :changed(place) => if edit @leads.get(place) is some(lead) {
+      (lead.first, lead.came_from) = (none, none)
     }
-    :arrived(to) => @unclaimed[to] = unseen_arrival(to)
-    :created(place) => {
-      @unclaimed.swap_remove(place)
-      @expected.swap_remove(place)
-    }
-    :changed(_) | :written(_) => {}
+    :written(_) => {}
     :lost => {
-      @unclaimed.clear()
-      @expected.clear()
+      @leads.clear()
       @rescans += 1
     }
   }
+}
 
-  @last_notice = notice
+// A move carries on the one that ended where it begins, unless the two could be a swap.
+fn History.lead_after_move(self, from: Place, to: Place) -> Lead {
+  if @leads.get(from) is some(earlier) and earlier.came_from is some(origin) and origin != to {
+    return Lead { ..earlier, moves: earlier.moves + 1, came_from: from }
+  }
+
+  Lead { first: from, came_from: from }
 }
 
 // Takes the result of a look that the chart has accepted.
 pub fn History.see(edit self, place: Place, found: Entry?) {
-  (noticed, expected) = (@unclaimed.swap_remove(place), @expected.swap_remove(place))
+  lead = @leads.swap_remove(place)
   id = found?.identity() else return
-  is_unexpected = expected is some(folder) and folder != id
-  trail = noticed else if is_unexpected { unseen_arrival(place) } else { Trail { first: place } }
+  trail = trail_of(id, place, lead)
   if found is some(:folder(_)) { @folders.add(id) }
   if edit @trails.get(id) is some(known) { known.moves += trail.moves } else { @trails[id] = trail }
 }
 
-fn unseen_arrival(place: Place) -> Trail { Trail { first: place, moves: 1, came_unseen: true } }
+// Only the entry that set out is sure to have made all of a lead's moves. Any other made the last.
+fn trail_of(id: Identity, place: Place, lead: Lead?) -> Trail {
+  some(Lead { mover, first, moves, .. }) = lead else return Trail { first: place }
+  if mover == id { return Trail { first: place, moves } }
+  if mover is none and first is some(origin) { return Trail { first: origin, moves: 1 } }
+  Trail { first: place, moves: 1, came_unseen: true }
+}
 
 // Each folder on the way has the name that it started with.
 pub fn History.first_path(self, id: Identity) -> Text {

@@ -1,0 +1,71 @@
+import ./samples { at, id }
+
+const new = at(1, "t")
+const open = at(2, "t")
+const done = at(3, "t")
+const elsewhere = at(4, "t")
+
+// The tickets 7 and 8 have been seen in new and in open.
+fn two_tickets() -> History {
+  var history = History()
+  history.see(new, :folder(id(7)))
+  history.see(open, :folder(id(8)))
+  history
+}
+
+// Only the first notice is about a place that the chart knew.
+fn History.hear_all(edit self, notices: [Notice], first_mover: Identity? = none) {
+  for index, notice in notices {
+    @hear(notice, if index == 0 { first_mover } else { none })
+  }
+}
+
+fn History.trail_at(edit self, place: Place, ticket: Int) -> Trail {
+  @see(place, :folder(id(ticket)))
+  @trails[id(ticket)]
+}
+
+test "a swap is one move for each ticket, however it's reported" {
+  (there, back) = (Notice.moved(new, open), Notice.moved(open, new))
+  notices: List<Notice> = match each(0..4) {
+    0 => [there, back]
+    1 => [there, :written(elsewhere), back]
+    2 => [:changed(new), :arrived(open), back]
+    else => [there, :changed(open), :arrived(new)]
+  }
+
+  var history = two_tickets()
+  history.hear_all(notices, id(7))
+  expect history.trail_at(open, 7) == Trail { first: new, moves: 1 }
+  expect history.trail_at(new, 8) == Trail { first: open, moves: 1 }
+}
+
+test "a ticket that had been seen gets each move that it makes before the next look" {
+  var history = two_tickets()
+  history.hear_all([:moved(new, elsewhere), :moved(elsewhere, done)], id(7))
+  expect history.trail_at(done, 7) == Trail { first: new, moves: 2 }
+}
+
+test "a ticket that hadn't been seen is traced to its start, but only its last move is sure" {
+  var history = History()
+  history.hear_all([:moved(new, elsewhere), :moved(elsewhere, done)])
+  expect history.trail_at(done, 7) == Trail { first: new, moves: 1 }
+}
+
+test "what replaces a ticket unannounced doesn't get that ticket's trail" {
+  var history = two_tickets()
+  history.hear_all([:moved(new, elsewhere), :moved(elsewhere, done)], id(7))
+  expect history.trail_at(done, 9) == Trail { first: done, moves: 1, came_unseen: true }
+}
+
+test "nor does what's swapped in from outside, when only the other's departure is reported" {
+  var history = History()
+  history.hear_all([:moved(new, done), :changed(done)])
+  expect history.trail_at(done, 9) == Trail { first: done, moves: 1, came_unseen: true }
+}
+
+test "a known ticket's move counts once, whatever comes before the next look" {
+  var history = two_tickets()
+  history.hear_all([:moved(new, done), each(Notice.changed(done), :written(done), :lost)], id(7))
+  expect history.trail_at(done, 7) == Trail { first: new, moves: 1 }
+}
