@@ -1,10 +1,10 @@
 // A source for tests, in which agents act between any two calls. It's as awkward as Linux is: it
-// reuses inode numbers at once, shows a rename before it reports it, drops an event that repeats
-// the one before, and loses events when its queue is full.
+// reuses inode numbers at once, shows a rename before it reports it, lets other events into that
+// report, drops an event that repeats the one before, and loses events when its queue is full.
 import random
 import system { FileTime, FsError }
 import unix { Change, ChangeKind }
-import ./entries { Details, Identity }
+import ./entries { Details, Identity, Place }
 import ./source { Sighting, Source, Version }
 
 // Paths begin with "in", which is the source, or "out", which is elsewhere on its disk.
@@ -15,6 +15,7 @@ pub type Action =
   | make_file(Text)
   | remove(Text)
   | write(Text)
+  | touch(Text)  // changes only metadata
   | overflow
 
 pub data Node {
@@ -25,6 +26,9 @@ pub data Node {
   watched: Bool = false,
   listed: Bool = false,
   moves: Int = 0,
+  places: Set<Place>,  // everywhere that it has been
+  // It has replaced an entry that had just arrived, and Linux reports the two arrivals as one.
+  arrived_unannounced: Bool = false,
   jumped_behind: Bool = false,  // its last move was into a folder that had been listed
 }
 
@@ -156,7 +160,7 @@ fn BusyTree.random_action(edit self) -> Action {
   folders = paths.filter(path => @nodes[@paths[path]].is_folder)
   (one, other) = (paths[@rng.below(paths.size)], paths[@rng.below(paths.size)])
   place = "{folders[@rng.below(folders.size)]}/{["a", "b", "c"][@rng.below(3)]}"
-  match @rng.below(40) {
+  match @rng.below(42) {
     0 => :overflow
     1..=4 => :make_folder(place)
     5..=7 => :make_file(place)
@@ -164,13 +168,14 @@ fn BusyTree.random_action(edit self) -> Action {
     12..=16 => :swap(one, other)
     17..=19 => :move(one, other)
     20..=22 => :write(one)
+    23..=24 => :touch(one)
     else => :move(one, place)
   }
 }
 
 // An action that the system would refuse does nothing.
 fn BusyTree.act(edit self, action: Action) {
-  @report_rename(@unreported.size)
+  if not @can_interrupt_report(action) { @report_rename(@unreported.size) }
   match action {
     :move(from, to) => if @can_move(from, to) and @can_replace(from, to) { @rename([(from, to)]) }
     :swap(a, b) => if @can_move(a, b) and @can_move(b, a) { @rename([(a, b), (b, a)]) }
@@ -186,16 +191,29 @@ fn BusyTree.act(edit self, action: Action) {
       @nodes[serial].writes += 1
       @emit(@event(path, :written))
     }
+    :touch(path) => if path.has('/') and @paths.has(path) { @emit(@event(path, :metadata_changed)) }
     :overflow => @queue = [Change { id: -1, kind: :events_lost }]
   }
+}
+
+fn BusyTree.can_interrupt_report(self, action: Action) -> Bool {
+  :write(path) | :touch(path) = action else return false
+  @paths.get(path.cut_last('/').0) is some(folder) and not @locked.has(folder)
 }
 
 // Gives the new entry the lowest inode number that's free.
 fn BusyTree.add(edit self, path: Str, is_folder: Bool) {
   var inode = 1
   while @paths.any((_, serial) => @nodes[serial].id.inode == inode) { inode += 1 }
+  id = Identity { device: 1, inode, born: @nodes.size }
+  places = if path.has('/') { Set.of([@place_of(path)]) } else { Set<Place>() }
   @paths[path] = @nodes.size
-  @nodes.push(Node { id: Identity { device: 1, inode, born: @nodes.size }, is_folder })
+  @nodes.push(Node { id, is_folder, places })
+}
+
+pub fn BusyTree.place_of(self, path: Str) -> Place {
+  (parent, some(name)) = path.cut_last('/') else panic("only in and out have no place")
+  Place { folder: @nodes[@paths[parent]].id, name }
 }
 
 fn BusyTree.has_entries(self, path: Str) -> Bool {
@@ -220,6 +238,11 @@ fn BusyTree.rename(edit self, moves: [(Text, Text)]) {
     }
 
     @nodes[serial].moves += 1
+    @nodes[serial].places.add(@place_of(to))
+    if moves.size == 1 and @unreported.first() is some(event) and @is_repeat(event) {
+      @nodes[serial].arrived_unannounced = true
+    }
+
     @nodes[serial].jumped_behind = @nodes[@paths[to.cut_last('/').0]].listed
     if @nodes[serial].watched { @unreported.push(Change { id: serial, kind: :watch_ended }) }
   }
@@ -253,9 +276,13 @@ fn BusyTree.event(self, path: Str, kind: ChangeKind) -> Change? {
   Change { id: @paths[parent], kind, name: copy (try name).bytes }
 }
 
+fn BusyTree.is_repeat(self, change: Change) -> Bool {
+  @queue.last() is some(last) and Change { ..last, move_id: change.move_id } == change
+}
+
 fn BusyTree.emit(edit self, event: Change?) {
   change = event else return
-  if @queue.last() is some(last) and Change { ..last, move_id: change.move_id } == change { return }
+  if @is_repeat(change) { return }
   if @queue.size < queue_limit {
     @queue.push(change)
   } else if @queue.size == queue_limit {

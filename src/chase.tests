@@ -1,9 +1,11 @@
 import system { FakeDisk }
-import ./busy_tree { Action, BusyTree }
+import unix { FakeProcess }
+import ./account
+import ./busy_tree { Action, BusyTree, Node }
 import ./entries { path_below }
 import ./plan { Plan }
 
-with Fs, Disk, FileInfo, FileControl = FakeDisk.new()
+with Fs, Disk, FileInfo, FileControl = FakeDisk.new(), Process = FakeProcess.new()
 
 const tickets: List<Str> = [
   "a/", "a/t1/", "a/t1/note", "b/", "b/t2/", "b/t2/note", "b/t3/", "b/t3/files/",
@@ -44,33 +46,77 @@ fn really_there(tree: BusyTree, paths: Map<Text, Int>) -> Map<Text, Entry> {
   found
 }
 
-// The chart has to be the tree as it stood at the end, or before a rename that's still under way,
-// and a file that nobody wrote to has to have been copied just once. Whatever jumped into a folder
-// that had been passed has to be accounted for, with no more moves than it made, and nothing that
-// stayed where it was.
-fn expect_exact(edit tree: BusyTree) {
-  (chart, inventory, history) = chased(edit tree)
-  found = charted(chart)
-  plan = Plan(chart, inventory)
-  expect plan.is_complete()
-  expect Map.of(plan.items.values(), item => (item.path, item.entry)) == found
-  accounted_for = history.chased(plan)
-  heard_all = history.rescans == 0 and tree.paths_before_rename is none
-  for serial, node in tree.nodes {
-    if node.writes == 0 { expect node.reads <= 1 }
-    if node.moves == 0 { expect not accounted_for.has(node.id) }
-    if accounted_for.has(node.id) { expect history.trails[node.id].moves <= node.moves }
-    if heard_all and node.jumped_behind and found.any((_, entry) => entry.identity() == node.id) {
-      expect accounted_for.has(node.id)
-    }
-
-    if found.any((_, entry) => entry == :file(node.id)) {
-      expect copied_text(inventory, node.id) == tree.contents(serial)
+// Returns the paths that the account lists as chased, with the moves that it gives each.
+fn chased_in(account_text: Str) -> Map<Text, Int> {
+  var found = Map<Text, Int>()
+  section = account_text.cut_text("\nChased:\n").1 else return found
+  for line in section.cut_text("\n\n").0.lines() {
+    (_, some(end)) = line.cut_text(` -> "`) else panic("a line has an arrow")
+    (path, some(how)) = end.cut_text(`", `) else panic("a line says how it was found")
+    expect not found.has(path)
+    found[path] = if how == "found by its identity" {
+      0
+    } else {
+      how.cut(' ').0.to_int() else panic("a line has a count")
     }
   }
 
-  if tree.paths_before_rename is some(before) and found == really_there(tree, before) { return }
-  expect found == really_there(tree, tree.paths)
+  found
+}
+
+// Whatever jumped into a folder that had been passed has to be in the account, and nothing that
+// stayed where it was. Nothing may be given a move that it didn't make, or a start where it wasn't.
+fn expect_true_account(tree: BusyTree, copied: Map<Text, Node>, history: History, text: Str) {
+  listed = chased_in(text)
+  expect listed.all((path, _) => copied.has(path))
+  heard_all = history.rescans == 0 and tree.paths_before_rename is none
+  for path, node in copied {
+    if heard_all and node.jumped_behind { expect listed.has(path) }
+    if listed.get(path) is some(moves) { expect node.moves > 0 and moves <= node.moves }
+    if not node.arrived_unannounced { expect node.places.has(history.trails[node.id].first) }
+  }
+}
+
+// Returns every path in the copy on the disk, with the contents of those that are files.
+fn delivered() -> Map<Text, Text?> {
+  folder = io.Folder.open_to_read("backup/copy")
+  Map.of(io.walk("backup/copy", _ => true), entry => {
+    (entry.name, if entry.stat.kind is :file { some(folder.read_text(entry.name)) } else { none })
+  })
+}
+
+// The chart and the copy have to be the tree as it stood at the end, or before a rename that's
+// still under way, and a file that nobody wrote to has to have been copied just once.
+fn expect_exact(edit tree: BusyTree) {
+  workshop = Workshop.create("backup")
+  var chase = Chase(tree.top(), workshop, buffer_size: 3)
+  chase.run(edit tree)
+  found = charted(chase.chart)
+  paths = if tree.paths_before_rename is some(before) and found == really_there(tree, before) {
+    before
+  } else {
+    tree.paths
+  }
+
+  expect found == really_there(tree, paths)
+  expect tree.nodes.all(node => node.writes > 0 or node.reads <= 1)
+
+  plan = Plan(chase.chart, chase.inventory)
+  expect plan.is_complete()
+  expect Map.of(plan.items.values(), item => (item.path, item.entry)) == found
+  report = account.describe(plan, chase.inventory, chase.history)
+  workshop.arrange(plan, chase.inventory, tree.top())
+  workshop.deliver(plan, report.full_text)
+
+  var copied = Map<Text, Node>(), contents = Map<Text, Text?>()
+  for path, _ in found {
+    serial = paths["in/{path}"]
+    copied[path] = tree.nodes[serial]
+    contents[path] = if tree.nodes[serial].is_folder { none } else { some(tree.contents(serial)) }
+  }
+
+  expect delivered() == contents
+  expect_true_account(tree, copied, chase.history, io.read_text("backup/account.txt"))
 }
 
 test "a quiet tree is charted" {
@@ -151,6 +197,13 @@ test "whatever the agents do, the chart ends as the tree really stood" {
   seed = each(0..3000)
   var tree = BusyTree(tickets, seed)
   tree.random_actions = seed % 150
+  expect_exact(edit tree)
+}
+
+// With `stet test --for`, this one goes on to new runs.
+test "the same holds of runs that are drawn afresh" (seed: u32, actions: u8) {
+  var tree = BusyTree(tickets, seed)
+  tree.random_actions = actions
   expect_exact(edit tree)
 }
 
