@@ -6,19 +6,21 @@ import ./workshop { Workshop }
 
 with Fs, Disk, FileInfo, FileControl = FakeDisk.new()
 
-// The actions come together, when everything has been seen but the last ticket's file.
-fn account_after(actions: [Action]) -> Text {
+// The actions come together, when everything has been seen but the last ticket's file. The later
+// ones come at the same point of a rescan.
+fn account_after(actions: [Action], later: [Action] = []) -> Text {
   var tree = BusyTree(["done/", "new/", "new/t1/", "new/t1/note", "new/t2/", "new/t2/note"])
   for action in actions { tree.script.push((36, action)) }
   tree.script.push((36, :remove("in/nothing")))  // Any action ends a rename that's under way.
+  for action in later { tree.script.push((64, action)) }
   workshop = Workshop.create("backup")
   var chase = Chase(tree.top(), workshop)
   chase.run(edit tree)
   describe(Plan(chase.chart, chase.inventory), chase.inventory, chase.history).full_text
 }
 
-fn sections_after(actions: [Action]) -> List<Text> {
-  account_after(actions).lines()[4..].map(line => Text(line))
+fn sections_after(actions: [Action], later: [Action] = []) -> List<Text> {
+  account_after(actions, later).lines()[4..].map(line => Text(line))
 }
 
 test "a quiet copy has only a summary" {
@@ -53,6 +55,12 @@ test "a swap chases both tickets" {
 test "a move whose notification was lost is listed too" {
   expect sections_after([:move("in/new/t1", "in/done/t1"), :overflow])
     == ["Chased:", `  folder "new/t1" -> "done/t1", found by its identity`]
+}
+
+test "so is a ticket that's found elsewhere and then back, with both notifications lost" {
+  away: List<Action> = [:move("in/new/t1", "in/done/t1"), :overflow]
+  expect sections_after(away, later: [:move("in/done/t1", "in/new/t1"), :overflow])
+    == ["Chased:", `  folder "new/t1" -> "new/t1", found by its identity`]
 }
 
 test "an arrival from outside has no known origin" {

@@ -7,7 +7,10 @@ pub data Trail {
   first: Place,               // the earliest place that's known
   moves: Int = 0,             // only those that were noticed, and are sure to be its own
   came_unseen: Bool = false,  // it had moved to `first` from a place that wasn't seen
+  has_strayed: Bool = false,  // it's a folder, and has been seen at a place other than `first`
 }
+
+fn Trail.has_moved(self) -> Bool { @moves > 0 or @has_strayed }
 
 // What the notices say has come to a place, until a look tells what's there. Notices name places
 // and not entries, and they can mislead in two ways:
@@ -68,7 +71,14 @@ pub fn History.see(edit self, place: Place, found: Entry?) {
   id = found?.identity() else return
   trail = trail_of(id, place, lead)
   if found is some(:folder(_)) { @folders.add(id) }
-  if edit @trails.get(id) is some(known) { known.moves += trail.moves } else { @trails[id] = trail }
+  if edit @trails.get(id) is some(known) {
+    known.moves += trail.moves
+
+    // A file at another place may only be a hard link.
+    if found is some(:folder(_)) and place != known.first { known.has_strayed = true }
+  } else {
+    @trails[id] = trail
+  }
 }
 
 // Only the entry that set out is sure to have made all of a lead's moves. Any other made the last.
@@ -88,10 +98,12 @@ pub fn History.first_path(self, id: Identity) -> Text {
 // Returns the entries in the copy that were chased, with their paths there. A file has several if
 // it has hard links.
 pub fn History.chased(self, plan: Plan) -> Map<Identity, List<Text>> {
-  // An entry is accounted for if a move was noticed, or if it's no longer where it was first seen.
+  // An entry is accounted for if it's known to have moved, or isn't where it was first seen.
   claim every _, item in plan.items {
     if item.entry.identity() is some(id) and @trails.get(id) is some(trail) {
-      if trail.moves > 0 or plan.items.get(trail.first)?.entry != item.entry { result.has(id) }
+      if trail.moves > 0 or trail.has_strayed or plan.items.get(trail.first)?.entry != item.entry {
+        result.has(id)
+      }
     }
   }
 
@@ -99,7 +111,7 @@ pub fn History.chased(self, plan: Plan) -> Map<Identity, List<Text>> {
   for _, item in plan.items {
     id = item.entry.identity() else continue
     trail = @trails[id]
-    if trail.moves > 0 or plan.items.get(trail.first)?.entry != item.entry {
+    if trail.has_moved() or plan.items.get(trail.first)?.entry != item.entry {
       found.get_or_insert(id, []).push(item.path)
     }
   }
@@ -112,7 +124,7 @@ pub fn History.chased(self, plan: Plan) -> Map<Identity, List<Text>> {
 pub fn History.gone(self, plan: Plan) -> List<Identity> {
   present = Set.of(plan.items.filter_map((_, item) => item.entry.identity()))
   @trails.filter_map((id, trail) => {
-    is_notable = trail.moves > 0 or (@folders.has(id) and plan.folders.has(trail.first.folder))
+    is_notable = trail.has_moved() or (@folders.has(id) and plan.folders.has(trail.first.folder))
     if is_notable and not present.has(id) { id } else { none }
   })
 }

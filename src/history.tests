@@ -20,9 +20,11 @@ fn History.hear_all(edit self, notices: [Notice], first_mover: Identity? = none)
   }
 }
 
-fn History.trail_at(edit self, place: Place, ticket: Int) -> Trail {
+// Finds the ticket at the place. Returns its start, unless that wasn't seen, and its moves.
+fn History.trail_at(edit self, place: Place, ticket: Int) -> (Place?, Int) {
   @see(place, :folder(id(ticket)))
-  @trails[id(ticket)]
+  trail = @trails[id(ticket)]
+  (if trail.came_unseen { none } else { some(trail.first) }, trail.moves)
 }
 
 test "a swap is one move for each ticket, however it's reported" {
@@ -36,36 +38,42 @@ test "a swap is one move for each ticket, however it's reported" {
 
   var history = two_tickets()
   history.hear_all(notices, id(7))
-  expect history.trail_at(open, 7) == Trail { first: new, moves: 1 }
-  expect history.trail_at(new, 8) == Trail { first: open, moves: 1 }
+  expect history.trail_at(open, 7) == (new, 1)
+  expect history.trail_at(new, 8) == (open, 1)
 }
 
 test "a ticket that had been seen gets each move that it makes before the next look" {
   var history = two_tickets()
   history.hear_all([:moved(new, elsewhere), :moved(elsewhere, done)], id(7))
-  expect history.trail_at(done, 7) == Trail { first: new, moves: 2 }
+  expect history.trail_at(done, 7) == (new, 2)
 }
 
 test "a ticket that hadn't been seen is traced to its start, but only its last move is sure" {
   var history = History()
   history.hear_all([:moved(new, elsewhere), :moved(elsewhere, done)])
-  expect history.trail_at(done, 7) == Trail { first: new, moves: 1 }
+  expect history.trail_at(done, 7) == (new, 1)
 }
 
 test "what replaces a ticket unannounced doesn't get that ticket's trail" {
   var history = two_tickets()
   history.hear_all([:moved(new, elsewhere), :moved(elsewhere, done)], id(7))
-  expect history.trail_at(done, 9) == Trail { first: done, moves: 1, came_unseen: true }
+  expect history.trail_at(done, 9) == (none, 1)
 }
 
 test "nor does what's swapped in from outside, when only the other's departure is reported" {
   var history = History()
   history.hear_all([:moved(new, done), :changed(done)])
-  expect history.trail_at(done, 9) == Trail { first: done, moves: 1, came_unseen: true }
+  expect history.trail_at(done, 9) == (none, 1)
 }
 
 test "a known ticket's move counts once, whatever comes before the next look" {
   var history = two_tickets()
   history.hear_all([:moved(new, done), each(Notice.changed(done), :written(done), :lost)], id(7))
-  expect history.trail_at(done, 7) == Trail { first: new, moves: 1 }
+  expect history.trail_at(done, 7) == (new, 1)
+}
+
+test "a file's second name isn't taken for a move" {
+  var history = History()
+  for place in [new, done] { history.see(place, :file(id(7))) }
+  expect history.trails[id(7)] == Trail { first: new }
 }
