@@ -1,5 +1,5 @@
 import system { Disks, FakeDisk }
-import unix { FakeProcess, FakeWatch }
+import unix { FakeProcess, FakeWatch, FileIdentity }
 
 with Fs, Disk, Disks, FileInfo, FileControl = FakeDisk.new(),
   Watch = FakeWatch.new(),
@@ -79,4 +79,107 @@ test "entries that can't be told apart by birth stay open, and running out of ro
   _ = tree.look("new")
   expect Fs.open_count() == open_before + 3  // the note, new and the entered folder
   expect tree.look("done") fails error.Error { .. }
+}
+
+// Adds what Linux tells and the fake disk doesn't, which is an entry's mount and time of birth.
+shared type Births { by_inode: Map<Int, Int> = Map(), bind_mounted: Set<Int> = Set() }
+
+Births is FileInfo {
+  fn id_of(self, handle: OpenFile) -> FileInfo.id_of {
+    :ok(metadata) = FileInfo.stat_of(handle) else return :failed(:other)
+    :ok(FileIdentity {
+      mount: if @bind_mounted.has(metadata.inode) { 2 } else { 1 },
+      created: @by_inode.get(metadata.inode) else long_ago,
+    })
+  }
+
+  forward stat,
+    stat_of,
+    open_parent,
+    read_folder,
+    read_names,
+    read_link_in,
+    disk_space,
+    get_attribute,
+    read_attributes,
+    check_access,
+    has_writer_in,
+    real_path_of,
+    take_cause,
+    forget_causes,
+    are_new_files_private
+}
+
+const long_ago = 1_000_000_000
+
+fn open_sample_on_ext4() -> LinuxSource {
+  Fs.files["/proc/self/mountinfo"] = copy "1 0 8:1 / / rw - ext4 /dev/sda1 rw\n".bytes
+  open_sample()
+}
+
+fn inode_of(path: Str) -> Int {
+  (file_details.metadata_in(io.Folder.open_to_read("top"), path) else panic("it exists")).inode
+}
+
+// Returns the identity of a folder or a file in the entered folder.
+fn LinuxSource.identity_at(edit self, name: Str) -> Identity {
+  match @look(name) {
+    :folder(id, _) | :file(id, _, _) => id
+    :other(_) | :nothing => panic("it's a folder or a file")
+  }
+}
+
+// To the program, an inode with another birth time is just what a reused one looks like.
+test "a new folder or file with an old one's inode number has another identity"
+    with FileInfo = Births {} {
+  var tree = open_sample_on_ext4()
+  (folder, name) = each(("new", "a"), ("new/a", "note"))
+  inode = inode_of("{folder}/{name}")
+  _ = tree.enter(folder)
+  before = tree.identity_at(name)
+  expect (before.inode, before.born) == (inode, long_ago) and tree.identity_at(name) == before
+
+  FileInfo.by_inode[inode] = long_ago + 1
+  expect tree.identity_at(name) == Identity { ..before, born: long_ago + 1 }
+}
+
+test "a folder that's entered has the identity that a look gives it" with FileInfo = Births {} {
+  var tree = open_sample_on_ext4()
+  FileInfo.by_inode[inode_of("new")] = long_ago + 1
+  expect tree.enter("").0 == tree.top()
+  expect tree.identity_at("new") == tree.enter("new").0
+}
+
+test "a folder or file stays open after its look just if it's young" with FileInfo = Births {} {
+  var tree = open_sample_on_ext4()
+  (age, stays_open) = each((-60, true), (0, true), (999, true), (1001, false))
+  born = Process.read_clock(:wall) - age * 1_000_000
+  (folder, name) = each(("new", "a"), ("new/a", "note"))
+  FileInfo.by_inode[inode_of("{folder}/{name}")] = born
+  _ = tree.enter(folder)
+  open_before = Fs.open_count()
+  _ = tree.identity_at(name)
+  expect tree.look("missing") == :nothing
+  expect Fs.open_count() == open_before + if stays_open { 1 } else { 0 }
+}
+
+test "with no room for more, young entries are closed only after they've aged"
+    with FileInfo = Births {} {
+  var tree = open_sample_on_ext4()
+  tree.max_pins = 2
+  born = Process.read_clock(:wall)
+  for inode in [inode_of("new"), inode_of("done")] { FileInfo.by_inode[inode] = born }
+  _ = tree.enter("")
+  open_before = Fs.open_count()
+  for name in ["new", "done"] { _ = tree.identity_at(name) }
+  expect Fs.open_count() == open_before
+  expect Process.read_clock(:wall) > born + 1_000_000_000
+}
+
+test "a folder or file on another mount isn't copied" with FileInfo = Births {} {
+  var tree = open_sample_on_ext4()
+  (folder, name) = each(("new", "a"), ("new/a", "note"))
+  FileInfo.bind_mounted.add(inode_of("{folder}/{name}"))
+  _ = tree.enter(folder)
+  expect tree.look(name) == :other(:unreadable("something else is mounted here"))
 }

@@ -185,3 +185,5 @@ if __name__ == "__main__":
     ticket_count = int(sys.argv[1]) if len(sys.argv) > 1 else 3000
     agents_that_never_stop(ticket_count)
     lost_notifications_and_a_reused_inode(ticket_count)
+    # A new folder tends to get the old one's inode only while there's much room around that.
+    lost_notifications_and_a_reused_inode(len(QUEUES))
