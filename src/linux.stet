@@ -74,6 +74,10 @@ pub LinuxSource is Source {
   fn top(self) -> Identity { @top_id }
 
   fn watch(edit self, path: Str) -> Int {
+    claim if succeeds {
+      after Watch.add(_, _) returned _ { LinuxSource.check_in_place returned _ }
+    }
+
     full_path = if path.is_empty() { @path } else { @path.inside(path) else fail FsError.invalid }
     number = add_watch(@watcher, full_path) catch FsError(reason) {
       @check_in_place()
@@ -118,6 +122,31 @@ pub LinuxSource is Source {
   fn version(edit self) -> Version { version_of(metadata_of(@open_file())) }
 
   fn catch_up(edit self) -> List<Change> {
+    // First it waits for the entered folder's lock, then it moves the marker, and then it reads.
+    claim before io.Folder.rename(_, _, _, _, _) {
+      (old @entered) is none or last FileInfo.read_names returned :ok(_) | :failed(:missing)
+    }
+
+    claim before Watch.read(_) { io.Folder.rename returned _ }
+
+    // It goes on until that move is reported, or events are lost.
+    claim if succeeds {
+      last Marker.advance returned name
+        and last Watch.read returned :ok(batch)
+        and batch.any(
+          change => change.kind is :events_lost
+            or (change.id == @marker.watch and change.name == name.bytes)
+        )
+    }
+
+    // Every event that it reads is passed on, but for the marker's.
+    claim if succeeds {
+      every Watch.read(_) returned answer {
+        answer is :ok(batch)
+          and every change in batch { change.id == @marker.watch or result.has(change) }
+      }
+    }
+
     if @entered is some(folder) { wait_for_changes_under_way(folder) }
     marker_name = @marker.advance()
     var changes = List<Change>(), is_done = false

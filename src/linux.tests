@@ -81,6 +81,85 @@ test "entries that can't be told apart by birth stay open, and running out of ro
   expect tree.look("done") fails error.Error { .. }
 }
 
+// Gives one event for each read, as Linux gives only as many as fit.
+type Trickle { waiting: List<Change> = [] }
+
+Trickle is Watch {
+  fn read(edit self, watcher: Watcher) -> Watch.read {
+    if @waiting.is_empty() {
+      :ok(batch) = Watch.read(watcher) else return :failed(:other)
+      @waiting = batch
+    }
+
+    :ok([@waiting.remove(0)])
+  }
+
+  forward open, add, add_tree, remove, close
+}
+
+fn names_in(changes: [Change]) -> List<Text> {
+  changes.map(change => "{change.kind} {change.name.utf8_lossy()}")
+}
+
+test "catching up reads on until all that has happened is reported" with Watch = Trickle {} {
+  var tree = open_sample()
+  _ = (tree.watch("new"), tree.watch("done"))
+  for (from, to) in [("new/a", "done/b"), ("done/b", "new/c")] {
+    io.Folder.open_to_edit("top").rename(from, to)
+    expect names_in(tree.catch_up())
+      == ["moved_away {from.last_bytes(1)}", "moved_here {to.last_bytes(1)}"]
+  }
+}
+
+test "catching up ends if the marker's event is lost, and isn't fooled if it comes late"
+    with Watch = Trickle {} {
+  var tree = open_sample()
+  _ = tree.watch("new")
+  Watch.waiting = [Change { id: -1, kind: :events_lost }]
+  expect names_in(tree.catch_up()) == ["events_lost "]
+
+  io.rename("top/new/a", "top/new/b")
+  expect names_in(tree.catch_up()) == ["moved_away a", "moved_here b"]
+}
+
+// Stands in for the lock on top/new. Reading a folder's names waits for a rename there to end.
+type RenameUnderWay { new: io.Folder }
+
+RenameUnderWay is FileInfo {
+  fn read_names(self, folder: OpenFile, start: Bool) -> FileInfo.read_names {
+    if FileInfo.real_path_of(folder) is :ok(path) and path.ends_with("top/new") {
+      _ = FileControl.rename_new_in(@new.handle, "a", @new.handle, "b")
+    }
+
+    FileInfo.read_names(folder, start)
+  }
+
+  forward stat,
+    stat_of,
+    id_of,
+    open_parent,
+    read_folder,
+    read_link_in,
+    disk_space,
+    get_attribute,
+    read_attributes,
+    check_access,
+    has_writer_in,
+    real_path_of,
+    take_cause,
+    forget_causes,
+    are_new_files_private
+}
+
+test "catching up waits for a rename that's under way in the entered folder"
+    with Watch = Trickle {} {
+  var tree = open_sample()
+  _ = (tree.watch("new"), tree.enter("new"))
+  with FileInfo = RenameUnderWay { new: io.Folder.open_to_edit("top/new") } {
+    expect names_in(tree.catch_up()) == ["moved_away a", "moved_here b"]
+  }
+}
+
 // Adds what Linux tells and the fake disk doesn't, which is an entry's mount and time of birth.
 shared type Births { by_inode: Map<Int, Int> = Map(), bind_mounted: Set<Int> = Set() }
 
