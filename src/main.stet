@@ -24,12 +24,23 @@ Options is cli.Cli {
 }
 
 fn main() -> u8 {
+  claim every run(_) returned is_complete {
+    result == if is_complete { 0 } else { 1 }
+  }
+
+  claim if run failed _ { result == 2 }
+
   options = cli.read<Options>("ticket-copy") catch e { return cli.report(e) }
   is_complete = run(options) catch e { return report_failure("{e}") }
   if is_complete { 0 } else { 1 }
 }
 
 fn run(options: Options) -> Bool {
+  // It returns true just if what it delivered is complete.
+  claim if succeeds {
+    any Workshop.deliver(_, plan, _) returned _ { result == plan.is_complete() }
+  }
+
   (source_path, destination) = (options.source.path(), options.destination.path())
   if would_be_inside(destination, source_path) {
     fail error.other("the destination can't be inside the source")
@@ -57,6 +68,12 @@ fn would_be_inside(destination: Path, source_path: Path) -> Bool {
 }
 
 fn copy_tree(options: Options, workshop: Workshop) -> Bool {
+  // Nothing is delivered unless the source was still in place when the chase had ended.
+  claim before Workshop.deliver(_, _, _) {
+    Chase.run returned _
+      and after Chase.run(_, _) returned _ { LinuxSource.check_in_place returned _ }
+  }
+
   var tree = LinuxSource.open(options.source.path(), marker_path(options.destination.path()))
   var chase = Chase(tree.top(), workshop, options.give_up_after else forever)
   chase.run(edit tree)

@@ -52,6 +52,38 @@ test "a ticket that moves before any one of the program's file operations is cop
   })
 }
 
+test "the run fails if the source itself is replaced or removed during the chase" with scenarios {
+  with_tickets(() => {
+    before = contents_of("in")
+    is_removed = each(false, true)
+    operation = each(1..=500)
+    (result, was_chasing) = sim.pause_at_file_operation(
+      operation,
+      1m,
+      () => run_command("in out"),
+      _ => main_host().run_function(() => {
+        if is_removed { io.remove_tree("in") } else { io.rename("in", "elsewhere") }
+        io.make_folders("in")
+
+        // The chase has begun, and has yet to copy the last note.
+        io.exists("out/work/marker")
+          and not io.exists("out/incomplete")
+          and io.list_names("out/work/marker").size == 1
+          and io.list_names("out/work/pieces").size < 3
+      }),
+    )
+
+    if operation == 100 { expect was_chasing == true }
+    if operation == 500 { expect was_chasing is none }  // So no operation was left out.
+    if was_chasing == true or result.exit_code != 0 {
+      expect result.exit_code == 2 and not names_in(".").has("out")
+    } else {
+      // It came before the source was opened, or after it had all been read.
+      expect [contents_of("in"), before].has(contents_of("out/copy"))
+    }
+  })
+}
+
 test "a file that can't be read makes the copy incomplete" with scenarios {
   with_tickets(() => {
     main_host().run_function(() => file_details.chmod("in/new/t2/note", 0))
