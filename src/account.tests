@@ -2,7 +2,7 @@ import system { FakeDisk }
 import ./busy_tree { Action, BusyTree }
 import ./chase { Chase }
 import ./source { Source }
-import ./workshop { Workshop }
+import ./workshop { Workshop, reserve }
 
 with Fs, Disk, FileInfo, FileControl = FakeDisk.new()
 
@@ -13,7 +13,8 @@ fn account_after(actions: [Action], later: [Action] = []) -> Text {
   for action in actions { tree.script.push((36, action)) }
   tree.script.push((36, :remove("in/nothing")))  // Any action ends a rename that's under way.
   for action in later { tree.script.push((64, action)) }
-  workshop = Workshop.create("backup")
+  reserve("backup")
+  workshop = Workshop.open("backup")
   var chase = Chase(tree.top(), workshop)
   chase.run(edit tree)
   describe(Plan(chase.chart, chase.inventory), chase.inventory, chase.history).full_text

@@ -9,7 +9,7 @@ import ./chase { Chase }
 import ./linux { LinuxSource }
 import ./plan { Plan }
 import ./source { Source }
-import ./workshop { Workshop, marker_path }
+import ./workshop { Workshop, discard, marker_path, reserve }
 
 // Copies a tree of tickets while they're being moved among queues. Exits with 0 if the copy is
 // complete, with 1 if it's incomplete, and with 2 if there is none.
@@ -46,10 +46,10 @@ fn run(options: Options) -> Bool {
     fail error.other("the destination can't be inside the source")
   }
 
-  workshop = Workshop.create(destination)
-  copy_tree(options, workshop) catch e {
+  reserve(destination)
+  copy_tree(options, Workshop.open(destination)) catch e {
     // This run made the folder, and loose pieces are of no use to anyone.
-    io.remove_tree(destination) catch left { _ = report_failure("{left}") }
+    discard(destination) catch left { _ = report_failure("{left}") }
     fail e
   }
 }

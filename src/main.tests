@@ -138,6 +138,25 @@ test "a run that fails leaves nothing behind, and touches nothing that was there
   })
 }
 
+test "a run that meets a failing disk leaves a whole copy or nothing, and the source as it was"
+    with scenarios {
+  with_tickets(() => {
+    // Once it's restored, this mode is in the way of removing the copy.
+    main_host().run_function(() => file_details.chmod("in/new/t1", 0o555))
+    before = contents_of(".")
+    source = contents_of("in")
+    change = each(0..=100)
+    main_host().edit_disk(disk => { disk.failing_changes = [change] })
+    result = run_command("in out")
+    if change == 100 { expect result.exit_code == 0 }  // So no change was left out.
+    if result.exit_code == 0 {
+      expect contents_of("out/copy") == source and contents_of("in") == source
+    } else {
+      expect result.exit_code == 2 and contents_of(".") == before
+    }
+  })
+}
+
 test "running out of watches is a failure" with scenarios {
   with_tickets(() => {
     main_host().edit_disk(disk => { disk.max_watches = 3 })

@@ -14,13 +14,30 @@ pub const complete_name = "copy"
 pub type Workshop { folder: io.Folder, pieces: io.Folder }
 
 // Fails if anything is at `path`. The folder is private, since tickets hold customers' data.
-pub fn Workshop.create(path: Path) -> Workshop {
-  file_details.make_folder(path, 0o700)
+// There's no sync here, so that a failure always means that nothing was made.
+pub fn reserve(path: Path) { file_details.make_folder(path, 0o700, durable: false) }
+
+// `path` has to have been reserved.
+pub fn Workshop.open(path: Path) -> Workshop {
+  io.sync_parent(path)
   folder = io.Folder.open_to_edit(path)
   folder.make_folders("work/pieces", durable: false)
   folder.make_folders("work/marker", durable: false)
   pieces = folder.subfolder("work/pieces")
   Workshop { folder, pieces }
+}
+
+// Removes a reserved folder and all that's in it, even if a restored mode is in the way.
+pub fn discard(path: Path) {
+  io.remove_tree(path) catch io.Error { reason: :denied, .. } {
+    folder = io.Folder.open_to_edit(path)
+    _ = folder.walk("", below => {
+      file_details.set_metadata(folder, below, mode: 0o700)
+      true
+    })
+
+    io.remove_tree(path)
+  }
 }
 
 // An empty folder for the source's own use, in the workshop at `path`.

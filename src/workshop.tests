@@ -8,7 +8,8 @@ with Fs, Disk, FileInfo, FileControl = FakeDisk.new(), Process = FakeProcess.new
 
 fn copy_two_tickets() {
   var tree = BusyTree(["new/", "new/t1/", "new/t1/note", "new/t2/", "new/t2/note"])
-  workshop = Workshop.create("backup")
+  reserve("backup")
+  workshop = Workshop.open("backup")
   var chase = Chase(tree.top(), workshop)
   chase.run(edit tree)
   plan = Plan(chase.chart, chase.inventory)
