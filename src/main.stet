@@ -23,6 +23,11 @@ Options is cli.Cli {
   source as "SOURCE", destination as "DESTINATION", give_up_after as "--give-up-after TIME"
 }
 
+// The only folder that's filled or discarded is one that this run has made.
+claim before Workshop.open(path) { reserve(path) returned _ }
+claim before discard(path) { reserve(path) returned _ }
+claim never uses io.remove_tree except [discard]
+
 fn main() -> u8 {
   claim every run(_) returned is_complete {
     result == if is_complete { 0 } else { 1 }
