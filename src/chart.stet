@@ -32,16 +32,63 @@ pub type Chart {
     if entry is :folder(id) { @homes.get(id) is some(home) and home.place == place }
   }
 
+spec fn Chart.can_follow(self, from: Place, to: Place) -> Bool {
+  @known.get(from) is some(:folder(_))
+    and @listed.has(to.folder)
+    and not @known.has(to)
+    and @doubted_at(to) is none
+}
+
+spec fn Chart.is_disturbed_since(self, place: Place, tick: Tick) -> Bool {
+  not @known.has(place) and @doubted_at(place) is some(disturbed) and disturbed > tick
+}
+
 pub fn Chart.new(top: Identity) -> Chart { Chart { top, due: Set.of([top]) } }
 
 pub fn Chart.apply(edit self, notice: Notice) {
   // Once notifications are lost, nothing is trusted until it's been seen again.
-  claim if notice is :lost { @known.is_empty() and @listed.is_empty() }
+  claim if notice is :lost {
+    @known.is_empty() and @listed.is_empty() and @lost_at > old @now
+  }
 
   // A change overtakes every look at its place that has already begun.
   claim if notice is :arrived(place) | :created(place) | :changed(place) {
-    not @known.has(place) and @doubted_at(place) is some(disturbed) and disturbed > old @now
+    @is_disturbed_since(place, old @now)
   }
+
+  // A folder that moves to an empty place is there at once, and its old place is empty.
+  claim if notice is :moved(from, to) and (old self).can_follow(from, to) {
+    @known.get(to) == (old @known).get(from) and not @known.has(from)
+  }
+
+  // Any other move overtakes the looks at both ends.
+  claim if notice is :moved(from, to) and not (old self).can_follow(from, to) {
+    @is_disturbed_since(from, old @now) and @is_disturbed_since(to, old @now)
+  }
+
+  // No notice loses a ticket. What was known is still there, or in doubt, or has been followed.
+  claim if notice is not :lost {
+    every place, entry in old @known {
+      @known.get(place) == entry
+        or @doubted_at(place) is not none
+        or (notice is :moved(from, to) and from == place and @known.get(to) == entry)
+    }
+  }
+
+  // Nor does one put anything in a place, but for the folder that it moves there.
+  claim every place, entry in @known {
+    (old @known).get(place) == entry
+      or (notice is :moved(from, to) and to == place and (old @known).get(from) == entry)
+  }
+
+  // Only a look ends a doubt, and only a listing makes a folder count as listed.
+  claim if notice is not :lost {
+    every place: Place {
+      (old self).doubted_at(place) is none or @doubted_at(place) is not none
+    }
+  }
+
+  claim every folder in @listed { (old @listed).has(folder) }
 
   @now += 1
   match notice {
@@ -101,6 +148,13 @@ fn Chart.put(edit self, place: Place, entry: Entry) {
 
 // Records the names in a watched folder. A name that came or went during the listing has a notice.
 pub fn Chart.record_listing(edit self, folder: Identity, names: [Text], began: Tick) {
+  // A listing counts unless notifications were lost after it began, and each name then gets a look.
+  claim if began < old @lost_at {
+    identical(self, old self)
+  } else {
+    @listed.has(folder) and every name in names { @doubted_at(Place { folder, name }) is not none }
+  }
+
   if began < @lost_at { return }
   for name in names { @doubt(Place { folder, name }) }
   @listed.add(folder)
@@ -112,6 +166,15 @@ pub fn Chart.record_look(edit self, place: Place, found: Entry?, began: Tick) ->
   claim result == ((old self).doubted_at(place) is some(disturbed) and disturbed <= began)
   claim if not result { identical(self, old self) }
   claim if result and found is some(entry) { @known.get(place) == entry }
+
+  // It settles no other place, and whatever it displaces is put in doubt.
+  claim every other: Place {
+    other == place or (old self).doubted_at(other) is none or @doubted_at(other) is not none
+  }
+
+  claim every other, entry in old @known {
+    other == place or @known.get(other) == entry or @doubted_at(other) is not none
+  }
 
   edit names = @doubts.get(place.folder) else return false
   if (names.get(place.name) else return false) > began { return false }
