@@ -141,6 +141,9 @@ fn Chase.explain_failed_visit(edit self, folder: Identity, reason: FsError) {
 }
 
 fn Chase.look_at_all(edit self, edit tree: any Source, folder: Identity, names: [Text]) {
+  // The looks are dated from before the first of them.
+  claim before Chart.record_look(_, _, _, tick) { tick == old @chart.now }
+
   began = @chart.now
   var looks = List<(Place, Entry?)>()
   for name in names {
@@ -213,6 +216,11 @@ fn Chase.read_into(edit self, edit tree: any Source, piece: io.File, version: Ve
 }
 
 fn Chase.catch_up(edit self, edit tree: any Source) {
+  // Every notice is applied, even if the time has run out.
+  claim after Watches.translate(_, _) returned notices {
+    every notice in notices { Chart.apply(_, notice) called }
+  }
+
   for notice in @watches.translate(tree.catch_up()) { @hear(notice) }
   if Clock.monotonic() > @deadline { fail OutOfTime {} }
 }

@@ -5,6 +5,7 @@ import io
 import system
 import unix
 import ./account
+import ./chart { Chart }
 import ./chase { Chase }
 import ./linux { LinuxSource }
 import ./plan { Plan }
@@ -73,6 +74,15 @@ fn would_be_inside(destination: Path, source_path: Path) -> Bool {
 }
 
 fn copy_tree(options: Options, workshop: Workshop) -> Bool {
+  // Nothing that's seen is charted until the program has caught up with what could overtake it.
+  claim before Chart.record_look(_, _, _, _) {
+    after LinuxSource.look(_, _) returned _ { LinuxSource.catch_up returned _ }
+  }
+
+  claim before Chart.record_listing(_, _, _, _) {
+    after LinuxSource.list(_) returned _ { LinuxSource.catch_up returned _ }
+  }
+
   // Nothing is delivered unless the source was still in place when the chase had ended.
   claim before Workshop.deliver(_, _, _) {
     Chase.run returned _
