@@ -230,6 +230,12 @@ fn Chase.hear(edit self, notice: Notice) {
   // Neither a move nor a loss of notifications makes anything that was copied count for less.
   claim if notice is not :written(_) { identical(@inventory, old @inventory) }
 
+  // A write marks only the file that's known to be at its place.
+  claim every id in @inventory.edited {
+    (old @inventory.edited).has(id)
+      or (notice is :written(place) and (old @chart.known).get(place) == :file(id))
+  }
+
   match notice {
     :written(place) => if @chart.known.get(place) is some(:file(id)) {
       @inventory.note_edit(id)

@@ -36,6 +36,15 @@ pub fn History.new() -> History { History {} }
 
 // For a move, `mover` is the entry that the chart had at its start.
 pub fn History.hear(edit self, notice: Notice, mover: Identity?) {
+  // A known entry's move is counted at once. No notice changes any other trail.
+  claim every id, earlier in old @trails {
+    has_moved = notice is :moved(_, _) and mover == id
+    @trails.get(id) is some(trail)
+      and trail.first == earlier.first
+      and trail.has_strayed == earlier.has_strayed
+      and trail.moves == earlier.moves + if has_moved { 1 } else { 0 }
+  }
+
   match notice {
     :moved(from, to) if mover is some(id) => {
       @trails[id].moves += 1
@@ -67,6 +76,15 @@ fn History.lead_after_move(self, from: Place, to: Place) -> Lead {
 
 // Takes the result of a look that the chart has accepted.
 pub fn History.see(edit self, place: Place, found: Entry?) {
+  // Whatever is found has a trail, which shows it if a folder isn't where it began.
+  claim if found?.identity() is some(id) { @trails.has(id) }
+  claim if found is some(:folder(id)) and (old @trails).get(id) is some(earlier) {
+    earlier.first == place or @trails[id].has_strayed
+  }
+
+  // No other trail changes.
+  claim every id, trail in old @trails { found?.identity() == id or @trails.get(id) == trail }
+
   lead = @leads.swap_remove(place)
   id = found?.identity() else return
   trail = trail_of(id, place, lead)
