@@ -98,6 +98,10 @@ pub LinuxSource is Source {
   }
 
   fn list(edit self) -> List<Text> {
+    claim if succeeds {
+      last FileInfo.read_folder returned :ok(found) and result.size == found.size
+    }
+
     match FileInfo.read_folder(@entered_folder()) {
       :ok(found) => found.map(entry => entry.text())
       :failed(reason) => fail reason
@@ -180,6 +184,9 @@ fn LinuxSource.entered_folder(self) -> read OpenFile { @entered else panic("a fo
 fn LinuxSource.open_file(self) -> read OpenFile { (@opened else panic("a file is open")).1 }
 
 fn LinuxSource.sight(edit self, name: [u8]) -> Sighting {
+  // A failure is never taken for an empty place.
+  claim if succeeds and result is :nothing { last FileInfo.stat returned :failed(:missing) }
+
   // A folder or a file has the identity that Linux gives it, and is on the source's own mount.
   claim if succeeds and result is :folder(id, _) | :file(id, _, _) {
     last identify returned found and found == (id, @mount)

@@ -83,6 +83,11 @@ fn copy_tree(options: Options, workshop: Workshop) -> Bool {
     after LinuxSource.list(_) returned _ { LinuxSource.catch_up returned _ }
   }
 
+  // A listing is charted only for the very folder that was entered.
+  claim before Chart.record_listing(_, folder, _, _) {
+    last LinuxSource.enter returned entered and entered.0 == folder
+  }
+
   // Nothing is delivered unless the source was still in place when the chase had ended.
   claim before Workshop.deliver(_, _, _) {
     Chase.run returned _

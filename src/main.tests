@@ -102,6 +102,29 @@ test "a file that can't be read makes the copy incomplete" with scenarios {
   })
 }
 
+test "whichever one call on the disk fails, a copy that's called complete has everything"
+    with scenarios {
+  with_tickets(() => {
+    source = contents_of("in")
+    call = each(0..=500)
+    main_host().edit_disk(disk => { disk.failing_calls = [call] })
+    result = run_command("in out")
+    main_host().edit_disk(disk => {
+      if call == 500 { expect not disk.failing_calls.is_empty() }  // So no call was left out.
+      disk.failing_calls = []
+    })
+
+    expect contents_of("in") == source
+    match result.exit_code {
+      0 => { expect contents_of("out/copy") == source }
+      1 => { expect names_in("out") == ["account.txt", "incomplete"] }
+      else => {
+        expect result.exit_code == 2 and not names_in(".").has("out")
+      }
+    }
+  })
+}
+
 test "a run that's held up past its time limit is never wrongly called complete" with scenarios {
   with_tickets(() => {
     operation = each(1..=500)

@@ -40,3 +40,13 @@ code=0
 [ "$code" = 2 ] && grep -q 'may go unnoticed' errors && [ ! -e terminals ] || exit 1
 
 describe in | diff expected -
+
+# A folder whose path is too long for Linux can't be read, so the copy isn't complete.
+name=$(printf '%0200d' 0)
+chain=$(for _ in $(seq 12); do printf '%s/' "$name"; done)
+mkdir -p "deep/$chain" "lower/$chain"
+mv "lower/$name" "deep/$chain"
+code=0
+"$PROGRAM" deep deep-out > /dev/null || code=$?
+[ "$code" = 1 ] && [ -d deep-out/incomplete ] || exit 1
+rm -r deep deep-out
