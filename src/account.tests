@@ -13,6 +13,10 @@ fn account_after(actions: [Action], later: [Action] = []) -> Text {
   for action in actions { tree.script.push((36, action)) }
   tree.script.push((36, :remove("in/nothing")))  // Any action ends a rename that's under way.
   for action in later { tree.script.push((64, action)) }
+  account_of(edit tree)
+}
+
+fn account_of(edit tree: BusyTree) -> Text {
   reserve("backup")
   workshop = Workshop.open("backup")
   var chase = Chase(tree.top(), workshop)
@@ -76,6 +80,25 @@ test "a new ticket with a deleted one's inode isn't reported as having moved" {
     :remove("in/new/t1"),
     :make_folder("in/done/t1"),
   ]) == ["Seen, but not in the copy:", `  folder "new/t1"`]
+}
+
+test "what was chased out of the tree is listed, but not what only went along" {
+  expect sections_after([:move("in/new/t1", "in/new/t2/t1"), :move("in/new", "out/new")])
+    == ["Seen, but not in the copy:", `  folder "new"`, `  folder "new/t1"`]
+}
+
+test "so is a file that was moved and then removed before it could be looked at" {
+  expect sections_after([:move("in/new/t1/note", "in/done/note"), :remove("in/done/note")])
+    == ["Seen, but not in the copy:", `  file "new/t1/note"`]
+}
+
+test "a file that's still being edited is listed" {
+  var tree = BusyTree(["log"])
+
+  // The writes begin just after the first reading.
+  for call in 8..5000 { tree.script.push((call, :write("in/log"))) }
+  expect account_of(edit tree).lines()[4..]
+    == ["Still being edited, so copied as it was earlier:", `  "log"`]
 }
 
 test "names keep their letters, and nothing that could forge a line" {

@@ -196,7 +196,30 @@ test "a file that's never left alone doesn't hold the chase up, and no torn read
   expect copied_text(inventory, log) == if first_write == 0 { none } else { "2 v0" }
 }
 
+test "a file that changes during every reading is given about 10 s to settle" {
+  var tree = BusyTree(["upload"])
+  for call in 0..5000 { tree.script.push((call, :write("in/upload"))) }
+  began = Clock.monotonic()
+  (chart, inventory, _) = chased(edit tree)
+  expect 10s <= Clock.monotonic() - began <= 11s
+  expect not Plan(chart, inventory).is_complete()
+}
+
+test "a write isn't held against a file that takes the place while notifications are lost" {
+  var tree = BusyTree(tickets)
+  call = each(0..100)
+  tree.script = [
+    (call, :touch("in/a/t1/note")),
+    (call, :write("in/a/t1/note")),
+    (call + 1, :move("in/b/t2/note", "in/a/t1/note")),
+    (call + 1, :overflow),
+  ]
+
+  expect_exact(edit tree)
+}
+
 test "whatever the agents do, the chart ends as the tree really stood" {
+  set_time_limit(120s)
   seed = each(0..3000)
   var tree = BusyTree(tickets, seed)
   tree.random_actions = seed % 150

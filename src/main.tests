@@ -84,6 +84,15 @@ test "the run fails if the source itself is replaced or removed during the chase
   })
 }
 
+test "a pipe is left out and listed, and the copy is still complete" with scenarios {
+  with_tickets(() => {
+    main_host().run_function(() => file_details.make_pipe("in/new/pipe", 0o600))
+    expect run_command("in out").exit_code == 0 and names_in("out/copy/new") == ["t1", "t2"]
+    expect read_file("out/account.txt") is some(text)
+      and text.ends_with("\nLeft out as a pipe, a socket or a device:\n  \"new/pipe\"\n")
+  })
+}
+
 test "a file that can't be read makes the copy incomplete" with scenarios {
   with_tickets(() => {
     main_host().run_function(() => file_details.chmod("in/new/t2/note", 0))

@@ -2,7 +2,8 @@ import system { FakeDisk, FileTime }
 import unix { FakeProcess }
 import ./busy_tree { BusyTree }
 import ./chase { Chase }
-import ./source { Source }
+import ./samples { id }
+import ./source { Source, Version }
 
 with Fs, Disk, FileInfo, FileControl = FakeDisk.new(), Process = FakeProcess.new()
 
@@ -54,4 +55,12 @@ test "a program stays set-user-ID only if it keeps its owner" {
 
   restored = file_details.metadata_in(folder, "run") else panic("it was saved")
   expect (restored.user, restored.mode, restored.modified.seconds) == (owner, mode, 9)
+}
+
+test "a copied file has the time of the contents that were read, and not of a later edit" {
+  var inventory = Inventory()
+  _ = inventory.keep(id(1), Version { size: 0, modified: FileTime.from_seconds(1) })
+  later = Details { mode: 0o600, user: 0, group: 0, modified: FileTime.from_seconds(2) }
+  inventory.note_details(id(1), later)
+  expect details_of_copy(inventory, id(1)).modified.seconds == 1
 }
