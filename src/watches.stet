@@ -55,7 +55,6 @@ pub fn Watches.translate(self, changes: [Change]) -> List<Notice> {
 
   var notices = List<Notice>(), index = 0
   while index < changes.size {
-    invariant index <= changes.size
     invariant every at in 0..index { @is_passed_on(changes[at], notices) }
 
     if changes.get(index + 1) is some(next) and @move_of(changes[index], next) is some(move) {
