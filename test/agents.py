@@ -1,9 +1,12 @@
 #!/usr/bin/env python3
 """Runs the built program on a real disk while agents move tickets, and checks what it delivers."""
+import collections
+import ctypes
 import fcntl
 import multiprocessing
 import os
 import random
+import re
 import shutil
 import signal
 import subprocess
@@ -12,6 +15,8 @@ import time
 
 QUEUES = [f"queue-{number}" for number in range(8)]
 NOTE_SIZE = 2000
+LIBC = ctypes.CDLL(None, use_errno=True)
+AT_FDCWD, RENAME_EXCHANGE = -100, 2
 
 
 def note_of(ticket):
@@ -103,6 +108,47 @@ def agents_that_never_stop(count):
     assert_each_note_written_once(count, account, written)
 
 
+def swap(one, other):
+    if LIBC.renameat2(AT_FDCWD, one.encode(), AT_FDCWD, other.encode(), RENAME_EXCHANGE) != 0:
+        raise OSError(ctypes.get_errno(), f"can't swap {one} and {other}")
+
+
+def an_agent_that_also_swaps(count):
+    """A swap changes a ticket's name, so here each is known by its note."""
+    paths = {ticket: f"{queue}/{ticket}" for ticket, queue in make_tickets(count).items()}
+    tickets = list(paths)
+    visited = {ticket: {path} for ticket, path in paths.items()}
+    moves = collections.Counter()
+    program = start()
+    for step in range(200 * count):
+        # On a slow machine, the agent mustn't be done before the copying has begun.
+        if step >= 2 * count and os.path.exists("out/work/pieces/0"):
+            break
+        one, other = random.sample(tickets, 2)
+        if random.random() < 0.5:
+            swap(f"in/{paths[one]}", f"in/{paths[other]}")
+            moved = {one: paths[other], other: paths[one]}
+        else:
+            moved = {one: f"{random.choice(QUEUES)}/{os.path.basename(paths[one])}"}
+            os.rename(f"in/{paths[one]}", f"in/{moved[one]}")
+        for ticket, path in moved.items():
+            moves[ticket] += path != paths[ticket]
+            paths[ticket] = path
+            visited[ticket].add(path)
+
+    account, written = finish(program)
+    ends = [f"{queue}/{name}" for name, queue in copied_places().items()]
+    copied = {end: read(f"out/copy/{end}/note").split()[0] for end in ends}
+    assert sorted(copied.values()) == sorted(tickets)
+    assert all(end in visited[ticket] for end, ticket in copied.items())
+    lines = re.findall(r'^  folder (?:\?|"(.*)") -> "(.*)", (\d*)', account, re.MULTILINE)
+    assert lines
+    for first, end, counted in lines:
+        assert not first or first in visited[copied[end]], (first, end)
+        assert int(counted or 1) <= moves[copied[end]], (first, end, counted)
+    assert_each_note_written_once(count, account, written)
+
+
 def start_and_hold_up(places):
     """Holds the program up with a lease. Also returns a ticket that it has copied by then."""
     signal.signal(signal.SIGIO, signal.SIG_IGN)
@@ -184,6 +230,7 @@ def lost_notifications_and_a_reused_inode(count):
 if __name__ == "__main__":
     ticket_count = int(sys.argv[1]) if len(sys.argv) > 1 else 3000
     agents_that_never_stop(ticket_count)
+    an_agent_that_also_swaps(ticket_count)
     lost_notifications_and_a_reused_inode(ticket_count)
     # A new folder tends to get the old one's inode only while there's much room around that.
     lost_notifications_and_a_reused_inode(len(QUEUES))
