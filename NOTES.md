@@ -40,7 +40,7 @@
   several quick moves may count as one, as they do before the ticket is first seen, or when a move
   back could be half of a swap.
 - A ticket that moves with its queue isn't listed, though the queue is. Nor is one that leaves and
-  comes back wholly unseen, or a file that does so with both notifications lost.
+  comes back with neither move noticed, unless it's a folder and a rescan saw it while it was away.
 - If an entry that was never seen arrives and is at once replaced from an unwatched folder, Linux
   reports a single arrival. The account then gives the newcomer the place where the other began.
 - `--give-up-after` limits the chase, and not the arranging and syncing that follow it.

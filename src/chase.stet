@@ -217,6 +217,7 @@ fn Chase.read_into(edit self, edit tree: any Source, piece: io.File, version: Ve
 
 fn Chase.catch_up(edit self, edit tree: any Source) {
   // Every notice is applied, even if the time has run out.
+  claim if succeeds { Watches.translate called }
   claim after Watches.translate(_, _) returned notices {
     every notice in notices { Chart.apply(_, notice) called }
   }

@@ -109,8 +109,27 @@ pub LinuxSource is Source {
   }
 
   fn look(edit self, name: Str) -> Sighting {
+    // A failure is never taken for an empty place.
+    claim if succeeds and result is :nothing { last FileInfo.stat returned :failed(:missing) }
+
+    // A folder or a file has the identity that Linux gives it, and is on the source's own mount.
+    claim if succeeds and result is :folder(id, _) | :file(id, _, _) {
+      last identify returned found and found == (id, @mount)
+    }
+
+    // It's still open, or else it has been handed to the pins.
+    claim if succeeds and result is :file(id, _, _) { @opened is some((open, _)) and open == id }
+    claim if succeeds and result is :folder(id, _) { Pins<OpenFile>.close_or_hold(_, id) called }
+
     // The file that was open isn't closed without asking whether it has to be pinned.
     claim if (old @opened) is some((id, _)) { Pins<OpenFile>.close_or_hold(_, id) called }
+
+    // An entry's age is judged by the real time.
+    claim before Pins<OpenFile>.close_or_hold(_, _, _, now) {
+      last Process.read_clock(:wall) returned now
+    }
+
+    claim before Pins<OpenFile>.close_old(_, now) { last Process.read_clock(:wall) returned now }
 
     if @opened.take() is some((id, file)) { @close_or_pin(id, file) }
     @sight(system.raw_name_bytes(name))
@@ -184,18 +203,6 @@ fn LinuxSource.entered_folder(self) -> read OpenFile { @entered else panic("a fo
 fn LinuxSource.open_file(self) -> read OpenFile { (@opened else panic("a file is open")).1 }
 
 fn LinuxSource.sight(edit self, name: [u8]) -> Sighting {
-  // A failure is never taken for an empty place.
-  claim if succeeds and result is :nothing { last FileInfo.stat returned :failed(:missing) }
-
-  // A folder or a file has the identity that Linux gives it, and is on the source's own mount.
-  claim if succeeds and result is :folder(id, _) | :file(id, _, _) {
-    last identify returned found and found == (id, @mount)
-  }
-
-  // It's still open, or else it has been handed to the pins.
-  claim if succeeds and result is :file(id, _, _) { @opened is some((open, _)) and open == id }
-  claim if succeeds and result is :folder(id, _) { Pins<OpenFile>.close_or_hold(_, id) called }
-
   folder = @entered_folder()
   named = match FileInfo.stat(folder.entry(name), false) {
     :ok(found) => found
@@ -230,13 +237,6 @@ fn LinuxSource.sight(edit self, name: [u8]) -> Sighting {
 }
 
 fn LinuxSource.close_or_pin(edit self, id: Identity, take handle: OpenFile) {
-  // An entry's age is judged by the real time.
-  claim before Pins<OpenFile>.close_or_hold(_, _, _, now) {
-    last Process.read_clock(:wall) returned now
-  }
-
-  claim before Pins<OpenFile>.close_old(_, now) { last Process.read_clock(:wall) returned now }
-
   @pins.close_or_hold(id, handle, Process.read_clock(:wall))
   if @pins.count() < @max_pins { return }
   @pins.close_old(Process.read_clock(:wall))
