@@ -197,3 +197,21 @@ test "running out of watches is a failure" with scenarios {
     expect not names_in(".").has("out")
   })
 }
+
+test "a run that fails doesn't remove the copy that a later run has made in its place"
+    with scenarios {
+  with_tickets(() => {
+    (first, second) = sim.pause_at_file_operation(
+      100,
+      1m,
+      () => run_command("in out"),
+      _ => {
+        main_host().run_function(() => io.remove_tree("out"))
+        run_command("in out")
+      },
+    )
+
+    expect first.exit_code == 2 and second?.exit_code == 0
+    expect names_in(".").has("out") and contents_of("out/copy") == contents_of("in")
+  })
+}
