@@ -27,7 +27,9 @@ Options is cli.Cli {
 // The only folder that's filled or discarded is one that this run has made.
 claim before Workshop.open(path) { reserve(path) returned _ }
 claim before discard(path) { reserve(path) returned _ }
-claim never uses io.remove_tree except [discard]
+
+// By the time that it's used, a path may lead to someone else's tree.
+claim never uses io.remove_tree
 
 fn main() -> u8 {
   claim every run(_) returned is_complete {

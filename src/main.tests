@@ -215,3 +215,39 @@ test "a run that fails doesn't remove the copy that a later run has made in its 
     expect names_in(".").has("out") and contents_of("out/copy") == contents_of("in")
   })
 }
+
+test "whatever is put in the destination, or in its place, and whenever, is left as it was"
+    with scenarios {
+  with_tickets(() => {
+    // These are the names that the program uses, so that it can't tell by them whose they are.
+    main_host().run_function(() => {
+      theirs = io.Folder.open_or_create("theirs")
+      for path in ["work/marker", "work/pieces", "incomplete", "copy/new"] {
+        theirs.make_folders(path)
+      }
+
+      theirs.save("account.txt", "theirs")
+    })
+
+    (from, to): (Path, Path) = each(("theirs", "out"), ("in", "out"), ("in", "out/in"))
+    before = contents_of(from)
+    operation = each(1..=500)
+    (_, was_put) = sim.pause_at_file_operation(
+      operation,
+      1m,
+      () => run_command("in out"),
+      _ => main_host().run_function(() => {
+        if not io.exists("out") { return false }
+        if io.exists(to) { io.rename(to, "aside") }
+        io.rename(from, to)
+        true
+      }),
+    )
+
+    if operation == 100 { expect was_put == true }
+    if operation == 500 { expect was_put is none }  // So no operation was left out.
+    if was_put == true {
+      expect main_host().run_function(() => io.exists(to)) and contents_of(to) == before
+    }
+  })
+}
