@@ -25,7 +25,9 @@
 - Something else that's mounted inside the source isn't entered, and makes the copy incomplete. So
   does a folder whose path is too long for Linux, at about 4,000 bytes.
 - A destination inside the source is refused. The run fails if the source itself is moved or
-  removed, or if there aren't enough watches. A run that fails removes the destination that it made.
+  removed, or if there aren't enough watches.
+- A run that fails removes what it put in the destination, and then the folder, if it's empty and
+  hasn't been moved. If the destination is moved during the run, the copy goes along with it.
 - The destination is private to its owner (mode 700).
 - Modes, modification times, symbolic links and hard links are kept, and owners too when root runs
   it. For anyone else the set-ID bits are dropped. Extended attributes, ACLs and holes aren't kept,

@@ -1,10 +1,10 @@
 // Words the account that goes with the copy.
 import system
+import ./destination { complete_name, incomplete_name }
 import ./entries { Identity }
 import ./history { History }
 import ./inventory { Inventory }
 import ./plan { Plan }
-import ./workshop { complete_name, incomplete_name }
 
 pub data Account { summary: Text, full_text: Text }
 

@@ -1,8 +1,9 @@
 import system { FakeDisk }
 import ./busy_tree { Action, BusyTree }
 import ./chase { Chase }
+import ./destination { reserve }
 import ./source { Source }
-import ./workshop { Workshop, reserve }
+import ./workshop { Workshop }
 
 with Fs, Disk, FileInfo, FileControl = FakeDisk.new()
 
@@ -17,8 +18,8 @@ fn account_after(actions: [Action], later: [Action] = []) -> Text {
 }
 
 fn account_of(edit tree: BusyTree) -> Text {
-  reserve("backup")
-  workshop = Workshop.open("backup")
+  backup = reserve("backup")
+  workshop = Workshop.open(backup)
   var chase = Chase(tree.top(), workshop)
   chase.run(edit tree)
   describe(Plan(chase.chart, chase.inventory), chase.inventory, chase.history).full_text

@@ -2,9 +2,9 @@ import system { FakeDisk }
 import unix { FakeProcess }
 import ./account
 import ./busy_tree { Action, BusyTree, Node }
+import ./destination { reserve }
 import ./entries { path_below }
 import ./plan { Plan }
-import ./workshop { reserve }
 
 with Fs, Disk, FileInfo, FileControl = FakeDisk.new(), Process = FakeProcess.new()
 
@@ -14,8 +14,8 @@ const tickets: List<Str> = [
 ]
 
 fn chased(edit tree: BusyTree) -> (Chart, Inventory, History) {
-  reserve("backup")
-  workshop = Workshop.open("backup")
+  backup = reserve("backup")
+  workshop = Workshop.open(backup)
   var chase = Chase(tree.top(), workshop, buffer_size: 3)
   chase.run(edit tree)
   (chase.chart, chase.inventory, chase.history)
@@ -90,8 +90,8 @@ fn delivered() -> Map<Text, Text?> {
 // The chart and the copy have to be the tree as it stood at the end, or before a rename that's
 // still under way, and a file that nobody wrote to has to have been copied just once.
 fn expect_exact(edit tree: BusyTree) {
-  reserve("backup")
-  workshop = Workshop.open("backup")
+  backup = reserve("backup")
+  workshop = Workshop.open(backup)
   var chase = Chase(tree.top(), workshop, buffer_size: 3)
   chase.run(edit tree)
   found = charted(chase.chart)

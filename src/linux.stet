@@ -30,8 +30,12 @@ pub type LinuxSource {
 // the source to fall quiet.
 type Marker { folder: io.Folder, metadata: Metadata, watch: Int, number: Int = 0 }
 
-// `marker_path` is an empty folder that nothing else uses.
-pub fn LinuxSource.open(path: Path, marker_path: Path) -> LinuxSource {
+// `marker_folder` is an empty folder that nothing else uses, and is at `marker_path`.
+pub fn LinuxSource.open(
+  path: Path,
+  take marker_folder: io.Folder,
+  marker_path: Path,
+) -> LinuxSource {
   top_folder = io.Folder.open_to_read(path)
   metadata = file_details.metadata_of(top_folder)
   (top_id, mount) = identify(top_folder.handle, metadata) catch e { fail io.error(path, e) }
@@ -44,20 +48,9 @@ pub fn LinuxSource.open(path: Path, marker_path: Path) -> LinuxSource {
     :failed(reason) => fail error.other("can't start watching: {reason}")
   }
 
-  marker_folder = io.Folder.open_to_edit(marker_path)
-  _ = marker_folder.create_new("0", none)
-  watch = add_watch(watcher, marker_path) catch FsError(reason) {
-    fail io.error(marker_path, reason)
-  }
-
+  marker = Marker(marker_folder, marker_path, watcher)
   :ok(max_open, _) =
     Process.resource_limit(:files) else fail error.other("can't tell how many files may be open")
-
-  marker = Marker {
-    metadata: file_details.metadata_of(marker_folder),
-    folder: marker_folder,
-    watch,
-  }
 
   LinuxSource {
     path,
@@ -256,6 +249,20 @@ fn wait_for_changes_under_way(folder: OpenFile) {
   if FileInfo.read_names(folder, false) is :failed(reason) and reason is not :missing {
     fail error.other("a folder in the source can no longer be read: {reason}")
   }
+}
+
+fn Marker.new(take folder: io.Folder, path: Path, watcher: Watcher) -> Marker {
+  _ = folder.create_new("0", none)
+  metadata = file_details.metadata_of(folder)
+  watch = add_watch(watcher, path) catch FsError(reason) { fail io.error(path, reason) }
+
+  // If the watch were on another folder, catching up would never end.
+  if not (file_details.metadata(path, follow: false) is some(there)
+      and there.is_same_file(metadata)) {
+    fail error.other("the destination was moved or removed")
+  }
+
+  Marker { folder, metadata, watch }
 }
 
 // Renames the marker, and returns its new name.

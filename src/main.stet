@@ -7,10 +7,11 @@ import unix
 import ./account
 import ./chart { Chart }
 import ./chase { Chase }
+import ./destination { Destination, reserve }
 import ./linux { LinuxSource }
 import ./plan { Plan }
 import ./source { Source }
-import ./workshop { Workshop, discard, marker_path, reserve }
+import ./workshop { Workshop }
 
 // Copies a tree of tickets while they're being moved among queues. Exits with 0 if the copy is
 // complete, with 1 if it's incomplete, and with 2 if there is none.
@@ -24,12 +25,10 @@ Options is cli.Cli {
   source as "SOURCE", destination as "DESTINATION", give_up_after as "--give-up-after TIME"
 }
 
-// The only folder that's filled or discarded is one that this run has made.
-claim before Workshop.open(path) { reserve(path) returned _ }
-claim before discard(path) { reserve(path) returned _ }
-
-// By the time that it's used, a path may lead to someone else's tree.
+// By the time that it's used, a path may lead to someone else's folder. So no tree is removed by
+// its path, and only the folder that's being reserved is opened by one to be changed.
 claim never uses io.remove_tree
+claim never uses io.Folder.open_to_edit except [reserve]
 
 fn main() -> u8 {
   claim every run(_) returned is_complete {
@@ -49,15 +48,14 @@ fn run(options: Options) -> Bool {
     any Workshop.deliver(_, plan, _) returned _ { result == plan.is_complete() }
   }
 
-  (source_path, destination) = (options.source.path(), options.destination.path())
-  if would_be_inside(destination, source_path) {
+  if would_be_inside(options.destination.path(), options.source.path()) {
     fail error.other("the destination can't be inside the source")
   }
 
-  reserve(destination)
-  copy_tree(options, Workshop.open(destination)) catch e {
-    // This run made the folder, and loose pieces are of no use to anyone.
-    discard(destination) catch left { _ = report_failure("{left}") }
+  destination = reserve(options.destination.path())
+  copy_tree(options, destination) catch e {
+    // Loose pieces are of no use to anyone.
+    destination.discard() catch left { _ = report_failure("{left}") }
     fail e
   }
 }
@@ -75,7 +73,7 @@ fn would_be_inside(destination: Path, source_path: Path) -> Bool {
   }
 }
 
-fn copy_tree(options: Options, workshop: Workshop) -> Bool {
+fn copy_tree(options: Options, destination: Destination) -> Bool {
   // Nothing that's seen is charted until the program has caught up with what could overtake it.
   claim before Chart.record_look(_, _, _, _) {
     after LinuxSource.look(_, _) returned _ { LinuxSource.catch_up returned _ }
@@ -96,7 +94,9 @@ fn copy_tree(options: Options, workshop: Workshop) -> Bool {
       and after Chase.run(_, _) returned _ { LinuxSource.check_in_place returned _ }
   }
 
-  var tree = LinuxSource.open(options.source.path(), marker_path(options.destination.path()))
+  workshop = Workshop.open(destination)
+  (marker_folder, marker_path) = destination.make_marker_folder()
+  var tree = LinuxSource.open(options.source.path(), marker_folder, marker_path)
   var chase = Chase(tree.top(), workshop, options.give_up_after else forever)
   chase.run(edit tree)
   tree.check_in_place()

@@ -1,47 +1,23 @@
-// The destination. Each file's contents wait there as a numbered piece, until they're arranged.
+// Fills the destination. Each file's contents wait as a numbered piece, until they're arranged.
 import file_details
 import io
 import system
 import unix
+import ./destination {
+  Destination, account_name, complete_name, draft_name, incomplete_name, work_name,
+}
 import ./entries { Details, Identity }
 import ./inventory { Inventory }
 import ./plan { Plan }
 
-// The tree has its first name until it's whole, durable and known to be complete.
-pub const incomplete_name = "incomplete"
-pub const complete_name = "copy"
+pub type Workshop { folder: read io.Folder, pieces: io.Folder }
 
-pub type Workshop { folder: io.Folder, pieces: io.Folder }
-
-// Fails if anything is at `path`. The folder is private, since tickets hold customers' data.
-// There's no sync here, so that a failure always means that nothing was made.
-pub fn reserve(path: Path) { file_details.make_folder(path, 0o700, durable: false) }
-
-// `path` has to have been reserved.
-pub fn Workshop.open(path: Path) -> Workshop {
-  io.sync_parent(path)
-  folder = io.Folder.open_to_edit(path)
-  folder.make_folders("work/pieces", durable: false)
-  folder.make_folders("work/marker", durable: false)
-  pieces = folder.subfolder("work/pieces")
+pub fn Workshop.open(destination: Destination) -> Workshop {
+  folder = destination.folder
+  folder.make_folders("{work_name}/pieces", durable: false)
+  pieces = folder.subfolder("{work_name}/pieces")
   Workshop { folder, pieces }
 }
-
-// Removes a reserved folder and all that's in it, even if a restored mode is in the way.
-pub fn discard(path: Path) {
-  io.remove_tree(path) catch io.Error { reason: :denied, .. } {
-    folder = io.Folder.open_to_edit(path)
-    _ = folder.walk("", below => {
-      file_details.set_metadata(folder, below, mode: 0o700)
-      true
-    })
-
-    io.remove_tree(path)
-  }
-}
-
-// An empty folder for the source's own use, in the workshop at `path`.
-pub fn marker_path(path: Path) -> Path { "{path}/work/marker" }
 
 pub fn Workshop.create_piece(self, number: Int) -> io.File {
   @pieces.create_new("{number}", none, mode: 0o600)
@@ -82,17 +58,20 @@ pub fn Workshop.arrange(self, plan: Plan, inventory: Inventory, top: Identity) {
   if inventory.details.get(top) is some(details) { restore(tree, "", details) }
 }
 
-// Makes the arranged tree durable, names it for what it is, and last of all saves the account.
+// Makes the arranged tree durable, names it for what it is, and last of all names the account.
 pub fn Workshop.deliver(self, plan: Plan, account: Str) {
-  // Only a complete tree is named as the copy, and only once it's on the disk.
-  claim before io.Folder.rename_new(_, _, _, _, _) {
-    plan.is_complete() and io.Folder.sync_tree returned _
+  // Only a complete tree is named as the copy, and nothing is named until it's on the disk.
+  claim before io.Folder.rename_new(_, _, to, _, _) {
+    (to == account_name or plan.is_complete()) and io.Folder.sync_tree returned _
   }
 
-  @folder.remove_tree("work", durable: false)
+  @folder.remove_tree(work_name, durable: false)
+
+  // A save that failed could leave a file whose name isn't known, and so wouldn't be discarded.
+  @folder.create_new(draft_name, none).add(account)
   @folder.sync_tree()
   if plan.is_complete() { @folder.rename_new(incomplete_name, complete_name) }
-  @folder.save_new("account.txt", account)
+  @folder.rename_new(draft_name, account_name)
 }
 
 // A link is restored exactly, wherever it leads. Nothing here follows one.

@@ -2,6 +2,7 @@ import system { FakeDisk, FileTime }
 import unix { FakeProcess }
 import ./busy_tree { BusyTree }
 import ./chase { Chase }
+import ./destination { reserve }
 import ./samples { id }
 import ./source { Source, Version }
 
@@ -9,8 +10,8 @@ with Fs, Disk, FileInfo, FileControl = FakeDisk.new(), Process = FakeProcess.new
 
 fn copy_two_tickets() {
   var tree = BusyTree(["new/", "new/t1/", "new/t1/note", "new/t2/", "new/t2/note"])
-  reserve("backup")
-  workshop = Workshop.open("backup")
+  backup = reserve("backup")
+  workshop = Workshop.open(backup)
   var chase = Chase(tree.top(), workshop)
   chase.run(edit tree)
   plan = Plan(chase.chart, chase.inventory)
@@ -23,6 +24,8 @@ fn expect_whole_or_unannounced() {
     expect io.read_text("backup/copy/new/t1/note") == "4 v0"
     expect io.read_text("backup/copy/new/t2/note") == "6 v0"
   }
+
+  if io.exists("backup/account.txt") { expect io.read_text("backup/account.txt") == "COMPLETE" }
 }
 
 test "after a power cut at any moment, a copy that has its name or its account is whole" {
