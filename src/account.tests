@@ -106,3 +106,14 @@ test "names keep their letters, and nothing that could forge a line" {
   expect quoted("جديد/a b") == `"جديد/a b"`
   expect quoted(system.decode_file_name([10, '"', '\\', 0xff])) == `"\x0a\"\\\xff"`
 }
+
+test "a ticket that jumps behind the scan unseen is listed, even if notifications are lost" {
+  var tree = BusyTree(["done/", "new/", "new/urgent/", "new/urgent/t1/"])
+
+  // By then done has been listed, and urgent hasn't.
+  tree.script = [(20, :move("in/new/urgent/t1", "in/done/t1")), (20, :remove("in/nothing"))]
+  tree.script.push((each(20, 21), :overflow))
+  text = account_of(edit tree)
+  expect tree.nodes[tree.paths["in/done/t1"]].jumped_behind
+  expect text.contains(`"done/t1"`)
+}
