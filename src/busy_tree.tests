@@ -29,7 +29,8 @@ pub data Node {
   places: Set<Place>,  // everywhere that it has been
   // It has replaced an entry that had just arrived, and Linux reports the two arrivals as one.
   arrived_unannounced: Bool = false,
-  jumped_behind: Bool = false,  // its last move was into a folder that had been listed
+  jumped_behind: Bool = false,   // its last move was into a folder that had been listed
+  took_new_place: Bool = false,  // and to a name that nothing had had there before
 }
 
 pub type BusyTree {
@@ -237,8 +238,10 @@ fn BusyTree.rename(edit self, moves: [(Text, Text)]) {
       @locked.push(@paths[path.cut_last('/').0])
     }
 
+    place = @place_of(to)
     @nodes[serial].moves += 1
-    @nodes[serial].places.add(@place_of(to))
+    @nodes[serial].took_new_place = not @nodes.any(node => node.places.has(place))
+    @nodes[serial].places.add(place)
     if moves.size == 1 and @unreported.first() is some(event) and @is_repeat(event) {
       @nodes[serial].arrived_unannounced = true
     }

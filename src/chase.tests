@@ -48,11 +48,14 @@ fn really_there(tree: BusyTree, paths: Map<Text, Int>) -> Map<Text, Entry> {
   found
 }
 
+fn section_of(account_text: Str, title: Str) -> List<Str> {
+  (account_text.cut_text("\n{title}:\n").1 else return []).cut_text("\n\n").0.lines()
+}
+
 // Returns the paths that the account lists as chased, with the moves that it gives each.
 fn chased_in(account_text: Str) -> Map<Text, Int> {
   var found = Map<Text, Int>()
-  section = account_text.cut_text("\nChased:\n").1 else return found
-  for line in section.cut_text("\n\n").0.lines() {
+  for line in section_of(account_text, "Chased") {
     (_, some(end)) = line.cut_text(` -> "`) else panic("a line has an arrow")
     (path, some(how)) = end.cut_text(`", `) else panic("a line says how it was found")
     expect not found.has(path)
@@ -68,12 +71,24 @@ fn chased_in(account_text: Str) -> Map<Text, Int> {
 
 // Whatever jumped into a folder that had been passed has to be in the account, and nothing that
 // stayed where it was. Nothing may be given a move that it didn't make, or a start where it wasn't.
+// Once events are lost, a jump can't be told if it takes a name that was to be found there anyway.
 fn expect_true_account(tree: BusyTree, copied: Map<Text, Node>, history: History, text: Str) {
   listed = chased_in(text)
   expect listed.all((path, _) => copied.has(path))
-  heard_all = history.rescans == 0 and tree.paths_before_rename is none
+  latecomers = section_of(text, "Moved or created behind the scan, with no notification")
+    .map(line => line.cut('"').1?.trim_suffix("\"") else panic("a line has a path"))
+  expect latecomers.all(path => copied.has(path) and not listed.has(path))
+  if history.rescans == 0 { expect latecomers.is_empty() }
   for path, node in copied {
-    if heard_all and node.jumped_behind { expect listed.has(path) }
+    if node.jumped_behind and tree.paths_before_rename is none {
+      if history.rescans == 0 or node.took_new_place {
+        expect listed.has(path) or latecomers.has(path)
+      }
+    }
+
+    // Those that were there from the start come first, after "in" and "out".
+    was_there = tree.nodes[..tickets.size + 2].any(first => first.id == node.id)
+    if was_there and node.moves == 0 { expect not latecomers.has(path) }
     if listed.get(path) is some(moves) { expect node.moves > 0 and moves <= node.moves }
     if not node.arrived_unannounced { expect node.places.has(history.trails[node.id].first) }
   }
