@@ -43,6 +43,9 @@
   back could be half of a swap.
 - A ticket that moves with its queue isn't listed, though the queue is. Nor is one that leaves and
   comes back with neither move noticed, unless it's a folder and a rescan saw it while it was away.
+- An entry that a rescan is the first to find, in a folder that had been listed without it, may have
+  moved there or be new. So it has a section of its own, and isn't counted as chased. It can't be
+  told, and isn't listed, if it took the name of one that hadn't been looked at yet.
 - If an entry that was never seen arrives and is at once replaced from an unwatched folder, Linux
   reports a single arrival. The account then gives the newcomer the place where the other began.
 - `--give-up-after` limits the chase, and not the arranging and syncing that follow it.

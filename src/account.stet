@@ -10,7 +10,7 @@ pub data Account { summary: Text, full_text: Text }
 
 pub fn describe(plan: Plan, inventory: Inventory, history: History) -> Account {
   items = plan.items.values()
-  chased = history.chased(plan).map((id, paths) => chase_line(history, id, paths))
+  chased = history.chased(plan)
   folders = items.count(item => item.entry is :folder(_)).with_noun("folder", "folders")
   files = items.count(item => item.entry is :file(_)).with_noun("file", "files")
   links = items.count(item => item.entry is :link(_, _)).with_noun("link", "links")
@@ -21,13 +21,20 @@ pub fn describe(plan: Plan, inventory: Inventory, history: History) -> Account {
     """
 
   gaps = plan.gaps.map(gap => "{quoted(gap.path)}: {gap.reason}")
+  latecomers = items.filter_map(item => {
+    id = try item.entry.identity()
+    is_listed = history.trails[id].is_latecomer and not chased.has(id)
+    if is_listed { "{kind_of(history, id)} {quoted(item.path)}" } else { none }
+  })
+
   gone = history.gone(plan).map(id => "{kind_of(history, id)} {quoted(history.first_path(id))}")
   outdated = items.filter(item => item.entry is :file(id) and inventory.edited.has(id))
   special = items.filter(item => item.entry is :special)
   sections = [
     "{summary}\n",
     section("Why it's incomplete", gaps),
-    section("Chased", chased),
+    section("Chased", chased.map((id, paths) => chase_line(history, id, paths))),
+    section("Moved or created behind the scan, with no notification", latecomers),
     section("Seen, but not in the copy", gone),
     section(
       "Still being edited, so copied as it was earlier",

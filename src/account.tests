@@ -115,5 +115,6 @@ test "a ticket that jumps behind the scan unseen is listed, even if notification
   tree.script.push((each(20, 21), :overflow))
   text = account_of(edit tree)
   expect tree.nodes[tree.paths["in/done/t1"]].jumped_behind
-  expect text.contains(`"done/t1"`)
+  expect text.lines()[4..]
+    == ["Moved or created behind the scan, with no notification:", `  folder "done/t1"`]
 }

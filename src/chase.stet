@@ -122,6 +122,7 @@ fn Chase.enter(edit self, edit tree: any Source, folder: Identity, path: Str) {
   if not @chart.listed.has(folder) {
     listing_began = @chart.now
     names = tree.list()
+    @history.pass(folder, names)
     @catch_up(edit tree)
     @chart.record_listing(folder, names, listing_began)
   }

@@ -4,10 +4,11 @@ import ./entries { Entry, Identity, Notice, Place, path_below }
 import ./plan { Plan }
 
 pub data Trail {
-  first: Place,               // the earliest place that's known
-  moves: Int = 0,             // only those that were noticed, and are sure to be its own
-  came_unseen: Bool = false,  // it had moved to `first` from a place that wasn't seen
-  has_strayed: Bool = false,  // it's a folder, and has been seen at a place other than `first`
+  first: Place,                // the earliest place that's known
+  moves: Int = 0,              // only those that were noticed, and are sure to be its own
+  came_unseen: Bool = false,   // it had moved to `first` from a place that wasn't seen
+  has_strayed: Bool = false,   // it's a folder, and has been seen at a place other than `first`
+  is_latecomer: Bool = false,  // it came to `first` behind the scan, and no notice says how
 }
 
 fn Trail.has_moved(self) -> Bool { @moves > 0 or @has_strayed }
@@ -30,6 +31,10 @@ pub type History {
   pub readonly rescans: Int = 0,
   // A lead outlasts a departure, since in a swap that's reported after the arrival.
   leads: Map<Place, Lead> = Map(),
+  passed: Set<Identity> = Set(),  // the folders that have ever been listed
+  // Where the next look may find an entry that didn't move there: the names in each folder's first
+  // listing, and those that were since created. This outlasts a loss of notifications.
+  expected: Set<Place> = Set(),
 }
 
 pub fn History.new() -> History { History {} }
@@ -42,9 +47,11 @@ pub fn History.hear(edit self, notice: Notice, mover: Identity?) {
     @trails.get(id) is some(trail)
       and trail.first == earlier.first
       and trail.has_strayed == earlier.has_strayed
+      and trail.is_latecomer == earlier.is_latecomer
       and trail.moves == earlier.moves + if has_moved { 1 } else { 0 }
   }
 
+  if notice is :moved(_, to) | :arrived(to) { @expected.swap_remove(to) }
   match notice {
     :moved(from, to) if mover is some(id) => {
       @trails[id].moves += 1
@@ -53,7 +60,10 @@ pub fn History.hear(edit self, notice: Notice, mover: Identity?) {
     }
     :moved(from, to) => @leads[to] = @lead_after_move(from, to)
     :arrived(to) => @leads[to] = Lead {}
-    :created(place) => { @leads.swap_remove(place) }
+    :created(place) => {
+      @leads.swap_remove(place)
+      @expected.add(place)
+    }
     :changed(place) => if edit @leads.get(place) is some(lead) {
       (lead.first, lead.came_from) = (none, none)
     }
@@ -74,6 +84,13 @@ fn History.lead_after_move(self, from: Place, to: Place) -> Lead {
   Lead { first: from, came_from: from }
 }
 
+// Takes each listing, even one that the chart won't accept. Only a folder's first counts.
+pub fn History.pass(edit self, folder: Identity, names: [Text]) {
+  if @passed.has(folder) { return }
+  @passed.add(folder)
+  for name in names { @expected.add(Place { folder, name }) }
+}
+
 // Takes the result of a look that the chart has accepted.
 pub fn History.see(edit self, place: Place, found: Entry?) {
   // Whatever is found has a trail, which shows it if a folder isn't where it began.
@@ -82,12 +99,22 @@ pub fn History.see(edit self, place: Place, found: Entry?) {
     earlier.first == place or @trails[id].has_strayed
   }
 
+  // What first turns up behind the scan, unexpected and unannounced, is a latecomer.
+  claim if found?.identity() is some(id) and not (old @trails).has(id) {
+    @trails[id].is_latecomer
+      == (@passed.has(place.folder)
+        and not (old @expected).has(place)
+        and not (old @leads).has(place))
+  }
+
   // No other trail changes.
   claim every id, trail in old @trails { found?.identity() == id or @trails.get(id) == trail }
 
   lead = @leads.swap_remove(place)
+  is_latecomer = lead is none and @passed.has(place.folder) and not @expected.has(place)
+  if found is not some(:unreadable(_)) { @expected.swap_remove(place) }
   id = found?.identity() else return
-  trail = trail_of(id, place, lead)
+  trail = Trail { ..trail_of(id, place, lead), is_latecomer }
   if found is some(:folder(_)) { @folders.add(id) }
   if edit @trails.get(id) is some(known) {
     known.moves += trail.moves

@@ -77,3 +77,20 @@ test "a file's second name isn't taken for a move" {
   for place in [new, done] { history.see(place, :file(id(7))) }
   expect history.trails[id(7)] == Trail { first: new }
 }
+
+test "an entry that couldn't be read at first is no latecomer when it can" {
+  var history = History()
+  history.pass(id(1), ["t"])
+  history.see(new, :unreadable("access is denied"))
+  history.see(new, :folder(id(7)))
+  expect not history.trails[id(7)].is_latecomer
+}
+
+test "what's reported to take a listed name is a latecomer, if the trail is then lost" {
+  var history = History()
+  history.pass(id(1), ["t"])
+  history.hear_all([each(Notice.arrived(new), :moved(open, new)), :lost])
+  history.pass(id(1), ["t"])
+  history.see(new, :folder(id(7)))
+  expect history.trails[id(7)].is_latecomer
+}
