@@ -201,6 +201,14 @@ test "an edit at any moment is copied, even if it keeps the file's size and time
   expect_exact(edit tree)
 }
 
+test "and even if its time is then set back, as by touch -r" {
+  var tree = BusyTree(tickets)
+  tree.edits_keep_time = true
+  call = each(0..100)
+  tree.script = [(call, :write("in/a/t1/note")), (call, :touch("in/a/t1/note"))]
+  expect_exact(edit tree)
+}
+
 test "a file that's never left alone doesn't hold the chase up, and no torn reading is kept" {
   var tree = BusyTree(["log"])
   first_write = each(0, 9)
