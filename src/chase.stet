@@ -238,6 +238,22 @@ fn Chase.hear(edit self, notice: Notice) {
       or (notice is :written(place) and (old @chart.known).get(place) == :file(id))
   }
 
+  // No write is overlooked. It marks that file, or else waits for a look at its place.
+  claim if notice is :written(place) {
+    if (old @chart.known).get(place) is some(:file(id)) {
+      @inventory.edited.has(id)
+    } else {
+      @written.has(place)
+    }
+  }
+
+  // It waits for as long as nothing else can have come there.
+  claim every place in old @written {
+    @written.has(place)
+      or notice is :lost
+      or (notice is :moved(_, taken) | :arrived(taken) | :created(taken) and taken == place)
+  }
+
   match notice {
     :written(place) => if @chart.known.get(place) is some(:file(id)) {
       @inventory.note_edit(id)
