@@ -260,9 +260,8 @@ fn Chase.hear(edit self, notice: Notice) {
     } else {
       @written.add(place)
     }
-    :moved(_, place) | :arrived(place) | :created(place) | :changed(place) => {
-      @written.swap_remove(place)
-    }
+    :moved(_, place) | :arrived(place) | :created(place) => { @written.swap_remove(place) }
+    :changed(_) => {}
     :lost => @written.clear()
   }
 
