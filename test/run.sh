@@ -39,6 +39,14 @@ code=0
 "$PROGRAM" /dev/pts terminals 2> errors || code=$?
 [ "$code" = 2 ] && grep -q 'may go unnoticed' errors && [ ! -e terminals ] || exit 1
 
+# The exit code says what was delivered, even if the summary can't be printed.
+"$PROGRAM" in/new full-log > /dev/full 2> errors
+grep -q 'the summary' errors
+"$PROGRAM" in/new full-logs > /dev/full 2>&1
+mkfifo unread
+(exec 3<> unread 4> unread 3>&-; "$PROGRAM" in/new closed-pipe >&4 2> errors)
+[ -d full-log/copy ] && [ -d full-logs/copy ] && [ -d closed-pipe/copy ] || exit 1
+
 describe in | diff expected -
 
 # A folder whose path is too long for Linux can't be read, so the copy isn't complete.
