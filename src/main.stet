@@ -105,7 +105,12 @@ fn copy_tree(options: Options, destination: Destination) -> Bool {
   workshop.arrange(plan, chase.inventory, tree.top())
   report = account.describe(plan, chase.inventory, chase.history)
   workshop.deliver(plan, report.full_text)
-  Console.print(report.summary)
+
+  // The account has the summary too, and the exit code has to say what was delivered.
+  io.write_stdout("{report.summary}\n") catch e {
+    _ = report_failure("can't print the summary: {e}")
+  }
+
   plan.is_complete()
 }
 
