@@ -18,6 +18,9 @@ pub type Inventory {
     every other, second in @captures { one == other or first.piece != second.piece }
   }
 
+  // Nothing that was copied is forgotten, and only a newer reading takes its place.
+  claim every method except [keep] { @captures == old @captures }
+
 pub fn Inventory.new() -> Inventory { Inventory {} }
 
 pub fn Inventory.needs_copy(self, id: Identity, version: Version) -> Bool {
@@ -42,12 +45,20 @@ pub fn Inventory.note_edit(edit self, id: Identity) { @edited.add(id) }
 
 // Returns the number of the piece to read into, which stays the same until a reading is kept.
 pub fn Inventory.begin_reading(edit self, id: Identity) -> Int {
+  // One reading answers all the edits so far, and only this file's.
+  claim every other: Identity {
+    @edited.has(other) == (other != id and (old @edited).has(other))
+  }
+
   @edited.swap_remove(id)
   @kept
 }
 
 // Keeps the piece that was just read, and returns the capture that it replaces.
 pub fn Inventory.keep(edit self, id: Identity, version: Version) -> Capture? {
+  claim @captures.get(id)?.version == version
+  claim every other, capture in old @captures { other == id or @captures.get(other) == capture }
+
   @kept += 1
   @captures.put(id, Capture { piece: @kept - 1, version })
 }

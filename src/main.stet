@@ -11,6 +11,7 @@ import ./destination { Destination, reserve }
 import ./linux { LinuxSource }
 import ./plan { Plan }
 import ./source { Source }
+import ./watches { Watches }
 import ./workshop { Workshop }
 
 // Copies a tree of tickets while they're being moved among queues. Exits with 0 if the copy is
@@ -29,6 +30,9 @@ Options is cli.Cli {
 // its path, and only the folder that's being reserved is opened by one to be changed.
 claim never uses io.remove_tree
 claim never uses io.Folder.open_to_edit except [reserve]
+
+// Events are read in just one place, and once each time, so none can be read and then dropped.
+claim before LinuxSource.catch_up(_) inside Chase.catch_up { LinuxSource.catch_up never called }
 
 fn main() -> u8 {
   claim every run(_) returned is_complete {
@@ -83,9 +87,15 @@ fn copy_tree(options: Options, destination: Destination) -> Bool {
     after LinuxSource.list(_) returned _ { LinuxSource.catch_up returned _ }
   }
 
-  // A listing is charted only for the very folder that was entered.
-  claim before Chart.record_listing(_, folder, _, _) {
-    last LinuxSource.enter returned entered and entered.0 == folder
+  // What's translated is all that was just read.
+  claim before Watches.translate(_, changes) { last LinuxSource.catch_up returned changes }
+
+  // A listing is charted whole, and only for the very folder that was entered.
+  claim before Chart.record_listing(_, folder, names, _) {
+    last LinuxSource.enter returned entered
+      and entered.0 == folder
+      and last LinuxSource.list returned listed
+      and listed == names
   }
 
   // Nothing is delivered unless the source was still in place when the chase had ended.
