@@ -21,7 +21,9 @@ pub type Action =
 pub data Node {
   id: Identity,
   is_folder: Bool,
+  is_original: Bool = false,  // it was there before the run
   writes: Int = 0,
+  touches: Int = 0,
   reads: Int = 0,
   watched: Bool = false,
   listed: Bool = false,
@@ -40,7 +42,7 @@ pub type BusyTree {
   pub random_actions: Int = 0,           // how many more of those to do
   pub calls: Int = 0,
   pub edits_keep_time: Bool = false,
-  pub unreadable: Set<Int> = Set(),
+  pub unreadable: Map<Int, FsError> = Map(),
   rng: random.Rng,
   queue: List<Change> = [],
   // The last rename may not be fully reported yet. Until it is, its folders are locked.
@@ -52,7 +54,11 @@ pub type BusyTree {
 }
 
 const queue_limit = 24
-const details = Details { mode: 0o755, user: 0, group: 0, modified: FileTime.from_seconds(0) }
+
+// Each touch gives an entry another group.
+pub fn Node.details(self) -> Details {
+  Details { mode: 0o755, user: 0, group: @touches, modified: FileTime.from_seconds(0) }
+}
 
 // A path that ends in a slash is a folder, and those above it have to come first.
 pub fn BusyTree.new(paths: [Str], seed: Int = 0) -> BusyTree {
@@ -60,6 +66,7 @@ pub fn BusyTree.new(paths: [Str], seed: Int = 0) -> BusyTree {
   tree.add("in", true)
   tree.add("out", true)
   for path in paths { tree.add("in/{path.trim_suffix("/")}", path.ends_with("/")) }
+  for edit node in tree.nodes { node.is_original = true }
   tree
 }
 
@@ -76,7 +83,7 @@ pub BusyTree is Source {
 
   fn enter(edit self, path: Str) -> (Identity, Details) {
     @entered = @find_folder(path)
-    (@nodes[@entered].id, details)
+    (@nodes[@entered].id, @nodes[@entered].details())
   }
 
   // The agents act halfway through, and only the names that are there before and after are seen.
@@ -93,14 +100,14 @@ pub BusyTree is Source {
     @let_agents_act()
     folder = @path_of(@entered) else return :nothing
     serial = @paths.get("{folder}/{name}") else return :nothing
-    if @nodes[serial].is_folder { return :folder(@nodes[serial].id, details) }
+    if @nodes[serial].is_folder { return :folder(@nodes[serial].id, @nodes[serial].details()) }
     @opened = serial
-    :file(@nodes[serial].id, details, @opened_version())
+    :file(@nodes[serial].id, @nodes[serial].details(), @opened_version())
   }
 
   fn read(edit self, at: Int, edit into: [u8]) -> Int {
     @let_agents_act()
-    if @unreadable.has(@opened) { fail FsError.other }
+    if @unreadable.get(@opened) is some(reason) { fail reason }
     if at == 0 { @nodes[@opened].reads += 1 }
     contents = @contents(@opened)
     rest = contents.bytes[min(at, contents.size)..].first_items(3)
@@ -128,7 +135,7 @@ fn BusyTree.find_folder(edit self, path: Str) -> Int {
   @let_agents_act()
   serial = @paths.get("in/{path}".trim_suffix("/")) else fail FsError.missing
   if not @nodes[serial].is_folder { fail FsError.not_folder }
-  if @unreadable.has(serial) { fail FsError.denied }
+  if @unreadable.get(serial) is some(reason) { fail reason }
   serial
 }
 
@@ -192,7 +199,10 @@ fn BusyTree.act(edit self, action: Action) {
       @nodes[serial].writes += 1
       @emit(@event(path, :written))
     }
-    :touch(path) => if path.has('/') and @paths.has(path) { @emit(@event(path, :metadata_changed)) }
+    :touch(path) => if path.has('/') and @paths.get(path) is some(serial) {
+      @nodes[serial].touches += 1
+      @emit(@event(path, :metadata_changed))
+    }
     :overflow => @queue = [Change { id: -1, kind: :events_lost }]
   }
 }

@@ -86,9 +86,7 @@ fn expect_true_account(tree: BusyTree, copied: Map<Text, Node>, history: History
       }
     }
 
-    // Those that were there from the start come first, after "in" and "out".
-    was_there = tree.nodes[..tickets.size + 2].any(first => first.id == node.id)
-    if was_there and node.moves == 0 { expect not latecomers.has(path) }
+    if node.is_original and node.moves == 0 { expect not latecomers.has(path) }
     if listed.get(path) is some(moves) { expect node.moves > 0 and moves <= node.moves }
     if not node.arrived_unannounced { expect node.places.has(history.trails[node.id].first) }
   }
@@ -103,7 +101,8 @@ fn delivered() -> Map<Text, Text?> {
 }
 
 // The chart and the copy have to be the tree as it stood at the end, or before a rename that's
-// still under way, and a file that nobody wrote to has to have been copied just once.
+// still under way, and a file that nobody wrote to has to have been copied just once. A write may
+// cost two more readings: one when it's seen, and one when it's reported.
 fn expect_exact(edit tree: BusyTree) {
   backup = reserve("backup")
   workshop = Workshop.open(backup)
@@ -117,7 +116,7 @@ fn expect_exact(edit tree: BusyTree) {
   }
 
   expect found == really_there(tree, paths)
-  expect tree.nodes.all(node => node.writes > 0 or node.reads <= 1)
+  expect tree.nodes.all(node => node.reads <= 1 + 2 * node.writes)
 
   plan = Plan(chase.chart, chase.inventory)
   expect plan.is_complete()
@@ -130,6 +129,7 @@ fn expect_exact(edit tree: BusyTree) {
   for path, _ in found {
     serial = paths["in/{path}"]
     copied[path] = tree.nodes[serial]
+    expect chase.inventory.details[tree.nodes[serial].id] == tree.nodes[serial].details()
     contents[path] = if tree.nodes[serial].is_folder { none } else { some(tree.contents(serial)) }
   }
 
@@ -209,6 +209,13 @@ test "and even if its time is then set back, as by touch -r" {
   expect_exact(edit tree)
 }
 
+test "a write that's reported before the first reading doesn't cause a second" {
+  var tree = BusyTree(["note"])
+  tree.script = [(3, :write("in/note"))]  // The folder is watched by then, and is being listed.
+  expect_exact(edit tree)
+  expect tree.nodes[2].writes == 1 and tree.nodes[2].reads == 1
+}
+
 test "a file that's never left alone doesn't hold the chase up, and no torn reading is kept" {
   var tree = BusyTree(["log"])
   first_write = each(0, 9)
@@ -256,15 +263,29 @@ test "the same holds of runs that are drawn afresh" (seed: u32, actions: u8) {
   expect_exact(edit tree)
 }
 
+// The last two are left out for a folder, where they mean that it has moved and is to be sought.
+const failures: List<FsError> = [
+  :denied,
+  :busy,
+  :too_many,
+  :invalid,
+  :link,
+  :other,
+  :missing,
+  :not_folder,
+]
+
 test "a folder that can't be read is charted as such" {
   var tree = BusyTree(tickets)
-  tree.unreadable.add(tree.paths["in/b/t3"])
-  expect charted(chased(edit tree).0)["b/t3"] == :unreadable("access is denied")
+  reason = failures[each(0..failures.size - 2)]
+  tree.unreadable[tree.paths["in/b/t3"]] = reason
+  expect charted(chased(edit tree).0)["b/t3"] == :unreadable("{reason.error()}")
 }
 
 test "a file that can't be read is charted as such, and leaves no piece" {
   var tree = BusyTree(["note"])
-  tree.unreadable.add(tree.paths["in/note"])
-  expect charted(chased(edit tree).0)["note"] is :unreadable(_)
+  reason = failures[each(0..failures.size)]
+  tree.unreadable[tree.paths["in/note"]] = reason
+  expect charted(chased(edit tree).0)["note"] == :unreadable("{reason.error()}")
   expect io.list_names("backup/work/pieces").is_empty()
 }

@@ -26,6 +26,16 @@ test "an entry has the same identity after a move, and a new one at its name has
   expect tree.enter("done/a").0 != before
 }
 
+test "a move changes neither a file's identity nor its version, so it's no cause for a copy" {
+  var tree = open_sample()
+  _ = tree.enter("new/a")
+  before = tree.look("note")
+  Fs.time += each(1, 5_000_000_000)
+  io.rename("top/new/a/note", "top/done/note")
+  _ = tree.enter("done")
+  expect before is :file(_, _, _) and tree.look("note") == before
+}
+
 test "an entered folder can be read after it has moved" {
   var tree = open_sample(), buffer = List.filled(9, u8(0))
   _ = tree.enter("new/a")
