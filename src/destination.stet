@@ -18,10 +18,9 @@ pub type Destination { path: Path, pub readonly folder: io.Folder }
 // Fails if anything is at `path`. The folder is private, since tickets hold customers' data.
 pub fn reserve(path: Path) -> Destination {
   // What's opened was made just now, and is found to be empty.
+  claim before io.Folder.open_to_edit(opened) { file_details.make_folder(opened) returned _ }
   claim if succeeds {
-    file_details.make_folder(path) returned _
-      and last io.Folder.list_names returned names
-      and names.is_empty()
+    last io.Folder.list_names returned names and names.is_empty()
   }
 
   file_details.make_folder(path, 0o700, durable: false)
@@ -46,6 +45,12 @@ pub fn Destination.make_marker_folder(self) -> (io.Folder, Path) {
 // hasn't been moved.
 pub fn Destination.discard(self) {
   claim before io.Folder.remove_tree(_, name, _) { own_names.has(name) }
+  claim never uses files except [
+    files.read,
+    io.Folder.remove_tree,
+    file_details.set_metadata,
+    io.remove_folder_if_empty,
+  ]
 
   for name in own_names { @remove(name) }
   made = file_details.metadata_of(@folder)

@@ -30,6 +30,7 @@ Options is cli.Cli {
 // its path, and only the folder that's being reserved is opened by one to be changed.
 claim never uses io.remove_tree
 claim never uses io.Folder.open_to_edit except [reserve]
+claim never uses io.Folder.open_or_create
 
 // Events are read in just one place, and once each time, so none can be read and then dropped.
 claim before LinuxSource.catch_up(_) inside Chase.catch_up { LinuxSource.catch_up never called }
