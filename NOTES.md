@@ -9,6 +9,14 @@
 - **When is the copy rearranged?** Contents are stored by identity, and each move rearranges the
   program's chart of them. The folders on disk are laid out from that chart once, at the end, so
   there's never a half-arranged tree that could be mistaken for the copy.
+- **Should a new file that's still being uploaded make the copy incomplete?** It does, though it
+  didn't exist throughout. So while fast uploads always overlap, no copy is complete. It could be
+  left out and listed instead, and a complete copy would then lack a file that was there at its end.
+- **Should an overlay be refused?** There Linux makes a new file when one of a lower layer is moved,
+  so rule 3 can't be kept. It's accepted, so that the program can run in a container.
+- **Should a copy finish under changes that never pause?** It waits for an instant with nothing in
+  doubt. Settling for each ticket's last known place would end sooner, but the copy would no longer
+  be the tree as it stood at one instant.
 
 ## Rules that must always hold
 1. If the copy is called complete, no ticket that was there the whole time is missing from it.
@@ -22,6 +30,8 @@
 - The source has to be on ext2, ext3, ext4, XFS, Btrfs, ZFS, F2FS, bcachefs, tmpfs or an overlay.
   Anything else is refused, since moves on a network share can go unreported. On an overlay, moving
   a file of a lower layer makes a new file, which is copied afresh.
+- An entry with no birth time, or one in the future, stays open for the whole run. The run fails if
+  there are more of them than the limit on open files allows.
 - Something else that's mounted inside the source isn't entered, and makes the copy incomplete. So
   does a folder whose path is too long for Linux, at about 4,000 bytes.
 - A destination inside the source is refused. The run fails if the source itself is moved or
@@ -29,15 +39,18 @@
 - A run that fails removes what it put in the destination, and then the folder, if it's empty and
   hasn't been moved. If the destination is moved during the run, the copy goes along with it.
 - The destination is private to its owner (mode 700).
-- Modes, modification times, symbolic links and hard links are kept, and owners too when root runs
-  it. For anyone else the set-ID bits are dropped. Extended attributes, ACLs and holes aren't kept,
-  and a folder's time is as it was at its last visit.
+- Modes, modification times, symbolic links and a regular file's hard links are kept, and owners too
+  when root runs it. For anyone else the set-ID bits are dropped. Extended attributes, ACLs and
+  holes aren't kept, and a folder's time is as it was at its last visit. Reading the source may
+  update its access times.
 - Pipes, sockets and devices are left out and listed, and the copy can still be complete.
 - A file that's edited during the run is copied again, for up to ten more rounds. If it's still
   being edited then, the copy has its last whole reading, and the account says so. If it changed
-  during every reading, with pauses of about 10 s in all, the copy is incomplete.
-- An edit that Linux doesn't report, as through a memory map, may be missing from the copy. So may
-  one that keeps the file's size and time, if its notification is lost or the file moves just then.
+  during every reading, the copy is incomplete. The rounds then have pauses of about 10 s in all,
+  but all files share them, so one that first appears in the last round gets a single reading.
+- An edit through a memory map, or through a hard link that isn't in the copy, may be missing from
+  it. So may one that keeps the file's size and time, if its notification is lost or the file moves
+  just then.
 - The account counts only the moves that were noticed, and that are sure to be the ticket's own. So
   several quick moves may count as one, as they do before the ticket is first seen, or when a move
   back could be half of a swap.
@@ -48,4 +61,6 @@
   told, and isn't listed, if it took the name of one that hadn't been looked at yet.
 - If an entry that was never seen arrives and is at once replaced from an unwatched folder, Linux
   reports a single arrival. The account then gives the newcomer the place where the other began.
-- `--give-up-after` limits the chase, and not the arranging and syncing that follow it.
+- `--give-up-after` limits the chase, and not the arranging and syncing that follow it. What's in
+  doubt at that moment is left out with all that's below it, even if it had been copied, and after
+  lost notifications so is all that the rescan hasn't reached.
