@@ -102,6 +102,26 @@ test "a file that's still being edited is listed" {
     == ["Still being edited, so copied as it was earlier:", `  "log"`]
 }
 
+// Makes a file just after the run has begun, and writes to it before every later call.
+fn start_upload(edit tree: BusyTree, path: Str) {
+  tree.script.push((1, :make_file(path)))
+  for call in 1..5000 { tree.script.push((call, :write(path))) }
+}
+
+test "an upload that's under way is left out and listed, and the copy is complete" {
+  var tree = BusyTree(["new/", "new/t1/", "new/t1/note"])
+  start_upload(edit tree, "in/new/t1/video")
+  expect account_of(edit tree) == """
+    COMPLETE: the copy is in "copy".
+    It has 2 folders, 1 file and 0 links.
+    Entries chased: 0. File contents copied: 1. Rescans: 0.
+
+    New and still being written, so not in the copy:
+      "new/t1/video"
+
+    """
+}
+
 test "names keep their letters, and nothing that could forge a line" {
   expect quoted("جديد/a b") == `"جديد/a b"`
   expect quoted(system.decode_file_name([10, '"', '\\', 0xff])) == `"\x0a\"\\\xff"`
