@@ -25,6 +25,7 @@ pub data Node {
   writes: Int = 0,
   touches: Int = 0,
   reads: Int = 0,
+  whole_at: Int? = none,  // how many writes it had had at its last reading that none disturbed
   watched: Bool = false,
   listed: Bool = false,
   moves: Int = 0,
@@ -43,6 +44,8 @@ pub type BusyTree {
   pub calls: Int = 0,
   pub edits_keep_time: Bool = false,
   pub unreadable: Map<Int, FsError> = Map(),
+  // Files that are written to during every reading, once they've had this many.
+  pub restless: Map<Int, Int> = Map(),
   rng: random.Rng,
   queue: List<Change> = [],
   // The last rename may not be fully reported yet. Until it is, its folders are locked.
@@ -51,6 +54,7 @@ pub type BusyTree {
   pub paths_before_rename: Map<Text, Int>? = none,
   entered: Int = 0,
   opened: Int = 0,
+  writes_when_opened: Int = 0,
 }
 
 const queue_limit = 24
@@ -101,27 +105,36 @@ pub BusyTree is Source {
     folder = @path_of(@entered) else return :nothing
     serial = @paths.get("{folder}/{name}") else return :nothing
     if @nodes[serial].is_folder { return :folder(@nodes[serial].id, @nodes[serial].details()) }
-    @opened = serial
+    (@opened, @writes_when_opened) = (serial, @nodes[serial].writes)
     :file(@nodes[serial].id, @nodes[serial].details(), @opened_version())
   }
 
   fn read(edit self, at: Int, edit into: [u8]) -> Int {
     @let_agents_act()
     if @unreadable.get(@opened) is some(reason) { fail reason }
-    if at == 0 { @nodes[@opened].reads += 1 }
+    if at == 0 { @begin_reading() }
     contents = @contents(@opened)
     rest = contents.bytes[min(at, contents.size)..].first_items(3)
     for index, byte in rest { into[index] = byte }
     rest.size
   }
 
-  fn version(edit self) -> Version { @opened_version() }
+  fn version(edit self) -> Version {
+    if @nodes[@opened].writes == @writes_when_opened { @nodes[@opened].whole_at = @writes_when_opened }
+    @opened_version()
+  }
 
   fn catch_up(edit self) -> List<Change> {
     @let_agents_act()
     @wait_for_lock()
     replace(edit @queue, [])
   }
+}
+
+fn BusyTree.begin_reading(edit self) {
+  is_restless = @restless.get(@opened) is some(quiet) and @nodes[@opened].reads >= quiet
+  if is_restless and @path_of(@opened) is some(path) { @act(:write(path)) }
+  @nodes[@opened].reads += 1
 }
 
 fn BusyTree.opened_version(self) -> Version {

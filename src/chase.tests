@@ -1,3 +1,4 @@
+import random
 import system { FakeDisk }
 import unix { FakeProcess }
 import ./account
@@ -93,17 +94,16 @@ fn expect_true_account(tree: BusyTree, copied: Map<Text, Node>, history: History
 }
 
 // Returns every path in the copy on the disk, with the contents of those that are files.
-fn delivered() -> Map<Text, Text?> {
-  folder = io.Folder.open_to_read("backup/copy")
-  Map.of(io.walk("backup/copy", _ => true), entry => {
+fn delivered(name: Str) -> Map<Text, Text?> {
+  folder = io.Folder.open_to_read("backup/{name}")
+  Map.of(io.walk("backup/{name}", _ => true), entry => {
     (entry.name, if entry.stat.kind is :file { some(folder.read_text(entry.name)) } else { none })
   })
 }
 
-// The chart and the copy have to be the tree as it stood at the end, or before a rename that's
-// still under way, and a file that nobody wrote to has to have been copied just once. A write may
-// cost two more readings: one when it's seen, and one when it's reported.
-fn expect_exact(edit tree: BusyTree) {
+// Makes a copy. The chart has to be the tree as it stood at the end, or before a rename that's
+// still under way, and that tree's paths are returned.
+fn run_and_deliver(edit tree: BusyTree) -> (Map<Text, Int>, Plan, Inventory, History) {
   backup = reserve("backup")
   workshop = Workshop.open(backup)
   var chase = Chase(tree.top(), workshop, buffer_size: 3)
@@ -116,25 +116,87 @@ fn expect_exact(edit tree: BusyTree) {
   }
 
   expect found == really_there(tree, paths)
-  expect tree.nodes.all(node => node.reads <= 1 + 2 * node.writes)
 
   plan = Plan(chase.chart, chase.inventory)
-  expect plan.is_complete()
-  expect Map.of(plan.items.values(), item => (item.path, item.entry)) == found
   report = account.describe(plan, chase.inventory, chase.history)
   workshop.arrange(plan, chase.inventory, tree.top())
   workshop.deliver(plan, report.full_text)
+  (paths, plan, chase.inventory, chase.history)
+}
+
+// The copy has to be that whole tree, and a file that nobody wrote to has to have been copied just
+// once. A write may cost two more readings: one when it's seen, and one when it's reported.
+fn expect_exact(edit tree: BusyTree) {
+  (paths, plan, inventory, history) = run_and_deliver(edit tree)
+  found = really_there(tree, paths)
+  expect tree.nodes.all(node => node.reads <= 1 + 2 * node.writes)
+  expect plan.is_complete()
+  expect Map.of(plan.items.values(), item => (item.path, item.entry)) == found
 
   var copied = Map<Text, Node>(), contents = Map<Text, Text?>()
   for path, _ in found {
     serial = paths["in/{path}"]
     copied[path] = tree.nodes[serial]
-    expect chase.inventory.details[tree.nodes[serial].id] == tree.nodes[serial].details()
+    expect inventory.details[tree.nodes[serial].id] == tree.nodes[serial].details()
     contents[path] = if tree.nodes[serial].is_folder { none } else { some(tree.contents(serial)) }
   }
 
-  expect delivered() == contents
-  expect_true_account(tree, copied, chase.history, io.read_text("backup/account.txt"))
+  expect delivered("copy") == contents
+  expect_true_account(tree, copied, history, io.read_text("backup/account.txt"))
+}
+
+// Each file has to be in the copy as it was at its last whole reading. One that had none makes the
+// copy incomplete if it was there before the run. Otherwise it's listed as new, and nowhere else.
+fn expect_only_uploads_left_out(edit tree: BusyTree) {
+  (paths, plan, _, history) = run_and_deliver(edit tree)
+  var copied = Map<Text, Node>(), contents = Map<Text, Text?>()
+  var gaps = List<Text>(), uploads = List<Text>(), upload_starts = List<Text>()
+  for path, _ in really_there(tree, paths) {
+    serial = paths["in/{path}"]
+    node = tree.nodes[serial]
+    if node.is_folder or node.whole_at is not none {
+      copied[path] = node
+      contents[path] = node.whole_at.map(writes => "{serial} v{writes}")
+    } else if node.is_original {
+      gaps.push(`  "` + path + `": it changed each time that it was read`)
+    } else {
+      uploads.push(`  "` + path + `"`)
+      upload_starts.push(history.first_path(node.id))
+    }
+  }
+
+  text = io.read_text("backup/account.txt")
+  expect plan.is_complete() == gaps.is_empty()
+  expect delivered(if gaps.is_empty() { "copy" } else { "incomplete" }) == contents
+  expect section_of(text, "Why it's incomplete").join("\n") == gaps.sorted().join("\n")
+  expect section_of(text, "New and still being written, so not in the copy").join("\n")
+    == uploads.sorted().join("\n")
+
+  // Another file may have begun at the same path as an upload, and left.
+  for path in upload_starts {
+    began_there = history.trails.count((id, _) => history.first_path(id) == path)
+    expect section_of(text, "Seen, but not in the copy")
+        .count(line => line == `  file "` + path + `"`)
+      < began_there
+  }
+
+  expect text.contains(" {copied.count((_, node) => not node.is_folder)} file")
+  expect_true_account(tree, copied, history, text)
+}
+
+// Half of the files never hold still, or do so for only their first reading. That's likelier for an
+// old one, so that many copies can be complete.
+fn with_restless_files(seed: Int, actions: Int) -> BusyTree {
+  var tree = BusyTree(tickets, seed), rng = random.new(u64(seed))
+  tree.random_actions = actions
+  for serial in 0..tree.nodes.size + actions {
+    is_old = serial < tree.nodes.size
+    if rng.below(2) == 0 {
+      tree.restless[serial] = min(rng.below(if is_old { 6 } else { 2 }), 1)
+    }
+  }
+
+  tree
 }
 
 test "a quiet tree is charted" {
@@ -261,6 +323,18 @@ test "the same holds of runs that are drawn afresh" (seed: u32, actions: u8) {
   var tree = BusyTree(tickets, seed)
   tree.random_actions = actions
   expect_exact(edit tree)
+}
+
+test "however files are written to, a complete copy lacks only new ones, which are listed" {
+  set_time_limit(120s)
+  seed = each(0..500)
+  var tree = with_restless_files(seed, seed % 250)
+  expect_only_uploads_left_out(edit tree)
+}
+
+test "that too holds of runs that are drawn afresh" (seed: u32, actions: u8) {
+  var tree = with_restless_files(seed, actions)
+  expect_only_uploads_left_out(edit tree)
 }
 
 // The last two are left out for a folder, where they mean that it has moved and is to be sought.
