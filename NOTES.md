@@ -9,9 +9,6 @@
 - **When is the copy rearranged?** Contents are stored by identity, and each move rearranges the
   program's chart of them. The folders on disk are laid out from that chart once, at the end, so
   there's never a half-arranged tree that could be mistaken for the copy.
-- **Should a new file that's still being uploaded make the copy incomplete?** It does, though it
-  didn't exist throughout. So while fast uploads always overlap, no copy is complete. It could be
-  left out and listed instead, and a complete copy would then lack a file that was there at its end.
 - **Should an overlay be refused?** There Linux makes a new file when one of a lower layer is moved,
   so rule 3 can't be kept. It's accepted, so that the program can run in a container.
 - **Should a copy finish under changes that never pause?** It waits for an instant with nothing in
@@ -25,6 +22,8 @@
 4. A new ticket that gets a deleted ticket's inode number is never taken for the old one.
 5. Every ticket that was chased is in the account, and never with more moves than it made.
 6. The source is never changed, and nothing that exists is overwritten.
+7. A complete copy never lacks a file that was there from before the run to its end.
+8. Every file that's left out for being new and unfinished is named in the account.
 
 ## Other rules
 - The source has to be on ext2, ext3, ext4, XFS, Btrfs, ZFS, F2FS, bcachefs, tmpfs or an overlay.
@@ -45,9 +44,15 @@
   update its access times.
 - Pipes, sockets and devices are left out and listed, and the copy can still be complete.
 - A file that's edited during the run is copied again, for up to ten more rounds. If it's still
-  being edited then, the copy has its last whole reading, and the account says so. If it changed
-  during every reading, the copy is incomplete. The rounds then have pauses of about 10 s in all,
-  but all files share them, so one that first appears in the last round gets a single reading.
+  being edited then, the copy has its last whole reading, and the account says so. While some file has
+  changed during every reading, the rounds have pauses, of about 10 s in all. All files share them,
+  so one that first appears in the last round gets a single reading.
+- A file is new if it was born after the run began. It's old if its time of birth is unknown, within
+  10 ms of the start, or in the future when it's first seen. Moving it, or finding it late, doesn't
+  make it new.
+- A new file that changed during every reading is left out, and the copy can still be complete. The
+  account lists each path that it has at the end, in one section only, and doesn't count it. An old
+  file like that makes the copy incomplete, and so does a new one that can't be read.
 - An edit through a memory map, or through a hard link that isn't in the copy, may be missing from
   it. So may one that keeps the file's size and time, if its notification is lost or the file moves
   just then.

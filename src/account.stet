@@ -40,6 +40,10 @@ pub fn describe(plan: Plan, inventory: Inventory, history: History) -> Account {
       "Still being edited, so copied as it was earlier",
       outdated.map(item => quoted(item.path)),
     ),
+    section(
+      "New and still being written, so not in the copy",
+      plan.uploads.map((_, item) => quoted(item.path)),
+    ),
     section("Left out as a pipe, a socket or a device", special.map(item => quoted(item.path))),
   ]
 

@@ -102,10 +102,11 @@ test "a file that's still being edited is listed" {
     == ["Still being edited, so copied as it was earlier:", `  "log"`]
 }
 
-// Makes a file just after the run has begun, and writes to it before every later call.
+// Makes a file just after the run has begun, which changes during every reading. These have to be
+// the script's first actions.
 fn start_upload(edit tree: BusyTree, path: Str) {
+  tree.restless[tree.nodes.size + tree.script.size] = 0
   tree.script.push((1, :make_file(path)))
-  for call in 1..5000 { tree.script.push((call, :write(path))) }
 }
 
 test "an upload that's under way is left out and listed, and the copy is complete" {
@@ -120,6 +121,44 @@ test "an upload that's under way is left out and listed, and the copy is complet
       "new/t1/video"
 
     """
+}
+
+test "uploads are listed only where they end, sorted, even if an old file makes the copy incomplete" {
+  var tree = BusyTree(["done/", "log", "new/", "new/t1/", "old"])
+  for path in ["in/new/t1/b", "in/new/a", "in/c"] { start_upload(edit tree, path) }
+  tree.restless[tree.paths["in/log"]] = 1
+  tree.restless[tree.paths["in/old"]] = 0
+  tree.script.push((100, :write("in/log")))
+  tree.script.push((200, :move("in/c", "in/done/c")))
+  tree.script.push((200, :move("in/new/t1", "in/done/t1")))
+  expect account_of(edit tree) == """
+    INCOMPLETE: what could be copied is in "incomplete".
+    It has 3 folders, 1 file and 0 links.
+    Entries chased: 1. File contents copied: 1. Rescans: 0.
+
+    Why it's incomplete:
+      "old": it changed each time that it was read
+
+    Chased:
+      folder "new/t1" -> "done/t1", 1 move seen
+
+    Still being edited, so copied as it was earlier:
+      "log"
+
+    New and still being written, so not in the copy:
+      "done/c"
+      "done/t1/b"
+      "new/a"
+
+    """
+}
+
+test "a new file that can't be read makes the copy incomplete" {
+  var tree = BusyTree([])
+  tree.script = [(1, :make_file("in/video"))]
+  tree.unreadable[2] = :denied
+  expect account_of(edit tree).lines()[4..]
+    == ["Why it's incomplete:", `  "video": access is denied`]
 }
 
 test "names keep their letters, and nothing that could forge a line" {

@@ -43,6 +43,8 @@ pub type BusyTree {
   pub random_actions: Int = 0,           // how many more of those to do
   pub calls: Int = 0,
   pub edits_keep_time: Bool = false,
+  // The old files' births are in the future at first, and look new once they've been read.
+  pub future_births_pass: Bool = false,
   pub unreadable: Map<Int, FsError> = Map(),
   // Files that are written to during every reading, once they've had this many.
   pub restless: Map<Int, Int> = Map(),
@@ -109,6 +111,12 @@ pub BusyTree is Source {
     :file(@nodes[serial].id, @nodes[serial].details(), @opened_version())
   }
 
+  // An entry's time of birth is its serial number.
+  fn is_new(self, id: Identity) -> Bool {
+    node = @nodes[id.born else panic("the model keeps births")]
+    not node.is_original or (@future_births_pass and node.reads > 0)
+  }
+
   fn read(edit self, at: Int, edit into: [u8]) -> Int {
     @let_agents_act()
     if @unreadable.get(@opened) is some(reason) { fail reason }
@@ -120,7 +128,10 @@ pub BusyTree is Source {
   }
 
   fn version(edit self) -> Version {
-    if @nodes[@opened].writes == @writes_when_opened { @nodes[@opened].whole_at = @writes_when_opened }
+    if @nodes[@opened].writes == @writes_when_opened {
+      @nodes[@opened].whole_at = @writes_when_opened
+    }
+
     @opened_version()
   }
 

@@ -170,6 +170,8 @@ fn Chase.look_at(edit self, edit tree: any Source, place: Place) -> Entry? {
       :folder(id)
     }
     :file(id, details, version) => {
+      // Its age is settled at first sight, or a birth in the future could come to look new.
+      if not @inventory.details.has(id) and tree.is_new(id) { @inventory.note_new(id) }
       @inventory.note_details(id, details)
       if @inventory.needs_copy(id, version) {
         @written.swap_remove(place)  // The writes so far are about to be read.

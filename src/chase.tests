@@ -297,6 +297,14 @@ test "a file that changes during every reading is given about 10 s to settle" {
   expect not Plan(chart, inventory).is_complete()
 }
 
+test "a file that wasn't new when it was first seen doesn't become new" {
+  var tree = BusyTree(["log"])
+  tree.restless[2] = 0
+  tree.future_births_pass = true
+  (chart, inventory, _) = chased(edit tree)
+  expect tree.is_new(tree.nodes[2].id) and not Plan(chart, inventory).is_complete()
+}
+
 test "a write isn't held against a file that takes the place while notifications are lost" {
   var tree = BusyTree(tickets)
   call = each(0..100)

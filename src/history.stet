@@ -165,9 +165,10 @@ pub fn History.chased(self, plan: Plan) -> Map<Identity, List<Text>> {
 }
 
 // Returns what was seen but isn't in the copy: anything that had moved, and each folder that didn't
-// just go along with the one above it.
+// just go along with the one above it. Uploads have a list of their own.
 pub fn History.gone(self, plan: Plan) -> List<Identity> {
-  present = Set.of(plan.items.filter_map((_, item) => item.entry.identity()))
+  var present = Set.of(plan.items.filter_map((_, item) => item.entry.identity()))
+  present.extend(plan.uploads.filter_map((_, item) => item.entry.identity()))
   @trails.filter_map((id, trail) => {
     is_notable = trail.has_moved() or (@folders.has(id) and plan.folders.has(trail.first.folder))
     if is_notable and not present.has(id) { id } else { none }

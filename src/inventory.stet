@@ -10,6 +10,7 @@ pub type Inventory {
   pub readonly details: Map<Identity, Details> = Map(),
   // The files that have been written to since their last reading began.
   pub readonly edited: Set<Identity> = Set(),
+  pub readonly new_files: Set<Identity> = Set(),  // those that were born after the run began
   pub readonly kept: Int = 0,  // how many readings were kept, counting those since replaced
 }
   // No two files share their copied contents.
@@ -40,6 +41,13 @@ pub fn Inventory.needs_copy(self, id: Identity, version: Version) -> Bool {
 }
 
 pub fn Inventory.note_details(edit self, id: Identity, details: Details) { @details[id] = details }
+
+pub fn Inventory.note_new(edit self, id: Identity) { @new_files.add(id) }
+
+// An upload is a new file that has had no whole reading.
+pub fn Inventory.is_upload(self, id: Identity) -> Bool {
+  @new_files.has(id) and not @captures.has(id)
+}
 
 pub fn Inventory.note_edit(edit self, id: Identity) { @edited.add(id) }
 

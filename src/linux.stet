@@ -5,6 +5,7 @@ import io
 import system { FsError, OpenFile }
 import tasks
 import unix { Change, Metadata, Watcher }
+import ./births
 import ./entries { Details, Identity }
 import ./mounts
 import ./pins { Pins }
@@ -17,6 +18,7 @@ pub type LinuxSource {
   top_folder: io.Folder,
   top_id: Identity,
   mount: Int?,
+  began: Int,
   watcher: Watcher,
   marker: Marker,
   entered: OpenFile? = none,
@@ -30,11 +32,13 @@ pub type LinuxSource {
 // the source to fall quiet.
 type Marker { folder: io.Folder, metadata: Metadata, watch: Int, number: Int = 0 }
 
-// `marker_folder` is an empty folder that nothing else uses, and is at `marker_path`.
+// `marker_folder` is an empty folder that nothing else uses, and is at `marker_path`. `began` is
+// the real time at which the run began, in nanoseconds.
 pub fn LinuxSource.open(
   path: Path,
   take marker_folder: io.Folder,
   marker_path: Path,
+  began: Int,
 ) -> LinuxSource {
   top_folder = io.Folder.open_to_read(path)
   metadata = file_details.metadata_of(top_folder)
@@ -57,6 +61,7 @@ pub fn LinuxSource.open(
     top_folder,
     top_id,
     mount,
+    began,
     watcher,
     marker,
     max_pins: max_open - spare_descriptors,
@@ -127,6 +132,8 @@ pub LinuxSource is Source {
     if @opened.take() is some((id, file)) { @close_or_pin(id, file) }
     @sight(system.raw_name_bytes(name))
   }
+
+  fn is_new(self, id: Identity) -> Bool { births.is_new(id, @began, Process.read_clock(:wall)) }
 
   fn read(edit self, at: Int, edit into: [u8]) -> Int {
     match Disk.read_at(@open_file(), at, edit into) {

@@ -10,7 +10,7 @@ fn open_sample() -> LinuxSource {
   io.make_folders("top/done")
   io.make_folders("marker")
   io.save("top/new/a/note", "hello")
-  LinuxSource.open("top", io.Folder.open_to_edit("marker"), "marker")
+  LinuxSource.open("top", io.Folder.open_to_edit("marker"), "marker", Process.read_clock(:wall))
 }
 
 test "an entry has the same identity after a move, and a new one at its name has another" {
@@ -263,6 +263,20 @@ test "with no room for more, young entries are closed only after they've aged"
   for name in ["new", "done"] { _ = tree.identity_at(name) }
   expect Fs.open_count() == open_before
   expect Process.read_clock(:wall) > born + 1_000_000_000
+}
+
+test "a file is new just if it was born between the run's start and now" with FileInfo = Births {} {
+  var tree = open_sample_on_ext4()
+  (born_after, is_new) = each((-1s, false), (0s, false), (1s, true), (2s, true), (3s, false))
+  FileInfo.by_inode[inode_of("new/a/note")] =
+    Process.read_clock(:wall) + born_after.ms() * 1_000_000
+  _ = tasks.sleep(2s)
+
+  // It's found late, and after a move.
+  io.rename("top/new/a/note", "top/done/note")
+  _ = tree.enter("done")
+  note = tree.identity_at("note")
+  expect tree.is_new(note) == is_new
 }
 
 test "a folder or file on another mount isn't copied" with FileInfo = Births {} {

@@ -53,12 +53,13 @@ fn run(options: Options) -> Bool {
     any Workshop.deliver(_, plan, _) returned _ { result == plan.is_complete() }
   }
 
+  began = Process.read_clock(:wall)
   if would_be_inside(options.destination.path(), options.source.path()) {
     fail error.other("the destination can't be inside the source")
   }
 
   destination = reserve(options.destination.path())
-  copy_tree(options, destination) catch e {
+  copy_tree(options, destination, began) catch e {
     // Loose pieces are of no use to anyone.
     destination.discard() catch left { _ = report_failure("{left}") }
     fail e
@@ -78,7 +79,7 @@ fn would_be_inside(destination: Path, source_path: Path) -> Bool {
   }
 }
 
-fn copy_tree(options: Options, destination: Destination) -> Bool {
+fn copy_tree(options: Options, destination: Destination, began: Int) -> Bool {
   // Nothing that's seen is charted until the program has caught up with what could overtake it.
   claim before Chart.record_look(_, _, _, _) {
     after LinuxSource.look(_, _) returned _ { LinuxSource.catch_up returned _ }
@@ -107,7 +108,7 @@ fn copy_tree(options: Options, destination: Destination) -> Bool {
 
   workshop = Workshop.open(destination)
   (marker_folder, marker_path) = destination.make_marker_folder()
-  var tree = LinuxSource.open(options.source.path(), marker_folder, marker_path)
+  var tree = LinuxSource.open(options.source.path(), marker_folder, marker_path, began)
   var chase = Chase(tree.top(), workshop, options.give_up_after else forever)
   chase.run(edit tree)
   tree.check_in_place()

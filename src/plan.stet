@@ -12,6 +12,7 @@ pub data Gap { path: Text, reason: Text }
 pub type Plan {
   pub readonly folders: Map<Identity, Text>,  // the top and each folder below it, with its path
   pub readonly items: Map<Place, Item>,
+  pub readonly uploads: Map<Place, Item>,  // the new files that are left out as unfinished
   pub readonly gaps: List<Gap>,
 }
 
@@ -20,21 +21,25 @@ pub fn Plan.is_complete(self) -> Bool { @gaps.is_empty() }
 spec fn is_secured(entry: Entry, chart: Chart, inventory: Inventory) -> Bool {
   match entry {
     :folder(id) => chart.listed.has(id) and not chart.doubts.has(id)
-    :file(id) => inventory.captures.has(id)
+    :file(id) => inventory.captures.has(id) or inventory.new_files.has(id)
     :link(_, _) | :special => true
     :unreadable(_) => false
   }
 }
 
+spec fn is_new_and_unread(entry: Entry, inventory: Inventory) -> Bool {
+  entry is :file(id) and inventory.new_files.has(id) and not inventory.captures.has(id)
+}
+
 pub fn Plan.new(chart: Chart, inventory: Inventory) -> Plan {
   // The copy is complete just when every folder in it has been listed and has no name in doubt, and
-  // everything in those has been read.
+  // everything in those has been read, or is a new file.
   claim result.is_complete()
     == (is_secured(:folder(chart.top), chart, inventory) and every place, entry in chart.known {
       if result.folders.has(place.folder) { is_secured(entry, chart, inventory) }
     })
 
-  // Nothing is left out of a complete copy, from the top down.
+  // Nothing but uploads is left out of a complete copy, from the top down.
   claim result.folders.has(chart.top)
   claim every _, item in result.items {
     if item.entry is :folder(id) { result.folders.has(id) }
@@ -42,7 +47,29 @@ pub fn Plan.new(chart: Chart, inventory: Inventory) -> Plan {
 
   claim if result.is_complete() {
     every place, _ in chart.known {
-      if result.folders.has(place.folder) { result.items.has(place) }
+      if result.folders.has(place.folder) { result.items.has(place) or result.uploads.has(place) }
+    }
+  }
+
+  // Complete or not, the uploads are just the new files that have had no whole reading.
+  claim every place, entry in chart.known {
+    if result.folders.has(place.folder) {
+      result.uploads.has(place) == is_new_and_unread(entry, inventory)
+    }
+  }
+
+  claim every place, item in result.uploads {
+    chart.known.get(place) == item.entry and not result.items.has(place)
+  }
+
+  // A complete copy never lacks a file that isn't known to be new.
+  claim if result.is_complete() {
+    every place, entry in chart.known {
+      if result.folders.has(place.folder)
+          and entry is :file(id)
+          and not inventory.new_files.has(id) {
+        result.items.has(place) and inventory.captures.has(id)
+      }
     }
   }
 
@@ -55,7 +82,7 @@ pub fn Plan.new(chart: Chart, inventory: Inventory) -> Plan {
   }
 
   folders = folder_paths(chart)
-  var items = Map<Place, Item>(), gaps = List<Gap>()
+  var items = Map<Place, Item>(), uploads = Map<Place, Item>(), gaps = List<Gap>()
   if lack_of(:folder(chart.top), chart, inventory) is some(reason) {
     gaps.push(Gap { path: "", reason })
   }
@@ -63,12 +90,17 @@ pub fn Plan.new(chart: Chart, inventory: Inventory) -> Plan {
   for place, entry in chart.known {
     path = path_below(folders.get(place.folder) else continue, place.name)
     if entry is :folder(id) and not folders.has(id) { panic("a charted folder has a route") }
+    if entry is :file(id) and inventory.is_upload(id) {
+      uploads[place] = Item { path, entry }
+      continue
+    }
+
     lack = lack_of(entry, chart, inventory)
     if lack is some(reason) { gaps.push(Gap { path, reason }) }
     if lack is none or entry is :folder(_) { items[place] = Item { path, entry } }
   }
 
-  Plan { folders, items, gaps }
+  Plan { folders, items, uploads, gaps }
 }
 
 fn folder_paths(chart: Chart) -> Map<Identity, Text> {

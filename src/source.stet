@@ -31,6 +31,9 @@ pub trait Source {
   // returns. A file stays open until the next look.
   look(edit self, name: Str) -> Sighting fails FsError | error.Error
 
+  // Whether a file that has just been seen is sure to have been born after the run began.
+  is_new(self, id: Identity) -> Bool
+
   // These two are about the open file. A read returns its size, which is 0 at the end.
   read(edit self, at: Int, edit into: [u8]) -> Int fails FsError
   version(edit self) -> Version fails FsError

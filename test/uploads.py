@@ -17,10 +17,12 @@ VIDEO_SIZE = 1280 * len(PIECE)
 BYTES_PER_SECOND = 10 << 20
 
 
-def upload(folders, name, stop):
-    """Writes one new video after another."""
+def upload(folders, customer, stop):
+    """Writes one new video after another, out of step with the other customers."""
+    time.sleep(0.7 * customer)
     for number in range(30):
-        with open(f"in/{random.choice(folders)}/{name}-{number}", "wb", buffering=0) as video:
+        path = f"in/{random.choice(folders)}/video-{customer}-{number}"
+        with open(path, "wb", buffering=0) as video:
             began = time.monotonic()
             while video.tell() < VIDEO_SIZE:
                 if stop.is_set():
@@ -30,9 +32,9 @@ def upload(folders, name, stop):
 
 
 @contextlib.contextmanager
-def running(jobs):
+def three_customers(folders):
     stop = multiprocessing.Event()
-    writers = [multiprocessing.Process(target=job, args=(*args, stop)) for job, *args in jobs]
+    writers = [multiprocessing.Process(target=upload, args=(folders, n, stop)) for n in range(3)]
     for writer in writers:
         writer.start()
     try:
@@ -56,8 +58,8 @@ def listed_as_new(account):
 def uploads_that_always_overlap(count):
     places = make_tickets(count)
     folders = [f"{queue}/{ticket}" for ticket, queue in places.items()]
-    with running([(upload, folders, f"video-{customer}") for customer in range(3)]):
-        time.sleep(0.5)
+    with three_customers(folders):
+        time.sleep(1.5)
         before = files_in("in")
         account, _ = finish(start())
 

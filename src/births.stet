@@ -1,0 +1,20 @@
+// Tells a file that was made during the run from one that may have been there before it.
+import ./entries { Identity }
+
+// Births are stamped by a clock that moves in ticks of at most this many nanoseconds, so one within
+// a tick of the start is too near to tell. That clock may also lag, which only makes a file older.
+const tick = 10_000_000
+
+// `began` and `now` are real times, and `now` has to be from after the file was seen.
+pub fn is_new(id: Identity, began: Int, now: Int) -> Bool {
+  claim result == (id.born is some(born) and began + 10_000_000 < born <= now)
+
+  // A file that was there before the run is never new, even if its birth was rounded up to a tick.
+  claim every real_birth: Int {
+    if real_birth <= began and id.born is some(born) and born <= real_birth + 10_000_000 {
+      not result
+    }
+  }
+
+  id.born is some(born) and born > began + tick and born <= now
+}
