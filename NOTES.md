@@ -68,4 +68,5 @@
   reports a single arrival. The account then gives the newcomer the place where the other began.
 - `--give-up-after` limits the chase, and not the arranging and syncing that follow it. What's in
   doubt at that moment is left out with all that's below it, even if it had been copied, and after
-  lost notifications so is all that the rescan hasn't reached.
+  lost notifications so is all that the rescan hasn't reached. An upload that's only waiting for its
+  next reading then is still listed as new, though its folder counts as unfinished.

@@ -17,10 +17,10 @@ fn account_after(actions: [Action], later: [Action] = []) -> Text {
   account_of(edit tree)
 }
 
-fn account_of(edit tree: BusyTree) -> Text {
+fn account_of(edit tree: BusyTree, time_limit: Duration = forever) -> Text {
   backup = reserve("backup")
   workshop = Workshop.open(backup)
-  var chase = Chase(tree.top(), workshop)
+  var chase = Chase(tree.top(), workshop, time_limit)
   chase.run(edit tree)
   describe(Plan(chase.chart, chase.inventory), chase.inventory, chase.history).full_text
 }
@@ -151,6 +151,32 @@ test "uploads are listed only where they end, sorted, even if an old file makes 
       "new/a"
 
     """
+}
+
+test "an upload is listed even if the time runs out while it's waited for" {
+  var tree = BusyTree(["new/", "new/t1/", "new/t1/note"])
+  start_upload(edit tree, "in/new/t1/part")
+  tree.script.push((60, :move("in/new/t1/part", "in/new/t1/video")))
+  expect account_of(edit tree, time_limit: each(1s, 3s, 10s)) == """
+    INCOMPLETE: what could be copied is in "incomplete".
+    It has 2 folders, 1 file and 0 links.
+    Entries chased: 0. File contents copied: 1. Rescans: 0.
+
+    Why it's incomplete:
+      "new/t1": the run stopped before it had seen all that's in it
+
+    New and still being written, so not in the copy:
+      "new/t1/video"
+
+    """
+}
+
+test "but not at a place that it may have left by then" {
+  var tree = BusyTree(["new/"])
+  start_upload(edit tree, "in/new/video")
+  action = each(Action.remove("in/new/video"), :move("in/new/video", "out/video"), :overflow)
+  tree.script = tree.script + [(450, action), (450, :remove("in/nothing"))]  // in the last pause
+  expect not account_of(edit tree, time_limit: 5s).contains("video")
 }
 
 test "a new file that can't be read makes the copy incomplete" {

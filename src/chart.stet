@@ -22,6 +22,8 @@ pub type Chart {
   pub readonly listed: Set<Identity> = Set(),
   // For each folder, the names that need a look, and when each was last disturbed.
   pub readonly doubts: Map<Identity, Map<Text, Tick>> = Map(),
+  // The files that are in doubt only because they're to be read again. No notice has touched them.
+  pub readonly awaited: Map<Place, Identity> = Map(),
   lost_at: Tick = 0,
   due: Set<Identity>,  // the folders that may need a visit
   // Unfinished folders that can't be reached, under each folder that could bring them back.
@@ -130,7 +132,14 @@ pub fn Chart.doubt(edit self, place: Place) {
   @due.add(place.folder)
 }
 
+// Asks for another look at a file that's known to be at this place.
+pub fn Chart.await_file(edit self, place: Place, id: Identity) {
+  @doubt(place)
+  @awaited[place] = id
+}
+
 fn Chart.forget(edit self, place: Place) {
+  @awaited.swap_remove(place)
   if @known.swap_remove(place) is some(:folder(id)) { @homes.swap_remove(id) }
 }
 
@@ -180,6 +189,7 @@ pub fn Chart.record_look(edit self, place: Place, found: Entry?, began: Tick) ->
   if (names.get(place.name) else return false) > began { return false }
   names.swap_remove(place.name)
   if names.is_empty() { @doubts.swap_remove(place.folder) }
+  @awaited.swap_remove(place)
   if found is some(entry) { @put(place, entry) }
   true
 }

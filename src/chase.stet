@@ -59,7 +59,7 @@ fn Chase.follow_edits(edit self, edit tree: any Source) {
   for round in 0..edit_rounds {
     edited = @edited_files()
     if edited.is_empty() { return }
-    for (place, _) in edited { @chart.doubt(place) }
+    for (place, id) in edited { @chart.await_file(place, id) }
 
     // A file that has never held still may be an upload, so give it longer each time to end.
     if edited.any(((_, id)) => not @inventory.captures.has(id)) {

@@ -53,13 +53,21 @@ pub fn Plan.new(chart: Chart, inventory: Inventory) -> Plan {
 
   // Complete or not, the uploads are just the new files that have had no whole reading.
   claim every place, entry in chart.known {
-    if result.folders.has(place.folder) {
-      result.uploads.has(place) == is_new_and_unread(entry, inventory)
+    if result.folders.has(place.folder) and is_new_and_unread(entry, inventory) {
+      result.uploads.has(place)
+    }
+  }
+
+  claim every place, id in chart.awaited {
+    if result.folders.has(place.folder) and is_new_and_unread(:file(id), inventory) {
+      result.uploads.has(place)
     }
   }
 
   claim every place, item in result.uploads {
-    chart.known.get(place) == item.entry and not result.items.has(place)
+    is_new_and_unread(item.entry, inventory)
+      and (chart.known.get(place) == item.entry
+        or chart.awaited.get(place) == item.entry.identity())
   }
 
   // A complete copy never lacks a file that isn't known to be new.
@@ -98,6 +106,13 @@ pub fn Plan.new(chart: Chart, inventory: Inventory) -> Plan {
     lack = lack_of(entry, chart, inventory)
     if lack is some(reason) { gaps.push(Gap { path, reason }) }
     if lack is none or entry is :folder(_) { items[place] = Item { path, entry } }
+  }
+
+  // If the time ran out between two readings of an upload, it's still where it was.
+  for place, id in chart.awaited {
+    if inventory.is_upload(id) and folders.get(place.folder) is some(above) {
+      uploads[place] = Item { path: path_below(above, place.name), entry: :file(id) }
+    }
   }
 
   Plan { folders, items, uploads, gaps }
