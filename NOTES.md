@@ -1,19 +1,9 @@
 # Notes
 
 ## Open questions
-- **What is a ticket?** SPEC.md doesn't say how deep queues nest, so every folder and every file is
-  chased by identity, at any depth.
-- **Did a ticket "exist throughout" if it was outside the source for a while?** It's taken not to
-  have. If it's back by the end it's in the copy, without being copied again. If it isn't, the
-  account lists it, and the copy can still be complete.
-- **When is the copy rearranged?** Contents are stored by identity, and each move rearranges the
-  program's chart of them. The folders on disk are laid out from that chart once, at the end, so
-  there's never a half-arranged tree that could be mistaken for the copy.
-- **Should an overlay be refused?** There Linux makes a new file when one of a lower layer is moved,
-  so rule 3 can't be kept. It's accepted, so that the program can run in a container.
-- **Should a copy finish under changes that never pause?** It waits for an instant with nothing in
-  doubt. Settling for each ticket's last known place would end sooner, but the copy would no longer
-  be the tree as it stood at one instant.
+- **May a file on an overlay ever count as new?** There Linux gives a file of a lower layer a new
+  time of birth when it's first written to or moved, so an old file could be left out as an upload,
+  against rule 7. So every file there counts as old, and an upload can still make the copy incomplete.
 
 ## Rules that must always hold
 1. If the copy is called complete, no ticket that was there the whole time is missing from it.
@@ -26,9 +16,17 @@
 8. Every file that's left out for being new and unfinished is named in the account.
 
 ## Other rules
+- Every folder and every file is chased by identity, at any depth.
+- A ticket that was outside the source for a while didn't exist throughout. If it's back by the end
+  it's in the copy, without being copied again. If it isn't, the account lists it, and the copy can
+  still be complete.
+- The copy is laid out once, at the end, so there's never a half-arranged tree that could be mistaken
+  for it.
+- The program waits for one instant with nothing in doubt, however long the changes go on, unless
+  `--give-up-after` runs out.
 - The source has to be on ext2, ext3, ext4, XFS, Btrfs, ZFS, F2FS, bcachefs, tmpfs or an overlay.
   Anything else is refused, since moves on a network share can go unreported. On an overlay, moving
-  a file of a lower layer makes a new file, which is copied afresh.
+  a file of a lower layer makes a new file, which is copied afresh, despite rule 3.
 - An entry with no birth time, or one in the future, stays open for the whole run. The run fails if
   there are more of them than the limit on open files allows.
 - Something else that's mounted inside the source isn't entered, and makes the copy incomplete. So
@@ -49,7 +47,7 @@
   so one that first appears in the last round gets a single reading.
 - A file is new if it was born after the run began. It's old if its time of birth is unknown, within
   10 ms of the start, or in the future when it's first seen. Moving it, or finding it late, doesn't
-  make it new.
+  make it new. But if the clock was set back, a birth that it has passed again by then looks new.
 - A new file that changed during every reading is left out, and the copy can still be complete. The
   account lists each path that it has at the end, in one section only, and doesn't count it. An old
   file like that makes the copy incomplete, and so does a new one that can't be read.

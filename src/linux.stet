@@ -18,6 +18,7 @@ pub type LinuxSource {
   top_folder: io.Folder,
   top_id: Identity,
   mount: Int?,
+  keeps_births: Bool,
   began: Int,
   watcher: Watcher,
   marker: Marker,
@@ -43,8 +44,11 @@ pub fn LinuxSource.open(
   top_folder = io.Folder.open_to_read(path)
   metadata = file_details.metadata_of(top_folder)
   (top_id, mount) = identify(top_folder.handle, metadata) catch e { fail io.error(path, e) }
+  var keeps_births = false
   if mount is some(number) {
-    mounts.check_is_trusted(io.read("/proc/self/mountinfo").utf8_lossy(), number)
+    mount_table = io.read("/proc/self/mountinfo").utf8_lossy()
+    mounts.check_is_trusted(mount_table, number)
+    keeps_births = mounts.keeps_births(mount_table, number)
   }
 
   watcher = match Watch.open() {
@@ -61,6 +65,7 @@ pub fn LinuxSource.open(
     top_folder,
     top_id,
     mount,
+    keeps_births,
     began,
     watcher,
     marker,
@@ -133,7 +138,9 @@ pub LinuxSource is Source {
     @sight(system.raw_name_bytes(name))
   }
 
-  fn is_new(self, id: Identity) -> Bool { births.is_new(id, @began, Process.read_clock(:wall)) }
+  fn is_new(self, id: Identity) -> Bool {
+    @keeps_births and births.is_new(id, @began, Process.read_clock(:wall))
+  }
 
   fn read(edit self, at: Int, edit into: [u8]) -> Int {
     match Disk.read_at(@open_file(), at, edit into) {

@@ -201,10 +201,12 @@ Births is FileInfo {
 
 const long_ago = 1_000_000_000
 
-fn open_sample_on_ext4() -> LinuxSource {
-  Fs.files["/proc/self/mountinfo"] = copy "1 0 8:1 / / rw - ext4 /dev/sda1 rw\n".bytes
+fn open_sample_on(kind: Str) -> LinuxSource {
+  Fs.files["/proc/self/mountinfo"] = "1 0 8:1 / / rw - {kind} /dev/sda1 rw\n".into_bytes()
   open_sample()
 }
+
+fn open_sample_on_ext4() -> LinuxSource { open_sample_on("ext4") }
 
 fn inode_of(path: Str) -> Int {
   (file_details.metadata_in(io.Folder.open_to_read("top"), path) else panic("it exists")).inode
@@ -277,6 +279,16 @@ test "a file is new just if it was born between the run's start and now" with Fi
   _ = tree.enter("done")
   note = tree.identity_at("note")
   expect tree.is_new(note) == is_new
+}
+
+test "on an overlay, an old file isn't made new by the birth that a write gives it"
+    with FileInfo = Births {} {
+  var tree = open_sample_on("overlay")
+  _ = tasks.sleep(2s)
+  FileInfo.by_inode[inode_of("new/a/note")] = Process.read_clock(:wall)
+  _ = tree.enter("new/a")
+  note = tree.identity_at("note")
+  expect not tree.is_new(note)
 }
 
 test "a folder or file on another mount isn't copied" with FileInfo = Births {} {

@@ -15,6 +15,11 @@ pub fn check_is_trusted(mount_table: Str, mount: Int) {
   }
 }
 
+// An overlay gives a file of a lower layer a new time of birth when it's first written to or moved.
+pub fn keeps_births(mount_table: Str, mount: Int) -> Bool {
+  kind_of(mount_table, mount) != "overlay"
+}
+
 // A line begins with the mount's number, and its kind follows a lone dash.
 fn kind_of(mount_table: Str, mount: Int) -> Str? {
   line = try mount_table.split('\n').first_where(each => each.starts_with("{mount} "))
