@@ -41,6 +41,11 @@ pub fn LinuxSource.open(
   marker_path: Path,
   began: Int,
 ) -> LinuxSource {
+  // If Linux tells which mount the source is on, that very mount has passed the check.
+  claim if succeeds and result.mount is some(number) {
+    mounts.check_is_trusted(_, number) returned _
+  }
+
   top_folder = io.Folder.open_to_read(path)
   metadata = file_details.metadata_of(top_folder)
   (top_id, mount) = identify(top_folder.handle, metadata) catch e { fail io.error(path, e) }

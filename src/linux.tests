@@ -208,6 +208,35 @@ fn open_sample_on(kind: Str) -> LinuxSource {
 
 fn open_sample_on_ext4() -> LinuxSource { open_sample_on("ext4") }
 
+test "a source on each kind of local disk that NOTES.md names is accepted"
+    with FileInfo = Births {} {
+  _ = open_sample_on(
+    each("ext2", "ext3", "ext4", "xfs", "btrfs", "zfs", "f2fs", "bcachefs", "tmpfs", "overlay")
+  )
+}
+
+test "a source on any other kind is refused" with FileInfo = Births {} {
+  kind = each(
+    "cifs",
+    "smb3",
+    "nfs",
+    "nfs4",
+    "9p",
+    "ceph",
+    "virtiofs",
+    "fuse",
+    "fuseblk",
+    "fuse.ext4",
+    "vfat",
+    "ntfs3",
+    "ext",
+    "ext4dev",
+    "EXT4",
+    "",
+  )
+  expect open_sample_on(kind) fails error.Error { .. }
+}
+
 fn inode_of(path: Str) -> Int {
   (file_details.metadata_in(io.Folder.open_to_read("top"), path) else panic("it exists")).inode
 }

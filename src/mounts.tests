@@ -10,3 +10,8 @@ test "a network mount isn't, and nor is one that isn't listed" {
   expect kind_of(sample, 3) == "nfs4"
   expect check_is_trusted(sample, each(3, 40, 4)) fails error.Error { .. }
 }
+
+test "whatever a mount's kind is called, that's what it's judged by" (name: Text) {
+  kind = name.replace(" ", "\\040").replace("\n", "\\012")
+  expect kind_of("{sample}\n5 32 0:53 / /mnt/ext4 rw - {kind} ext4 rw\n", 5) == kind
+}
