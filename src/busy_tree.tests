@@ -18,14 +18,17 @@ pub type Action =
   | touch(Text)  // changes only metadata
   | overflow
 
+pub data Reading { contents: Text, time: Int }
+
 pub data Node {
   id: Identity,
   is_folder: Bool,
   is_original: Bool = false,  // it was there before the run
   writes: Int = 0,
   touches: Int = 0,
+  time: Int = 0,  // when it was last modified, in seconds
   reads: Int = 0,
-  whole_at: Int? = none,  // how many writes it had had at its last reading that none disturbed
+  last_whole: Reading? = none,  // its last reading that no write disturbed
   watched: Bool = false,
   listed: Bool = false,
   moves: Int = 0,
@@ -63,7 +66,7 @@ const queue_limit = 24
 
 // Each touch gives an entry another group.
 pub fn Node.details(self) -> Details {
-  Details { mode: 0o755, user: 0, group: @touches, modified: FileTime.from_seconds(0) }
+  Details { mode: 0o755, user: 0, group: @touches, modified: FileTime.from_seconds(@time) }
 }
 
 // A path that ends in a slash is a folder, and those above it have to come first.
@@ -129,7 +132,10 @@ pub BusyTree is Source {
 
   fn version(edit self) -> Version {
     if @nodes[@opened].writes == @writes_when_opened {
-      @nodes[@opened].whole_at = @writes_when_opened
+      @nodes[@opened].last_whole = Reading {
+        contents: @contents(@opened),
+        time: @nodes[@opened].time,
+      }
     }
 
     @opened_version()
@@ -149,10 +155,7 @@ fn BusyTree.begin_reading(edit self) {
 }
 
 fn BusyTree.opened_version(self) -> Version {
-  Version {
-    size: @contents(@opened).size,
-    modified: FileTime.from_seconds(if @edits_keep_time { 0 } else { @nodes[@opened].writes }),
-  }
+  Version { size: @contents(@opened).size, modified: @nodes[@opened].details().modified }
 }
 
 fn BusyTree.find_folder(edit self, path: Str) -> Int {
@@ -221,6 +224,7 @@ fn BusyTree.act(edit self, action: Action) {
     }
     :write(path) => if @paths.get(path) is some(serial) and not @nodes[serial].is_folder {
       @nodes[serial].writes += 1
+      if not @edits_keep_time { @nodes[serial].time += 1 }
       @emit(@event(path, :written))
     }
     :touch(path) => if path.has('/') and @paths.get(path) is some(serial) {

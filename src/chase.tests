@@ -1,3 +1,4 @@
+import file_details
 import random
 import system { FakeDisk }
 import unix { FakeProcess }
@@ -101,6 +102,20 @@ fn delivered(name: Str) -> Map<Text, Text?> {
   })
 }
 
+fn time_of(path: Path) -> Int {
+  (file_details.metadata(path, follow: false) else panic("it was delivered")).modified.seconds
+}
+
+// A file in the copy has to have the time of the contents that were copied.
+fn expect_true_times(tree: BusyTree, paths: Map<Text, Int>, plan: Plan) {
+  top: Path = if plan.is_complete() { "backup/copy" } else { "backup/incomplete" }
+  for _, item in plan.items {
+    node = tree.nodes[paths["in/{item.path}"]]
+    time = time_of(top.inside(item.path) else panic("a planned path is valid"))
+    if not node.is_folder { expect time == node.last_whole?.time }
+  }
+}
+
 // Makes a copy. The chart has to be the tree as it stood at the end, or before a rename that's
 // still under way, and that tree's paths are returned.
 fn run_and_deliver(edit tree: BusyTree) -> (Map<Text, Int>, Plan, Inventory, History) {
@@ -121,6 +136,7 @@ fn run_and_deliver(edit tree: BusyTree) -> (Map<Text, Int>, Plan, Inventory, His
   report = account.describe(plan, chase.inventory, chase.history)
   workshop.arrange(plan, chase.inventory, tree.top())
   workshop.deliver(plan, report.full_text)
+  expect_true_times(tree, paths, plan)
   (paths, plan, chase.inventory, chase.history)
 }
 
@@ -154,9 +170,9 @@ fn expect_only_uploads_left_out(edit tree: BusyTree) {
   for path, _ in really_there(tree, paths) {
     serial = paths["in/{path}"]
     node = tree.nodes[serial]
-    if node.is_folder or node.whole_at is not none {
+    if node.is_folder or node.last_whole is not none {
       copied[path] = node
-      contents[path] = node.whole_at.map(writes => "{serial} v{writes}")
+      contents[path] = node.last_whole?.contents
     } else if node.is_original {
       gaps.push(`  "` + path + `": it changed each time that it was read`)
     } else {
@@ -286,6 +302,15 @@ test "a file that's never left alone doesn't hold the chase up, and no torn read
   log = tree.nodes[2].id
   expect tree.calls < 5000 and inventory.edited.has(log)
   expect copied_text(inventory, log) == if first_write == 0 { none } else { "2 v0" }
+}
+
+test "a file that goes on changing has the time of its whole reading in the copy" {
+  var tree = BusyTree(["thread"])
+  tree.nodes[2].time = 100
+  for call in 9..109 { tree.script.push((call, :write("in/thread"))) }
+  (_, _, inventory, _) = run_and_deliver(edit tree)
+  expect 100 < inventory.details[tree.nodes[2].id].modified.seconds <= 200
+  expect io.read_text("backup/copy/thread") == "2 v0" and time_of("backup/copy/thread") == 100
 }
 
 test "a file that changes during every reading is given about 10 s to settle" {
