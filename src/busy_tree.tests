@@ -26,7 +26,9 @@ pub data Node {
   is_original: Bool = false,  // it was there before the run
   writes: Int = 0,
   touches: Int = 0,
-  time: Int = 0,  // when it was last modified, in seconds
+  time: Int = 0,            // when it was last modified, in seconds
+  time_at_visit: Int = 0,   // a folder's time when it was last entered to be listed or looked in
+  time_last_told: Int = 0,  // and when it was last entered or looked at, for whatever reason
   reads: Int = 0,
   last_whole: Reading? = none,  // its last reading that no write disturbed
   watched: Bool = false,
@@ -58,6 +60,7 @@ pub type BusyTree {
   locked: List<Int> = [],
   pub paths_before_rename: Map<Text, Int>? = none,
   entered: Int = 0,
+  time_when_entered: Int = 0,
   opened: Int = 0,
   writes_when_opened: Int = 0,
 }
@@ -92,11 +95,13 @@ pub BusyTree is Source {
 
   fn enter(edit self, path: Str) -> (Identity, Details) {
     @entered = @find_folder(path)
-    (@nodes[@entered].id, @nodes[@entered].details())
+    @time_when_entered = @nodes[@entered].time
+    (@nodes[@entered].id, @tell_details(@entered))
   }
 
   // The agents act halfway through, and only the names that are there before and after are seen.
   fn list(edit self) -> List<Text> {
+    @nodes[@entered].time_at_visit = @time_when_entered
     before = @entered_entries()
     @let_agents_act()
     @wait_for_lock()
@@ -106,10 +111,11 @@ pub BusyTree is Source {
   }
 
   fn look(edit self, name: Str) -> Sighting {
+    @nodes[@entered].time_at_visit = @time_when_entered
     @let_agents_act()
     folder = @path_of(@entered) else return :nothing
     serial = @paths.get("{folder}/{name}") else return :nothing
-    if @nodes[serial].is_folder { return :folder(@nodes[serial].id, @nodes[serial].details()) }
+    if @nodes[serial].is_folder { return :folder(@nodes[serial].id, @tell_details(serial)) }
     (@opened, @writes_when_opened) = (serial, @nodes[serial].writes)
     :file(@nodes[serial].id, @nodes[serial].details(), @opened_version())
   }
@@ -146,6 +152,16 @@ pub BusyTree is Source {
     @wait_for_lock()
     replace(edit @queue, [])
   }
+}
+
+fn BusyTree.tell_details(edit self, folder: Int) -> Details {
+  @nodes[folder].time_last_told = @nodes[folder].time
+  @nodes[folder].details()
+}
+
+// A folder is modified whenever a name in it comes or goes.
+fn BusyTree.modify_folder_of(edit self, path: Str) {
+  @nodes[@paths[path.cut_last('/').0]].time += 100
 }
 
 fn BusyTree.begin_reading(edit self) {
@@ -216,10 +232,12 @@ fn BusyTree.act(edit self, action: Action) {
     :swap(a, b) => if @can_move(a, b) and @can_move(b, a) { @rename([(a, b), (b, a)]) }
     :make_folder(path) | :make_file(path) => if not @paths.has(path) {
       @add(path, action is :make_folder(_))
+      @modify_folder_of(path)
       @emit(@event(path, :created))
     }
     :remove(path) => if path.has('/') and @paths.has(path) and not @has_entries(path) {
       @paths.swap_remove(path)
+      @modify_folder_of(path)
       @emit(@event(path, :removed))
     }
     :write(path) => if @paths.get(path) is some(serial) and not @nodes[serial].is_folder {
@@ -273,6 +291,7 @@ fn BusyTree.rename(edit self, moves: [(Text, Text)]) {
     (serial, move_id) = (@paths[from], @rng.below(1 << 30))
     for (path, kind) in [(from, ChangeKind.moved_away), (to, ChangeKind.moved_here)] {
       if @event(path, kind) is some(event) { @unreported.push(Change { ..event, move_id }) }
+      @modify_folder_of(path)
       @locked.push(@paths[path.cut_last('/').0])
     }
 

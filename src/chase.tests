@@ -106,13 +106,19 @@ fn time_of(path: Path) -> Int {
   (file_details.metadata(path, follow: false) else panic("it was delivered")).modified.seconds
 }
 
-// A file in the copy has to have the time of the contents that were copied.
+// A file in the copy has to have the time of the contents that were copied. A folder has to
+// have its time at its last visit, unless the program has seen a later one since.
 fn expect_true_times(tree: BusyTree, paths: Map<Text, Int>, plan: Plan) {
   top: Path = if plan.is_complete() { "backup/copy" } else { "backup/incomplete" }
+  expect time_of(top) == tree.nodes[0].time_at_visit
   for _, item in plan.items {
     node = tree.nodes[paths["in/{item.path}"]]
     time = time_of(top.inside(item.path) else panic("a planned path is valid"))
-    if not node.is_folder { expect time == node.last_whole?.time }
+    if node.is_folder {
+      expect node.time_at_visit <= time <= node.time_last_told
+    } else {
+      expect time == node.last_whole?.time
+    }
   }
 }
 
@@ -153,7 +159,11 @@ fn expect_exact(edit tree: BusyTree) {
   for path, _ in found {
     serial = paths["in/{path}"]
     copied[path] = tree.nodes[serial]
-    expect inventory.details[tree.nodes[serial].id] == tree.nodes[serial].details()
+
+    // A folder may have been modified since its last visit, by a move that needed no look.
+    var details = copy inventory.details[tree.nodes[serial].id]
+    if tree.nodes[serial].is_folder { details.modified = tree.nodes[serial].details().modified }
+    expect details == tree.nodes[serial].details()
     contents[path] = if tree.nodes[serial].is_folder { none } else { some(tree.contents(serial)) }
   }
 
@@ -311,6 +321,14 @@ test "a file that goes on changing has the time of its whole reading in the copy
   (_, _, inventory, _) = run_and_deliver(edit tree)
   expect 100 < inventory.details[tree.nodes[2].id].modified.seconds <= 200
   expect io.read_text("backup/copy/thread") == "2 v0" and time_of("backup/copy/thread") == 100
+}
+
+test "a queue that's visited again for a new ticket has its later time in the copy" {
+  var tree = BusyTree(["new/", "new/t1/"])
+  tree.nodes[2].time = 100
+  tree.script = [(15, :make_folder("in/new/t2"))]  // The queue has been listed and left by then.
+  expect_exact(edit tree)
+  expect io.exists("backup/copy/new/t2") and time_of("backup/copy/new") == 200
 }
 
 test "a file that changes during every reading is given about 10 s to settle" {
