@@ -225,7 +225,13 @@ fn Chase.catch_up(edit self, edit tree: any Source) {
     every notice in notices { Chart.apply(_, notice) called }
   }
 
-  for notice in @watches.translate(tree.catch_up()) { @hear(notice) }
+  heard = @watches.translate(tree.catch_up())
+  for at, notice in heard {
+    invariant every earlier in heard[..at] { Chart.apply(_, earlier) called }
+
+    @hear(notice)
+  }
+
   if Clock.monotonic() > @deadline { fail OutOfTime {} }
 }
 

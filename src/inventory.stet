@@ -22,6 +22,9 @@ pub type Inventory {
   // Nothing that was copied is forgotten, and only a newer reading takes its place.
   claim every method except [keep] { @captures == old @captures }
 
+  // A file counts as new only if it's been noted as such.
+  claim every method except [note_new] { @new_files == old @new_files }
+
 pub fn Inventory.new() -> Inventory { Inventory {} }
 
 pub fn Inventory.needs_copy(self, id: Identity, version: Version) -> Bool {
@@ -42,7 +45,13 @@ pub fn Inventory.needs_copy(self, id: Identity, version: Version) -> Bool {
 
 pub fn Inventory.note_details(edit self, id: Identity, details: Details) { @details[id] = details }
 
-pub fn Inventory.note_new(edit self, id: Identity) { @new_files.add(id) }
+pub fn Inventory.note_new(edit self, id: Identity) {
+  claim every other: Identity {
+    @new_files.has(other) == (other == id or (old @new_files).has(other))
+  }
+
+  @new_files.add(id)
+}
 
 // An upload is a new file that has had no whole reading.
 pub fn Inventory.is_upload(self, id: Identity) -> Bool {

@@ -46,6 +46,8 @@ pub fn LinuxSource.open(
     mounts.check_is_trusted(_, number) returned _
   }
 
+  claim if succeeds { result.began == began }
+
   top_folder = io.Folder.open_to_read(path)
   metadata = file_details.metadata_of(top_folder)
   (top_id, mount) = identify(top_folder.handle, metadata) catch e { fail io.error(path, e) }
@@ -144,6 +146,14 @@ pub LinuxSource is Source {
   }
 
   fn is_new(self, id: Identity) -> Bool {
+    // A new file was born after the start, and not in the future, on a disk that keeps births.
+    claim if result {
+      @keeps_births
+        and last Process.read_clock(:wall) returned now
+        and id.born is some(born)
+        and @began < born <= now
+    }
+
     @keeps_births and births.is_new(id, @began, Process.read_clock(:wall))
   }
 

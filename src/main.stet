@@ -8,6 +8,7 @@ import ./account
 import ./chart { Chart }
 import ./chase { Chase }
 import ./destination { Destination, reserve }
+import ./inventory { Inventory }
 import ./linux { LinuxSource }
 import ./plan { Plan }
 import ./source { Source }
@@ -52,6 +53,9 @@ fn run(options: Options) -> Bool {
   claim if succeeds {
     any Workshop.deliver(_, plan, _) returned _ { result == plan.is_complete() }
   }
+
+  // The run's start is the real time.
+  claim before LinuxSource.open(_, _, _, start) { Process.read_clock(:wall) returned start }
 
   began = Process.read_clock(:wall)
   if would_be_inside(options.destination.path(), options.source.path()) {
@@ -99,6 +103,9 @@ fn copy_tree(options: Options, destination: Destination, began: Int) -> Bool {
       and last LinuxSource.list returned listed
       and listed == names
   }
+
+  // No file is taken for new unless the source has just said that it is.
+  claim before Inventory.note_new(_, id) { last LinuxSource.is_new(_, id) returned true }
 
   // Nothing is delivered unless the source was still in place when the chase had ended.
   claim before Workshop.deliver(_, _, _) {
