@@ -251,3 +251,32 @@ test "whatever is put in the destination, or in its place, and whenever, is left
     }
   })
 }
+
+fn complete_summary(folders: Int, files: Int) -> CommandResult {
+  stdout = """
+    COMPLETE: the copy is in "copy".
+    It has {folders} folders, {files} files and 0 links.
+    Entries chased: 0. File contents copied: {files}. Rescans: 0.
+
+    """
+
+  CommandResult { exit_code: 0, stdout }
+}
+
+test "an upload that stopped before the run is copied like any file, and so is a fresh copy"
+    with scenarios {
+  files: List<(Str, [u8])> = [
+    ("queues/new/t1/thread.txt", "cold food\n"),
+    ("queues/new/t1/video.mp4.part", "half of a vi"),
+    ("queues/new/t2/photo.jpg", ""),
+    ("queues/closed/t3/thread.txt", "refunded\n"),
+  ]
+
+  scenarios.run(main, autostart: false, files: files, () => {
+    expect run_command("queues monday") == complete_summary(5, 4)
+    expect run_command("monday/copy/new/t1 one-ticket") == complete_summary(0, 2)
+    expect run_command("monday with-account") == complete_summary(6, 5)
+    again = run_command("queues monday")
+    expect again.exit_code == 2 and again.stdout == "" and again.stderr.contains("exists")
+  })
+}

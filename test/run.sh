@@ -49,6 +49,18 @@ mkfifo unread
 
 describe in | diff expected -
 
+# A file that was made just before the run is no excuse for a chase that had no time.
+mkdir -p queues/new/t1
+echo 'just uploaded' > queues/new/t1/video.mp4
+code=0
+"$PROGRAM" queues no-time --give-up-after 0s > found || code=$?
+[ "$code" = 1 ]
+diff - found << 'END'
+INCOMPLETE: what could be copied is in "incomplete".
+It has 0 folders, 0 files and 0 links.
+Entries chased: 0. File contents copied: 0. Rescans: 0.
+END
+
 # A folder whose path is too long for Linux can't be read, so the copy isn't complete.
 name=$(printf '%0200d' 0)
 chain=$(for _ in $(seq 12); do printf '%s/' "$name"; done)
