@@ -3,7 +3,8 @@
 ## Open questions
 - **May a file on an overlay ever count as new?** There Linux gives a file of a lower layer a new
   time of birth when it's first written to or moved, so an old file could be left out as an upload,
-  against rule 7. So every file there counts as old, and an upload can still make the copy incomplete.
+  against rule 7. So every file there counts as old, and an upload can still make the copy
+  incomplete.
 
 ## Rules that must always hold
 1. If the copy is called complete, no ticket that was there the whole time is missing from it.
@@ -20,8 +21,8 @@
 - A ticket that was outside the source for a while didn't exist throughout. If it's back by the end
   it's in the copy, without being copied again. If it isn't, the account lists it, and the copy can
   still be complete.
-- The copy is laid out once, at the end, so there's never a half-arranged tree that could be mistaken
-  for it.
+- The copy is laid out once, at the end, so there's never a half-arranged tree that could be
+  mistaken for it.
 - The program waits for one instant with nothing in doubt, however long the changes go on, unless
   `--give-up-after` runs out.
 - The source has to be on ext2, ext3, ext4, XFS, Btrfs, ZFS, F2FS, bcachefs, tmpfs or an overlay.
@@ -38,13 +39,13 @@
 - The destination is private to its owner (mode 700).
 - Modes, modification times, symbolic links and a regular file's hard links are kept, and owners too
   when root runs it. For anyone else the set-ID bits are dropped. Extended attributes, ACLs and
-  holes aren't kept, and a folder's time is as it was at its last visit. Reading the source may
-  update its access times.
+  holes aren't kept. A file's time is that of the contents that were copied, and a folder's is as it
+  was at its last visit. Reading the source may update its access times.
 - Pipes, sockets and devices are left out and listed, and the copy can still be complete.
 - A file that's edited during the run is copied again, for up to ten more rounds. If it's still
-  being edited then, the copy has its last whole reading, and the account says so. While some file has
-  changed during every reading, the rounds have pauses, of about 10 s in all. All files share them,
-  so one that first appears in the last round gets a single reading.
+  being edited then, the copy has its last whole reading, and the account says so. While some file
+  has changed during every reading, the rounds have pauses, of about 10 s in all. All files share
+  them, so one that first appears in the last round gets a single reading.
 - A file is new if it was born after the run began. It's old if its time of birth is unknown, within
   10 ms of the start, or in the future when it's first seen. Moving it, or finding it late, doesn't
   make it new. But if the clock was set back, a birth that it has passed again by then looks new.
