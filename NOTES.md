@@ -1,10 +1,10 @@
 # Notes
 
 ## Open questions
-- **May a file on an overlay ever count as new?** There Linux gives a file of a lower layer a new
-  time of birth when it's first written to or moved, so an old file could be left out as an upload,
-  against rule 7. So every file there counts as old, and an upload can still make the copy
-  incomplete.
+- **Is a source with no time of birth ever the one that an earlier copy was made from?** The ticket
+  says that an entry with none is never the same as an earlier one, and also that another source is
+  refused. Here the source folder passes if it has the earlier one's inode number and neither has a
+  birth, so that a nightly run on such a disk still makes its copy. It shares nothing there.
 
 ## Rules that must always hold
 1. If the copy is called complete, no ticket that was there the whole time is missing from it.
@@ -15,6 +15,11 @@
 6. The source is never changed, and nothing that exists is overwritten.
 7. A complete copy never lacks a file that was there from before the run to its end.
 8. Every file that's left out for being new and unfinished is named in the account.
+9. A copy that's built on an undamaged earlier one holds just what a fresh copy would, even if inode
+   numbers were reused.
+10. The earlier copy is never changed, but for link counts and access times, even by a run that
+    fails. Either copy can be deleted without harming the other.
+11. A move between two runs never causes contents to be copied again.
 
 ## Other rules
 - Every folder and every file is chased by identity, at any depth.
@@ -27,7 +32,9 @@
   `--give-up-after` runs out.
 - The source has to be on ext2, ext3, ext4, XFS, Btrfs, ZFS, F2FS, bcachefs, tmpfs or an overlay.
   Anything else is refused, since moves on a network share can go unreported. On an overlay, moving
-  a file of a lower layer makes a new file, which is copied afresh, despite rule 3.
+  a file of a lower layer makes a new file, which is copied afresh, despite rules 3 and 11. A
+  folder of a lower layer likewise becomes a new one when something below it first changes. If that
+  happens to the source itself, the copies from before can't be built on.
 - An entry with no birth time, or one in the future, stays open for the whole run. The run fails if
   there are more of them than the limit on open files allows.
 - Something else that's mounted inside the source isn't entered, and makes the copy incomplete. So
@@ -48,7 +55,8 @@
   them, so one that first appears in the last round gets a single reading.
 - A file is new if it was born after the run began. It's old if its time of birth is unknown, within
   10 ms of the start, or in the future when it's first seen. Moving it, or finding it late, doesn't
-  make it new. But if the clock was set back, a birth that it has passed again by then looks new.
+  make it new. But if the clock was set back, a birth that it has passed again by then looks new. On
+  an overlay no file is new, since a lower layer's file is born again when it's first written to.
 - A new file that changed during every reading is left out, and the copy can still be complete. The
   account lists each path that it has at the end, in one section only, and doesn't count it. An old
   file like that makes the copy incomplete, and so does a new one that can't be read.
@@ -69,3 +77,25 @@
   doubt at that moment is left out with all that's below it, even if it had been copied, and after
   lost notifications so is all that the rescan hasn't reached. An upload that's only waiting for its
   next reading then is still listed as new, though its folder counts as unfinished.
+
+## Building on an earlier copy
+- Between runs, an entry is known by its inode number and time of birth, and not by its device's
+  number. Two entries of one copy that can't be told apart by those, as in two Btrfs snapshots
+  inside the source, are listed as gone and new each time, and may be copied again.
+- A file isn't read if it had been left alone for over a second when the earlier run came to it, and
+  its change time (ctime) is still the same. Any other is compared with the earlier copy's, byte for
+  byte. That assumes that the clock isn't set back.
+- An edit through a memory map may leave a file's times alone, so a file that's open for writing is
+  always compared. Linux tells that only to the file's owner and to root, by a lease that's held for
+  an instant. Such an edit can go unnoticed for anyone else, and on tmpfs.
+- A file's owner is its user and its group. If a fresh copy would give an unchanged file another
+  owner or mode than it has in the earlier copy, as when only one of the runs is root's, it's copied
+  and doesn't count as changed.
+- Nor does an unchanged file count as changed if it's copied because it can't be linked. That
+  includes one with so many names that the disk can't give it them all again.
+- An earlier file that can't be reached or read counts as missing. One with several names is missing
+  only if none of them leads to it, unaltered.
+- A shared file whose mode or owner changes during the run is copied, and stays a copy even if
+  that's undone. If it has no whole reading after the change, it's delivered as it was before.
+- `Files shared` counts the files in the delivered tree, each once however many names it has.
+- A copy without its account.txt isn't complete, so it can't be built on.
