@@ -7,6 +7,7 @@ import ./busy_tree { Action, BusyTree, Node }
 import ./destination { reserve }
 import ./entries { path_below }
 import ./plan { Plan }
+import ./record { Record }
 
 with Fs, Disk, FileInfo, FileControl = FakeDisk.new(), Process = FakeProcess.new()
 
@@ -140,8 +141,8 @@ fn run_and_deliver(edit tree: BusyTree) -> (Map<Text, Int>, Plan, Inventory, His
 
   plan = Plan(chase.chart, chase.inventory)
   report = account.describe(plan, chase.inventory, chase.history)
-  workshop.arrange(plan, chase.inventory, tree.top())
-  workshop.deliver(plan, report.full_text)
+  stored = workshop.arrange(plan, chase.inventory, tree.top())
+  workshop.deliver(plan, report.full_text, Record(plan, chase.inventory, tree.top(), stored))
   expect_true_times(tree, paths, plan)
   (paths, plan, chase.inventory, chase.history)
 }

@@ -4,6 +4,7 @@ import io
 
 pub const account_name = "account.txt"
 pub const draft_name = "account.draft"
+pub const record_name = "record"
 pub const work_name = "work"
 
 // The tree has its first name until it's whole, durable and known to be complete.
@@ -11,7 +12,14 @@ pub const incomplete_name = "incomplete"
 pub const complete_name = "copy"
 
 // The account comes first, so that it never outlasts any of what it describes.
-const own_names: List<Str> = [account_name, draft_name, complete_name, incomplete_name, work_name]
+const own_names: List<Str> = [
+  account_name,
+  draft_name,
+  record_name,
+  complete_name,
+  incomplete_name,
+  work_name,
+]
 
 pub type Destination { path: Path, pub readonly folder: io.Folder }
 

@@ -1,5 +1,6 @@
 // The words that the other modules share: what an entry is, where it is, and what can happen to it.
 import system { FileTime }
+import unix { Metadata }
 
 // What a folder or a file is known by, wherever it moves. Inode numbers get reused, so the time of
 // birth, in nanoseconds, is part of it.
@@ -12,6 +13,15 @@ pub data Place { folder: Identity, name: Text }
 pub data Details { mode: Mode, user: OwnerId, group: OwnerId, modified: FileTime }
 pub type Mode = Int where 0 <= it <= 0o7777
 pub type OwnerId = Int where 0 <= it < 0xffff_ffff
+
+pub fn details_of(metadata: Metadata) -> Details {
+  Details {
+    mode: metadata.mode,
+    user: metadata.user,
+    group: metadata.group,
+    modified: metadata.modified,
+  }
+}
 
 // What can be at a place. A link is no more than its target, so it needs no identity.
 pub type Entry =

@@ -45,6 +45,11 @@ pub fn Inventory.needs_copy(self, id: Identity, version: Version) -> Bool {
 
 pub fn Inventory.note_details(edit self, id: Identity, details: Details) { @details[id] = details }
 
+// The time has to be that of the contents that were copied, even if the file was edited later.
+pub fn Inventory.details_of_copy(self, id: Identity) -> Details {
+  Details { ..@details[id], modified: @captures[id].version.modified }
+}
+
 pub fn Inventory.note_new(edit self, id: Identity) {
   claim every other: Identity {
     @new_files.has(other) == (other == id or (old @new_files).has(other))

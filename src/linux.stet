@@ -6,7 +6,7 @@ import system { FsError, OpenFile }
 import tasks
 import unix { Change, Metadata, Watcher }
 import ./births
-import ./entries { Details, Identity }
+import ./entries { Details, Identity, details_of }
 import ./mounts
 import ./pins { Pins }
 import ./source { Sighting, Source, Version }
@@ -351,15 +351,6 @@ fn identify(handle: OpenFile, metadata: Metadata) -> (Identity, Int?) {
     :ok(more) => (Identity { ..id, born: more.created }, more.mount)
     :unsupported => (id, none)
     :failed(reason) => fail reason
-  }
-}
-
-fn details_of(metadata: Metadata) -> Details {
-  Details {
-    mode: metadata.mode,
-    user: metadata.user,
-    group: metadata.group,
-    modified: metadata.modified,
   }
 }
 

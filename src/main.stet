@@ -11,6 +11,7 @@ import ./destination { Destination, reserve }
 import ./inventory { Inventory }
 import ./linux { LinuxSource }
 import ./plan { Plan }
+import ./record { Record }
 import ./source { Source }
 import ./watches { Watches }
 import ./workshop { Workshop }
@@ -51,7 +52,7 @@ fn main() -> u8 {
 fn run(options: Options) -> Bool {
   // It returns true just if what it delivered is complete.
   claim if succeeds {
-    any Workshop.deliver(_, plan, _) returned _ { result == plan.is_complete() }
+    any Workshop.deliver(_, plan, _, _) returned _ { result == plan.is_complete() }
   }
 
   // The run's start is the real time.
@@ -108,7 +109,7 @@ fn copy_tree(options: Options, destination: Destination, began: Int) -> Bool {
   claim before Inventory.note_new(_, id) { last LinuxSource.is_new(_, id) returned true }
 
   // Nothing is delivered unless the source was still in place when the chase had ended.
-  claim before Workshop.deliver(_, _, _) {
+  claim before Workshop.deliver(_, _, _, _) {
     Chase.run returned _
       and after Chase.run(_, _) returned _ { LinuxSource.check_in_place returned _ }
   }
@@ -121,9 +122,10 @@ fn copy_tree(options: Options, destination: Destination, began: Int) -> Bool {
   tree.check_in_place()
 
   plan = Plan(chase.chart, chase.inventory)
-  workshop.arrange(plan, chase.inventory, tree.top())
+  stored = workshop.arrange(plan, chase.inventory, tree.top())
+  record = Record(plan, chase.inventory, tree.top(), stored)
   report = account.describe(plan, chase.inventory, chase.history)
-  workshop.deliver(plan, report.full_text)
+  workshop.deliver(plan, report.full_text, record)
 
   // The account has the summary too, and the exit code has to say what was delivered.
   io.write_stdout("{report.summary}\n") catch e {

@@ -28,7 +28,7 @@ test "a quiet tree is copied" with scenarios {
   with_tickets(() => {
     result = run_command("in out")
     expect result.exit_code == 0 and result.stdout.starts_with("COMPLETE")
-    expect names_in("out") == ["account.txt", "copy"]
+    expect names_in("out") == ["account.txt", "copy", "record"]
     expect read_file("out/account.txt") == result.stdout
     expect contents_of("out/copy") == contents_of("in")
   })
@@ -275,7 +275,7 @@ test "an upload that stopped before the run is copied like any file, and so is a
   scenarios.run(main, autostart: false, files: files, () => {
     expect run_command("queues monday") == complete_summary(5, 4)
     expect run_command("monday/copy/new/t1 one-ticket") == complete_summary(0, 2)
-    expect run_command("monday with-account") == complete_summary(6, 5)
+    expect run_command("monday with-account") == complete_summary(6, 6)
     again = run_command("queues monday")
     expect again.exit_code == 2 and again.stdout == "" and again.stderr.contains("exists")
   })

@@ -18,6 +18,17 @@ pub type Plan {
 
 pub fn Plan.is_complete(self) -> Bool { @gaps.is_empty() }
 
+// Returns each regular file in the copy, with its paths in sorted order.
+pub fn Plan.files(self) -> Map<Identity, List<Text>> {
+  var files = Map<Identity, List<Text>>()
+  for _, item in @items {
+    if item.entry is :file(id) { files.get_or_insert(id, []).push(item.path) }
+  }
+
+  for _, edit paths in files { paths.sort() }
+  files
+}
+
 spec fn is_secured(entry: Entry, chart: Chart, inventory: Inventory) -> Bool {
   match entry {
     :folder(id) => chart.listed.has(id) and not chart.doubts.has(id)

@@ -4,11 +4,12 @@ import io
 import system
 import unix
 import ./destination {
-  Destination, account_name, complete_name, draft_name, incomplete_name, work_name,
+  Destination, account_name, complete_name, draft_name, incomplete_name, record_name, work_name,
 }
-import ./entries { Details, Identity }
+import ./entries { Details, Identity, details_of }
 import ./inventory { Inventory }
 import ./plan { Plan }
+import ./record { Record }
 
 pub type Workshop { folder: read io.Folder, pieces: io.Folder }
 
@@ -25,8 +26,14 @@ pub fn Workshop.create_piece(self, number: Int) -> io.File {
 
 pub fn Workshop.discard_piece(self, number: Int) { @pieces.remove("{number}", durable: false) }
 
-// Moves the pieces to where the plan has them. No contents are copied.
-pub fn Workshop.arrange(self, plan: Plan, inventory: Inventory, top: Identity) {
+// Moves the pieces to where the plan has them. No contents are copied. Returns the details that
+// each file ends up with.
+pub fn Workshop.arrange(
+  self,
+  plan: Plan,
+  inventory: Inventory,
+  top: Identity,
+) -> Map<Identity, Details> {
   @folder.make_folders(incomplete_name, durable: false)
   tree = @folder.subfolder(incomplete_name)
   items = plan.items.values().sorted_by(item => item.path[..])
@@ -46,20 +53,25 @@ pub fn Workshop.arrange(self, plan: Plan, inventory: Inventory, top: Identity) {
   }
 
   // A folder comes after what's in it, since its mode may shut us out.
+  var stored = Map<Identity, Details>()
   for item in reverse items {
     match item.entry {
       :folder(id) => restore(tree, item.path, inventory.details[id])
-      :file(id) => restore(tree, item.path, details_of_copy(inventory, id))
+      :file(id) => {
+        restore(tree, item.path, inventory.details_of_copy(id))
+        stored[id] = details_at(tree, item.path)
+      }
       :link(_, details) => restore(tree, item.path, details, is_link: true)
       :special | :unreadable(_) => {}
     }
   }
 
   if inventory.details.get(top) is some(details) { restore(tree, "", details) }
+  stored
 }
 
 // Makes the arranged tree durable, names it for what it is, and last of all names the account.
-pub fn Workshop.deliver(self, plan: Plan, account: Str) {
+pub fn Workshop.deliver(self, plan: Plan, account: Str, record: Record) {
   // Only a complete tree is named as the copy, and nothing is named until it's on the disk.
   claim before io.Folder.rename_new(_, _, to, _, _) {
     (to == account_name or plan.is_complete()) and io.Folder.sync_tree returned _
@@ -69,6 +81,7 @@ pub fn Workshop.deliver(self, plan: Plan, account: Str) {
 
   // A save that failed could leave a file whose name isn't known, and so wouldn't be discarded.
   @folder.create_new(draft_name, none).add(account)
+  if plan.is_complete() { @folder.create_new(record_name, none).add(record.encode()) }
   @folder.sync_tree()
   if plan.is_complete() { @folder.rename_new(incomplete_name, complete_name) }
   @folder.rename_new(draft_name, account_name)
@@ -82,9 +95,8 @@ fn make_link(tree: io.Folder, path: Str, target: [u8]) {
   })
 }
 
-// The time has to be that of the contents that were copied, even if the file was edited later.
-fn details_of_copy(inventory: Inventory, id: Identity) -> Details {
-  Details { ..inventory.details[id], modified: inventory.captures[id].version.modified }
+fn details_at(tree: io.Folder, path: Str) -> Details {
+  details_of(file_details.metadata_in(tree, path) else fail tree.error(path, :missing))
 }
 
 // Only root can keep owners. Whatever loses its owner loses its set-ID bits too.

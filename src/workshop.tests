@@ -15,14 +15,15 @@ fn copy_two_tickets() {
   var chase = Chase(tree.top(), workshop)
   chase.run(edit tree)
   plan = Plan(chase.chart, chase.inventory)
-  workshop.arrange(plan, chase.inventory, tree.top())
-  workshop.deliver(plan, "COMPLETE")
+  stored = workshop.arrange(plan, chase.inventory, tree.top())
+  workshop.deliver(plan, "COMPLETE", Record(plan, chase.inventory, tree.top(), stored))
 }
 
 fn expect_whole_or_unannounced() {
   if io.exists("backup/account.txt") or io.exists("backup/copy") {
     expect io.read_text("backup/copy/new/t1/note") == "4 v0"
     expect io.read_text("backup/copy/new/t2/note") == "6 v0"
+    expect Record.decode(io.read("backup/record"))?.members.size == 5
   }
 
   if io.exists("backup/account.txt") { expect io.read_text("backup/account.txt") == "COMPLETE" }
@@ -65,5 +66,19 @@ test "a copied file has the time of the contents that were read, and not of a la
   _ = inventory.keep(id(1), Version { size: 0, modified: FileTime.from_seconds(1) })
   later = Details { mode: 0o600, user: 0, group: 0, modified: FileTime.from_seconds(2) }
   inventory.note_details(id(1), later)
-  expect details_of_copy(inventory, id(1)).modified.seconds == 1
+  expect inventory.details_of_copy(id(1)).modified.seconds == 1
+}
+
+test "the record has each folder and file, with its details in the source and in the copy" {
+  (Process.own_user, Fs.user, Fs.group) = (1000, 1000, 50)
+  copy_two_tickets()
+  record = Record.decode(io.read("backup/record")) else panic("it's whole")
+  expect record.members.flat_map(member => member.paths).sorted()
+    == ["new", "new/t1", "new/t1/note", "new/t2", "new/t2/note"]
+
+  note =
+    record.members.first_where(member => member.paths == ["new/t1/note"]) else panic("it's there")
+  file = note.file else panic("it's a file")
+  expect note.key?.born == 4 and file.size == 4 and file.details.user == 0
+  expect file.stored == Details { ..file.details, user: 1000, group: 50 }
 }
