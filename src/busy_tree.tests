@@ -29,6 +29,7 @@ pub data Node {
   time: Int = 0,            // when it was last modified, in seconds
   time_at_visit: Int = 0,   // a folder's time when it was last entered to be listed or looked in
   time_last_told: Int = 0,  // and when it was last entered or looked at, for whatever reason
+  changed: Int = 0,         // the tick in which it was last made, written to, touched or moved
   reads: Int = 0,
   last_whole: Reading? = none,  // its last reading that no write disturbed
   watched: Bool = false,
@@ -47,6 +48,7 @@ pub type BusyTree {
   pub script: List<(Int, Action)> = [],  // each is done just before the call with that number
   pub random_actions: Int = 0,           // how many more of those to do
   pub calls: Int = 0,
+  pub clock: Int = 0,  // the tick that changes are stamped with
   pub edits_keep_time: Bool = false,
   // The old files' births are in the future at first, and look new once they've been read.
   pub future_births_pass: Bool = false,
@@ -124,6 +126,11 @@ pub BusyTree is Source {
   fn is_new(self, id: Identity) -> Bool {
     node = @nodes[id.born else panic("the model keeps births")]
     not node.is_original or (@future_births_pass and node.reads > 0)
+  }
+
+  fn stamp(edit self, _name: Str) -> FileTime? {
+    changed = @nodes[@opened].changed
+    if changed < @clock { FileTime.from_seconds(changed) } else { none }
   }
 
   fn read(edit self, at: Int, edit into: [u8]) -> Int {
@@ -242,11 +249,13 @@ fn BusyTree.act(edit self, action: Action) {
     }
     :write(path) => if @paths.get(path) is some(serial) and not @nodes[serial].is_folder {
       @nodes[serial].writes += 1
+      @nodes[serial].changed = @clock
       if not @edits_keep_time { @nodes[serial].time += 1 }
       @emit(@event(path, :written))
     }
     :touch(path) => if path.has('/') and @paths.get(path) is some(serial) {
       @nodes[serial].touches += 1
+      @nodes[serial].changed = @clock
       @emit(@event(path, :metadata_changed))
     }
     :overflow => @queue = [Change { id: -1, kind: :events_lost }]
@@ -265,7 +274,7 @@ fn BusyTree.add(edit self, path: Str, is_folder: Bool) {
   id = Identity { device: 1, inode, born: @nodes.size }
   places = if path.has('/') { Set.of([@place_of(path)]) } else { Set<Place>() }
   @paths[path] = @nodes.size
-  @nodes.push(Node { id, is_folder, places })
+  @nodes.push(Node { id, is_folder, places, changed: @clock })
 }
 
 pub fn BusyTree.place_of(self, path: Str) -> Place {
@@ -297,6 +306,7 @@ fn BusyTree.rename(edit self, moves: [(Text, Text)]) {
 
     place = @place_of(to)
     @nodes[serial].moves += 1
+    @nodes[serial].changed = @clock
     @nodes[serial].took_new_place = not @nodes.any(node => node.places.has(place))
     @nodes[serial].places.add(place)
     if moves.size == 1 and @unreported.first() is some(event) and @is_repeat(event) {

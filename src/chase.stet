@@ -1,7 +1,7 @@
 // Visits the source's folders, and copies the files in them, until the chart has no doubt left.
 import error
 import io
-import system { FsError }
+import system { FileTime, FsError }
 import tasks
 import ./chart { Chart, Tick }
 import ./entries { Entry, Identity, Notice, Place }
@@ -45,7 +45,7 @@ pub fn Chase.new(
 // At the time limit this returns with the chart unfinished.
 pub fn Chase.run(edit self, edit tree: any Source) {
   // Contents are copied only when the inventory asks for it, and it knows nothing of places.
-  claim before Chase.copy_contents(_, _, id, version) {
+  claim before Chase.copy_contents(_, _, id, version, _) {
     last Inventory.needs_copy(_, id, version) returned true
   }
 
@@ -175,7 +175,7 @@ fn Chase.look_at(edit self, edit tree: any Source, place: Place) -> Entry? {
       @inventory.note_details(id, details)
       if @inventory.needs_copy(id, version) {
         @written.swap_remove(place)  // The writes so far are about to be read.
-        @copy_contents(edit tree, id, version)
+        @copy_contents(edit tree, id, version, tree.stamp(place.name))
       }
 
       :file(id)
@@ -186,7 +186,13 @@ fn Chase.look_at(edit self, edit tree: any Source, place: Place) -> Entry? {
 }
 
 // Reads through the open file, so it doesn't matter where that goes meanwhile.
-fn Chase.copy_contents(edit self, edit tree: any Source, id: Identity, version: Version) {
+fn Chase.copy_contents(
+  edit self,
+  edit tree: any Source,
+  id: Identity,
+  version: Version,
+  stamp: FileTime?,
+) {
   piece = @inventory.begin_reading(id)
   is_whole = @read_into(edit tree, @workshop.create_piece(piece), version) catch FsError(reason) {
     @workshop.discard_piece(piece)
@@ -197,7 +203,7 @@ fn Chase.copy_contents(edit self, edit tree: any Source, id: Identity, version: 
   if not is_whole {
     @workshop.discard_piece(piece)
     @inventory.note_edit(id)
-  } else if @inventory.keep(id, version) is some(replaced) {
+  } else if @inventory.keep(id, version, stamp) is some(replaced) {
     @workshop.discard_piece(replaced.piece)
   }
 }

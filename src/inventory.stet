@@ -1,9 +1,11 @@
 // What has been copied. It's all kept by identity, so a move changes nothing here.
+import system { FileTime }
 import ./entries { Details, Identity }
 import ./source { Version }
 
-// A file's contents as they were read whole, in the workshop's piece with this number.
-pub data Capture { piece: Int, version: Version }
+// A file's contents as they were read whole, in the workshop's piece with this number. The stamp
+// is from before that reading.
+pub data Capture { piece: Int, version: Version, stamp: FileTime? }
 
 pub type Inventory {
   pub readonly captures: Map<Identity, Capture> = Map(),
@@ -77,10 +79,15 @@ pub fn Inventory.begin_reading(edit self, id: Identity) -> Int {
 }
 
 // Keeps the piece that was just read, and returns the capture that it replaces.
-pub fn Inventory.keep(edit self, id: Identity, version: Version) -> Capture? {
+pub fn Inventory.keep(
+  edit self,
+  id: Identity,
+  version: Version,
+  stamp: FileTime? = none,
+) -> Capture? {
   claim @captures.get(id)?.version == version
   claim every other, capture in old @captures { other == id or @captures.get(other) == capture }
 
   @kept += 1
-  @captures.put(id, Capture { piece: @kept - 1, version })
+  @captures.put(id, Capture { piece: @kept - 1, version, stamp })
 }

@@ -2,7 +2,7 @@
 import error
 import file_details
 import io
-import system { FsError, OpenFile }
+import system { FileTime, FsError, OpenFile }
 import tasks
 import unix { Change, Metadata, Watcher }
 import ./births
@@ -155,6 +155,17 @@ pub LinuxSource is Source {
     }
 
     @keeps_births and births.is_new(id, @began, Process.read_clock(:wall))
+  }
+
+  // The stamp is the change time, which no program can set. An edit may leave it alone only if it
+  // comes in the same tick of the disk's clock, or through a memory map that's already in use.
+  fn stamp(edit self, name: Str) -> FileTime? {
+    changed = metadata_of(@open_file()).changed
+    if changed >= FileTime.from_nanos(Process.read_clock(:wall) - pins.max_lag) { return none }
+    match FileInfo.has_writer_in(@entered_folder(), system.raw_name_bytes(name)) {
+      :no | :unknown => changed
+      :yes | :failed(_) => none
+    }
   }
 
   fn read(edit self, at: Int, edit into: [u8]) -> Int {

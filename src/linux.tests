@@ -46,6 +46,40 @@ test "an entered folder can be read after it has moved" {
   expect tree.version() == version
 }
 
+fn LinuxSource.stamp_of_note(edit self) -> FileTime? {
+  _ = @enter("new/a")
+  _ = @look("note")
+  @stamp("note")
+}
+
+test "a file has a stamp only once it has been left alone for over a second" {
+  var tree = open_sample()
+  changed = file_details.metadata_of(io.open("top/new/a/note")).changed
+  _ = tasks.sleep(changed.moment() + 999ms - Clock.now())
+  expect tree.stamp_of_note() is none
+  _ = tasks.sleep(2ms)
+  expect tree.stamp_of_note() == changed
+}
+
+test "an edit changes the stamp, even if it keeps the file's size and time" {
+  var tree = open_sample()
+  _ = tasks.sleep(2s)
+  (stamp, version) = (tree.stamp_of_note(), tree.version())
+  io.open_to_write("top/new/a/note").write_at(0, "j")
+  file_details.set_times("top/new/a/note", version.modified, version.modified)
+  _ = tasks.sleep(2s)
+  expect tree.stamp_of_note() is some(later) and later != stamp and tree.version() == version
+}
+
+test "a file that's open for writing, as for a memory map, has no stamp" {
+  var tree = open_sample()
+  writer = io.open_to_write("top/new/a/note")
+  _ = tasks.sleep(2s)
+  expect tree.stamp_of_note() is none
+  writer.close()
+  expect tree.stamp_of_note() is not none
+}
+
 test "a link is read and not followed, and a pipe isn't opened" {
   var tree = open_sample()
   file_details.make_symlink("new", "top/link")

@@ -1,5 +1,6 @@
 // What a complete copy holds, saved beside it so that a later run can build on it.
 import bytes { Bytes }
+import system { FileTime }
 import xxh
 import ./entries { Details, Identity }
 import ./inventory { Inventory }
@@ -17,6 +18,7 @@ pub data FileFacts {
   size: Int,
   details: Details,  // as they were in the source
   stored: Details,   // as they are in the copy, which may have another owner or a coarser time
+  stamp: FileTime?,  // as long as the source has this stamp, it has these contents
 }
 
 pub data Record { top_inode: Int, top_born: Int?, members: List<Member> }
@@ -46,6 +48,7 @@ pub fn Record.new(
       size: inventory.captures[id].version.size,
       details: inventory.details_of_copy(id),
       stored: stored[id],
+      stamp: inventory.captures[id].stamp,
     }
 
     members.push(Member { key: key_of(id, top, false), paths, file })

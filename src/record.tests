@@ -2,7 +2,13 @@ import system
 import ./samples { id, old_details }
 
 fn sample() -> Record {
-  file = FileFacts { size: 9, details: old_details, stored: Details { ..old_details, user: 0 } }
+  file = FileFacts {
+    size: 9,
+    details: old_details,
+    stored: Details { ..old_details, user: 0 },
+    stamp: old_details.modified,
+  }
+
   odd_name = system.decode_file_name([10, '"', 0xff])
   members: List<Member> = [
     Member { key: key_of(id(2), id(1), true), paths: ["جديد"], file: none },

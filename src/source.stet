@@ -34,6 +34,10 @@ pub trait Source {
   // Whether a file that has just been seen is sure to have been born after the run began.
   is_new(self, id: Identity) -> Bool
 
+  // Returns a mark of the open file's state, which any later edit will change, even one that keeps
+  // its size and time. There's none if that can't be promised. `name` is from the last look.
+  stamp(edit self, name: Str) -> FileTime? fails FsError
+
   // These two are about the open file. A read returns its size, which is 0 at the end.
   read(edit self, at: Int, edit into: [u8]) -> Int fails FsError
   version(edit self) -> Version fails FsError

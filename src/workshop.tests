@@ -10,6 +10,7 @@ with Fs, Disk, FileInfo, FileControl = FakeDisk.new(), Process = FakeProcess.new
 
 fn copy_two_tickets() {
   var tree = BusyTree(["new/", "new/t1/", "new/t1/note", "new/t2/", "new/t2/note"])
+  tree.clock = 1
   backup = reserve("backup")
   workshop = Workshop.open(backup)
   var chase = Chase(tree.top(), workshop)
@@ -80,5 +81,6 @@ test "the record has each folder and file, with its details in the source and in
     record.members.first_where(member => member.paths == ["new/t1/note"]) else panic("it's there")
   file = note.file else panic("it's a file")
   expect note.key?.born == 4 and file.size == 4 and file.details.user == 0
+  expect file.stamp == FileTime.from_seconds(0)
   expect file.stored == Details { ..file.details, user: 1000, group: 50 }
 }

@@ -71,7 +71,8 @@ def copied_places():
 
 
 def assert_each_note_written_once(count, account, written):
-    assert 0 <= written - count * NOTE_SIZE - len(account) < NOTE_SIZE, written
+    reports = len(account) + os.path.getsize("out/record")
+    assert 0 <= written - count * NOTE_SIZE - reports < NOTE_SIZE, written
 
 
 def agent(places, stop, results):
