@@ -1,4 +1,4 @@
-// ticket-copy SOURCE DESTINATION
+// ticket-copy SOURCE DESTINATION [--since EARLIER]
 import cli
 import error
 import io
@@ -8,6 +8,7 @@ import ./account
 import ./chart { Chart }
 import ./chase { Chase }
 import ./destination { Destination, reserve }
+import ./earlier { Earlier }
 import ./inventory { Inventory }
 import ./linux { LinuxSource }
 import ./plan { Plan }
@@ -19,19 +20,24 @@ import ./workshop { Workshop }
 // Copies a tree of tickets while they're being moved among queues. Exits with 0 if the copy is
 // complete, with 1 if it's incomplete, and with 2 if there is none.
 data Options {
-  source: cli.File,          // the folder that holds the queues
-  destination: cli.File,     // a new folder, for the copy and its account
+  source: cli.File,  // the folder that holds the queues
+  destination: cli.File,  // a new folder, for the copy and its account
   give_up_after: Duration?,  // deliver an incomplete copy if the chase takes longer, such as 10m
+  since: cli.File?,  // share unchanged files with this earlier destination, and say what changed
 }
 
 Options is cli.Cli {
-  source as "SOURCE", destination as "DESTINATION", give_up_after as "--give-up-after TIME"
+  source as "SOURCE",
+  destination as "DESTINATION",
+  give_up_after as "--give-up-after TIME",
+  since as "--since EARLIER"
 }
 
 // By the time that it's used, a path may lead to someone else's folder. So no tree is removed by
-// its path, and only the folder that's being reserved is opened by one to be changed.
+// its path, and only the folder that's being reserved is opened by one to be changed. The earlier
+// copy is opened that way too, but only for links to be made from it.
 claim never uses io.remove_tree
-claim never uses io.Folder.open_to_edit except [reserve]
+claim never uses io.Folder.open_to_edit except [reserve, Earlier.open]
 claim never uses io.Folder.open_or_create
 
 // Events are read in just one place, and once each time, so none can be read and then dropped.
@@ -63,28 +69,48 @@ fn run(options: Options) -> Bool {
     fail error.other("the destination can't be inside the source")
   }
 
+  earlier = open_earlier(options)
   destination = reserve(options.destination.path())
-  copy_tree(options, destination, began) catch e {
+  copy_tree(options, destination, earlier, began) catch e {
     // Loose pieces are of no use to anyone.
     destination.discard() catch left { _ = report_failure("{left}") }
     fail e
   }
 }
 
+// This comes before the destination is made, since making it in the earlier copy would change that.
+fn open_earlier(options: Options) -> Earlier? {
+  path = (try options.since).path()
+  earlier = Earlier.open(path)
+  if is_within(io.real_path(path), io.real_path(options.source.path())) {
+    fail earlier.refusal("it's inside the source")
+  }
+
+  if would_be_inside(options.destination.path(), path) {
+    fail earlier.refusal("it would hold the destination")
+  }
+
+  earlier
+}
+
 // `io.is_within` would need the right to edit the source, which this program doesn't have.
-fn would_be_inside(destination: Path, source_path: Path) -> Bool {
+fn would_be_inside(destination: Path, folder: Path) -> Bool {
   parent = match FileInfo.open_parent(destination, :read) {
     :ok(opened) => opened
     :failed(reason) => fail io.error(destination, reason)
   }
 
   match FileInfo.real_path_of(parent) {
-    :ok(path) => "{path}/".starts_with("{io.real_path(source_path).trim_suffix("/")}/")
+    :ok(path) => is_within(path, io.real_path(folder))
     :failed(reason) => fail io.error(destination, reason)
   }
 }
 
-fn copy_tree(options: Options, destination: Destination, began: Int) -> Bool {
+fn is_within(real_path: Str, real_folder: Str) -> Bool {
+  "{real_path}/".starts_with("{real_folder.trim_suffix("/")}/")
+}
+
+fn copy_tree(options: Options, destination: Destination, earlier: Earlier?, began: Int) -> Bool {
   // Nothing that's seen is charted until the program has caught up with what could overtake it.
   claim before Chart.record_look(_, _, _, _) {
     after LinuxSource.look(_, _) returned _ { LinuxSource.catch_up returned _ }
@@ -117,6 +143,7 @@ fn copy_tree(options: Options, destination: Destination, began: Int) -> Bool {
   workshop = Workshop.open(destination)
   (marker_folder, marker_path) = destination.make_marker_folder()
   var tree = LinuxSource.open(options.source.path(), marker_folder, marker_path, began)
+  if earlier is some(base) { base.check_source(tree.top()) }
   var chase = Chase(tree.top(), workshop, options.give_up_after else forever)
   chase.run(edit tree)
   tree.check_in_place()

@@ -1,6 +1,7 @@
 // These tests run the real main on a simulated machine.
 import file_details
 import sim
+import system
 import tasks
 import server/scenarios { CommandResult, main_host, read_file, run_command }
 
@@ -14,11 +15,15 @@ fn with_tickets(scene: fn()) {
   scenarios.run(main, autostart: false, files: files, scene)
 }
 
-// Returns every path below the folder, with the contents of those that are files.
+// Returns every path below the folder, with the contents of those that are files. A record isn't
+// UTF-8, so bytes are decoded as in a name, which loses none.
 fn contents_of(folder: Path) -> List<(Text, Text?)> {
   main_host().run_function(() => io.walk(folder, _ => true).map(entry => {
     path = folder.inside(entry.name) else panic("a listed name is valid")
-    (entry.name, if entry.stat.kind is :file { some(io.read_text(path)) } else { none })
+    (
+      entry.name,
+      if entry.stat.kind is :file { some(system.decode_file_name(io.read(path))) } else { none },
+    )
   }))
 }
 
@@ -278,5 +283,57 @@ test "an upload that stopped before the run is copied like any file, and so is a
     expect run_command("monday with-account") == complete_summary(6, 6)
     again = run_command("queues monday")
     expect again.exit_code == 2 and again.stdout == "" and again.stderr.contains("exists")
+  })
+}
+
+fn expect_refusal(arguments: Str, message: Str) {
+  before = contents_of(".")
+  expect run_command(arguments)
+    == CommandResult { exit_code: 2, stderr: "ticket-copy: can't build on {message}\n" }
+  expect contents_of(".") == before
+}
+
+test "only a complete copy with a whole record can be built on" with scenarios {
+  with_tickets(() => {
+    expect run_command("in monday").exit_code == 0
+    expect run_command("in unfinished --give-up-after 0s").exit_code == 1
+    expect_refusal("in out --since nowhere", `"nowhere": no such file or folder`)
+    expect_refusal("in out --since unfinished", `"unfinished": it isn't a complete copy`)
+    expect_refusal("in out --since monday/copy", `"monday/copy": it isn't a complete copy`)
+
+    main_host().run_function(() => io.save("monday/record", io.read("monday/record")[1..]))
+    expect_refusal("in out --since monday", `"monday": its record is damaged`)
+    main_host().run_function(() => io.remove("monday/record"))
+    expect_refusal("in out --since monday", `"monday": it has no record`)
+    main_host().run_function(() => io.remove("monday/account.txt"))
+    expect_refusal("in out --since monday", `"monday": it isn't a complete copy`)
+  })
+}
+
+test "an earlier copy has to be of this source, outside it, and not hold the destination"
+    with scenarios {
+  with_tickets(() => {
+    expect run_command("in monday").exit_code == 0
+    expect_refusal("in/new out --since monday", `"monday": it was made from another source folder`)
+    expect_refusal("in monday/out --since monday", `"monday": it would hold the destination`)
+    expect_refusal(
+      "in monday/copy/new/out --since monday",
+      `"monday": it would hold the destination`,
+    )
+    main_host().run_function(() => io.rename("monday", "in/monday"))
+    expect_refusal("in out --since in/monday", `"in/monday": it's inside the source`)
+  })
+}
+
+test "the source and the earlier copy may both have been renamed" with scenarios {
+  with_tickets(() => {
+    expect run_command("in monday").exit_code == 0
+    main_host().run_function(() => {
+      io.rename("in", "queues")
+      io.rename("monday", "queues-1")
+    })
+
+    expect run_command("queues queues-10 --since queues-1").exit_code == 0
+    expect contents_of("queues-10/copy") == contents_of("queues")
   })
 }
