@@ -17,7 +17,7 @@ pub fn describe(plan: Plan, inventory: Inventory, history: History) -> Account {
   summary = """
     {verdict(plan)}
     It has {folders}, {files} and {links}.
-    Entries chased: {chased.size}. File contents copied: {inventory.kept}. Rescans: {history.rescans}.
+    Entries chased: {chased.size}. File contents copied: {inventory.copied}. Rescans: {history.rescans}.
     """
 
   gaps = plan.gaps.map(gap => "{quoted(gap.path)}: {gap.reason}")

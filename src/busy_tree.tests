@@ -55,6 +55,7 @@ pub type BusyTree {
   pub unreadable: Map<Int, FsError> = Map(),
   // Files that are written to during every reading, once they've had this many.
   pub restless: Map<Int, Int> = Map(),
+  device: Int = 1,
   rng: random.Rng,
   queue: List<Change> = [],
   // The last rename may not be fully reported yet. Until it is, its folders are locked.
@@ -82,6 +83,21 @@ pub fn BusyTree.new(paths: [Str], seed: Int = 0) -> BusyTree {
   for path in paths { tree.add("in/{path.trim_suffix("/")}", path.ends_with("/")) }
   for edit node in tree.nodes { node.is_original = true }
   tree
+}
+
+// Ends a run. The watches are gone, and whatever is there now is old.
+pub fn BusyTree.end_run(edit self) {
+  @report_rename(@unreported.size)
+  (@queue, @script, @calls, @random_actions) = ([], [], 0, 0)
+  for edit node in @nodes {
+    (node.is_original, node.watched, node.listed, node.reads) = (true, false, false, 0)
+  }
+}
+
+// Gives the disk another number.
+pub fn BusyTree.restart(edit self) {
+  @device += 1
+  for edit node in @nodes { node.id.device = @device }
 }
 
 pub fn BusyTree.contents(self, serial: Int) -> Text { "{serial} v{@nodes[serial].writes}" }
@@ -213,7 +229,7 @@ fn BusyTree.let_agents_act(edit self) {
   }
 }
 
-fn BusyTree.random_action(edit self) -> Action {
+pub fn BusyTree.random_action(edit self) -> Action {
   paths = @paths.keys()
   folders = paths.filter(path => @nodes[@paths[path]].is_folder)
   (one, other) = (paths[@rng.below(paths.size)], paths[@rng.below(paths.size)])
@@ -232,7 +248,7 @@ fn BusyTree.random_action(edit self) -> Action {
 }
 
 // An action that the system would refuse does nothing.
-fn BusyTree.act(edit self, action: Action) {
+pub fn BusyTree.act(edit self, action: Action) {
   if not @can_interrupt_report(action) { @report_rename(@unreported.size) }
   match action {
     :move(from, to) => if @can_move(from, to) and @can_replace(from, to) { @rename([(from, to)]) }
@@ -271,7 +287,7 @@ fn BusyTree.can_interrupt_report(self, action: Action) -> Bool {
 fn BusyTree.add(edit self, path: Str, is_folder: Bool) {
   var inode = 1
   while @paths.any((_, serial) => @nodes[serial].id.inode == inode) { inode += 1 }
-  id = Identity { device: 1, inode, born: @nodes.size }
+  id = Identity { device: @device, inode, born: @nodes.size }
   places = if path.has('/') { Set.of([@place_of(path)]) } else { Set<Place>() }
   @paths[path] = @nodes.size
   @nodes.push(Node { id, is_folder, places, changed: @clock })

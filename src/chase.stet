@@ -1,12 +1,13 @@
 // Visits the source's folders, and copies the files in them, until the chart has no doubt left.
 import error
-import io
 import system { FileTime, FsError }
 import tasks
 import ./chart { Chart, Tick }
+import ./earlier { Earlier, Original }
 import ./entries { Entry, Identity, Notice, Place }
 import ./history { History }
-import ./inventory { Inventory }
+import ./inventory { Inventory, Origin }
+import ./record { Key }
 import ./source { Source, Version }
 import ./watches { Watches }
 import ./workshop { Workshop }
@@ -23,6 +24,8 @@ pub type Chase {
   pub readonly inventory: Inventory = Inventory(),
   pub readonly history: History = History(),
   workshop: read Workshop,
+  earlier: read Earlier?,
+  heirs: Map<Key, Identity> = Map(),  // the first file that was seen with each key
   watches: Watches = Watches(),
   // Places that were written to while it wasn't known which file is there.
   written: Set<Place> = Set(),
@@ -37,9 +40,10 @@ pub fn Chase.new(
   workshop: Workshop,
   time_limit: Duration = forever,
   buffer_size: Size = bytes_per_catch_up,
+  earlier: read Earlier? = none,
 ) -> Chase {
   buffer = List.filled(buffer_size, u8(0))
-  Chase { chart: Chart(top), workshop, buffer, deadline: Clock.monotonic() + time_limit }
+  Chase { chart: Chart(top), workshop, earlier, buffer, deadline: Clock.monotonic() + time_limit }
 }
 
 // At the time limit this returns with the chart unfinished.
@@ -194,27 +198,90 @@ fn Chase.copy_contents(
   stamp: FileTime?,
 ) {
   piece = @inventory.begin_reading(id)
-  is_whole = @read_into(edit tree, @workshop.create_piece(piece), version) catch FsError(reason) {
+  filled = @fill_piece(edit tree, piece, id, version, stamp) catch FsError(reason) {
     @workshop.discard_piece(piece)
     @inventory.note_edit(id)
     fail reason
   }
 
-  if not is_whole {
+  if filled is some(origin) {
+    if @inventory.keep(id, version, stamp, origin) is some(replaced) {
+      @workshop.discard_piece(replaced.piece)
+    }
+  } else {
     @workshop.discard_piece(piece)
     @inventory.note_edit(id)
-  } else if @inventory.keep(id, version, stamp) is some(replaced) {
-    @workshop.discard_piece(replaced.piece)
   }
 }
 
-// Returns false if the file changed while it was read.
-fn Chase.read_into(edit self, edit tree: any Source, piece: io.File, version: Version) -> Bool {
+// Returns none if the file changed while it was copied.
+fn Chase.fill_piece(
+  edit self,
+  edit tree: any Source,
+  piece: Int,
+  id: Identity,
+  version: Version,
+  stamp: FileTime?,
+) -> Origin? {
+  var origin = Origin.copied
+  if @earlier is some(earlier)
+      and @original_of(earlier, id) is some(original)
+      and @has_same_contents(edit tree, earlier, original, version, stamp) {
+    if @inventory.details[id] == original.facts.details
+        and @workshop.share_piece(piece, earlier, original) {
+      return :shared(original.facts.details, original.facts.stored)
+    }
+
+    origin = :copied_again
+  }
+
+  file = @workshop.create_piece(piece)
+  is_whole = @read_whole(edit tree, version, (at, part) => {
+    file.write_at(at, part)
+    true
+  })
+
+  if is_whole { origin } else { none }
+}
+
+// If two files have one key, only the first gets the original, or they'd be one file in the copy.
+fn Chase.original_of(edit self, earlier: Earlier, id: Identity) -> Original? {
+  key = try record.key_of(id, @chart.top, is_folder: false)
+  if @heirs.get_or_insert(key, id) == id { earlier.find(key) } else { none }
+}
+
+// A move changes a file's stamp, and an edit needn't change its size or time. So unless the stamp
+// is the same, only the bytes can tell.
+fn Chase.has_same_contents(
+  edit self,
+  edit tree: any Source,
+  earlier: Earlier,
+  original: Original,
+  version: Version,
+  stamp: FileTime?,
+) -> Bool {
+  facts = original.facts
+  if version != Version { size: facts.size, modified: facts.details.modified } { return false }
+  if stamp is not none and stamp == facts.stamp { return true }
+  file = earlier.open_file(original) else return false
+  @read_whole(edit tree, version, (at, part) => {
+    theirs = file.read_exact(at, part.size) catch _ { none }
+    theirs is some(found) and found == part
+  })
+}
+
+// Passes on each part of the open file, with its offset. Returns false as soon as `accept` does, or
+// if the file changed while it was read.
+fn Chase.read_whole<E>(
+  edit self,
+  edit tree: any Source,
+  version: Version,
+  accept: fn(Int, [u8]) -> Bool fails E,
+) -> Bool {
   var done = 0
   while done < version.size {
     size = tree.read(done, edit @buffer)
-    if size == 0 { return false }
-    piece.write_at(done, @buffer[..size])
+    if size == 0 or not accept(done, @buffer[..size]) { return false }
     done += size
 
     // The system's queue of events mustn't fill up during a long copy.

@@ -1,14 +1,19 @@
 // The earlier copy that this run builds on.
 import error
+import file_details
 import io
 import system
+import unix { Metadata }
 import ./destination { account_name, complete_name, record_name }
-import ./entries { Identity }
-import ./record { Record }
+import ./entries { Identity, details_of }
+import ./record { FileFacts, Key, Record }
 
 // Making a hard link takes the right to edit the file's folder, so that stays private to this
 // module.
-pub type Earlier { name: Text, tree: io.Folder, pub readonly record: Record }
+pub type Earlier { name: Text, tree: io.Folder, pub readonly record: Record, index: Map<Key, Int> }
+
+// A file of the earlier copy, which was found at this path just as the record has it.
+pub type Original { pub readonly facts: FileFacts, path: Text, metadata: Metadata }
 
 // Fails unless `path` is the destination of a run that delivered a complete copy.
 pub fn Earlier.open(path: Path) -> Earlier {
@@ -21,7 +26,12 @@ pub fn Earlier.open(path: Path) -> Earlier {
     if not folder.exists(record_name) { fail refusal(folder.name, "it has no record") }
     record = Record.decode(folder.read(record_name))
       else fail refusal(folder.name, "its record is damaged")
-    Earlier { name: folder.name, tree: folder.subfolder(complete_name), record }
+    Earlier {
+      name: folder.name,
+      tree: folder.subfolder(complete_name),
+      index: record.index(),
+      record,
+    }
   } catch io.Error(cause) {
     fail error.other("can't build on {cause}")
   }
@@ -31,6 +41,47 @@ pub fn Earlier.open(path: Path) -> Earlier {
 pub fn Earlier.check_source(self, top: Identity) {
   if top.inode != @record.top_inode or top.born != @record.top_born {
     fail @refusal("it was made from another source folder")
+  }
+}
+
+// Returns none if there's no such file, or if it's missing, out of reach or altered.
+pub fn Earlier.find(self, key: Key) -> Original? {
+  member = @record.members[try @index.get(key)]
+  facts = try member.file
+  for path in member.paths {
+    metadata = file_details.metadata_in(@tree, path) catch _ { none }
+    if metadata is some(found) and is_unaltered(found, facts) {
+      return Original { facts, path, metadata: found }
+    }
+  }
+
+  none
+}
+
+fn is_unaltered(metadata: Metadata, facts: FileFacts) -> Bool {
+  metadata.kind is :file and metadata.size == facts.size and details_of(metadata) == facts.stored
+}
+
+// The file is open only for reading.
+pub fn Earlier.open_file(self, original: Original) -> io.File? {
+  @tree.open(original.path) catch _ { none }
+}
+
+// Gives the original another name. If this returns false, something may have been left at that
+// name.
+pub fn Earlier.link(self, original: Original, folder: io.Folder, name: Str) -> Bool {
+  {
+    made = @tree.with_parent(original.path, (parent, own_name) => {
+      FileControl.link_in(parent.handle, system.raw_name_bytes(own_name), folder.handle, name)
+    })
+
+    // Links are made by name, and the file may have been replaced since it was found.
+    made is :done
+      and file_details.metadata_in(folder, name) is some(linked)
+      and linked.is_same_file(original.metadata)
+      and is_unaltered(linked, original.facts)
+  } catch _ {
+    false
   }
 }
 

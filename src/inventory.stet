@@ -5,7 +5,13 @@ import ./source { Version }
 
 // A file's contents as they were read whole, in the workshop's piece with this number. The stamp
 // is from before that reading.
-pub data Capture { piece: Int, version: Version, stamp: FileTime? }
+pub data Capture { piece: Int, version: Version, stamp: FileTime?, origin: Origin }
+
+pub type Origin =
+  | copied
+  | copied_again  // the earlier copy has the same contents, but they couldn't be shared
+  // The piece is the earlier copy's own file, so the details that it has can never be changed.
+  | shared(details: Details, stored: Details)
 
 pub type Inventory {
   pub readonly captures: Map<Identity, Capture> = Map(),
@@ -14,6 +20,7 @@ pub type Inventory {
   pub readonly edited: Set<Identity> = Set(),
   pub readonly new_files: Set<Identity> = Set(),  // those that were born after the run began
   pub readonly kept: Int = 0,  // how many readings were kept, counting those since replaced
+  pub readonly copied: Int = 0,  // and how many of those weren't shared
 }
   // No two files share their copied contents.
   claim every _, capture in @captures { capture.piece < @kept }
@@ -33,8 +40,14 @@ pub fn Inventory.needs_copy(self, id: Identity, version: Version) -> Bool {
   // A file that was copied and hasn't been edited isn't copied again.
   claim if @captures.get(id) is some(capture)
       and capture.version == version
-      and not @edited.has(id) {
+      and not @edited.has(id)
+      and capture.origin is not :shared(_, _) {
     not result
+  }
+
+  // Nor is one that's shared, unless its details have changed.
+  claim if @captures.get(id) is some(capture) and capture.origin is :shared(details, _) {
+    result == (@edited.has(id) or capture.version != version or @details.get(id) != details)
   }
 
   // A file that has only the inode number of one that was copied is copied itself.
@@ -42,13 +55,16 @@ pub fn Inventory.needs_copy(self, id: Identity, version: Version) -> Bool {
     result
   }
 
-  @edited.has(id) or @captures.get(id)?.version != version
+  capture = @captures.get(id) else return true
+  if capture.origin is :shared(details, _) and @details.get(id) != details { return true }
+  @edited.has(id) or capture.version != version
 }
 
 pub fn Inventory.note_details(edit self, id: Identity, details: Details) { @details[id] = details }
 
 // The time has to be that of the contents that were copied, even if the file was edited later.
 pub fn Inventory.details_of_copy(self, id: Identity) -> Details {
+  if @captures[id].origin is :shared(details, _) { return details }
   Details { ..@details[id], modified: @captures[id].version.modified }
 }
 
@@ -84,10 +100,12 @@ pub fn Inventory.keep(
   id: Identity,
   version: Version,
   stamp: FileTime? = none,
+  origin: Origin = :copied,
 ) -> Capture? {
   claim @captures.get(id)?.version == version
   claim every other, capture in old @captures { other == id or @captures.get(other) == capture }
 
   @kept += 1
-  @captures.put(id, Capture { piece: @kept - 1, version, stamp })
+  if origin is not :shared(_, _) { @copied += 1 }
+  @captures.put(id, Capture { piece: @kept - 1, version, stamp, origin })
 }

@@ -144,7 +144,7 @@ fn copy_tree(options: Options, destination: Destination, earlier: Earlier?, bega
   (marker_folder, marker_path) = destination.make_marker_folder()
   var tree = LinuxSource.open(options.source.path(), marker_folder, marker_path, began)
   if earlier is some(base) { base.check_source(tree.top()) }
-  var chase = Chase(tree.top(), workshop, options.give_up_after else forever)
+  var chase = Chase(tree.top(), workshop, options.give_up_after else forever, earlier: earlier)
   chase.run(edit tree)
   tree.check_in_place()
 

@@ -57,6 +57,19 @@ pub fn Record.new(
   Record { top_inode: top.inode, top_born: top.born, members }
 }
 
+// Returns where each key is among the members. A key that two have, as in two snapshots of one
+// subvolume, stands for neither.
+pub fn Record.index(self) -> Map<Key, Int> {
+  var index = Map<Key, Int>(), repeated = Set<Key>()
+  for at, member in @members {
+    key = member.key else continue
+    if index.put(key, at) is not none { repeated.add(key) }
+  }
+
+  index.retain((key, _) => not repeated.has(key))
+  index
+}
+
 // The bytes end with a checksum of the rest.
 pub fn Record.encode(self) -> List<u8> {
   var saved = bytes.encode(self)

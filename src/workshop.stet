@@ -6,10 +6,11 @@ import unix
 import ./destination {
   Destination, account_name, complete_name, draft_name, incomplete_name, record_name, work_name,
 }
-import ./entries { Details, Identity, details_of }
+import ./earlier { Earlier, Original }
+import ./entries { Details, Identity, Mode, details_of }
 import ./inventory { Inventory }
 import ./plan { Plan }
-import ./record { Record }
+import ./record { FileFacts, Record }
 
 pub type Workshop { folder: read io.Folder, pieces: io.Folder }
 
@@ -22,6 +23,20 @@ pub fn Workshop.open(destination: Destination) -> Workshop {
 
 pub fn Workshop.create_piece(self, number: Int) -> io.File {
   @pieces.create_new("{number}", none, mode: 0o600)
+}
+
+// Makes the piece a link to a file of the earlier copy, unless a fresh copy would have another
+// owner or mode, or no link can be made.
+pub fn Workshop.share_piece(self, number: Int, earlier: Earlier, original: Original) -> Bool {
+  FileFacts { details, stored, .. } = original.facts
+  owner = if keeps_owners() { details } else { details_of(file_details.metadata_of(@pieces)) }
+  if (stored.user, stored.group, stored.mode) != (owner.user, owner.group, mode_in_copy(details)) {
+    return false
+  }
+
+  is_linked = earlier.link(original, @pieces, "{number}")
+  if not is_linked { @discard_piece(number) }
+  is_linked
 }
 
 pub fn Workshop.discard_piece(self, number: Int) { @pieces.remove("{number}", durable: false) }
@@ -57,7 +72,9 @@ pub fn Workshop.arrange(
   for item in reverse items {
     match item.entry {
       :folder(id) => restore(tree, item.path, inventory.details[id])
-      :file(id) => {
+      :file(id) => if inventory.captures[id].origin is :shared(_, as_earlier) {
+        stored[id] = as_earlier
+      } else {
         restore(tree, item.path, inventory.details_of_copy(id))
         stored[id] = details_at(tree, item.path)
       }
@@ -99,14 +116,20 @@ fn details_at(tree: io.Folder, path: Str) -> Details {
   details_of(file_details.metadata_in(tree, path) else fail tree.error(path, :missing))
 }
 
-// Only root can keep owners. Whatever loses its owner loses its set-ID bits too.
+// Only root can keep owners.
+fn keeps_owners() -> Bool { Process.user() == 0 }
+
+// Whatever loses its owner loses its set-ID bits too.
+fn mode_in_copy(details: Details) -> Mode {
+  if keeps_owners() { details.mode } else { details.mode & 0o1777 }
+}
+
 fn restore(tree: io.Folder, path: Str, details: Details, is_link: Bool = false) {
-  keeps_owner = Process.user() == 0
-  mode = if keeps_owner { details.mode } else { details.mode & 0o1777 }
+  keeps_owner = keeps_owners()
   file_details.set_metadata(
     tree,
     path,
-    mode: if is_link { none } else { mode },
+    mode: if is_link { none } else { mode_in_copy(details) },
     modified: details.modified,
     user: if keeps_owner { details.user } else { none },
     group: if keeps_owner { details.group } else { none },

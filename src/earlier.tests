@@ -1,0 +1,209 @@
+import system { FakeDisk, FileTime }
+import unix { FakeProcess }
+import ./account
+import ./busy_tree { Action, BusyTree }
+import ./chase { Chase }
+import ./destination { reserve }
+import ./entries { Details }
+import ./plan { Plan }
+import ./source { Source }
+import ./workshop { Workshop }
+
+with Fs, Disk, FileInfo, FileControl = FakeDisk.new(), Process = FakeProcess.new()
+
+const note = "new/t1/note"
+
+// Everything in it has long lain untouched.
+fn two_tickets() -> BusyTree {
+  var tree = BusyTree(["done/", "new/", "new/t1/", note, "new/t2/", "new/t2/note"])
+  tree.clock = 1
+  tree
+}
+
+// Returns the account, and the serial number of each entry in the copy.
+fn make_copy(edit tree: BusyTree, path: Path, since: Path? = none) -> (Text, Map<Text, Int>) {
+  earlier = if since is some(base) { some(Earlier.open(base)) } else { none }
+  if earlier is some(base) { base.check_source(tree.top()) }
+  backup = reserve(path)
+  workshop = Workshop.open(backup)
+  var chase = Chase(tree.top(), workshop, buffer_size: 3, earlier: earlier)
+  chase.run(edit tree)
+  plan = Plan(chase.chart, chase.inventory)
+  stored = workshop.arrange(plan, chase.inventory, tree.top())
+  record = Record(plan, chase.inventory, tree.top(), stored)
+  report = account.describe(plan, chase.inventory, chase.history)
+  workshop.deliver(plan, report.full_text, record)
+  serials = Map.of(plan.items.values(), item => {
+    serial = tree.nodes.find_where(node => node.id == item.entry.identity())
+    (item.path, serial else panic("it's in the model"))
+  })
+
+  (report.full_text, serials)
+}
+
+fn first_night(edit tree: BusyTree) {
+  _ = make_copy(edit tree, "monday")
+  tree.end_run()
+}
+
+// Returns the account. The earlier copy has to be as it was.
+fn second_night(edit tree: BusyTree) -> Text {
+  before = snapshot("monday")
+  (text, _) = make_copy(edit tree, "tuesday", since: "monday")
+  expect snapshot("monday") == before
+  text
+}
+
+fn metadata_at(folder: Path, path: Str) -> Metadata {
+  file_details.metadata_in(io.Folder.open_to_read(folder), path) else panic("it exists")
+}
+
+// Returns each path below the folder, with its details and any contents.
+fn snapshot(folder: Path) -> Map<Text, (Details, List<u8>?)> {
+  top = io.Folder.open_to_read(folder)
+  Map.of(top.walk("", _ => true), entry => {
+    contents = if entry.stat.kind is :file { some(top.read(entry.name)) } else { none }
+    (entry.name, (details_of(metadata_at(folder, entry.name)), contents))
+  })
+}
+
+fn is_shared(earlier_path: Str, path: Str) -> Bool {
+  metadata_at("monday/copy", earlier_path).is_same_file(metadata_at("tuesday/copy", path))
+}
+
+fn expect_same_as_fresh(edit tree: BusyTree) {
+  tree.end_run()
+  _ = make_copy(edit tree, "fresh")
+  expect snapshot("tuesday/copy") == snapshot("fresh/copy")
+}
+
+test "a file that has lain untouched is linked without being read, even after a restart" {
+  var tree = two_tickets()
+  first_night(edit tree)
+  if each(false, true) { tree.restart() }
+  tree.act(:move("in/new/t1", "in/done/t1"))
+  expect second_night(edit tree).contains("File contents copied: 0.")
+  expect is_shared(note, "done/t1/note") and tree.nodes.all(node => node.reads == 0)
+  expect_same_as_fresh(edit tree)
+}
+
+test "one that has itself moved is compared, and linked, and the next night isn't read" {
+  var tree = two_tickets()
+  first_night(edit tree)
+  tree.act(:move("in/{note}", "in/done/old"))
+  tree.clock += 1
+  expect second_night(edit tree).contains("File contents copied: 0.")
+  expect is_shared(note, "done/old") and tree.nodes.sum(node => node.reads) == 1
+
+  tree.end_run()
+  io.remove_tree("monday")
+  expect make_copy(edit tree, "wednesday", since: "tuesday").0.contains("copied: 0.")
+  expect tree.nodes.all(node => node.reads == 0)
+  expect io.read_text("wednesday/copy/done/old") == "5 v0"
+}
+
+test "an edit that keeps size and time is copied, even in the tick of the earlier reading" {
+  var tree = two_tickets()
+  (tree.edits_keep_time, tree.clock) = (true, each(0, 1))
+  first_night(edit tree)
+  tree.act(:write("in/{note}"))
+  tree.clock += each(0, 1)
+  expect second_night(edit tree).contains("File contents copied: 1.")
+  expect_same_as_fresh(edit tree)
+}
+
+test "a new file with an old one's inode, path, size and time is copied" {
+  var tree = two_tickets()
+  first_night(edit tree)
+  tree.act(:remove("in/{note}"))
+  tree.act(:make_file("in/{note}"))
+  tree.nodes[8].changed = tree.nodes[5].changed
+  expect tree.nodes[8].id.inode == tree.nodes[5].id.inode
+  expect second_night(edit tree).contains("File contents copied: 1.")
+  expect_same_as_fresh(edit tree)
+}
+
+test "an edit or a new owner at any moment of the run reaches this copy, and not the earlier one" {
+  var tree = two_tickets()
+  first_night(edit tree)
+  tree.edits_keep_time = true
+  call = each(0..60)
+  tree.script = [(call, each(Action.write("in/{note}"), :touch("in/{note}")))]
+  _ = second_night(edit tree)
+  if call == 59 { expect tree.calls <= call }  // So no moment was left out.
+  expect is_shared(note, note) == (tree.calls <= call)
+  expect_same_as_fresh(edit tree)
+}
+
+test "a shared file that gets a new owner, and then never holds still, is delivered as it was" {
+  var tree = two_tickets()
+  first_night(edit tree)
+  tree.restless[5] = 0
+  tree.script = [(33, :touch("in/{note}"))]  // It has been linked by then.
+  expect second_night(edit tree).contains("Still being edited") and is_shared(note, note)
+}
+
+test "a file whose earlier copy is missing or altered is copied" {
+  var tree = two_tickets()
+  first_night(edit tree)
+  folder = io.Folder.open_to_edit("monday/copy")
+  modified = FileTime.from_seconds(0)
+  match each(0..8) {
+    0 => folder.remove(note)
+    1 => folder.remove_tree("new/t1")
+    2 => {
+      folder.open_to_write(note).add("!")
+      file_details.set_metadata(folder, note, modified: modified)
+    }
+    3 => file_details.set_metadata(folder, note, modified: FileTime.from_seconds(0, 1))
+    4 => file_details.set_metadata(folder, note, mode: 0o700)
+    5 => file_details.set_metadata(folder, note, user: 7)
+    6 => file_details.set_metadata(folder, note, group: 7)
+    else => {
+      folder.rename("new/t1", "new/t9")
+      file_details.make_symlink_below(folder, "new/t1", "new/t9")
+    }
+  }
+
+  expect second_night(edit tree).contains("File contents copied: 1.")
+  expect_same_as_fresh(edit tree)
+}
+
+test "a file that can't be linked is copied" {
+  var tree = two_tickets()
+  first_night(edit tree)
+  Fs.mount("monday")
+  expect second_night(edit tree).contains("File contents copied: 2.")
+  expect_same_as_fresh(edit tree)
+}
+
+test "a file is shared only if it has the owner that this run would give it" {
+  var tree = two_tickets()
+  (Process.own_user, Fs.user, Fs.group) = (1000, 1000, 50)
+  first_night(edit tree)
+  (user, group) = each((1000, 50), (1000, 51), (0, 0))
+  (Process.own_user, Fs.user, Fs.group) = (user, user, group)
+  _ = second_night(edit tree)
+  expect is_shared(note, note) == (group == 50)
+  expect_same_as_fresh(edit tree)
+}
+
+test "an original that's replaced after it was found isn't taken" {
+  var tree = two_tickets()
+  first_night(edit tree)
+  earlier = Earlier.open("monday")
+  key = record.key_of(tree.nodes[5].id, tree.top(), false) else panic("the model keeps births")
+  original = earlier.find(key) else panic("it's unaltered")
+  io.rename("monday/copy/new/t2/note", "monday/copy/new/t1/note")
+  expect not earlier.link(original, io.Folder.open_or_create("pieces"), "0")
+}
+
+test "two files that only their devices tell apart don't become one" {
+  var tree = two_tickets()
+  tree.nodes[5].id.device = 2
+  first_night(edit tree)
+  tree.nodes[7].id = Identity { ..tree.nodes[5].id, device: 3 }
+  _ = second_night(edit tree)
+  expect is_shared(note, note) and not is_shared(note, "new/t2/note")
+  expect_same_as_fresh(edit tree)
+}
