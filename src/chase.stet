@@ -21,7 +21,7 @@ const edit_rounds = 10
 
 pub type Chase {
   pub readonly chart: Chart,
-  pub readonly inventory: Inventory = Inventory(),
+  pub inventory: Inventory = Inventory(),
   pub readonly history: History = History(),
   workshop: read Workshop,
   earlier: read Earlier?,

@@ -1,4 +1,4 @@
-import system { FakeDisk, FileTime }
+import system { FakeDisk, FileTime, OpenFile }
 import unix { FakeProcess }
 import ./account
 import ./busy_tree { Action, BusyTree }
@@ -29,7 +29,7 @@ fn make_copy(edit tree: BusyTree, path: Path, since: Path? = none) -> (Text, Map
   var chase = Chase(tree.top(), workshop, buffer_size: 3, earlier: earlier)
   chase.run(edit tree)
   plan = Plan(chase.chart, chase.inventory)
-  stored = workshop.arrange(plan, chase.inventory, tree.top())
+  stored = workshop.arrange(plan, edit chase.inventory, tree.top())
   record = Record(plan, chase.inventory, tree.top(), stored)
   report = account.describe(plan, chase.inventory, chase.history)
   workshop.deliver(plan, report.full_text, record)
@@ -205,5 +205,74 @@ test "two files that only their devices tell apart don't become one" {
   tree.nodes[7].id = Identity { ..tree.nodes[5].id, device: 3 }
   _ = second_night(edit tree)
   expect is_shared(note, note) and not is_shared(note, "new/t2/note")
+  expect_same_as_fresh(edit tree)
+}
+
+fn with_three_names() -> BusyTree {
+  var tree = two_tickets()
+  for name in ["in/done/a", "in/done/b"] { tree.paths[name] = 5 }
+  tree
+}
+
+test "a file with several names is shared under them all, even if one is missing from the earlier copy" {
+  var tree = with_three_names()
+  first_night(edit tree)
+  io.remove("monday/copy/done/a")
+  expect second_night(edit tree).contains("File contents copied: 0.")
+  expect [note, "done/a", "done/b"].all(path => is_shared(note, path))
+}
+
+// One file can be given only a few more names.
+type FewLinks { inode: Int, left: Int }
+
+FewLinks is FileControl {
+  fn link_in(
+    edit self,
+    from_folder: OpenFile,
+    from: [u8],
+    to_folder: OpenFile,
+    to: [u8],
+  ) -> FileControl.link_in {
+    if FileInfo.stat(from_folder.entry(from), false) is :ok(found) and found.inode == @inode {
+      if @left == 0 { return :failed(:invalid) }
+      @left -= 1
+    }
+
+    FileControl.link_in(from_folder, from, to_folder, to)
+  }
+
+  forward reopen,
+    check_write_access_in,
+    open_append,
+    append,
+    set_crash_log,
+    set_crash_file,
+    make_pipe_in,
+    remove_in,
+    remove_folder_in,
+    rename_new_in,
+    swap_in,
+    symlink_in,
+    any_link_in,
+    chmod_in,
+    chown_in,
+    set_times_in,
+    flock,
+    sync_filesystem,
+    send_to_drive,
+    set_attribute,
+    clone_file
+}
+
+test "a shared file that the disk can't give all its names is copied, and has them all" {
+  var tree = with_three_names()
+  first_night(edit tree)
+  links_left = each(0..3)
+  with FileControl = FewLinks { inode: metadata_at("monday/copy", note).inode, left: links_left } {
+    expect second_night(edit tree).contains("File contents copied: 1.")
+  }
+
+  expect metadata_at("monday/copy", note).links == 3
+    and metadata_at("tuesday/copy", note).links == 3
   expect_same_as_fresh(edit tree)
 }

@@ -149,7 +149,7 @@ fn copy_tree(options: Options, destination: Destination, earlier: Earlier?, bega
   tree.check_in_place()
 
   plan = Plan(chase.chart, chase.inventory)
-  stored = workshop.arrange(plan, chase.inventory, tree.top())
+  stored = workshop.arrange(plan, edit chase.inventory, tree.top())
   record = Record(plan, chase.inventory, tree.top(), stored)
   report = account.describe(plan, chase.inventory, chase.history)
   workshop.deliver(plan, report.full_text, record)

@@ -41,31 +41,25 @@ pub fn Workshop.share_piece(self, number: Int, earlier: Earlier, original: Origi
 
 pub fn Workshop.discard_piece(self, number: Int) { @pieces.remove("{number}", durable: false) }
 
-// Moves the pieces to where the plan has them. No contents are copied. Returns the details that
-// each file ends up with.
+// Moves the pieces to where the plan has them. Returns the details that each file ends up with.
 pub fn Workshop.arrange(
   self,
   plan: Plan,
-  inventory: Inventory,
+  edit inventory: Inventory,
   top: Identity,
 ) -> Map<Identity, Details> {
   @folder.make_folders(incomplete_name, durable: false)
   tree = @folder.subfolder(incomplete_name)
   items = plan.items.values().sorted_by(item => item.path[..])
-  var first_paths = Map<Identity, Text>()
   for item in items {
     match item.entry {
       :folder(_) => tree.make_folders(item.path, durable: false)
-      :file(id) => if first_paths.get(id) is some(first) {
-        file_details.make_hard_link_in(tree, first, item.path)
-      } else {
-        @pieces.rename_new("{inventory.captures[id].piece}", item.path, durable: false, into: tree)
-        first_paths[id] = item.path
-      }
       :link(target, _) => make_link(tree, item.path, target)
-      :special | :unreadable(_) => {}
+      :file(_) | :special | :unreadable(_) => {}
     }
   }
+
+  for id, paths in plan.files() { @place_file(tree, edit inventory, id, paths) }
 
   // A folder comes after what's in it, since its mode may shut us out.
   var stored = Map<Identity, Details>()
@@ -85,6 +79,35 @@ pub fn Workshop.arrange(
 
   if inventory.details.get(top) is some(details) { restore(tree, "", details) }
   stored
+}
+
+// A disk allows a file only so many names, and a shared one also has those in the earlier copies.
+fn Workshop.place_file(
+  self,
+  tree: io.Folder,
+  edit inventory: Inventory,
+  id: Identity,
+  paths: [Text],
+) {
+  capture = copy inventory.captures[id]
+  @pieces.rename_new("{capture.piece}", paths[0], durable: false, into: tree)
+  add_names(tree, paths) catch e {
+    if capture.origin is not :shared(_, _) { fail e }
+
+    // If the chase ran out of time, it may have left part of a reading under this number.
+    piece = inventory.kept
+    @discard_piece(piece)
+    file = @create_piece(piece)
+    tree.open(paths[0]).read_with(part => file.add(part))
+    _ = inventory.keep(id, capture.version, capture.stamp, :copied_again)
+    for path in paths { tree.remove(path, durable: false) }
+    @pieces.rename_new("{piece}", paths[0], durable: false, into: tree)
+    add_names(tree, paths)
+  }
+}
+
+fn add_names(tree: io.Folder, paths: [Text]) {
+  for path in paths[1..] { file_details.make_hard_link_in(tree, paths[0], path) }
 }
 
 // Makes the arranged tree durable, names it for what it is, and last of all names the account.

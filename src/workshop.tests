@@ -16,7 +16,7 @@ fn copy_two_tickets() {
   var chase = Chase(tree.top(), workshop)
   chase.run(edit tree)
   plan = Plan(chase.chart, chase.inventory)
-  stored = workshop.arrange(plan, chase.inventory, tree.top())
+  stored = workshop.arrange(plan, edit chase.inventory, tree.top())
   workshop.deliver(plan, "COMPLETE", Record(plan, chase.inventory, tree.top(), stored))
 }
 
