@@ -1,5 +1,6 @@
 // Words the account that goes with the copy.
 import system
+import ./changes { Changes, Listed }
 import ./destination { complete_name, incomplete_name }
 import ./entries { Identity }
 import ./history { History }
@@ -8,13 +9,19 @@ import ./plan { Plan }
 
 pub data Account { summary: Text, full_text: Text }
 
-pub fn describe(plan: Plan, inventory: Inventory, history: History) -> Account {
+// There are changes just if the copy was built on an earlier one.
+pub fn describe(
+  plan: Plan,
+  inventory: Inventory,
+  history: History,
+  changes: Changes? = none,
+) -> Account {
   items = plan.items.values()
   chased = history.chased(plan)
   folders = items.count(item => item.entry is :folder(_)).with_noun("folder", "folders")
   files = items.count(item => item.entry is :file(_)).with_noun("file", "files")
   links = items.count(item => item.entry is :link(_, _)).with_noun("link", "links")
-  summary = """
+  var summary = """
     {verdict(plan)}
     It has {folders}, {files} and {links}.
     Entries chased: {chased.size}. File contents copied: {inventory.copied}. Rescans: {history.rescans}.
@@ -30,8 +37,7 @@ pub fn describe(plan: Plan, inventory: Inventory, history: History) -> Account {
   gone = history.gone(plan).map(id => "{kind_of(history, id)} {quoted(history.first_path(id))}")
   outdated = items.filter(item => item.entry is :file(id) and inventory.edited.has(id))
   special = items.filter(item => item.entry is :special)
-  sections = [
-    "{summary}\n",
+  var sections: List<Text> = [
     section("Why it's incomplete", gaps),
     section("Chased", chased.map((id, paths) => chase_line(history, id, paths))),
     section("Moved or created behind the scan, with no notification", latecomers),
@@ -47,7 +53,38 @@ pub fn describe(plan: Plan, inventory: Inventory, history: History) -> Account {
     section("Left out as a pipe, a socket or a device", special.map(item => quoted(item.path))),
   ]
 
-  Account { summary, full_text: sections.join("") }
+  if changes is some(since) {
+    summary.add("\n{since_line(since, plan, inventory)}")
+    if plan.is_complete() { sections.append(sections_of(since)) }
+  }
+
+  Account { summary, full_text: "{summary}\n" + sections.join("") }
+}
+
+fn since_line(changes: Changes, plan: Plan, inventory: Inventory) -> Text {
+  Changes { moved, new, changed, gone } = changes
+  counts = if plan.is_complete() {
+    "{moved.size} moved, {new.size} new, {changed.size} changed, {gone.size} gone"
+  } else {
+    "not compared"
+  }
+
+  shared_files = plan.files().count((id, _) => inventory.captures[id].origin is :shared(_, _))
+  "Since the earlier copy: {counts}. Files shared: {shared_files}."
+}
+
+fn sections_of(changes: Changes) -> List<Text> {
+  moves = changes.moved.map(((was, path)) => "{entry_line(was)} -> {quoted(path)}")
+  [
+    section("Moved since the earlier copy", moves),
+    section("New since the earlier copy", changes.new.map(entry_line)),
+    section("Changed since the earlier copy", changes.changed.map(entry_line)),
+    section("Gone since the earlier copy", changes.gone.map(entry_line)),
+  ]
+}
+
+fn entry_line(entry: Listed) -> Text {
+  "{if entry.is_folder { "folder" } else { "file" }} {quoted(entry.path)}"
 }
 
 fn verdict(plan: Plan) -> Text {

@@ -4,13 +4,15 @@ import file_details
 import io
 import system
 import unix { Metadata }
+import ./changes { Changes }
 import ./destination { account_name, complete_name, record_name }
 import ./entries { Identity, details_of }
-import ./record { FileFacts, Key, Record }
+import ./inventory { Inventory }
+import ./record { FileFacts, Key, Record, key_of }
 
 // Making a hard link takes the right to edit the file's folder, so that stays private to this
 // module.
-pub type Earlier { name: Text, tree: io.Folder, pub readonly record: Record, index: Map<Key, Int> }
+pub type Earlier { name: Text, tree: io.Folder, record: Record, index: Map<Key, Int> }
 
 // A file of the earlier copy, which was found at this path just as the record has it.
 pub type Original { pub readonly facts: FileFacts, path: Text, metadata: Metadata }
@@ -83,6 +85,15 @@ pub fn Earlier.link(self, original: Original, folder: io.Folder, name: Str) -> B
   } catch _ {
     false
   }
+}
+
+// `later` is the record of the copy that was built on this one, with this inventory.
+pub fn Earlier.changes_in(self, later: Record, inventory: Inventory, top: Identity) -> Changes {
+  same_contents = inventory.captures.filter_map((id, capture) => {
+    if capture.origin is :copied { none } else { key_of(id, top, is_folder: false) }
+  })
+
+  changes.compare(@record, later, Set.of(same_contents))
 }
 
 pub fn Earlier.refusal(self, why: LogLine) -> error.Error { refusal(@name, why) }

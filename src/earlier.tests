@@ -31,7 +31,8 @@ fn make_copy(edit tree: BusyTree, path: Path, since: Path? = none) -> (Text, Map
   plan = Plan(chase.chart, chase.inventory)
   stored = workshop.arrange(plan, edit chase.inventory, tree.top())
   record = Record(plan, chase.inventory, tree.top(), stored)
-  report = account.describe(plan, chase.inventory, chase.history)
+  since_earlier = earlier.map(base => base.changes_in(record, chase.inventory, tree.top()))
+  report = account.describe(plan, chase.inventory, chase.history, since_earlier)
   workshop.deliver(plan, report.full_text, record)
   serials = Map.of(plan.items.values(), item => {
     serial = tree.nodes.find_where(node => node.id == item.entry.identity())
@@ -75,6 +76,69 @@ fn expect_same_as_fresh(edit tree: BusyTree) {
   tree.end_run()
   _ = make_copy(edit tree, "fresh")
   expect snapshot("tuesday/copy") == snapshot("fresh/copy")
+}
+
+fn since_line(changed: Int, shared_files: Int) -> Text {
+  "Since the earlier copy: 0 moved, 0 new, {changed} changed, 0 gone. Files shared: {shared_files}.\n"
+}
+
+test "the account ends with what has moved, is new, has changed and is gone" {
+  var tree =
+    BusyTree(["closed/", "closed/t4/", "closed/t4/a", "new/", "new/t1/", "new/t1/a", "new/t1/b"])
+  first_night(edit tree)
+  actions: List<Action> = [
+    :move("in/new/t1", "in/closed/t1"),
+    :write("in/closed/t1/a"),
+    :remove("in/closed/t4/a"),
+    :remove("in/closed/t4"),
+    :make_folder("in/new/t9"),
+    :make_file("in/new/t9/a"),
+    :make_file("in/new/z\n"),
+  ]
+
+  for action in actions { tree.act(action) }
+  expect second_night(edit tree) == """
+    COMPLETE: the copy is in "copy".
+    It has 4 folders, 4 files and 0 links.
+    Entries chased: 0. File contents copied: 3. Rescans: 0.
+    Since the earlier copy: 1 moved, 2 new, 1 changed, 1 gone. Files shared: 1.
+
+    Moved since the earlier copy:
+      folder "new/t1" -> "closed/t1"
+
+    New since the earlier copy:
+      file "new/z\\x0a"
+      folder "new/t9"
+
+    Changed since the earlier copy:
+      file "closed/t1/a"
+
+    Gone since the earlier copy:
+      folder "closed/t4"
+
+    """
+}
+
+test "an incomplete run shares too, but compares nothing and leaves no record" {
+  var tree = two_tickets()
+  first_night(edit tree)
+  tree.unreadable[tree.paths["in/new/t2"]] = :denied
+  expect second_night(edit tree) == """
+    INCOMPLETE: what could be copied is in "incomplete".
+    It has 3 folders, 1 file and 0 links.
+    Entries chased: 0. File contents copied: 0. Rescans: 0.
+    Since the earlier copy: not compared. Files shared: 1.
+
+    Why it's incomplete:
+      "new/t2": access is denied
+
+    Seen, but not in the copy:
+      folder "new/t2"
+
+    """
+
+  expect metadata_at("tuesday/incomplete", note).is_same_file(metadata_at("monday/copy", note))
+  expect io.list_names("tuesday") == ["account.txt", "incomplete"]
 }
 
 test "a file that has lain untouched is linked without being read, even after a restart" {
@@ -165,7 +229,9 @@ test "a file whose earlier copy is missing or altered is copied" {
     }
   }
 
-  expect second_night(edit tree).contains("File contents copied: 1.")
+  text = second_night(edit tree)
+  expect text.contains("copied: 1. Rescans: 0.\n" + since_line(changed: 1, shared_files: 1))
+  expect text.ends_with("Changed since the earlier copy:\n  file \"{note}\"\n")
   expect_same_as_fresh(edit tree)
 }
 
@@ -173,7 +239,8 @@ test "a file that can't be linked is copied" {
   var tree = two_tickets()
   first_night(edit tree)
   Fs.mount("monday")
-  expect second_night(edit tree).contains("File contents copied: 2.")
+  expect second_night(edit tree)
+    .ends_with("copied: 2. Rescans: 0.\n" + since_line(changed: 0, shared_files: 0))
   expect_same_as_fresh(edit tree)
 }
 
@@ -183,7 +250,8 @@ test "a file is shared only if it has the owner that this run would give it" {
   first_night(edit tree)
   (user, group) = each((1000, 50), (1000, 51), (0, 0))
   (Process.own_user, Fs.user, Fs.group) = (user, user, group)
-  _ = second_night(edit tree)
+  expect second_night(edit tree)
+    .ends_with(since_line(changed: 0, shared_files: if group == 50 { 2 } else { 0 }))
   expect is_shared(note, note) == (group == 50)
   expect_same_as_fresh(edit tree)
 }
@@ -192,7 +260,7 @@ test "an original that's replaced after it was found isn't taken" {
   var tree = two_tickets()
   first_night(edit tree)
   earlier = Earlier.open("monday")
-  key = record.key_of(tree.nodes[5].id, tree.top(), false) else panic("the model keeps births")
+  key = key_of(tree.nodes[5].id, tree.top(), false) else panic("the model keeps births")
   original = earlier.find(key) else panic("it's unaltered")
   io.rename("monday/copy/new/t2/note", "monday/copy/new/t1/note")
   expect not earlier.link(original, io.Folder.open_or_create("pieces"), "0")
@@ -218,7 +286,8 @@ test "a file with several names is shared under them all, even if one is missing
   var tree = with_three_names()
   first_night(edit tree)
   io.remove("monday/copy/done/a")
-  expect second_night(edit tree).contains("File contents copied: 0.")
+  expect second_night(edit tree)
+    .ends_with("copied: 0. Rescans: 0.\n" + since_line(changed: 0, shared_files: 2))
   expect [note, "done/a", "done/b"].all(path => is_shared(note, path))
 }
 
@@ -269,7 +338,8 @@ test "a shared file that the disk can't give all its names is copied, and has th
   first_night(edit tree)
   links_left = each(0..3)
   with FileControl = FewLinks { inode: metadata_at("monday/copy", note).inode, left: links_left } {
-    expect second_night(edit tree).contains("File contents copied: 1.")
+    expect second_night(edit tree)
+      .ends_with("copied: 1. Rescans: 0.\n" + since_line(changed: 0, shared_files: 1))
   }
 
   expect metadata_at("monday/copy", note).links == 3

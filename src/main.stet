@@ -151,7 +151,8 @@ fn copy_tree(options: Options, destination: Destination, earlier: Earlier?, bega
   plan = Plan(chase.chart, chase.inventory)
   stored = workshop.arrange(plan, edit chase.inventory, tree.top())
   record = Record(plan, chase.inventory, tree.top(), stored)
-  report = account.describe(plan, chase.inventory, chase.history)
+  changes = earlier.map(base => base.changes_in(record, chase.inventory, tree.top()))
+  report = account.describe(plan, chase.inventory, chase.history, changes)
   workshop.deliver(plan, report.full_text, record)
 
   // The account has the summary too, and the exit code has to say what was delivered.
