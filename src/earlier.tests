@@ -1,7 +1,7 @@
 import system { FakeDisk, FileTime, OpenFile }
 import unix { FakeProcess }
 import ./account
-import ./busy_tree { Action, BusyTree }
+import ./busy_tree { Action, BusyTree, Node }
 import ./chase { Chase }
 import ./destination { reserve }
 import ./entries { Details }
@@ -345,4 +345,144 @@ test "a shared file that the disk can't give all its names is copied, and has th
   expect metadata_at("monday/copy", note).links == 3
     and metadata_at("tuesday/copy", note).links == 3
   expect_same_as_fresh(edit tree)
+}
+
+// What the model says that a copy should hold.
+data Night { serials: Map<Text, Int>, nodes: List<Node> }
+
+fn Night.path_of(self, serial: Int) -> Text? {
+  @serials.keys().first_where(path => @serials[path] == serial).map(path => Text(path))
+}
+
+// Returns the serial number of an entry's folder, and its name. The top's number is 0.
+fn Night.place_of(self, path: Str) -> (Int, Text) {
+  (folder, some(name)) = path.cut_last('/') else return (0, path)
+  (@serials[folder], name)
+}
+
+fn Night.has(self, serial: Int) -> Bool { serial == 0 or @path_of(serial) is not none }
+
+// Whether this night has a file in that place, which the other night doesn't have anywhere.
+fn Night.has_own_file_at(self, place: (Int, Text), other: Night) -> Bool {
+  @serials.any((path, serial) => {
+    @place_of(path) == place and not @nodes[serial].is_folder and not other.has(serial)
+  })
+}
+
+fn is_unchanged(serial: Int, before: Night, after: Night) -> Bool {
+  if not before.has(serial) { return false }
+  (was, now) = (before.nodes[serial], after.nodes[serial])
+  (was.writes, was.touches) == (now.writes, now.touches)
+}
+
+// The ticket's rules, spelled out slowly. Returns the moved, the new, the changed and the gone.
+fn expected_lines(before: Night, after: Night) -> List<List<Text>> {
+  var moved = List<Text>(), new = List<Text>(), changed = List<Text>(), gone = List<Text>()
+  for path, serial in after.serials {
+    is_file = not after.nodes[serial].is_folder
+    kind = if is_file { "file" } else { "folder" }
+    place = after.place_of(path)
+    if before.path_of(serial) is some(old_path) {
+      if before.place_of(old_path) != place { moved.push("  {kind} \"{old_path}\" -> \"{path}\"") }
+      if is_file and not is_unchanged(serial, before, after) { changed.push("  file \"{path}\"") }
+    } else if is_file and before.has_own_file_at(place, after) {
+      changed.push("  file \"{path}\"")
+    } else if before.has(place.0) {
+      new.push("  {kind} \"{path}\"")
+    }
+  }
+
+  for path, serial in before.serials {
+    is_file = not before.nodes[serial].is_folder
+    place = before.place_of(path)
+    if after.has(serial) or not after.has(place.0) { continue }
+    if is_file and after.has_own_file_at(place, before) { continue }
+    gone.push("  {if is_file { "file" } else { "folder" }} \"{path}\"")
+  }
+
+  [moved.sorted(), new.sorted(), changed.sorted(), gone.sorted()]
+}
+
+fn expect_true_changes(text: Str, before: Night, after: Night, shared_files: Int) {
+  lines = expected_lines(before, after)
+  counts =
+    "{lines[0].size} moved, {lines[1].size} new, {lines[2].size} changed, {lines[3].size} gone"
+  expect text.lines()[3] == "Since the earlier copy: {counts}. Files shared: {shared_files}."
+  var ending = ""
+  for at, title in ["Moved", "New", "Changed", "Gone"] {
+    if not lines[at].is_empty() {
+      ending.add("\n{title} since the earlier copy:\n{lines[at].join("\n")}\n")
+    }
+  }
+
+  expect text.ends_with(ending) and not text.trim_suffix(ending).contains("since the earlier")
+}
+
+// Just the unchanged files may be shared, and every file has to be as it is in the source. Returns
+// how many are shared.
+fn expect_true_files(
+  folder: Path,
+  earlier_folder: Path,
+  tree: BusyTree,
+  before: Night,
+  after: Night,
+) -> Int {
+  delivered = snapshot(folder)
+  expect delivered.keys().sorted() == after.serials.keys().sorted()
+  var shared_files = 0
+  for path, serial in after.serials {
+    node = after.nodes[serial]
+    if node.is_folder { continue }
+    expect delivered[path] == (node.details(), tree.contents(serial).into_bytes())
+    if before.path_of(serial) is some(old_path) and is_unchanged(serial, before, after) {
+      expect metadata_at(folder, path).is_same_file(metadata_at(earlier_folder, old_path))
+      expect node.reads <= 1
+      shared_files += 1
+    } else {
+      expect metadata_at(folder, path).links == 1
+    }
+  }
+
+  shared_files
+}
+
+// Agents act during three runs and between them, when an edit may keep a file's size and time.
+fn expect_true_nights(seed: Int, actions: Int) {
+  var tree = BusyTree(
+    ["a/", "a/t1/", "a/t1/a", "a/t1/b", "b/", "b/t2/", "b/t2/a", "b/t2/c/", "b/t2/c/a", "b/c", "c"],
+    seed,
+  )
+
+  tree.clock = seed % 2
+  tree.random_actions = actions % 20
+  var before = Night { serials: make_copy(edit tree, "0").1, nodes: tree.nodes }
+  for night in 1..=2 {
+    tree.end_run()
+    tree.edits_keep_time = seed % 3 > 0
+    for _ in 0..actions % 40 { tree.act(tree.random_action()) }
+    tree.end_run()
+    tree.clock += seed / 2 % 2
+    if seed % 5 == 0 { tree.restart() }
+    (tree.edits_keep_time, tree.random_actions) = (false, actions % 30)
+
+    (earlier_path, path): (Path, Path) = ("./{night - 1}", "./{night}")
+    as_it_was = snapshot(earlier_path)
+    (text, serials) = make_copy(edit tree, path, since: earlier_path)
+    expect snapshot(earlier_path) == as_it_was
+    after = Night { serials, nodes: tree.nodes }
+    shared_files = expect_true_files("{path}/copy", "{earlier_path}/copy", tree, before, after)
+    expect_true_changes(text, before, after, shared_files)
+    io.remove_tree(earlier_path)
+    before = after
+  }
+}
+
+test "whatever the agents do, just the unchanged files are shared, and the account is true" {
+  set_time_limit(120s)
+  seed = each(0..600)
+  expect_true_nights(seed, seed / 3)
+}
+
+test "the same holds of nights that are drawn afresh" (seed: u32, actions: u8) {
+  expect_true_nights(seed, actions)
 }
