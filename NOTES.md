@@ -82,6 +82,8 @@
 - Between runs, an entry is known by its inode number and time of birth, and not by its device's
   number. Two entries of one copy that can't be told apart by those, as in two Btrfs snapshots
   inside the source, are listed as gone and new each time, and may be copied again.
+- A run that has seen an entry born in its last 20 ms waits that long, so that no later entry can
+  have both its inode number and its birth. That assumes that the disk's clock is no further behind.
 - A file isn't read if it had been left alone for over a second when the earlier run came to it, and
   its change time (ctime) is still the same. Any other is compared with the earlier copy's, byte for
   byte. That assumes that the clock isn't set back.

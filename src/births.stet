@@ -3,7 +3,7 @@ import ./entries { Identity }
 
 // Births are stamped by a clock that moves in ticks of at most this many nanoseconds, so one within
 // a tick of the start is too near to tell. That clock may also lag, which only makes a file older.
-const tick = 10_000_000
+pub const tick = 10_000_000
 
 // `began` and `now` are real times, and `now` has to be from after the file was seen.
 pub fn is_new(id: Identity, began: Int, now: Int) -> Bool {
@@ -17,4 +17,9 @@ pub fn is_new(id: Identity, began: Int, now: Int) -> Bool {
   }
 
   id.born is some(born) and born > began + tick and born <= now
+}
+
+// Whether an entry that's made now could be given this one's time of birth.
+pub fn is_recent(id: Identity, now: Int) -> Bool {
+  id.born is some(born) and now - 2 * tick <= born <= now
 }

@@ -231,6 +231,17 @@ pub fn LinuxSource.check_in_place(self) {
   }
 }
 
+// The record outlasts the pins. So a run mustn't end in the tick of a birth that it has seen, or
+// the next run could take a newcomer with the same inode for that entry.
+pub fn LinuxSource.outlast_births(self) {
+  var held = @pins.ids() + [@top_id]
+  if @opened is some((id, _)) { held.push(id) }
+  now = Process.read_clock(:wall)
+  if held.any(id => births.is_recent(id, now)) {
+    _ = tasks.sleep(Duration.from_ms(2 * births.tick / 1_000_000))
+  }
+}
+
 fn LinuxSource.entered_folder(self) -> read OpenFile { @entered else panic("a folder is entered") }
 
 fn LinuxSource.open_file(self) -> read OpenFile { (@opened else panic("a file is open")).1 }

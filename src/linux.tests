@@ -330,6 +330,19 @@ test "with no room for more, young entries are closed only after they've aged"
   expect Process.read_clock(:wall) > born + 1_000_000_000
 }
 
+test "a run doesn't end within a tick of a birth that it has seen, and waits for no other"
+    with FileInfo = Births {} {
+  var tree = open_sample_on_ext4()
+  (age, wait) = each((0, 20ms), (20, 20ms), (21, 0ms), (-60_000, 0ms))
+  (folder, name) = each(("new", "a"), ("new/a", "note"))
+  _ = tree.enter(folder)
+  FileInfo.by_inode[inode_of("{folder}/{name}")] = Process.read_clock(:wall) - age * 1_000_000
+  _ = tree.identity_at(name)
+  began = Clock.monotonic()
+  tree.outlast_births()
+  expect Clock.monotonic() - began == wait
+}
+
 test "a file is new just if it was born between the run's start and now" with FileInfo = Births {} {
   var tree = open_sample_on_ext4()
   (born_after, is_new) = each((-1s, false), (0s, false), (1s, true), (2s, true), (3s, false))

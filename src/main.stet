@@ -153,6 +153,7 @@ fn copy_tree(options: Options, destination: Destination, earlier: Earlier?, bega
   record = Record(plan, chase.inventory, tree.top(), stored)
   changes = earlier.map(base => base.changes_in(record, chase.inventory, tree.top()))
   report = account.describe(plan, chase.inventory, chase.history, changes)
+  tree.outlast_births()
   workshop.deliver(plan, report.full_text, record)
 
   // The account has the summary too, and the exit code has to say what was delivered.

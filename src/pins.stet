@@ -25,6 +25,8 @@ pub fn Pins.new<Handle>() -> Pins<Handle> { Pins {} }
 
 pub fn Pins.count(self) -> Int { @held.size }
 
+pub fn Pins.ids(self) -> List<Identity> { @held.keys() }
+
 // Closes the handle, or keeps it if closing it could let another entry have this identity.
 pub fn Pins.close_or_hold(edit self, id: Identity, take handle: Handle, now: Int) {
   claim is_safe_to_close(id, now) or @held.has(id)
