@@ -12,7 +12,13 @@ import ./record { FileFacts, Key, Record, key_of }
 
 // Making a hard link takes the right to edit the file's folder, so that stays private to this
 // module.
-pub type Earlier { name: Text, tree: io.Folder, record: Record, index: Map<Key, Int> }
+pub type Earlier {
+  name: Text,
+  pub readonly real_path: Text,
+  tree: io.Folder,
+  record: Record,
+  index: Map<Key, Int>,
+}
 
 // A file of the earlier copy, which was found at this path just as the record has it.
 pub type Original { pub readonly facts: FileFacts, path: Text, metadata: Metadata }
@@ -30,6 +36,7 @@ pub fn Earlier.open(path: Path) -> Earlier {
       else fail refusal(folder.name, "its record is damaged")
     Earlier {
       name: folder.name,
+      real_path: io.real_path(path),
       tree: folder.subfolder(complete_name),
       index: record.index(),
       record,

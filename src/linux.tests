@@ -1,5 +1,6 @@
 import system { Disks, FakeDisk }
-import unix { FakeProcess, FakeWatch, FileIdentity }
+import unix { FakeProcess, FakeWatch }
+import ./fake_births { Births, long_ago }
 
 with Fs, Disk, Disks, FileInfo, FileControl = FakeDisk.new(),
   Watch = FakeWatch.new(),
@@ -203,37 +204,6 @@ test "catching up waits for a rename that's under way in the entered folder"
     expect names_in(tree.catch_up()) == ["moved_away a", "moved_here b"]
   }
 }
-
-// Adds what Linux tells and the fake disk doesn't, which is an entry's mount and time of birth.
-shared type Births { by_inode: Map<Int, Int> = Map(), bind_mounted: Set<Int> = Set() }
-
-Births is FileInfo {
-  fn id_of(self, handle: OpenFile) -> FileInfo.id_of {
-    :ok(metadata) = FileInfo.stat_of(handle) else return :failed(:other)
-    :ok(FileIdentity {
-      mount: if @bind_mounted.has(metadata.inode) { 2 } else { 1 },
-      created: @by_inode.get(metadata.inode) else long_ago,
-    })
-  }
-
-  forward stat,
-    stat_of,
-    open_parent,
-    read_folder,
-    read_names,
-    read_link_in,
-    disk_space,
-    get_attribute,
-    read_attributes,
-    check_access,
-    has_writer_in,
-    real_path_of,
-    take_cause,
-    forget_causes,
-    are_new_files_private
-}
-
-const long_ago = 1_000_000_000
 
 fn open_sample_on(kind: Str) -> LinuxSource {
   Fs.files["/proc/self/mountinfo"] = "1 0 8:1 / / rw - {kind} /dev/sda1 rw\n".into_bytes()

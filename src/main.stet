@@ -65,7 +65,7 @@ fn run(options: Options) -> Bool {
   claim before LinuxSource.open(_, _, _, start) { Process.read_clock(:wall) returned start }
 
   began = Process.read_clock(:wall)
-  if would_be_inside(options.destination.path(), options.source.path()) {
+  if is_within(real_parent(options.destination.path()), io.real_path(options.source.path())) {
     fail error.other("the destination can't be inside the source")
   }
 
@@ -80,32 +80,31 @@ fn run(options: Options) -> Bool {
 
 // This comes before the destination is made, since making it in the earlier copy would change that.
 fn open_earlier(options: Options) -> Earlier? {
-  path = (try options.since).path()
-  earlier = Earlier.open(path)
-  if is_within(io.real_path(path), io.real_path(options.source.path())) {
+  earlier = Earlier.open((try options.since).path())
+  if is_within(earlier.real_path, io.real_path(options.source.path())) {
     fail earlier.refusal("it's inside the source")
   }
 
-  if would_be_inside(options.destination.path(), path) {
+  if is_within(real_parent(options.destination.path()), earlier.real_path) {
     fail earlier.refusal("it would hold the destination")
   }
 
   earlier
 }
 
-// `io.is_within` would need the right to edit the source, which this program doesn't have.
-fn would_be_inside(destination: Path, folder: Path) -> Bool {
+fn real_parent(destination: Path) -> Text {
   parent = match FileInfo.open_parent(destination, :read) {
     :ok(opened) => opened
     :failed(reason) => fail io.error(destination, reason)
   }
 
   match FileInfo.real_path_of(parent) {
-    :ok(path) => is_within(path, io.real_path(folder))
+    :ok(path) => path
     :failed(reason) => fail io.error(destination, reason)
   }
 }
 
+// `io.is_within` would need the right to edit the source, which this program doesn't have.
 fn is_within(real_path: Str, real_folder: Str) -> Bool {
   "{real_path}/".starts_with("{real_folder.trim_suffix("/")}/")
 }

@@ -4,6 +4,8 @@ import sim
 import system
 import tasks
 import server/scenarios { CommandResult, main_host, read_file, run_command }
+import ./entries { Details, details_of }
+import ./fake_births { Births }
 
 fn with_tickets(scene: fn()) {
   files: List<(Str, [u8])> = [
@@ -335,5 +337,109 @@ test "the source and the earlier copy may both have been renamed" with scenarios
 
     expect run_command("queues queues-10 --since queues-1").exit_code == 0
     expect contents_of("queues-10/copy") == contents_of("queues")
+  })
+}
+
+// Since monday's copy, one ticket has moved, one has been answered, and one has two names for its
+// note.
+fn with_an_earlier_copy(scene: fn()) {
+  files: List<(Str, [u8])> = [
+    ("in/new/t1/note", "cold food"),
+    ("in/new/t2/note", "late"),
+    ("in/refunds/t3/note", "wrong order"),
+    ("/proc/self/mountinfo", "1 0 8:1 / / rw - ext4 /dev/sda1 rw\n"),
+  ]
+
+  scenarios.run(main, autostart: false, files: files, () => {
+    // Once it's restored, this mode is in the way of removing a copy.
+    main_host().run_function(() => file_details.chmod("in/new/t1", 0o555))
+    _ = tasks.sleep(2s)
+    expect run_command("in monday").exit_code == 0
+    main_host().run_function(() => {
+      io.rename("in/new/t1", "in/new/t4")
+      io.open_to_write("in/new/t2/note").add(", sorry")
+      file_details.make_hard_link("in/refunds/t3/note", "in/refunds/t3/same")
+    })
+
+    scene()
+  })
+}
+
+fn state_of(folder: Path) -> (List<(Text, Text?)>, List<Details?>) {
+  contents = contents_of(folder)
+  details = main_host().run_function(() => {
+    top = io.Folder.open_to_read(folder)
+    contents.map(((name, _)) => file_details.metadata_in(top, name).map(details_of))
+  })
+
+  (contents, details)
+}
+
+test "whichever one call on the disk fails, the earlier copy is left alone, and a complete copy is true"
+    with scenarios, FileInfo = Births {} {
+  set_time_limit(120s)
+  with_an_earlier_copy(() => {
+    (earlier, source) = (state_of("monday"), state_of("in"))
+    call = each(0..=600)
+    main_host().edit_disk(disk => { disk.failing_calls = [call] })
+    result = run_command("in out --since monday")
+    main_host().edit_disk(disk => {
+      if call == 600 { expect not disk.failing_calls.is_empty() }  // So no call was left out.
+      disk.failing_calls = []
+    })
+
+    expect state_of("monday") == earlier
+    if call == 600 {
+      expect result.stdout.ends_with("1 moved, 0 new, 1 changed, 0 gone. Files shared: 2.\n")
+    }
+
+    match result.exit_code {
+      0 => { expect state_of("out/copy") == source }
+      1 => { expect names_in("out") == ["account.txt", "incomplete"] }
+      else => {
+        expect result.exit_code == 2 and not names_in(".").has("out")
+      }
+    }
+  })
+}
+
+test "the earlier copy may be deleted at any moment, and the run is refused or makes a true copy"
+    with scenarios, FileInfo = Births {} {
+  set_time_limit(120s)
+  with_an_earlier_copy(() => {
+    operation = each(1..=600)
+    (result, removed) = sim.pause_at_file_operation(
+      operation,
+      1m,
+      () => run_command("in out --since monday"),
+      _ => main_host().run_function(() => {
+        file_details.chmod("monday/copy/new/t1", 0o755)
+        io.remove_tree("monday")
+      }),
+    )
+
+    if operation == 600 { expect removed is none }  // So no operation was left out.
+    if result.exit_code == 0 {
+      expect state_of("out/copy") == state_of("in")
+    } else {
+      expect result.exit_code == 2 and result.stderr.contains("can't build on")
+      expect operation < 100 and not names_in(".").has("out")
+    }
+  })
+}
+
+test "two runs can build on one copy at the same time" with scenarios, FileInfo = Births {} {
+  with_an_earlier_copy(() => {
+    earlier = state_of("monday")
+    (first, second) = sim.pause_at_file_operation(
+      each(1..=30) * 10,
+      1m,
+      () => run_command("in one --since monday"),
+      _ => run_command("in two --since monday"),
+    )
+
+    expect first.stdout.ends_with("Files shared: 2.\n") and second == first
+    expect state_of("one/copy") == state_of("in") and state_of("two/copy") == state_of("in")
+    expect state_of("monday") == earlier
   })
 }
