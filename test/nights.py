@@ -1,0 +1,222 @@
+#!/usr/bin/env python3
+"""Runs the built program on a real disk night after night, each time on an earlier copy."""
+import mmap
+import multiprocessing
+import os
+import shutil
+import stat
+import subprocess
+import sys
+import time
+
+sys.dont_write_bytecode = True
+from agents import (
+    NOTE_SIZE, QUEUES, agent, copied_places, finish, make_tickets, note_of, read,
+    replace_with_same_inode, write,
+)
+
+SETTLED = 1.1  # After this many seconds, a file has long lain untouched.
+
+
+def put(files):
+    for path, text in files.items():
+        os.makedirs(os.path.dirname(path), exist_ok=True)
+        write(path, text)
+
+
+def run(arguments):
+    command = [os.environ["PROGRAM"], *arguments.split()]
+    return subprocess.run(command, capture_output=True, text=True)
+
+
+def expect(arguments, folders, files, copied, since=None):
+    result = run(arguments)
+    assert (result.returncode, result.stdout, result.stderr) == (
+        0,
+        'COMPLETE: the copy is in "copy".\n'
+        f"It has {folders:,} folders, {files:,} files and 0 links.\n"
+        f"Entries chased: 0. File contents copied: {copied}. Rescans: 0.\n"
+        + (f"Since the earlier copy: {since}.\n" if since else ""),
+        "",
+    ), result
+
+
+def expect_refusal(arguments):
+    result = run(arguments)
+    assert (result.returncode, result.stdout) == (2, ""), result
+    assert "can't build on" in result.stderr, result
+    assert not os.path.exists(arguments.split()[1])
+
+
+def state_of(top):
+    """Returns each path's details, and a hash of its contents if it's a file."""
+    state = {}
+    for folder, folders, files in os.walk(top):
+        for name in folders + files:
+            path = f"{folder}/{name}"
+            found = os.lstat(path)
+            contents = None
+            if stat.S_ISREG(found.st_mode):
+                with open(path, "rb") as file:
+                    contents = hash(file.read())
+            details = (found.st_mode, found.st_uid, found.st_gid, found.st_mtime_ns)
+            state[path[len(top):]] = (details, contents)
+    return state
+
+
+def start_afresh():
+    for name in os.listdir("."):
+        shutil.rmtree(name)
+
+
+def the_tickets_cases():
+    put({
+        "queues/new/t1/thread.txt": "cold food\n",
+        "queues/new/t1/photo.jpg": "a cold pizza",
+        "queues/new/t2/thread.txt": "refund 100 EGP\n",
+        "queues/closed/t3/thread.txt": "refunded\n",
+    })
+    expect("queues monday", 5, 4, 4)
+    since = "0 moved, 0 new, 0 changed, 0 gone. Files shared: 4"
+    expect("queues tuesday --since monday", 5, 4, 0, since)
+    put({
+        "queues/new/t1/thread.txt": "cold food\nwe are sorry\n",
+        "queues/new/t2/receipt.jpg": "a receipt",
+        "queues/new/t4/thread.txt": "cold food\n",
+        "queues/new/t4/photo.jpg": "a cold pizza",
+    })
+    since = "0 moved, 2 new, 1 changed, 0 gone. Files shared: 3"
+    expect("queues wednesday --since tuesday", 6, 7, 4, since)
+    put({"queues/new/t2/thread.txt": "refund 900 EGP\n"})
+    since = "0 moved, 2 new, 2 changed, 0 gone. Files shared: 2"
+    expect("queues thursday --since monday", 6, 7, 5, since)
+    put({"thursday/copy/new/t4/thread.txt": "scribbled over in the backup\n"})
+    since = "0 moved, 0 new, 1 changed, 0 gone. Files shared: 6"
+    expect("queues friday --since thursday", 6, 7, 1, since)
+    assert state_of("friday/copy") == state_of("queues")
+
+    result = run("queues saturday --since friday --give-up-after 0s")
+    assert (result.returncode, result.stdout) == (
+        1,
+        'INCOMPLETE: what could be copied is in "incomplete".\n'
+        "It has 0 folders, 0 files and 0 links.\n"
+        "Entries chased: 0. File contents copied: 0. Rescans: 0.\n"
+        "Since the earlier copy: not compared. Files shared: 0.\n",
+    ), result
+    expect_refusal("queues sunday --since saturday")
+    expect_refusal("queues/new sunday --since friday")
+
+    # A link can't hide where the earlier copy is, and a new folder isn't the old source.
+    os.symlink("friday", "latest")
+    expect_refusal("queues friday/sunday --since latest")
+    os.remove("latest")
+    for queue in os.listdir("queues"):
+        os.rename(f"queues/{queue}", queue)
+    replace_with_same_inode("queues", os.mkdir, os.rmdir)
+    expect_refusal("queues sunday --since friday")
+
+
+def changes_that_keep_size_and_time():
+    for name in ["edited", "mapped", "reused", "mode", "\udcff"]:
+        put({f"in/a/t/{name}": "refund 100"})
+    with open("in/a/t/mapped", "r+b") as file, mmap.mmap(file.fileno(), 0) as mapped:
+        mapped[7:8] = b"2"
+        time.sleep(SETTLED)
+        expect("in monday", 2, 5, 5)
+        mapped[7:8] = b"9"
+
+    earlier = state_of("monday")
+    times = {name: os.stat(f"in/a/t/{name}").st_mtime_ns for name in ["edited", "reused"]}
+    write("in/a/t/edited", "refund 900")
+    replace_with_same_inode("in/a/t/reused", lambda path: write(path, "refund 900"), os.remove)
+    for name, modified in times.items():
+        os.utime(f"in/a/t/{name}", ns=(modified, modified))
+    os.chmod("in/a/t/mode", 0o600)
+    os.rename("in/a/t/\udcff", "in/moved")
+    time.sleep(SETTLED)
+    since = "1 moved, 0 new, 4 changed, 0 gone. Files shared: 1"
+    expect("in tuesday --since monday", 2, 5, 4, since)
+    assert os.path.samefile("monday/copy/a/t/\udcff", "tuesday/copy/moved")
+    assert state_of("monday") == earlier
+    shutil.rmtree("monday")
+    assert state_of("tuesday/copy") == state_of("in")
+
+
+def a_file_with_too_many_names():
+    """ext4 allows a file 65,000 names. On other disks the file may still be shared."""
+    put({"in/a/0": "logo"})
+    os.mkdir("in/b")
+    for number in range(1, 33000):
+        os.link("in/a/0", f"in/b/{number}")
+    expect("in monday", 2, 33000, 1)
+    result = run("in tuesday --since monday")
+    shared = int(os.path.samefile("monday/copy/a/0", "tuesday/copy/a/0"))
+    assert f"copied: {1 - shared}." in result.stdout, result
+    assert result.stdout.endswith(f"0 changed, 0 gone. Files shared: {shared}.\n"), result
+    assert os.stat("tuesday/copy/a/0").st_nlink == 33000 * (1 + shared)
+    assert state_of("tuesday/copy") == state_of("in")
+
+
+def start_on(earlier):
+    command = [os.environ["PROGRAM"], "in", "out", "--since", earlier, "--give-up-after", "5m"]
+    return subprocess.Popen(command, stdout=subprocess.PIPE, text=True)
+
+
+def a_day_of_work(count):
+    """The ticket's day: 2% of the tickets are moved, 1% are answered, and 1% more are new."""
+    places = make_tickets(count)
+    time.sleep(SETTLED)
+    expect("in monday", count + 8, count, count)
+    few = count // 100
+    for ticket, queue in list(places.items())[:2 * few]:
+        places[ticket] = QUEUES[QUEUES.index(queue) - 1]
+        os.rename(f"in/{queue}/{ticket}", f"in/{places[ticket]}/{ticket}")
+    for ticket, queue in list(places.items())[-few:]:
+        write(f"in/{queue}/{ticket}/note", note_of(f"{ticket} answered"))
+    for number in range(count, count + few):
+        places[f"t{number}"] = QUEUES[0]
+        put({f"in/{QUEUES[0]}/t{number}/note": note_of(f"t{number}")})
+
+    program = start_on("monday")
+    os.waitid(os.P_PID, program.pid, os.WEXITED | os.WNOWAIT)
+    bytes_read = int(read(f"/proc/{program.pid}/io").split()[1])
+    account, _ = finish(program)
+    assert f"copied: {2 * few}." in account
+    since = f"{2 * few} moved, {few} new, {few} changed, 0 gone. Files shared: {count - few}"
+    assert f"Since the earlier copy: {since}." in account
+
+    # Besides the files, it reads the record and a few events for each folder.
+    besides = os.path.getsize("monday/record") + 200 * count
+    assert bytes_read < 2 * few * NOTE_SIZE + besides, bytes_read
+    assert state_of("out/copy") == state_of("in")
+    os.rename("out", "tuesday")
+    return places
+
+
+def agents_that_never_stop(places):
+    stop, results = multiprocessing.Event(), multiprocessing.Queue()
+    shares = [dict(list(places.items())[first::3]) for first in range(3)]
+    for share in shares:
+        multiprocessing.Process(target=agent, args=(share, stop, results), daemon=True).start()
+
+    account, _ = finish(start_on("tuesday"))
+    stop.set()
+    visited = {ticket: queues for _ in shares for ticket, queues in results.get().items()}
+    copied = copied_places()
+    assert copied.keys() == places.keys()
+    for ticket, queue in copied.items():
+        assert queue in visited[ticket], (ticket, queue)
+        earlier = f"tuesday/copy/{places[ticket]}/{ticket}/note"
+        assert os.path.samefile(f"out/copy/{queue}/{ticket}/note", earlier)
+    moved = sum(queue != places[ticket] for ticket, queue in copied.items())
+    assert "copied: 0." in account
+    assert f": {moved} moved, 0 new, 0 changed, 0 gone. Files shared: {len(places)}." in account
+
+
+if __name__ == "__main__":
+    os.mkdir("nights")
+    os.chdir("nights")
+    for case in [the_tickets_cases, changes_that_keep_size_and_time, a_file_with_too_many_names]:
+        case()
+        start_afresh()
+    agents_that_never_stop(a_day_of_work(int(sys.argv[1]) if len(sys.argv) > 1 else 3000))
