@@ -223,13 +223,30 @@ fn Chase.fill_piece(
   version: Version,
   stamp: FileTime?,
 ) -> Origin? {
+  // A file is shared only if it has the contents and the details of the original that's linked.
+  claim if succeeds and result is some(:shared(linked, _)) {
+    linked == (old @inventory.details).get(id)
+      and last Chase.has_same_contents(_, _, _, original, _, _) returned true
+      and original.facts.details == linked
+      and Workshop.share_piece(_, piece, _, original) returned true
+  }
+
+  // If it has both, it's copied only after sharing has been tried and has failed.
+  claim before Workshop.create_piece(_, _) {
+    every Chase.has_same_contents(_, _, _, original, _, _) returned is_same {
+      not is_same
+        or original.facts.details != (old @inventory.details).get(id)
+        or Workshop.share_piece returned false
+    }
+  }
+
+  details = copy @inventory.details[id]
   var origin = Origin.copied
   if @earlier is some(earlier)
       and @original_of(earlier, id) is some(original)
       and @has_same_contents(edit tree, earlier, original, version, stamp) {
-    if @inventory.details[id] == original.facts.details
-        and @workshop.share_piece(piece, earlier, original) {
-      return :shared(original.facts.details, original.facts.stored)
+    if details == original.facts.details and @workshop.share_piece(piece, earlier, original) {
+      return :shared(details, original.facts.stored)
     }
 
     origin = :copied_again
@@ -260,6 +277,16 @@ fn Chase.has_same_contents(
   version: Version,
   stamp: FileTime?,
 ) -> Bool {
+  // Size and time are needed, and are never enough.
+  claim if succeeds and result {
+    version.size == original.facts.size
+      and version.modified == original.facts.details.modified
+      and ((stamp is not none and stamp == original.facts.stamp) or Chase.read_whole returned true)
+  }
+
+  // A file that has lain untouched isn't read.
+  claim if stamp is not none and stamp == original.facts.stamp { Chase.read_whole never called }
+
   facts = original.facts
   if version != Version { size: facts.size, modified: facts.details.modified } { return false }
   if stamp is not none and stamp == facts.stamp { return true }

@@ -19,12 +19,17 @@ pub type Earlier {
   record: Record,
   index: Map<Key, Int>,
 }
+  claim every key, at in @index {
+    0 <= at < @record.members.size and @record.members[at].key == key
+  }
 
 // A file of the earlier copy, which was found at this path just as the record has it.
 pub type Original { pub readonly facts: FileFacts, path: Text, metadata: Metadata }
 
 // Fails unless `path` is the destination of a run that delivered a complete copy.
 pub fn Earlier.open(path: Path) -> Earlier {
+  claim never uses files except [files.read, io.Folder.open_to_edit]
+
   {
     folder = io.Folder.open_to_edit(path)
     if not (folder.exists(complete_name) and folder.exists(account_name)) {
@@ -48,6 +53,8 @@ pub fn Earlier.open(path: Path) -> Earlier {
 
 // `top` is the source folder, which may have been renamed, or be on a disk with a new number.
 pub fn Earlier.check_source(self, top: Identity) {
+  claim succeeds == (top.inode == @record.top_inode and top.born == @record.top_born)
+
   if top.inode != @record.top_inode or top.born != @record.top_born {
     fail @refusal("it was made from another source folder")
   }
@@ -55,6 +62,23 @@ pub fn Earlier.check_source(self, top: Identity) {
 
 // Returns none if there's no such file, or if it's missing, out of reach or altered.
 pub fn Earlier.find(self, key: Key) -> Original? {
+  claim never uses files except [files.read]
+
+  // What's found is recorded under this very key, and has the size and details that it was left
+  // with.
+  claim if result is some(Original { facts, path, metadata }) {
+    (any member in @record.members {
+      member.key == key and member.file == facts and member.paths.has(path)
+    })
+      and last file_details.metadata_in(_, path) returned some(found)
+      and found == metadata
+      and metadata.kind is :file
+      and metadata.size == facts.size
+      and metadata.modified == facts.stored.modified
+      and (metadata.mode, metadata.user, metadata.group)
+        == (facts.stored.mode, facts.stored.user, facts.stored.group)
+  }
+
   member = @record.members[try @index.get(key)]
   facts = try member.file
   for path in member.paths {
@@ -73,12 +97,16 @@ fn is_unaltered(metadata: Metadata, facts: FileFacts) -> Bool {
 
 // The file is open only for reading.
 pub fn Earlier.open_file(self, original: Original) -> io.File? {
+  claim never uses files except [files.read]
+
   @tree.open(original.path) catch _ { none }
 }
 
 // Gives the original another name. If this returns false, something may have been left at that
 // name.
 pub fn Earlier.link(self, original: Original, folder: io.Folder, name: Str) -> Bool {
+  claim never uses files except [files.read, FileControl.link_in]
+
   {
     made = @tree.with_parent(original.path, (parent, own_name) => {
       FileControl.link_in(parent.handle, system.raw_name_bytes(own_name), folder.handle, name)

@@ -160,6 +160,16 @@ pub LinuxSource is Source {
   // The stamp is the change time, which no program can set. An edit may leave it alone only if it
   // comes in the same tick of the disk's clock, or through a memory map that's already in use.
   fn stamp(edit self, name: Str) -> FileTime? {
+    // A stamp is the file's change time, over a second ago, and nobody is known to be writing to
+    // it.
+    claim if succeeds and result is some(stamp) {
+      last FileInfo.stat_of returned :ok(metadata)
+        and stamp == metadata.changed
+        and last Process.read_clock(:wall) returned now
+        and stamp < FileTime.from_nanos(now - 1_000_000_000)
+        and last FileInfo.has_writer_in returned :no | :unknown
+    }
+
     changed = metadata_of(@open_file()).changed
     if changed >= FileTime.from_nanos(Process.read_clock(:wall) - pins.max_lag) { return none }
     match FileInfo.has_writer_in(@entered_folder(), system.raw_name_bytes(name)) {

@@ -64,6 +64,9 @@ fn run(options: Options) -> Bool {
   // The run's start is the real time.
   claim before LinuxSource.open(_, _, _, start) { Process.read_clock(:wall) returned start }
 
+  // An earlier copy is checked before anything is made, which could be inside it.
+  claim before reserve(_) { open_earlier returned _ }
+
   began = Process.read_clock(:wall)
   if is_within(real_parent(options.destination.path()), io.real_path(options.source.path())) {
     fail error.other("the destination can't be inside the source")
@@ -138,6 +141,9 @@ fn copy_tree(options: Options, destination: Destination, earlier: Earlier?, bega
     Chase.run returned _
       and after Chase.run(_, _) returned _ { LinuxSource.check_in_place returned _ }
   }
+
+  // Nothing is built on a copy of another source.
+  claim before Chase.run(_, _) { earlier is none or Earlier.check_source returned _ }
 
   workshop = Workshop.open(destination)
   (marker_folder, marker_path) = destination.make_marker_folder()

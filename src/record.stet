@@ -26,7 +26,26 @@ pub data Record { top_inode: Int, top_born: Int?, members: List<Member> }
 pub Record is Bytes { is_saved = true }
 
 pub fn key_of(id: Identity, top: Identity, is_folder: Bool) -> Key? {
+  // Only an entry with a time of birth has a key, which a later one with its inode can't have.
+  claim (result is none) == (id.born is none)
+  claim if result is some(key) {
+    key.inode == id.inode and key.born == id.born and key.is_folder == is_folder
+  }
+
   Key { inode: id.inode, born: try id.born, is_folder, is_on_top_device: id.device == top.device }
+}
+
+// A restart gives the devices other numbers, and leaves every key as it was.
+pub proof fn keys_outlast_a_restart(
+  id: Identity,
+  top: Identity,
+  device: Int,
+  top_device: Int,
+  is_folder: Bool,
+) {
+  require (device == top_device) == (id.device == top.device)
+  claim key_of(Identity { ..id, device }, Identity { ..top, device: top_device }, is_folder)
+    == key_of(id, top, is_folder)
 }
 
 // `stored` has the details that each file was found to have once it was in the copy.
@@ -60,6 +79,8 @@ pub fn Record.new(
 // Returns where each key is among the members. A key that two have, as in two snapshots of one
 // subvolume, stands for neither.
 pub fn Record.index(self) -> Map<Key, Int> {
+  claim every key, at in result { 0 <= at < @members.size and @members[at].key == key }
+
   var index = Map<Key, Int>(), repeated = Set<Key>()
   for at, member in @members {
     key = member.key else continue

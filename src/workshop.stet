@@ -66,12 +66,7 @@ pub fn Workshop.arrange(
   for item in reverse items {
     match item.entry {
       :folder(id) => restore(tree, item.path, inventory.details[id])
-      :file(id) => if inventory.captures[id].origin is :shared(_, as_earlier) {
-        stored[id] = as_earlier
-      } else {
-        restore(tree, item.path, inventory.details_of_copy(id))
-        stored[id] = details_at(tree, item.path)
-      }
+      :file(id) => stored[id] = finish_file(tree, item.path, inventory, id)
       :link(_, details) => restore(tree, item.path, details, is_link: true)
       :special | :unreadable(_) => {}
     }
@@ -117,6 +112,11 @@ pub fn Workshop.deliver(self, plan: Plan, account: Str, record: Record) {
     (to == account_name or plan.is_complete()) and io.Folder.sync_tree returned _
   }
 
+  // A record is left just if the copy is complete.
+  claim if succeeds {
+    (io.Folder.create_new(_, record_name, _, _, _) returned _) == plan.is_complete()
+  }
+
   @folder.remove_tree(work_name, durable: false)
 
   // A save that failed could leave a file whose name isn't known, and so wouldn't be discarded.
@@ -135,7 +135,15 @@ fn make_link(tree: io.Folder, path: Str, target: [u8]) {
   })
 }
 
-fn details_at(tree: io.Folder, path: Str) -> Details {
+// Returns the details that the file has in the copy.
+fn finish_file(tree: io.Folder, path: Str, inventory: Inventory, id: Identity) -> Details {
+  // Changing a shared file's details would change the earlier copy.
+  claim before file_details.set_metadata(_, _, _, _, _, _, _) {
+    inventory.captures.get(id)?.origin is some(:copied | :copied_again)
+  }
+
+  if inventory.captures[id].origin is :shared(_, stored) { return stored }
+  restore(tree, path, inventory.details_of_copy(id))
   details_of(file_details.metadata_in(tree, path) else fail tree.error(path, :missing))
 }
 
