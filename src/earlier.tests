@@ -72,6 +72,12 @@ fn is_shared(earlier_path: Str, path: Str) -> Bool {
   metadata_at("monday/copy", earlier_path).is_same_file(metadata_at("tuesday/copy", path))
 }
 
+// Returns the note that the first ticket had to begin with.
+fn original_in(path: Path, tree: BusyTree) -> Original {
+  key = key_of(tree.nodes[5].id, tree.top(), false) else panic("the model keeps births")
+  Earlier.open(path).find(key) else panic("it's unaltered")
+}
+
 fn expect_same_as_fresh(edit tree: BusyTree) {
   tree.end_run()
   _ = make_copy(edit tree, "fresh")
@@ -205,6 +211,7 @@ test "a shared file that gets a new owner, and then never holds still, is delive
   tree.restless[5] = 0
   tree.script = [(33, :touch("in/{note}"))]  // It has been linked by then.
   expect second_night(edit tree).contains("Still being edited") and is_shared(note, note)
+  expect original_in("tuesday", tree).facts.details == original_in("monday", tree).facts.details
 }
 
 test "a file whose earlier copy is missing or altered is copied" {
@@ -259,11 +266,21 @@ test "a file is shared only if it has the owner that this run would give it" {
 test "an original that's replaced after it was found isn't taken" {
   var tree = two_tickets()
   first_night(edit tree)
-  earlier = Earlier.open("monday")
-  key = key_of(tree.nodes[5].id, tree.top(), false) else panic("the model keeps births")
-  original = earlier.find(key) else panic("it's unaltered")
+  original = original_in("monday", tree)
   io.rename("monday/copy/new/t2/note", "monday/copy/new/t1/note")
-  expect not earlier.link(original, io.Folder.open_or_create("pieces"), "0")
+  backup = reserve("tuesday")
+  expect not Workshop.open(backup).share_piece(0, Earlier.open("monday"), original)
+  expect io.list_names("tuesday/work/pieces").is_empty()
+}
+
+test "root doesn't share a program that lost its set-user-ID bit in the earlier copy" {
+  var tree = two_tickets()
+  first_night(edit tree)
+  var original = original_in("monday", tree)
+  mode = each(0o755, 0o4755)
+  original.facts.details.mode = mode
+  backup = reserve("tuesday")
+  expect Workshop.open(backup).share_piece(0, Earlier.open("monday"), original) == (mode == 0o755)
 }
 
 test "two files that only their devices tell apart don't become one" {
@@ -345,6 +362,21 @@ test "a shared file that the disk can't give all its names is copied, and has th
   expect metadata_at("monday/copy", note).links == 3
     and metadata_at("tuesday/copy", note).links == 3
   expect_same_as_fresh(edit tree)
+}
+
+test "and that holds even if the chase left a reading unfinished" {
+  var tree = with_three_names()
+  first_night(edit tree)
+  (earlier, backup) = (Earlier.open("monday"), reserve("tuesday"))
+  workshop = Workshop.open(backup)
+  var chase = Chase(tree.top(), workshop, earlier: earlier)
+  chase.run(edit tree)
+  workshop.create_piece(chase.inventory.kept).add("half of a vi")
+  with FileControl = FewLinks { inode: metadata_at("monday/copy", note).inode, left: 0 } {
+    _ = workshop.arrange(Plan(chase.chart, chase.inventory), edit chase.inventory, tree.top())
+  }
+
+  expect io.read_text("tuesday/incomplete/done/b") == "5 v0"
 }
 
 // What the model says that a copy should hold.

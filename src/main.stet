@@ -142,6 +142,11 @@ fn copy_tree(options: Options, destination: Destination, earlier: Earlier?, bega
       and after Chase.run(_, _) returned _ { LinuxSource.check_in_place returned _ }
   }
 
+  // No record is left until the births in it have been waited out.
+  claim before Workshop.deliver(_, _, _, _) {
+    after Chase.run(_, _) returned _ { LinuxSource.outlast_births called }
+  }
+
   // Nothing is built on a copy of another source.
   claim before Chase.run(_, _) { earlier is none or Earlier.check_source returned _ }
 
