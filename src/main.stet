@@ -148,7 +148,10 @@ fn copy_tree(options: Options, destination: Destination, earlier: Earlier?, bega
   }
 
   // Nothing is built on a copy of another source.
-  claim before Chase.run(_, _) { earlier is none or Earlier.check_source returned _ }
+  claim before Chase.run(_, _) {
+    earlier is none
+      or (last LinuxSource.top returned top and Earlier.check_source(_, top) returned _)
+  }
 
   workshop = Workshop.open(destination)
   (marker_folder, marker_path) = destination.make_marker_folder()
