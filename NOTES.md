@@ -1,10 +1,9 @@
 # Notes
 
 ## Open questions
-- **Is a source with no time of birth ever the one that an earlier copy was made from?** The ticket
-  says that an entry with none is never the same as an earlier one, and also that another source is
-  refused. Here the source folder passes if it has the earlier one's inode number and neither has a
-  birth, so that a nightly run on such a disk still makes its copy. It shares nothing there.
+- **May the first `--read-only` run on a writable copy take more copying?** Here it does, once. A
+  shared file has one mode, so sharing would either leave it writable (rule 12) or change the
+  earlier copy (rule 10). Rule 13 is read as being about the nights that follow.
 
 ## Rules that must always hold
 1. If the copy is called complete, no ticket that was there the whole time is missing from it.
@@ -20,6 +19,8 @@
 10. The earlier copy is never changed, but for link counts and access times, even by a run that
     fails. Either copy can be deleted without harming the other.
 11. A move between two runs never causes contents to be copied again.
+12. With `--read-only`, no regular file in the delivered tree has any write permission.
+13. Using `--read-only` every night takes no more copying than going without it.
 
 ## Other rules
 - Every folder and every file is chased by identity, at any depth.
@@ -48,6 +49,8 @@
   when root runs it. For anyone else the set-ID bits are dropped. Extended attributes, ACLs and
   holes aren't kept. A file's time is that of the contents that were copied, and a folder's is as it
   was at its last visit. Reading the source may update its access times.
+- `--read-only` takes just the three write bits from a regular file's mode. The run fails if the
+  destination's disk leaves a copied file with any of them, as one that keeps no modes may.
 - Pipes, sockets and devices are left out and listed, and the copy can still be complete.
 - A file that's edited during the run is copied again, for up to ten more rounds. If it's still
   being edited then, the copy has its last whole reading, and the account says so. While some file
@@ -82,6 +85,7 @@
 - Between runs, an entry is known by its inode number and time of birth, and not by its device's
   number. Two entries of one copy that can't be told apart by those, as in two Btrfs snapshots
   inside the source, are listed as gone and new each time, and may be copied again.
+- A source folder with no time of birth is accepted by its inode number alone, and shares nothing.
 - A run that has seen an entry born in its last 20 ms waits that long, so that no later entry can
   have both its inode number and its birth. That assumes that the disk's clock is no further behind.
 - A file isn't read if it had been left alone for over a second when the earlier run came to it, and
@@ -91,8 +95,10 @@
   always compared. Linux tells that only to the file's owner and to root, by a lease that's held for
   an instant. Such an edit can go unnoticed for anyone else, and on tmpfs.
 - A file's owner is its user and its group. If a fresh copy would give an unchanged file another
-  owner or mode than it has in the earlier copy, as when only one of the runs is root's, it's copied
-  and doesn't count as changed.
+  owner or mode than it has in the earlier copy, as when only one of the runs is root's or has
+  `--read-only`, it's copied and doesn't count as changed.
+- A file whose write permission changed in the source is copied and counts as changed, with or
+  without `--read-only`. So does one whose permission was changed by hand in the earlier copy.
 - Nor does an unchanged file count as changed if it's copied because it can't be linked. That
   includes one with so many names that the disk can't give it them all again.
 - An earlier file that can't be reached or read counts as missing. One with several names is missing
