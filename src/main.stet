@@ -1,4 +1,4 @@
-// ticket-copy SOURCE DESTINATION [--since EARLIER]
+// ticket-copy SOURCE DESTINATION [--since EARLIER] [--read-only]
 import cli
 import error
 import io
@@ -24,13 +24,15 @@ data Options {
   destination: cli.File,  // a new folder, for the copy and its account
   give_up_after: Duration?,  // deliver an incomplete copy if the chase takes longer, such as 10m
   since: cli.File?,  // share unchanged files with this earlier destination, and say what changed
+  read_only: Bool,  // give the copied files no write permission
 }
 
 Options is cli.Cli {
   source as "SOURCE",
   destination as "DESTINATION",
   give_up_after as "--give-up-after TIME",
-  since as "--since EARLIER"
+  since as "--since EARLIER",
+  read_only as "--read-only"
 }
 
 // By the time that it's used, a path may lead to someone else's folder. So no tree is removed by
@@ -153,7 +155,7 @@ fn copy_tree(options: Options, destination: Destination, earlier: Earlier?, bega
       or (last LinuxSource.top returned top and Earlier.check_source(_, top) returned _)
   }
 
-  workshop = Workshop.open(destination)
+  workshop = Workshop.open(destination, options.read_only)
   (marker_folder, marker_path) = destination.make_marker_folder()
   var tree = LinuxSource.open(options.source.path(), marker_folder, marker_path, began)
   if earlier is some(base) { base.check_source(tree.top()) }

@@ -4,7 +4,7 @@ import sim
 import system
 import tasks
 import server/scenarios { CommandResult, main_host, read_file, run_command }
-import ./entries { Details, details_of }
+import ./entries { Details, Mode, details_of }
 import ./fake_births { Births }
 
 fn with_tickets(scene: fn()) {
@@ -441,5 +441,59 @@ test "two runs can build on one copy at the same time" with scenarios, FileInfo 
     expect first.stdout.ends_with("Files shared: 2.\n") and second == first
     expect state_of("one/copy") == state_of("in") and state_of("two/copy") == state_of("in")
     expect state_of("monday") == earlier
+  })
+}
+
+fn mode_of(path: Path) -> Mode {
+  main_host().run_function(() => {
+    (file_details.metadata(path, follow: false) else panic("it exists")).mode
+  })
+}
+
+test "--read-only takes away a file's write permission, and changes nothing else" with scenarios {
+  with_tickets(() => {
+    (mode, read_only_mode) = each((0o664, 0o444), (0o600, 0o400), (0o755, 0o555), (0o1666, 0o1444))
+    main_host().run_function(() => {
+      file_details.chmod("in/new/t1/note", mode)
+      for path in ["new/t2/note", "refunds/t3/note"] {
+        file_details.set_metadata(io.Folder.open_to_edit("in"), path, mode: 0o440)
+      }
+
+      file_details.make_hard_link("in/new/t1/note", "in/new/t2/same")
+      file_details.make_symlink_below(io.Folder.open_to_edit("in"), "new/latest", "new/t1/note")
+    })
+
+    source = state_of("in")
+    expect run_command("in out --read-only") == run_command("in plain")
+    expect state_of("in") == source and state_of("plain/copy") == source
+    expect read_file("out/account.txt") == read_file("plain/account.txt")
+    for name in ["account.txt", "record", "copy"] {
+      expect mode_of("out/{name}") == mode_of("plain/{name}")
+    }
+
+    expect mode_of("out/copy/new/t1/note") == read_only_mode
+
+    // Giving it back under one name gives it back under both.
+    main_host().run_function(() => file_details.chmod("out/copy/new/t1/note", mode))
+    expect state_of("out/copy") == source
+  })
+}
+
+test "the files of an incomplete tree are read-only too" with scenarios {
+  with_tickets(() => {
+    main_host().run_function(() => {
+      file_details.chmod("in/new/t1/note", 0o664)
+      file_details.chmod("in/new/t2/note", 0)
+    })
+
+    expect run_command("in out --read-only").exit_code == 1
+    expect mode_of("out/incomplete/new/t1/note") == 0o444
+  })
+}
+
+test "--read-only takes no value" with scenarios {
+  with_tickets(() => {
+    expect run_command("in out --read-only{each("=no", " no")}").exit_code == 2
+    expect not names_in(".").has("out")
   })
 }

@@ -12,13 +12,16 @@ import ./inventory { Inventory }
 import ./plan { Plan }
 import ./record { FileFacts, Record }
 
-pub type Workshop { folder: read io.Folder, pieces: io.Folder }
+const write_bits = 0o222  // for the owner, the group and others
 
-pub fn Workshop.open(destination: Destination) -> Workshop {
+pub type Workshop { folder: read io.Folder, pieces: io.Folder, is_read_only: Bool }
+
+// With `is_read_only`, the regular files in the tree get no write permission.
+pub fn Workshop.open(destination: Destination, is_read_only: Bool = false) -> Workshop {
   folder = destination.folder
   folder.make_folders("{work_name}/pieces", durable: false)
   pieces = folder.subfolder("{work_name}/pieces")
-  Workshop { folder, pieces }
+  Workshop { folder, pieces, is_read_only }
 }
 
 pub fn Workshop.create_piece(self, number: Int) -> io.File {
@@ -30,9 +33,8 @@ pub fn Workshop.create_piece(self, number: Int) -> io.File {
 pub fn Workshop.share_piece(self, number: Int, earlier: Earlier, original: Original) -> Bool {
   FileFacts { details, stored, .. } = original.facts
   owner = if keeps_owners() { details } else { details_of(file_details.metadata_of(@pieces)) }
-  if (stored.user, stored.group, stored.mode) != (owner.user, owner.group, mode_in_copy(details)) {
-    return false
-  }
+  mode = mode_in_copy(@details_for_file(details))
+  if (stored.user, stored.group, stored.mode) != (owner.user, owner.group, mode) { return false }
 
   is_linked = earlier.link(original, @pieces, "{number}")
   if not is_linked { @discard_piece(number) }
@@ -66,7 +68,7 @@ pub fn Workshop.arrange(
   for item in reverse items {
     match item.entry {
       :folder(id) => restore(tree, item.path, inventory.details[id])
-      :file(id) => stored[id] = finish_file(tree, item.path, inventory, id)
+      :file(id) => stored[id] = @finish_file(tree, item.path, inventory, id)
       :link(_, details) => restore(tree, item.path, details, is_link: true)
       :special | :unreadable(_) => {}
     }
@@ -136,15 +138,26 @@ fn make_link(tree: io.Folder, path: Str, target: [u8]) {
 }
 
 // Returns the details that the file has in the copy.
-fn finish_file(tree: io.Folder, path: Str, inventory: Inventory, id: Identity) -> Details {
+fn Workshop.finish_file(
+  self,
+  tree: io.Folder,
+  path: Str,
+  inventory: Inventory,
+  id: Identity,
+) -> Details {
   // Changing a shared file's details would change the earlier copy.
   claim before file_details.set_metadata(_, _, _, _, _, _, _) {
     inventory.captures.get(id)?.origin is some(:copied | :copied_again)
   }
 
   if inventory.captures[id].origin is :shared(_, stored) { return stored }
-  restore(tree, path, inventory.details_of_copy(id))
+  restore(tree, path, @details_for_file(inventory.details_of_copy(id)))
   details_of(file_details.metadata_in(tree, path) else fail tree.error(path, :missing))
+}
+
+// Returns the details to restore for a regular file that has these in the source.
+fn Workshop.details_for_file(self, details: Details) -> Details {
+  if @is_read_only { Details { ..details, mode: details.mode & ~write_bits } } else { details }
 }
 
 // Only root can keep owners.
