@@ -497,3 +497,14 @@ test "--read-only takes no value" with scenarios {
     expect not names_in(".").has("out")
   })
 }
+
+test "a read-only run fails on a disk that leaves its files writable" with scenarios {
+  with_tickets(() => {
+    mode = each(0o755, 0o575, 0o557)
+    main_host().edit_disk(disk => { (disk.fixed_mode, disk.ignores_modes) = (mode, true) })
+    expect run_command("in plain").exit_code == 0
+    stderr = "ticket-copy: the destination's disk can't make files read-only\n"
+    expect run_command("in out --read-only") == CommandResult { exit_code: 2, stderr }
+    expect not names_in(".").has("out")
+  })
+}

@@ -1,4 +1,5 @@
 // Fills the destination. Each file's contents wait as a numbered piece, until they're arranged.
+import error
 import file_details
 import io
 import system
@@ -152,7 +153,14 @@ fn Workshop.finish_file(
 
   if inventory.captures[id].origin is :shared(_, stored) { return stored }
   restore(tree, path, @details_for_file(inventory.details_of_copy(id)))
-  details_of(file_details.metadata_in(tree, path) else fail tree.error(path, :missing))
+  stored = details_of(file_details.metadata_in(tree, path) else fail tree.error(path, :missing))
+
+  // A disk that keeps no modes may still say that it has set one.
+  if @is_read_only and (stored.mode & write_bits) != 0 {
+    fail error.other("the destination's disk can't make files read-only")
+  }
+
+  stored
 }
 
 // Returns the details to restore for a regular file that has these in the source.
