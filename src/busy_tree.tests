@@ -4,7 +4,7 @@
 import random
 import system { FileTime, FsError }
 import unix { Change, ChangeKind }
-import ./entries { Details, Identity, Place }
+import ./entries { Details, Identity, Mode, Place }
 import ./source { Sighting, Source, Version }
 
 // Paths begin with "in", which is the source, or "out", which is elsewhere on its disk.
@@ -26,6 +26,7 @@ pub data Node {
   is_original: Bool = false,  // it was there before the run
   writes: Int = 0,
   touches: Int = 0,
+  mode: Mode = 0o755,
   time: Int = 0,            // when it was last modified, in seconds
   time_at_visit: Int = 0,   // a folder's time when it was last entered to be listed or looked in
   time_last_told: Int = 0,  // and when it was last entered or looked at, for whatever reason
@@ -72,7 +73,7 @@ const queue_limit = 24
 
 // Each touch gives an entry another group.
 pub fn Node.details(self) -> Details {
-  Details { mode: 0o755, user: 0, group: @touches, modified: FileTime.from_seconds(@time) }
+  Details { mode: @mode, user: 0, group: @touches, modified: FileTime.from_seconds(@time) }
 }
 
 // A path that ends in a slash is a folder, and those above it have to come first.

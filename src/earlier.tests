@@ -21,11 +21,16 @@ fn two_tickets() -> BusyTree {
 }
 
 // Returns the account, and the serial number of each entry in the copy.
-fn make_copy(edit tree: BusyTree, path: Path, since: Path? = none) -> (Text, Map<Text, Int>) {
+fn make_copy(
+  edit tree: BusyTree,
+  path: Path,
+  since: Path? = none,
+  is_read_only: Bool = false,
+) -> (Text, Map<Text, Int>) {
   earlier = if since is some(base) { some(Earlier.open(base)) } else { none }
   if earlier is some(base) { base.check_source(tree.top()) }
   backup = reserve(path)
-  workshop = Workshop.open(backup)
+  workshop = Workshop.open(backup, is_read_only)
   var chase = Chase(tree.top(), workshop, buffer_size: 3, earlier: earlier)
   chase.run(edit tree)
   plan = Plan(chase.chart, chase.inventory)
@@ -42,15 +47,15 @@ fn make_copy(edit tree: BusyTree, path: Path, since: Path? = none) -> (Text, Map
   (report.full_text, serials)
 }
 
-fn first_night(edit tree: BusyTree) {
-  _ = make_copy(edit tree, "monday")
+fn first_night(edit tree: BusyTree, is_read_only: Bool = false) {
+  _ = make_copy(edit tree, "monday", is_read_only: is_read_only)
   tree.end_run()
 }
 
 // Returns the account. The earlier copy has to be as it was.
-fn second_night(edit tree: BusyTree) -> Text {
+fn second_night(edit tree: BusyTree, is_read_only: Bool = false) -> Text {
   before = snapshot("monday")
-  (text, _) = make_copy(edit tree, "tuesday", since: "monday")
+  (text, _) = make_copy(edit tree, "tuesday", since: "monday", is_read_only: is_read_only)
   expect snapshot("monday") == before
   text
 }
@@ -78,9 +83,9 @@ fn original_in(path: Path, tree: BusyTree) -> Original {
   Earlier.open(path).find(key) else panic("it's unaltered")
 }
 
-fn expect_same_as_fresh(edit tree: BusyTree) {
+fn expect_same_as_fresh(edit tree: BusyTree, is_read_only: Bool = false) {
   tree.end_run()
-  _ = make_copy(edit tree, "fresh")
+  _ = make_copy(edit tree, "fresh", is_read_only: is_read_only)
   expect snapshot("tuesday/copy") == snapshot("fresh/copy")
 }
 
@@ -379,8 +384,60 @@ test "and that holds even if the chase left a reading unfinished" {
   expect io.read_text("tuesday/incomplete/done/b") == "5 v0"
 }
 
+test "taking up --read-only, or dropping it, copies the writable files once, and changes none" {
+  var tree = two_tickets()
+  tree.nodes[7].mode = 0o444
+  tree.clock = each(0, 1)  // The files have to be compared, or have lain untouched.
+  if each(false, true) { (Process.own_user, Fs.user, Fs.group) = (1000, 1000, 50) }
+  is_read_only = each(true, false)
+  first_night(edit tree, not is_read_only)
+  expect second_night(edit tree, is_read_only)
+    .ends_with("copied: 1. Rescans: 0.\n" + since_line(changed: 0, shared_files: 1))
+  expect metadata_at("tuesday/copy", note).mode == if is_read_only { 0o555 } else { 0o755 }
+  expect_same_as_fresh(edit tree, is_read_only)
+
+  tree.end_run()
+  (text, _) = make_copy(edit tree, "wednesday", since: "tuesday", is_read_only: is_read_only)
+  expect text.ends_with("copied: 0. Rescans: 0.\n" + since_line(changed: 0, shared_files: 2))
+}
+
+test "a read-only run sees a change of write permission, in the source or in the earlier copy" {
+  var tree = two_tickets()
+  first_night(edit tree, is_read_only: true)
+  if each(false, true) {
+    tree.nodes[5].mode = 0o775
+  } else {
+    file_details.set_metadata(io.Folder.open_to_edit("monday/copy"), note, mode: 0o755)
+  }
+
+  expect second_night(edit tree, is_read_only: true)
+    .contains("copied: 1. Rescans: 0.\n" + since_line(changed: 1, shared_files: 1))
+  expect metadata_at("tuesday/copy", note).mode == 0o555
+}
+
+test "a file that's copied for having too many names is read-only too" {
+  var tree = with_three_names()
+  (Process.own_user, Fs.user, Fs.group) = (1000, 1000, 50)
+  first_night(edit tree, is_read_only: true)
+  with FileControl = FewLinks { inode: metadata_at("monday/copy", note).inode, left: 1 } {
+    expect second_night(edit tree, is_read_only: true)
+      .ends_with("copied: 1. Rescans: 0.\n" + since_line(changed: 0, shared_files: 1))
+  }
+
+  expect [note, "done/a", "done/b"].all(path => metadata_at("tuesday/copy", path).mode == 0o555)
+}
+
 // What the model says that a copy should hold.
-data Night { serials: Map<Text, Int>, nodes: List<Node> }
+data Night { serials: Map<Text, Int>, nodes: List<Node>, is_read_only: Bool }
+
+fn Night.file_details(self, serial: Int) -> Details {
+  var details = @nodes[serial].details()
+  for bit in [0o200, 0o20, 0o2] {
+    if @is_read_only and details.mode / bit % 2 == 1 { details.mode -= bit }
+  }
+
+  details
+}
 
 fn Night.path_of(self, serial: Int) -> Text? {
   @serials.keys().first_where(path => @serials[path] == serial).map(path => Text(path))
@@ -450,8 +507,8 @@ fn expect_true_changes(text: Str, before: Night, after: Night, shared_files: Int
   expect text.ends_with(ending) and not text.trim_suffix(ending).contains("since the earlier")
 }
 
-// Just the unchanged files may be shared, and every file has to be as it is in the source. Returns
-// how many are shared.
+// Just the unchanged files may be shared, if both nights give them the same mode, and every file
+// has to be as it is in the source. Returns how many are shared.
 fn expect_true_files(
   folder: Path,
   earlier_folder: Path,
@@ -464,9 +521,15 @@ fn expect_true_files(
   var shared_files = 0
   for path, serial in after.serials {
     node = after.nodes[serial]
-    if node.is_folder { continue }
-    expect delivered[path] == (node.details(), tree.contents(serial).into_bytes())
-    if before.path_of(serial) is some(old_path) and is_unchanged(serial, before, after) {
+    if node.is_folder {
+      expect delivered[path].0.mode == node.mode
+      continue
+    }
+
+    expect delivered[path] == (after.file_details(serial), tree.contents(serial).into_bytes())
+    if before.path_of(serial) is some(old_path)
+        and is_unchanged(serial, before, after)
+        and before.file_details(serial).mode == after.file_details(serial).mode {
       expect metadata_at(folder, path).is_same_file(metadata_at(earlier_folder, old_path))
       expect node.reads <= 1
       shared_files += 1
@@ -479,15 +542,19 @@ fn expect_true_files(
 }
 
 // Agents act during three runs and between them, when an edit may keep a file's size and time.
-fn expect_true_nights(seed: Int, actions: Int) {
+// `read_only` says which of the runs have that option.
+fn expect_true_nights(seed: Int, actions: Int, read_only: [Bool; 3] = [false; 3]) {
   var tree = BusyTree(
     ["a/", "a/t1/", "a/t1/a", "a/t1/b", "b/", "b/t2/", "b/t2/a", "b/t2/c/", "b/t2/c/a", "b/c", "c"],
     seed,
   )
 
+  tree.nodes[tree.paths["in/a/t1/b"]].mode = 0o444
+  tree.nodes[tree.paths["in/b/c"]].mode = 0o6666
   tree.clock = seed % 2
   tree.random_actions = actions % 20
-  var before = Night { serials: make_copy(edit tree, "0").1, nodes: tree.nodes }
+  (_, first_serials) = make_copy(edit tree, "0", is_read_only: read_only[0])
+  var before = Night { serials: first_serials, nodes: tree.nodes, is_read_only: read_only[0] }
   for night in 1..=2 {
     tree.end_run()
     tree.edits_keep_time = seed % 3 > 0
@@ -499,9 +566,10 @@ fn expect_true_nights(seed: Int, actions: Int) {
 
     (earlier_path, path): (Path, Path) = ("./{night - 1}", "./{night}")
     as_it_was = snapshot(earlier_path)
-    (text, serials) = make_copy(edit tree, path, since: earlier_path)
+    (text, serials) =
+      make_copy(edit tree, path, since: earlier_path, is_read_only: read_only[night])
     expect snapshot(earlier_path) == as_it_was
-    after = Night { serials, nodes: tree.nodes }
+    after = Night { serials, nodes: tree.nodes, is_read_only: read_only[night] }
     shared_files = expect_true_files("{path}/copy", "{earlier_path}/copy", tree, before, after)
     expect_true_changes(text, before, after, shared_files)
     io.remove_tree(earlier_path)
@@ -517,4 +585,11 @@ test "whatever the agents do, just the unchanged files are shared, and the accou
 
 test "the same holds of nights that are drawn afresh" (seed: u32, actions: u8) {
   expect_true_nights(seed, actions)
+}
+
+test "and of nights with --read-only, on all of them or only on some" {
+  set_time_limit(120s)
+  seed = each(0..280)
+  nights = 1 + seed % 7
+  expect_true_nights(seed, seed, [nights & 1 != 0, nights & 2 != 0, nights & 4 != 0])
 }
