@@ -508,3 +508,42 @@ test "a read-only run fails on a disk that leaves its files writable" with scena
     expect not names_in(".").has("out")
   })
 }
+
+test "whichever one call on the disk fails, a read-only run delivers no writable file"
+    with scenarios, FileInfo = Births {} {
+  set_time_limit(120s)
+  with_an_earlier_copy(() => {
+    // The run has a file to share, one to copy afresh, and one whose earlier copy is writable.
+    expect run_command("in tuesday --since monday --read-only").exit_code == 0
+    main_host().run_function(() => {
+      io.open_to_write("in/new/t2/note").add(" again")
+      file_details.chmod("tuesday/copy/new/t4/note", 0o600)
+    })
+
+    earlier = state_of("tuesday")
+    call = each(0..=600)
+    main_host().edit_disk(disk => { disk.failing_calls = [call] })
+    result = run_command("in out --since tuesday --read-only")
+    main_host().edit_disk(disk => {
+      if call == 600 { expect not disk.failing_calls.is_empty() }  // So no call was left out.
+      disk.failing_calls = []
+    })
+
+    expect state_of("tuesday") == earlier
+    if call == 600 {
+      expect result.stdout.ends_with("2 changed, 0 gone. Files shared: 1.\n")
+    }
+
+    if result.exit_code == 2 {
+      expect not names_in(".").has("out")
+    } else {
+      tree: Path = if result.exit_code == 0 { "out/copy" } else { "out/incomplete" }
+      (entries, details) = state_of(tree)
+      for at, (_, contents) in entries {
+        if contents is not none {
+          expect details[at] is some(found) and found.mode & 0o222 == 0
+        }
+      }
+    }
+  })
+}

@@ -41,6 +41,17 @@ def expect(arguments, folders, files, copied, since=None):
     ), result
 
 
+def expect_out_of_time(arguments):
+    result = run(arguments)
+    assert (result.returncode, result.stdout) == (
+        1,
+        'INCOMPLETE: what could be copied is in "incomplete".\n'
+        "It has 0 folders, 0 files and 0 links.\n"
+        "Entries chased: 0. File contents copied: 0. Rescans: 0.\n"
+        "Since the earlier copy: not compared. Files shared: 0.\n",
+    ), result
+
+
 def expect_refusal(arguments):
     result = run(arguments)
     assert (result.returncode, result.stdout) == (2, ""), result
@@ -62,6 +73,14 @@ def state_of(top):
             details = (found.st_mode, found.st_uid, found.st_gid, found.st_mtime_ns)
             state[path[len(top):]] = (details, contents)
     return state
+
+
+def read_only(state):
+    """Returns the state that a read-only copy of a tree should have."""
+    return {
+        path: ((mode & ~0o222 if stat.S_ISREG(mode) else mode, *others), contents)
+        for path, ((mode, *others), contents) in state.items()
+    }
 
 
 def start_afresh():
@@ -95,14 +114,7 @@ def the_tickets_cases():
     expect("queues friday --since thursday", 6, 7, 1, since)
     assert state_of("friday/copy") == state_of("queues")
 
-    result = run("queues saturday --since friday --give-up-after 0s")
-    assert (result.returncode, result.stdout) == (
-        1,
-        'INCOMPLETE: what could be copied is in "incomplete".\n'
-        "It has 0 folders, 0 files and 0 links.\n"
-        "Entries chased: 0. File contents copied: 0. Rescans: 0.\n"
-        "Since the earlier copy: not compared. Files shared: 0.\n",
-    ), result
+    expect_out_of_time("queues saturday --since friday --give-up-after 0s")
     expect_refusal("queues sunday --since saturday")
     expect_refusal("queues/new sunday --since friday")
 
@@ -114,6 +126,42 @@ def the_tickets_cases():
         os.rename(f"queues/{queue}", queue)
     replace_with_same_inode("queues", os.mkdir, os.rmdir)
     expect_refusal("queues sunday --since friday")
+
+
+def read_only_nights():
+    put({
+        "queues/new/t1/thread.txt": "cold food\n",
+        "queues/new/t1/photo.jpg": "a cold pizza",
+        "queues/closed/t2/thread.txt": "refunded\n",
+    })
+    os.chmod("queues/new/t1/thread.txt", 0o664)
+    os.chmod("queues/new/t1/photo.jpg", 0o600)
+    os.chmod("queues/closed/t2/thread.txt", 0o6755 if os.geteuid() == 0 else 0o755)
+    monday = read_only(state_of("queues"))
+    expect("queues monday --read-only", 4, 3, 3)
+    since = "0 moved, 0 new, 0 changed, 0 gone. Files shared: 3"
+    expect("queues tuesday --since monday --read-only", 4, 3, 0, since)
+    put({
+        "queues/new/t1/thread.txt": "cold food\nwe are sorry\n",
+        "queues/new/t3/thread.txt": "late rider\n",
+    })
+    since = "0 moved, 1 new, 1 changed, 0 gone. Files shared: 2"
+    expect("--read-only queues wednesday --since tuesday", 5, 4, 2, since)
+    since = "0 moved, 0 new, 0 changed, 0 gone. Files shared: 4"
+    expect("queues thursday --read-only --since wednesday", 5, 4, 0, since)
+    expect("thursday/copy/new/t1 one-ticket", 0, 2, 2)
+    assert state_of("one-ticket/copy") == read_only(state_of("queues/new/t1"))
+    expect_out_of_time("queues friday --read-only --since thursday --give-up-after 0s")
+    result = run("queues monday --read-only")
+    assert (result.returncode, result.stdout) == (2, "") and "exists" in result.stderr, result
+
+    # Dropping the option, or taking it up again, leaves the earlier copies' modes alone.
+    since = "0 moved, 0 new, 0 changed, 0 gone. Files shared: 0"
+    expect("queues saturday --since thursday", 5, 4, 4, since)
+    expect("queues sunday --since saturday --read-only", 5, 4, 4, since)
+    assert state_of("monday/copy") == state_of("tuesday/copy") == monday
+    assert state_of("saturday/copy") == state_of("queues")
+    assert state_of("thursday/copy") == state_of("sunday/copy") == read_only(state_of("queues"))
 
 
 def changes_that_keep_size_and_time():
@@ -157,16 +205,16 @@ def a_file_with_too_many_names():
     assert state_of("tuesday/copy") == state_of("in")
 
 
-def start_on(earlier):
+def start_on(earlier, options=""):
     command = [os.environ["PROGRAM"], "in", "out", "--since", earlier, "--give-up-after", "5m"]
-    return subprocess.Popen(command, stdout=subprocess.PIPE, text=True)
+    return subprocess.Popen(command + options.split(), stdout=subprocess.PIPE, text=True)
 
 
-def a_day_of_work(count):
+def a_day_of_work(count, options=""):
     """The ticket's day: 2% of the tickets are moved, 1% are answered, and 1% more are new."""
     places = make_tickets(count)
     time.sleep(SETTLED)
-    expect("in monday", count + 8, count, count)
+    expect(f"in monday {options}", count + 8, count, count)
     few = count // 100
     for ticket, queue in list(places.items())[:2 * few]:
         places[ticket] = QUEUES[QUEUES.index(queue) - 1]
@@ -177,7 +225,7 @@ def a_day_of_work(count):
         places[f"t{number}"] = QUEUES[0]
         put({f"in/{QUEUES[0]}/t{number}/note": note_of(f"t{number}")})
 
-    program = start_on("monday")
+    program = start_on("monday", options)
     os.waitid(os.P_PID, program.pid, os.WEXITED | os.WNOWAIT)
     bytes_read = int(read(f"/proc/{program.pid}/io").split()[1])
     account, _ = finish(program)
@@ -188,7 +236,8 @@ def a_day_of_work(count):
     # Besides the files, it reads the record and a few events for each folder.
     besides = os.path.getsize("monday/record") + 200 * count
     assert bytes_read < 2 * few * NOTE_SIZE + besides, bytes_read
-    assert state_of("out/copy") == state_of("in")
+    source = state_of("in")
+    assert state_of("out/copy") == (read_only(source) if "--read-only" in options else source)
     os.rename("out", "tuesday")
     return places
 
@@ -216,7 +265,13 @@ def agents_that_never_stop(places):
 if __name__ == "__main__":
     os.mkdir("nights")
     os.chdir("nights")
-    for case in [the_tickets_cases, changes_that_keep_size_and_time, a_file_with_too_many_names]:
+    for case in [
+        the_tickets_cases, read_only_nights, changes_that_keep_size_and_time,
+        a_file_with_too_many_names,
+    ]:
         case()
         start_afresh()
-    agents_that_never_stop(a_day_of_work(int(sys.argv[1]) if len(sys.argv) > 1 else 3000))
+    count = int(sys.argv[1]) if len(sys.argv) > 1 else 3000
+    a_day_of_work(count, "--read-only")
+    start_afresh()
+    agents_that_never_stop(a_day_of_work(count))
