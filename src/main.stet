@@ -66,6 +66,9 @@ fn run(options: Options) -> Bool {
   // The run's start is the real time.
   claim before LinuxSource.open(_, _, _, start) { Process.read_clock(:wall) returned start }
 
+  // The workshop makes files read-only just if that was asked for.
+  claim before Workshop.open(_, is_read_only) { is_read_only == options.read_only }
+
   // An earlier copy is checked before anything is made, which could be inside it.
   claim before reserve(_) { open_earlier returned _ }
 

@@ -17,8 +17,12 @@ const write_bits = 0o222  // for the owner, the group and others
 
 pub type Workshop { folder: read io.Folder, pieces: io.Folder, is_read_only: Bool }
 
+spec fn is_writable(mode: Mode) -> Bool { mode & 0o200 != 0 or mode & 0o20 != 0 or mode & 0o2 != 0 }
+
 // With `is_read_only`, the regular files in the tree get no write permission.
 pub fn Workshop.open(destination: Destination, is_read_only: Bool = false) -> Workshop {
+  claim if succeeds { result.is_read_only == is_read_only }
+
   folder = destination.folder
   folder.make_folders("{work_name}/pieces", durable: false)
   pieces = folder.subfolder("{work_name}/pieces")
@@ -32,6 +36,11 @@ pub fn Workshop.create_piece(self, number: Int) -> io.File {
 // Makes the piece a link to a file of the earlier copy, unless a fresh copy would have another
 // owner or mode, or no link can be made.
 pub fn Workshop.share_piece(self, number: Int, earlier: Earlier, original: Original) -> Bool {
+  // A read-only copy never shares a file that was left writable.
+  claim before Earlier.link(_, linked, _, _) {
+    not (@is_read_only and is_writable(linked.facts.stored.mode))
+  }
+
   FileFacts { details, stored, .. } = original.facts
   owner = if keeps_owners() { details } else { details_of(file_details.metadata_of(@pieces)) }
   mode = mode_in_copy(@details_for_file(details))
@@ -151,6 +160,11 @@ fn Workshop.finish_file(
     inventory.captures.get(id)?.origin is some(:copied | :copied_again)
   }
 
+  // In a read-only copy, the disk has reported that any other file has no write permission.
+  claim if succeeds and @is_read_only and inventory.captures[id].origin is not :shared(_, _) {
+    last file_details.metadata_in(_, path) returned some(found) and not is_writable(found.mode)
+  }
+
   if inventory.captures[id].origin is :shared(_, stored) { return stored }
   restore(tree, path, @details_for_file(inventory.details_of_copy(id)))
   stored = details_of(file_details.metadata_in(tree, path) else fail tree.error(path, :missing))
@@ -165,6 +179,11 @@ fn Workshop.finish_file(
 
 // Returns the details to restore for a regular file that has these in the source.
 fn Workshop.details_for_file(self, details: Details) -> Details {
+  // A read-only copy's file loses all write permission, and nothing else. Any other loses nothing.
+  claim if @is_read_only { not is_writable(result.mode) } else { result == details }
+  claim result.mode & 0o7555 == details.mode & 0o7555
+  claim result == Details { ..details, mode: result.mode }
+
   if @is_read_only { Details { ..details, mode: details.mode & ~write_bits } } else { details }
 }
 
