@@ -147,6 +147,11 @@ fn copy_tree(options: Options, destination: Destination, earlier: Earlier?, bega
       and after Chase.run(_, _) returned _ { LinuxSource.check_in_place returned _ }
   }
 
+  // Arranging and syncing can take long, so nothing is named unless it's in place after those too.
+  claim before io.Folder.rename_new(_, _, _, _, _) {
+    after io.Folder.sync_tree(_, _) returned _ { LinuxSource.check_in_place returned _ }
+  }
+
   // No record is left until the births in it have been waited out.
   claim before Workshop.deliver(_, _, _, _) {
     after Chase.run(_, _) returned _ { LinuxSource.outlast_births called }

@@ -91,6 +91,51 @@ test "the run fails if the source itself is replaced or removed during the chase
   })
 }
 
+type Stage = starting | preparing | copying | delivering
+
+// Tells how far a run has come by what's in its destination.
+fn stage_of(out: Path) -> Stage {
+  if io.exists("{out}/account.draft") or io.exists("{out}/account.txt") { return :delivering }
+  if io.exists("{out}/incomplete") { return :copying }
+  if io.exists("{out}/work/marker") and not io.list_names("{out}/work/marker").is_empty() {
+    return :copying
+  }
+
+  if io.exists(out) { :preparing } else { :starting }
+}
+
+// The working folder is /here. Each name leads to the source, which is that folder or one in it.
+test "however the source is named, nothing is delivered once it has been taken away"
+    with scenarios {
+  set_time_limit(120s)
+  files: List<(Str, [u8])> = [("/here/in/new/note", "cold food")]
+  scenarios.run(main, autostart: false, files: files, () => {
+    name = each(".", "./", "in/..", "/here", "in", "in/new/..")
+    is_removed = each(false, true)
+    operation = each(1..=300)
+    (result, stage) = sim.pause_at_file_operation(
+      operation,
+      1m,
+      () => run_command("{name} /out"),
+      _ => main_host().run_function(() => {
+        if is_removed { io.remove_tree("/here") } else { io.rename("/here", "/elsewhere") }
+        stage_of("/out")
+      }),
+    )
+
+    if operation == 100 { expect stage == :copying }
+    if operation == 300 { expect stage is none }  // So no operation was left out.
+    if stage is some(:preparing | :copying) { expect result.exit_code == 2 }
+    if stage == :copying {
+      expect result.stderr == "ticket-copy: the source itself was moved or removed\n"
+    }
+
+    if result.exit_code != 0 {
+      expect result.exit_code == 2 and not names_in("/").has("out")
+    }
+  })
+}
+
 test "a pipe is left out and listed, and the copy is still complete" with scenarios {
   with_tickets(() => {
     main_host().run_function(() => file_details.make_pipe("in/new/pipe", 0o600))
