@@ -1,9 +1,7 @@
 # Notes
 
 ## Open questions
-- **May the first `--read-only` run on a writable copy take more copying?** Here it does, once. A
-  shared file has one mode, so sharing would either leave it writable (rule 12) or change the
-  earlier copy (rule 10). Rule 13 is read as being about the nights that follow.
+None.
 
 ## Rules that must always hold
 1. If the copy is called complete, no ticket that was there the whole time is missing from it.
@@ -20,7 +18,9 @@
     fails. Either copy can be deleted without harming the other.
 11. A move between two runs never causes contents to be copied again.
 12. With `--read-only`, no regular file in the delivered tree has any write permission.
-13. Using `--read-only` every night takes no more copying than going without it.
+13. Using `--read-only` every night takes no more copying than going without it. The night that
+    it's taken up or dropped may copy the writable files once.
+14. No copy is delivered from a source that has been removed or moved away, however it was named.
 
 ## Other rules
 - Every folder and every file is chased by identity, at any depth.
@@ -40,8 +40,10 @@
   there are more of them than the limit on open files allows.
 - Something else that's mounted inside the source isn't entered, and makes the copy incomplete. So
   does a folder whose path is too long for Linux, at about 4,000 bytes.
-- A destination inside the source is refused. The run fails if the source itself is moved or
-  removed, or if there aren't enough watches.
+- A destination inside the source is refused. The run fails if there aren't enough watches.
+- The source counts as moved if its real path isn't what it was at the start, as when a folder above
+  it is renamed, or if the name that it was given by no longer leads to it. That's checked for the
+  last time just before the copy is named. A move away and back can go unnoticed.
 - A run that fails removes what it put in the destination, and then the folder, if it's empty and
   hasn't been moved. If the destination is moved during the run, the copy goes along with it.
 - The destination is private to its owner (mode 700).

@@ -143,7 +143,12 @@ fn run_and_deliver(edit tree: BusyTree) -> (Map<Text, Int>, Plan, Inventory, His
   plan = Plan(chase.chart, chase.inventory)
   report = account.describe(plan, chase.inventory, chase.history)
   stored = workshop.arrange(plan, edit chase.inventory, tree.top())
-  workshop.deliver(plan, report.full_text, Record(plan, chase.inventory, tree.top(), stored))
+  workshop.deliver(
+    plan,
+    report.full_text,
+    Record(plan, chase.inventory, tree.top(), stored),
+    () => {},
+  )
   expect_true_times(tree, paths, plan)
   (paths, plan, chase.inventory, chase.history)
 }

@@ -38,7 +38,7 @@ fn make_copy(
   record = Record(plan, chase.inventory, tree.top(), stored)
   since_earlier = earlier.map(base => base.changes_in(record, chase.inventory, tree.top()))
   report = account.describe(plan, chase.inventory, chase.history, since_earlier)
-  workshop.deliver(plan, report.full_text, record)
+  workshop.deliver(plan, report.full_text, record, () => {})
   serials = Map.of(plan.items.values(), item => {
     serial = tree.nodes.find_where(node => node.id == item.entry.identity())
     (item.path, serial else panic("it's in the model"))

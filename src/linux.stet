@@ -15,6 +15,7 @@ const spare_descriptors = 32  // for everything but pins
 
 pub type LinuxSource {
   path: Path,
+  real_path: Text,
   top_folder: io.Folder,
   top_id: Identity,
   mount: Int?,
@@ -33,10 +34,11 @@ pub type LinuxSource {
 // the source to fall quiet.
 type Marker { folder: io.Folder, metadata: Metadata, watch: Int, number: Int = 0 }
 
-// `marker_folder` is an empty folder that nothing else uses, and is at `marker_path`. `began` is
-// the real time at which the run began, in nanoseconds.
+// `real_path` is where `path` led when the run began, and `began` is the real time then, in
+// nanoseconds. `marker_folder` is an empty folder that nothing else uses, and is at `marker_path`.
 pub fn LinuxSource.open(
   path: Path,
+  real_path: Str,
   take marker_folder: io.Folder,
   marker_path: Path,
   began: Int,
@@ -46,7 +48,7 @@ pub fn LinuxSource.open(
     mounts.check_is_trusted(_, number) returned _
   }
 
-  claim if succeeds { result.began == began }
+  claim if succeeds { result.began == began and result.real_path == real_path }
 
   top_folder = io.Folder.open_to_read(path)
   metadata = file_details.metadata_of(top_folder)
@@ -69,6 +71,7 @@ pub fn LinuxSource.open(
 
   LinuxSource {
     path,
+    real_path,
     top_folder,
     top_id,
     mount,
@@ -233,12 +236,30 @@ pub LinuxSource is Source {
   }
 }
 
-// Watches are added by path, and nothing reports that the source's own path leads somewhere else.
 pub fn LinuxSource.check_in_place(self) {
-  stat = io.stat(@path) catch e { fail error.other("{e}") }
-  if not (stat is some(found) and found.device == @top_id.device and found.inode == @top_id.inode) {
+  // Linux has said that the folder is where it was at the start.
+  claim if succeeds {
+    last FileInfo.real_path_of returned :ok(now) and now == @real_path
+  }
+
+  if not (@is_at_real_path() and @is_at_own_path()) {
     fail error.other("the source itself was moved or removed")
   }
+}
+
+// A path such as "." goes along with the folder, and leads to it even once it has been removed.
+fn LinuxSource.is_at_real_path(self) -> Bool {
+  match FileInfo.real_path_of(@top_folder.handle) {
+    :ok(now) => now == @real_path
+    :failed(:missing) => false
+    :failed(reason) => fail error.other("can't tell where the source is: {reason}")
+  }
+}
+
+// Watches are added by path, and nothing reports that the source's own path leads somewhere else.
+fn LinuxSource.is_at_own_path(self) -> Bool {
+  stat = io.stat(@path) catch e { fail error.other("{e}") }
+  stat is some(found) and found.device == @top_id.device and found.inode == @top_id.inode
 }
 
 // The record outlasts the pins. So a run mustn't end in the tick of a birth that it has seen, or

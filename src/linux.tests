@@ -11,7 +11,13 @@ fn open_sample() -> LinuxSource {
   io.make_folders("top/done")
   io.make_folders("marker")
   io.save("top/new/a/note", "hello")
-  LinuxSource.open("top", io.Folder.open_to_edit("marker"), "marker", Process.read_clock(:wall))
+  LinuxSource.open(
+    "top",
+    io.real_path("top"),
+    io.Folder.open_to_edit("marker"),
+    "marker",
+    Process.read_clock(:wall),
+  )
 }
 
 test "an entry has the same identity after a move, and a new one at its name has another" {

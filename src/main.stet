@@ -60,11 +60,11 @@ fn main() -> u8 {
 fn run(options: Options) -> Bool {
   // It returns true just if what it delivered is complete.
   claim if succeeds {
-    any Workshop.deliver(_, plan, _, _) returned _ { result == plan.is_complete() }
+    any Workshop.deliver(_, plan, _, _, _) returned _ { result == plan.is_complete() }
   }
 
   // The run's start is the real time.
-  claim before LinuxSource.open(_, _, _, start) { Process.read_clock(:wall) returned start }
+  claim before LinuxSource.open(_, _, _, _, start) { Process.read_clock(:wall) returned start }
 
   // The workshop makes files read-only just if that was asked for.
   claim before Workshop.open(_, is_read_only) { is_read_only == options.read_only }
@@ -73,13 +73,14 @@ fn run(options: Options) -> Bool {
   claim before reserve(_) { open_earlier returned _ }
 
   began = Process.read_clock(:wall)
-  if is_within(real_parent(options.destination.path()), io.real_path(options.source.path())) {
+  real_source = io.real_path(options.source.path())
+  if is_within(real_parent(options.destination.path()), real_source) {
     fail error.other("the destination can't be inside the source")
   }
 
-  earlier = open_earlier(options)
+  earlier = open_earlier(options, real_source)
   destination = reserve(options.destination.path())
-  copy_tree(options, destination, earlier, began) catch e {
+  copy_tree(options, real_source, destination, earlier, began) catch e {
     // Loose pieces are of no use to anyone.
     destination.discard() catch left { _ = report_failure("{left}") }
     fail e
@@ -87,11 +88,9 @@ fn run(options: Options) -> Bool {
 }
 
 // This comes before the destination is made, since making it in the earlier copy would change that.
-fn open_earlier(options: Options) -> Earlier? {
+fn open_earlier(options: Options, real_source: Str) -> Earlier? {
   earlier = Earlier.open((try options.since).path())
-  if is_within(earlier.real_path, io.real_path(options.source.path())) {
-    fail earlier.refusal("it's inside the source")
-  }
+  if is_within(earlier.real_path, real_source) { fail earlier.refusal("it's inside the source") }
 
   if is_within(real_parent(options.destination.path()), earlier.real_path) {
     fail earlier.refusal("it would hold the destination")
@@ -117,7 +116,13 @@ fn is_within(real_path: Str, real_folder: Str) -> Bool {
   "{real_path}/".starts_with("{real_folder.trim_suffix("/")}/")
 }
 
-fn copy_tree(options: Options, destination: Destination, earlier: Earlier?, began: Int) -> Bool {
+fn copy_tree(
+  options: Options,
+  real_source: Str,
+  destination: Destination,
+  earlier: Earlier?,
+  began: Int,
+) -> Bool {
   // Nothing that's seen is charted until the program has caught up with what could overtake it.
   claim before Chart.record_look(_, _, _, _) {
     after LinuxSource.look(_, _) returned _ { LinuxSource.catch_up returned _ }
@@ -142,7 +147,7 @@ fn copy_tree(options: Options, destination: Destination, earlier: Earlier?, bega
   claim before Inventory.note_new(_, id) { last LinuxSource.is_new(_, id) returned true }
 
   // Nothing is delivered unless the source was still in place when the chase had ended.
-  claim before Workshop.deliver(_, _, _, _) {
+  claim before Workshop.deliver(_, _, _, _, _) {
     Chase.run returned _
       and after Chase.run(_, _) returned _ { LinuxSource.check_in_place returned _ }
   }
@@ -153,7 +158,7 @@ fn copy_tree(options: Options, destination: Destination, earlier: Earlier?, bega
   }
 
   // No record is left until the births in it have been waited out.
-  claim before Workshop.deliver(_, _, _, _) {
+  claim before Workshop.deliver(_, _, _, _, _) {
     after Chase.run(_, _) returned _ { LinuxSource.outlast_births called }
   }
 
@@ -165,10 +170,14 @@ fn copy_tree(options: Options, destination: Destination, earlier: Earlier?, bega
 
   workshop = Workshop.open(destination, options.read_only)
   (marker_folder, marker_path) = destination.make_marker_folder()
-  var tree = LinuxSource.open(options.source.path(), marker_folder, marker_path, began)
+  var tree = LinuxSource.open(options.source.path(), real_source, marker_folder, marker_path, began)
   if earlier is some(base) { base.check_source(tree.top()) }
   var chase = Chase(tree.top(), workshop, options.give_up_after else forever, earlier: earlier)
-  chase.run(edit tree)
+  chase.run(edit tree) catch e {
+    tree.check_in_place()  // If the source has gone, that's the cause.
+    fail e
+  }
+
   tree.check_in_place()
 
   plan = Plan(chase.chart, chase.inventory)
@@ -177,7 +186,7 @@ fn copy_tree(options: Options, destination: Destination, earlier: Earlier?, bega
   changes = earlier.map(base => base.changes_in(record, chase.inventory, tree.top()))
   report = account.describe(plan, chase.inventory, chase.history, changes)
   tree.outlast_births()
-  workshop.deliver(plan, report.full_text, record)
+  workshop.deliver(plan, report.full_text, record, () => tree.check_in_place())
 
   // The account has the summary too, and the exit code has to say what was delivered.
   io.write_stdout("{report.summary}\n") catch e {

@@ -118,7 +118,14 @@ fn add_names(tree: io.Folder, paths: [Text]) {
 }
 
 // Makes the arranged tree durable, names it for what it is, and last of all names the account.
-pub fn Workshop.deliver(self, plan: Plan, account: Str, record: Record) {
+// `last_check` is called just before anything is named, and can fail the delivery.
+pub fn Workshop.deliver<E>(
+  self,
+  plan: Plan,
+  account: Str,
+  record: Record,
+  last_check: fn() fails E,
+) {
   // Only a complete tree is named as the copy, and nothing is named until it's on the disk.
   claim before io.Folder.rename_new(_, _, to, _, _) {
     (to == account_name or plan.is_complete()) and io.Folder.sync_tree returned _
@@ -135,6 +142,7 @@ pub fn Workshop.deliver(self, plan: Plan, account: Str, record: Record) {
   @folder.create_new(draft_name, none).add(account)
   if plan.is_complete() { @folder.create_new(record_name, none).add(record.encode()) }
   @folder.sync_tree()
+  last_check()
   if plan.is_complete() { @folder.rename_new(incomplete_name, complete_name) }
   @folder.rename_new(draft_name, account_name)
 }

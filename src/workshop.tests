@@ -17,7 +17,7 @@ fn copy_two_tickets() {
   chase.run(edit tree)
   plan = Plan(chase.chart, chase.inventory)
   stored = workshop.arrange(plan, edit chase.inventory, tree.top())
-  workshop.deliver(plan, "COMPLETE", Record(plan, chase.inventory, tree.top(), stored))
+  workshop.deliver(plan, "COMPLETE", Record(plan, chase.inventory, tree.top(), stored), () => {})
 }
 
 fn expect_whole_or_unannounced() {
