@@ -347,6 +347,14 @@ test "a file that changes during every reading is given about 10 s to settle" {
   expect not Plan(chart, inventory).is_complete()
 }
 
+test "a busy file is read no more often for having many names" {
+  var tree = BusyTree(["a/", "a/log", "b/"])
+  for number in 0..each(0, 30) { tree.paths["in/b/{number}"] = 3 }
+  tree.restless[3] = 0
+  _ = chased(edit tree)
+  expect tree.nodes[3].reads == 11
+}
+
 test "a file that wasn't new when it was first seen doesn't become new" {
   var tree = BusyTree(["log"])
   tree.restless[2] = 0
