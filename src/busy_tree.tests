@@ -152,8 +152,8 @@ pub BusyTree is Source {
 
   fn read(edit self, at: Int, edit into: [u8]) -> Int {
     @let_agents_act()
-    if @unreadable.get(@opened) is some(reason) { fail reason }
     if at == 0 { @begin_reading() }
+    if @unreadable.get(@opened) is some(reason) { fail reason }
     contents = @contents(@opened)
     rest = contents.bytes[min(at, contents.size)..].first_items(3)
     for index, byte in rest { into[index] = byte }

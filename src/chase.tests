@@ -139,6 +139,7 @@ fn run_and_deliver(edit tree: BusyTree) -> (Map<Text, Int>, Plan, Inventory, His
   }
 
   expect found == really_there(tree, paths)
+  expect tree.nodes.all(node => node.reads <= 11)
 
   plan = Plan(chase.chart, chase.inventory)
   report = account.describe(plan, chase.inventory, chase.history)
@@ -401,6 +402,15 @@ test "however files are written to, a complete copy lacks only new ones, which a
 test "that too holds of runs that are drawn afresh" (seed: u32, actions: u8) {
   var tree = with_restless_files(seed, actions)
   expect_only_uploads_left_out(edit tree)
+}
+
+// Each name, move, change of metadata and rescan leads to another look at a file.
+test "whatever happens to a busy file, it's read eleven times at most" (seed: u32, actions: u8) {
+  var tree = with_restless_files(seed, actions)
+  for number in 0..seed % 4 { tree.paths["in/c/a/{number}"] = tree.paths["in/a/t1/note"] }
+  if seed % 3 == 0 { tree.unreadable[tree.paths["in/a/t1/note"]] = :other }
+  _ = chased(edit tree)
+  expect tree.nodes.all(node => node.reads <= 11)
 }
 
 // The last two are left out for a folder, where they mean that it has moved and is to be sought.
