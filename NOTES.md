@@ -21,6 +21,7 @@ None.
 13. Using `--read-only` every night takes no more copying than going without it. The night that
     it's taken up or dropped may copy the writable files once.
 14. No copy is delivered from a source that has been removed or moved away, however it was named.
+15. No file is copied more than eleven times in a run, whatever happens to it.
 
 ## Other rules
 - Every folder and every file is chased by identity, at any depth.
@@ -57,7 +58,9 @@ None.
 - A file that's edited during the run is copied again, for up to ten more rounds. If it's still
   being edited then, the copy has its last whole reading, and the account says so. While some file
   has changed during every reading, the rounds have pauses, of about 10 s in all. All files share
-  them, so one that first appears in the last round gets a single reading.
+  them, so one that first appears in the last round may get a single reading.
+- The first scan allows a file one reading, and each round allows it one more, however many names it
+  has and however often it's moved, touched or scanned. A reading that fails counts too.
 - A file is new if it was born after the run began. It's old if its time of birth is unknown, within
   10 ms of the start, or in the future when it's first seen. Moving it, or finding it late, doesn't
   make it new. But if the clock was set back, a birth that it has passed again by then looks new. On

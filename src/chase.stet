@@ -16,9 +16,6 @@ import ./workshop { Workshop }
 const looks_per_catch_up = 64
 const bytes_per_catch_up = 1 << 20
 
-// A file may be edited all day, so there's a limit to the rounds of copying edited files again.
-const edit_rounds = 10
-
 pub type Chase {
   pub readonly chart: Chart,
   pub inventory: Inventory = Inventory(),
@@ -53,6 +50,8 @@ pub fn Chase.run(edit self, edit tree: any Source) {
     last Inventory.needs_copy(_, id, version) returned true
   }
 
+  claim never uses Workshop.create_piece except [Chase.copy_contents]
+
   {
     @finish_chart(edit tree)
     @follow_edits(edit tree)
@@ -60,14 +59,14 @@ pub fn Chase.run(edit self, edit tree: any Source) {
 }
 
 fn Chase.follow_edits(edit self, edit tree: any Source) {
-  for round in 0..edit_rounds {
+  loop {
     edited = @edited_files()
-    if edited.is_empty() { return }
+    if edited.is_empty() or not @inventory.begin_round() { return }
     for (place, id) in edited { @chart.await_file(place, id) }
 
     // A file that has never held still may be an upload, so give it longer each time to end.
     if edited.any(((_, id)) => not @inventory.captures.has(id)) {
-      for _ in 0..(1 << round) {
+      for _ in 0..(1 << (@inventory.round - 1)) {
         _ = tasks.sleep(10ms)
         @catch_up(edit tree)
       }
@@ -178,8 +177,12 @@ fn Chase.look_at(edit self, edit tree: any Source, place: Place) -> Entry? {
       if not @inventory.details.has(id) and tree.is_new(id) { @inventory.note_new(id) }
       @inventory.note_details(id, details)
       if @inventory.needs_copy(id, version) {
-        @written.swap_remove(place)  // The writes so far are about to be read.
-        @copy_contents(edit tree, id, version, tree.stamp(place.name))
+        @written.swap_remove(place)  // The next reading will have the writes so far.
+        if @inventory.may_read(id) {
+          @copy_contents(edit tree, id, version, tree.stamp(place.name))
+        } else {
+          @inventory.put_off(id)
+        }
       }
 
       :file(id)
@@ -197,10 +200,16 @@ fn Chase.copy_contents(
   version: Version,
   stamp: FileTime?,
 ) {
+  proved require @inventory.may_read(id)
+
+  // Each copy of a file's contents is counted as one of its readings.
+  claim before Workshop.create_piece(_, _) { Inventory.begin_reading(_, id) called }
+  claim Workshop.create_piece.calls.size <= 1
+
   piece = @inventory.begin_reading(id)
   filled = @fill_piece(edit tree, piece, id, version, stamp) catch FsError(reason) {
     @workshop.discard_piece(piece)
-    @inventory.note_edit(id)
+    @inventory.note_failure(id, reason)
     fail reason
   }
 

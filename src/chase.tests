@@ -356,6 +356,19 @@ test "a busy file is read no more often for having many names" {
   expect tree.nodes[3].reads == 11
 }
 
+test "a busy file whose edits stop in time is delivered as it ends, however often it's looked at" {
+  var tree = BusyTree(["a/", "a/log", "b/"])
+  for number in 0..30 { tree.paths["in/b/{number}"] = 3 }
+  upset = each(Action.touch("in/a/log"), :overflow)
+  for call in 0..600 {
+    tree.script.push((call, :write("in/a/log")))
+    if call % 50 == 0 { tree.script.push((call, upset)) }
+  }
+
+  (_, inventory, _) = chased(edit tree)
+  expect copied_text(inventory, tree.nodes[3].id) == "3 v600" and inventory.edited.is_empty()
+}
+
 test "a file that wasn't new when it was first seen doesn't become new" {
   var tree = BusyTree(["log"])
   tree.restless[2] = 0
@@ -430,6 +443,14 @@ test "a folder that can't be read is charted as such" {
   reason = failures[each(0..failures.size - 2)]
   tree.unreadable[tree.paths["in/b/t3"]] = reason
   expect charted(chased(edit tree).0)["b/t3"] == :unreadable("{reason.error()}")
+}
+
+test "a file that can't be read is charted as such under each name, and is tried once" {
+  var tree = BusyTree(["a"])
+  tree.paths["in/b"] = 2
+  tree.unreadable[2] = :other
+  found = charted(chased(edit tree).0)
+  expect found["a"] is :unreadable(_) and found["b"] == found["a"] and tree.nodes[2].reads == 1
 }
 
 test "a file that can't be read is charted as such, and leaves no piece" {

@@ -1,7 +1,10 @@
 // What has been copied. It's all kept by identity, so a move changes nothing here.
-import system { FileTime }
+import system { FileTime, FsError }
 import ./entries { Details, Identity }
 import ./source { Version }
+
+// A file may be edited all day, so there's a limit to the rounds of copying edited files again.
+pub const edit_rounds = 10
 
 // A file's contents as they were read whole, in the workshop's piece with this number. The stamp
 // is from before that reading.
@@ -21,7 +24,14 @@ pub type Inventory {
   pub readonly new_files: Set<Identity> = Set(),  // those that were born after the run began
   pub readonly kept: Int = 0,  // how many readings were kept, counting those since replaced
   pub readonly copied: Int = 0,  // and how many of those weren't shared
+  pub readonly round: Int = 0,  // how many rounds have begun since the first scan
+  pub readonly readings: Map<Identity, Int> = Map(),  // how many each file has had, whole or not
+  failures: Map<Identity, FsError> = Map(),  // the files whose last reading failed
 }
+  // No file has more than eleven readings, and none can use up those of the rounds to come.
+  claim 0 <= @round <= 10 and every _, count in @readings { count <= @round + 1 }
+  claim every method except [begin_reading] { @readings == old @readings }
+
   // No two files share their copied contents.
   claim every _, capture in @captures { capture.piece < @kept }
   claim every one, first in @captures {
@@ -83,14 +93,48 @@ pub fn Inventory.is_upload(self, id: Identity) -> Bool {
 
 pub fn Inventory.note_edit(edit self, id: Identity) { @edited.add(id) }
 
+pub fn Inventory.note_failure(edit self, id: Identity, reason: FsError) {
+  @edited.add(id)
+  @failures[id] = reason
+}
+
+// Returns false if there have been enough.
+pub fn Inventory.begin_round(edit self) -> Bool {
+  claim result == (old @round < 10)
+  claim @round == old @round + if result { 1 } else { 0 }
+
+  if @round == edit_rounds { return false }
+  @round += 1
+  true
+}
+
+// The first scan allows each file one reading, and every round allows it one more.
+pub fn Inventory.may_read(self, id: Identity) -> Bool { (@readings.get(id) else 0) <= @round }
+
+// Leaves a file for the next round. If its last reading failed, that still stands.
+pub fn Inventory.put_off(edit self, id: Identity) {
+  @edited.add(id)
+  if @failures.get(id) is some(reason) { fail reason }
+}
+
 // Returns the number of the piece to read into, which stays the same until a reading is kept.
 pub fn Inventory.begin_reading(edit self, id: Identity) -> Int {
+  proved require @may_read(id)
+
+  // Each reading is counted, and only against this file.
+  claim @readings.get(id) == ((old @readings).get(id) else 0) + 1
+  claim every other: Identity {
+    other == id or @readings.get(other) == (old @readings).get(other)
+  }
+
   // One reading answers all the edits so far, and only this file's.
   claim every other: Identity {
     @edited.has(other) == (other != id and (old @edited).has(other))
   }
 
   @edited.swap_remove(id)
+  @failures.swap_remove(id)
+  @readings.increment(id)
   @kept
 }
 
