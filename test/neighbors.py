@@ -1,0 +1,48 @@
+#!/usr/bin/env python3
+"""Runs the built program on a real disk beside other programs that use the same files."""
+import multiprocessing
+import os
+import subprocess
+import sys
+import time
+
+sys.dont_write_bytecode = True
+from nights import SETTLED, put, run
+
+NAMES = [f"in/new/t{number}/thread.txt" for number in range(4)]
+
+
+def keep_opening(stop, refusals):
+    while not stop.is_set():
+        for path in NAMES * 100:
+            try:
+                os.close(os.open(path, os.O_WRONLY | os.O_NONBLOCK))
+            except BlockingIOError:
+                refusals.value += 1
+
+
+def no_open_is_refused():
+    put({path: "cold food\n" for path in NAMES})
+    time.sleep(SETTLED)
+    stop, refusals = multiprocessing.Event(), multiprocessing.Value("i")
+    opener = multiprocessing.Process(target=keep_opening, args=(stop, refusals), daemon=True)
+    opener.start()
+    deadline = time.monotonic() + 20
+    for number in range(300):
+        since = f" --since out-{number - 1}" if number % 4 == 3 else ""
+        result = run(f"in out-{number}{since}")
+        assert result.returncode == 0, result
+        if time.monotonic() > deadline:
+            break
+
+    stop.set()
+    opener.join()
+    assert opener.exitcode == 0 and refusals.value == 0, refusals.value
+
+
+if __name__ == "__main__":
+    kind = subprocess.check_output(["stat", "-f", "-c", "%T", "."], text=True).strip()
+    if kind in ["tmpfs", "zfs", "overlayfs"]:
+        put({os.environ["SKIP_FILE"]: f"a lease is needed on {kind}"})
+        sys.exit()
+    no_open_is_refused()
