@@ -247,6 +247,16 @@ test "a source on any other kind is refused" with FileInfo = Births {} {
   expect open_sample_on(kind) fails error.Error { .. }
 }
 
+test "no lease is taken on a disk that can do without, whether or not the file has a writer"
+    with FileInfo = Births {} {
+  var tree = open_sample_on(each("ext2", "ext3", "ext4", "xfs", "btrfs", "f2fs", "bcachefs"))
+  _writer = if each(false, true) { some(io.open_to_write("top/new/a/note")) } else { none }
+  _ = tasks.sleep(2s)
+  stamp = tree.stamp_of_note()
+  expect FileInfo.has_writer_in never called
+  expect stamp is not none
+}
+
 fn inode_of(path: Str) -> Int {
   (file_details.metadata_in(io.Folder.open_to_read("top"), path) else panic("it exists")).inode
 }

@@ -42,6 +42,12 @@ claim never uses io.remove_tree
 claim never uses io.Folder.open_to_edit except [reserve, Earlier.open]
 claim never uses io.Folder.open_or_create
 
+// Other programs mustn't be kept from their files. So no lock is taken, and a lease only for a
+// stamp.
+claim never uses Disk.lock
+claim never uses FileControl.flock
+claim never uses FileInfo.has_writer_in except [LinuxSource.stamp]
+
 // Events are read in just one place, and once each time, so none can be read and then dropped.
 claim before LinuxSource.catch_up(_) inside Chase.catch_up { LinuxSource.catch_up never called }
 

@@ -1,5 +1,6 @@
 #!/usr/bin/env python3
 """Runs the built program on a real disk beside other programs that use the same files."""
+import mmap
 import multiprocessing
 import os
 import subprocess
@@ -7,6 +8,7 @@ import sys
 import time
 
 sys.dont_write_bytecode = True
+from agents import read
 from nights import SETTLED, put, run
 
 NAMES = [f"in/new/t{number}/thread.txt" for number in range(4)]
@@ -40,7 +42,25 @@ def no_open_is_refused():
     assert opener.exitcode == 0 and refusals.value == 0, refusals.value
 
 
+def edits_through_a_memory_map():
+    """Each file is mapped at another time, and edited between every two runs after that."""
+    nights = range(4)
+    put({f"mapped/{night}": "refund 000" for night in nights})
+    maps = []
+    for night in nights:
+        with open(f"mapped/{night}", "r+b") as file:
+            maps.append(mmap.mmap(file.fileno(), 0))
+        for mapped in maps:
+            mapped[7:] = b"%03d" % (int(mapped[7:]) + 100)
+        time.sleep(SETTLED)
+        since = f" --since night-{night - 1}" if night else ""
+        assert run(f"mapped night-{night}{since}").returncode == 0
+        for name in nights:
+            assert read(f"night-{night}/copy/{name}") == read(f"mapped/{name}"), (night, name)
+
+
 if __name__ == "__main__":
+    edits_through_a_memory_map()
     kind = subprocess.check_output(["stat", "-f", "-c", "%T", "."], text=True).strip()
     if kind in ["tmpfs", "zfs", "overlayfs"]:
         put({os.environ["SKIP_FILE"]: f"a lease is needed on {kind}"})
