@@ -96,9 +96,14 @@ None.
 - A file isn't read if it had been left alone for over a second when the earlier run came to it, and
   its change time (ctime) is still the same. Any other is compared with the earlier copy's, byte for
   byte. That assumes that the clock isn't set back.
-- An edit through a memory map may leave a file's times alone, so a file that's open for writing is
+- An edit through a memory map may leave a file's times alone, unless the file has been synced since
+  the last one. So every run syncs a file before it relies on a new change time, or syncs the whole
+  disk at the start if the destination is on it too. A file that can't be synced is compared on the
+  next night. A single write that's under way from before a file's reading until after the run can
+  go unnoticed.
+- On tmpfs, ZFS and overlays a sync can't be relied on for that, so a file that's open for writing is
   always compared. Linux tells that only to the file's owner and to root, by a lease that's held for
-  an instant. Such an edit can go unnoticed for anyone else, and on tmpfs.
+  an instant. Such an edit can go unnoticed there for anyone else, and on tmpfs for anyone.
 - A file's owner is its user and its group. If a fresh copy would give an unchanged file another
   owner or mode than it has in the earlier copy, as when only one of the runs is root's or has
   `--read-only`, it's copied and doesn't count as changed.

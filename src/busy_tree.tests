@@ -145,7 +145,7 @@ pub BusyTree is Source {
     not node.is_original or (@future_births_pass and node.reads > 0)
   }
 
-  fn stamp(edit self, _name: Str) -> FileTime? {
+  fn stamp(edit self, _name: Str, _known: FileTime?) -> FileTime? {
     changed = @nodes[@opened].changed
     if changed < @clock { FileTime.from_seconds(changed) } else { none }
   }

@@ -179,7 +179,7 @@ fn Chase.look_at(edit self, edit tree: any Source, place: Place) -> Entry? {
       if @inventory.needs_copy(id, version) {
         @written.swap_remove(place)  // The next reading will have the writes so far.
         if @inventory.may_read(id) {
-          @copy_contents(edit tree, id, version, tree.stamp(place.name))
+          @copy_contents(edit tree, id, version, tree.stamp(place.name, @recorded_stamp(id)))
         } else {
           @inventory.put_off(id)
         }
@@ -190,6 +190,10 @@ fn Chase.look_at(edit self, edit tree: any Source, place: Place) -> Entry? {
     :other(entry) => entry
     :nothing => none
   }
+}
+
+fn Chase.recorded_stamp(self, id: Identity) -> FileTime? {
+  (try @earlier).recorded_stamp(try record.key_of(id, @chart.top, is_folder: false))
 }
 
 // Reads through the open file, so it doesn't matter where that goes meanwhile.

@@ -2,7 +2,7 @@
 import error
 import file_details
 import io
-import system
+import system { FileTime }
 import unix { Metadata }
 import ./changes { Changes }
 import ./destination { account_name, complete_name, record_name }
@@ -89,6 +89,10 @@ pub fn Earlier.find(self, key: Key) -> Original? {
   }
 
   none
+}
+
+pub fn Earlier.recorded_stamp(self, key: Key) -> FileTime? {
+  try (try @record.members[try @index.get(key)].file).stamp
 }
 
 fn is_unaltered(metadata: Metadata, facts: FileFacts) -> Bool {

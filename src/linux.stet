@@ -20,6 +20,8 @@ pub type LinuxSource {
   top_id: Identity,
   mount: Int?,
   keeps_births: Bool,
+  protects_synced_pages: Bool,
+  synced_at: FileTime?,  // the time by the disk's own clock, just before all of it was synced
   began: Int,
   watcher: Watcher,
   marker: Marker,
@@ -53,11 +55,12 @@ pub fn LinuxSource.open(
   top_folder = io.Folder.open_to_read(path)
   metadata = file_details.metadata_of(top_folder)
   (top_id, mount) = identify(top_folder.handle, metadata) catch e { fail io.error(path, e) }
-  var keeps_births = false
+  var keeps_births = false, protects_synced_pages = false
   if mount is some(number) {
     mount_table = io.read("/proc/self/mountinfo").utf8_lossy()
     mounts.check_is_trusted(mount_table, number)
     keeps_births = mounts.keeps_births(mount_table, number)
+    protects_synced_pages = mounts.protects_synced_pages(mount_table, number)
   }
 
   watcher = match Watch.open() {
@@ -69,6 +72,7 @@ pub fn LinuxSource.open(
   :ok(max_open, _) =
     Process.resource_limit(:files) else fail error.other("can't tell how many files may be open")
 
+  synced_at = if protects_synced_pages { marker.sync_disk(top_id.device) } else { none }
   LinuxSource {
     path,
     real_path,
@@ -76,6 +80,8 @@ pub fn LinuxSource.open(
     top_id,
     mount,
     keeps_births,
+    protects_synced_pages,
+    synced_at,
     began,
     watcher,
     marker,
@@ -162,19 +168,38 @@ pub LinuxSource is Source {
 
   // The stamp is the change time, which no program can set. An edit may leave it alone only if it
   // comes in the same tick of the disk's clock, or through a memory map that's already in use.
-  fn stamp(edit self, name: Str) -> FileTime? {
-    // A stamp is the file's change time, over a second ago, and nobody is known to be writing to
-    // it.
+  fn stamp(edit self, name: Str, known: FileTime?) -> FileTime? {
+    // A stamp is the file's change time, over a second ago.
     claim if succeeds and result is some(stamp) {
       last FileInfo.stat_of returned :ok(metadata)
         and stamp == metadata.changed
         and last Process.read_clock(:wall) returned now
         and stamp < FileTime.from_nanos(now - 1_000_000_000)
-        and last FileInfo.has_writer_in returned :no | :unknown
     }
+
+    // Either the file has been synced since then, or nobody is known to be writing to it.
+    claim if succeeds and result is some(stamp) {
+      if old @protects_synced_pages {
+        stamp == known
+          or last Disk.sync returned :done
+          or ((old @synced_at) is some(time) and stamp < time)
+      } else {
+        last FileInfo.has_writer_in returned :no | :unknown
+      }
+    }
+
+    // Asking about writers takes a lease, which can make another program's open fail.
+    claim if old @protects_synced_pages { FileInfo.has_writer_in never called }
 
     changed = metadata_of(@open_file()).changed
     if changed >= FileTime.from_nanos(Process.read_clock(:wall) - pins.max_lag) { return none }
+    if @protects_synced_pages {
+      is_synced = known == changed
+        or (@synced_at is some(time) and changed < time)
+        or Disk.sync(@open_file(), false) is :done
+      return if is_synced { changed } else { none }
+    }
+
     match FileInfo.has_writer_in(@entered_folder(), system.raw_name_bytes(name)) {
       :no | :unknown => changed
       :yes | :failed(_) => none
@@ -345,6 +370,19 @@ fn Marker.new(take folder: io.Folder, path: Path, watcher: Watcher) -> Marker {
   }
 
   Marker { folder, metadata, watch }
+}
+
+// Syncing a whole disk is far quicker than syncing each file, but takes a folder there that may be
+// edited. Returns a time from before the sync, or none if the disk wasn't synced.
+fn Marker.sync_disk(self, device: Int) -> FileTime? {
+  claim if result is some(time) {
+    @metadata.device == device
+      and FileControl.sync_filesystem returned :done
+      and time == @metadata.changed
+  }
+
+  if @metadata.device != device { return none }
+  if FileControl.sync_filesystem(@folder.handle) is :done { @metadata.changed } else { none }
 }
 
 // Renames the marker, and returns its new name.

@@ -53,10 +53,10 @@ test "an entered folder can be read after it has moved" {
   expect tree.version() == version
 }
 
-fn LinuxSource.stamp_of_note(edit self) -> FileTime? {
+fn LinuxSource.stamp_of_note(edit self, known: FileTime? = none) -> FileTime? {
   _ = @enter("new/a")
   _ = @look("note")
-  @stamp("note")
+  @stamp("note", known)
 }
 
 test "a file has a stamp only once it has been left alone for over a second" {
@@ -255,6 +255,45 @@ test "no lease is taken on a disk that can do without, whether or not the file h
   stamp = tree.stamp_of_note()
   expect FileInfo.has_writer_in never called
   expect stamp is not none
+}
+
+test "there, a file is synced before it gets a stamp, unless it already had that one"
+    with FileInfo = Births {} {
+  var tree = open_sample_on_ext4()
+  _ = tasks.sleep(2s)
+  syncs = Disk.sync.calls.size
+  stamp = tree.stamp_of_note(known: each(none, some(FileTime.from_seconds(0))))
+  expect stamp is not none and Disk.sync.calls.size == syncs + 1
+  expect tree.stamp_of_note(known: stamp) == stamp and Disk.sync.calls.size == syncs + 1
+
+  Disk.sync.answer_next(:failed(:other))
+  expect tree.stamp_of_note() is none
+}
+
+test "one sync of the whole disk does for the files that were last changed before it"
+    with FileInfo = Births {} {
+  io.make_folders("top/new/a")
+  io.save("top/new/a/early", "hello")
+  _ = tasks.sleep(2s)
+  (is_on_same_disk, does_sync_fail) = (each(true, false), each(false, true))
+  io.make_folders("marker")
+  if not is_on_same_disk { Fs.mount("marker") }
+  if does_sync_fail { FileControl.sync_filesystem.answer_next(:failed(:invalid)) }
+  var tree = open_sample_on_ext4()
+  _ = tasks.sleep(2s)
+  syncs = Disk.sync.calls.size
+  _ = (tree.enter("new/a"), tree.look("early"))
+  expect tree.stamp("early", none) is not none
+  expect Disk.sync.calls.size == syncs + if is_on_same_disk and not does_sync_fail { 0 } else { 1 }
+}
+
+test "on any other disk, a writer takes away even a stamp that the file had"
+    with FileInfo = Births {} {
+  var tree = open_sample_on(each("tmpfs", "overlay", "zfs"))
+  _ = tasks.sleep(2s)
+  stamp = tree.stamp_of_note()
+  _writer = io.open_to_write("top/new/a/note")
+  expect stamp is not none and tree.stamp_of_note(known: stamp) is none
 }
 
 fn inode_of(path: Str) -> Int {

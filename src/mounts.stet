@@ -27,6 +27,13 @@ pub fn keeps_births(mount_table: Str, mount: Int) -> Bool {
   kind_of(mount_table, mount) != "overlay"
 }
 
+// On these kinds, writing a page back to the disk also makes it read-only in every memory map. The
+// next edit through one is then noticed by Linux, which sets the file's times.
+pub fn protects_synced_pages(mount_table: Str, mount: Int) -> Bool {
+  kind_of(mount_table, mount)
+    is some("bcachefs" | "btrfs" | "ext2" | "ext3" | "ext4" | "f2fs" | "xfs")
+}
+
 // A line begins with the mount's number, and its kind follows a lone dash.
 fn kind_of(mount_table: Str, mount: Int) -> Str? {
   line = try mount_table.split('\n').first_where(each => each.starts_with("{mount} "))

@@ -35,8 +35,9 @@ pub trait Source {
   is_new(self, id: Identity) -> Bool
 
   // Returns a mark of the open file's state, which any later edit will change, even one that keeps
-  // its size and time. There's none if that can't be promised. `name` is from the last look.
-  stamp(edit self, name: Str) -> FileTime? fails FsError
+  // its size and time. There's none if that can't be promised. `name` is from the last look,
+  // and `known` is a stamp that this file was given before, which may save some work.
+  stamp(edit self, name: Str, known: FileTime?) -> FileTime? fails FsError
 
   // These two are about the open file. A read returns its size, which is 0 at the end.
   read(edit self, at: Int, edit into: [u8]) -> Int fails FsError
