@@ -32,6 +32,12 @@ def append(path, size, pause):
             time.sleep(pause)
 
 
+def move_back_and_forth(one, other):
+    while True:
+        os.rename(one, other)
+        os.rename(other, one)
+
+
 @contextlib.contextmanager
 def running(*jobs):
     processes = [multiprocessing.Process(target=job, args=args, daemon=True) for job, *args in jobs]
@@ -83,6 +89,17 @@ def a_log_with_many_names(megabytes, pause):
     assert copy_under([(append, f"in/{names[0]}", 5, pause)], places, names, seconds=20) <= 11
 
 
+def a_large_log_and_a_moving_ticket(count, megabytes):
+    places = make_tickets(count)
+    make_file("in/queue-0/t0/log", megabytes)
+    jobs = [
+        (append, "in/queue-0/t0/log", 1000, 0.01),
+        (move_back_and_forth, "in/queue-1/t1", "in/queue-2/t1"),
+    ]
+    assert copy_under(jobs, places, ["queue-0/t0/log"], seconds=30) <= 11
+
+
 if __name__ == "__main__":
+    a_large_log_and_a_moving_ticket(*(3000, 2048) if IS_FULL else (300, 200))
     for megabytes, pause in [(50, 0.01), (100, 0.002)] if IS_FULL else [(5, 0.002)]:
         a_log_with_many_names(megabytes, pause)
