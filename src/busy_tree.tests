@@ -56,6 +56,9 @@ pub type BusyTree {
   pub unreadable: Map<Int, FsError> = Map(),
   // Files that are written to during every reading, once they've had this many.
   pub restless: Map<Int, Int> = Map(),
+  pub always_written: List<Text> = [],  // these paths are written to before every call
+  pub most_torn_parts: Int = 0,  // the most parts of one reading that came after its time changed
+  pub longest_silence: Duration = 0s,  // the longest time between two catch-ups
   device: Int = 1,
   rng: random.Rng,
   queue: List<Change> = [],
@@ -67,6 +70,9 @@ pub type BusyTree {
   time_when_entered: Int = 0,
   opened: Int = 0,
   writes_when_opened: Int = 0,
+  torn_parts: Int = 0,
+  is_at_end: Bool = false,  // the open file has been read to its end
+  caught_up_at: MonotonicTime? = none,
 }
 
 const queue_limit = 24
@@ -135,7 +141,7 @@ pub BusyTree is Source {
     folder = @path_of(@entered) else return :nothing
     serial = @paths.get("{folder}/{name}") else return :nothing
     if @nodes[serial].is_folder { return :folder(@nodes[serial].id, @tell_details(serial)) }
-    (@opened, @writes_when_opened) = (serial, @nodes[serial].writes)
+    (@opened, @writes_when_opened, @is_at_end) = (serial, @nodes[serial].writes, false)
     :file(@nodes[serial].id, @nodes[serial].details(), @opened_version())
   }
 
@@ -157,11 +163,14 @@ pub BusyTree is Source {
     contents = @contents(@opened)
     rest = contents.bytes[min(at, contents.size)..].first_items(3)
     for index, byte in rest { into[index] = byte }
+    @is_at_end = at + rest.size == contents.size
+    if @nodes[@opened].writes != @writes_when_opened and not @edits_keep_time { @torn_parts += 1 }
+    @most_torn_parts = max(@most_torn_parts, @torn_parts)
     rest.size
   }
 
   fn version(edit self) -> Version {
-    if @nodes[@opened].writes == @writes_when_opened {
+    if @is_at_end and @nodes[@opened].writes == @writes_when_opened {
       @nodes[@opened].last_whole = Reading {
         contents: @contents(@opened),
         time: @nodes[@opened].time,
@@ -174,6 +183,9 @@ pub BusyTree is Source {
   fn catch_up(edit self) -> List<Change> {
     @let_agents_act()
     @wait_for_lock()
+    now = Clock.monotonic()
+    @longest_silence = max(@longest_silence, now - (@caught_up_at else now))
+    @caught_up_at = now
     replace(edit @queue, [])
   }
 }
@@ -192,6 +204,7 @@ fn BusyTree.begin_reading(edit self) {
   is_restless = @restless.get(@opened) is some(quiet) and @nodes[@opened].reads >= quiet
   if is_restless and @path_of(@opened) is some(path) { @act(:write(path)) }
   @nodes[@opened].reads += 1
+  @torn_parts = 0
 }
 
 fn BusyTree.opened_version(self) -> Version {
@@ -223,6 +236,7 @@ fn BusyTree.let_agents_act(edit self) {
     if call == @calls { @act(action) }
   }
 
+  for path in copy @always_written { @act(:write(path)) }
   @calls += 1
   while @random_actions > 0 and @rng.below(3) == 0 {
     @random_actions -= 1

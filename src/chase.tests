@@ -141,6 +141,10 @@ fn run_and_deliver(edit tree: BusyTree) -> (Map<Text, Int>, Plan, Inventory, His
   expect found == really_there(tree, paths)
   expect tree.nodes.all(node => node.reads <= 11)
 
+  // Events pile up during a sleep, and while a long torn reading is removed.
+  expect tree.most_torn_parts <= 1
+  expect tree.longest_silence <= 1ms
+
   plan = Plan(chase.chart, chase.inventory)
   report = account.describe(plan, chase.inventory, chase.history)
   stored = workshop.arrange(plan, edit chase.inventory, tree.top())
