@@ -60,7 +60,8 @@ None.
   has changed during every reading, the rounds have pauses, of about 10 s in all. All files share
   them, so one that first appears in the last round may get a single reading.
 - The first scan allows a file one reading, and each round allows it one more, however many names it
-  has and however often it's moved, touched or scanned. A reading that fails counts too.
+  has and however often it's moved, touched or scanned. A reading that fails counts too, and
+  so does one that's given up, as it is within a megabyte of a change to the file's size or time.
 - A file is new if it was born after the run began. It's old if its time of birth is unknown, within
   10 ms of the start, or in the future when it's first seen. Moving it, or finding it late, doesn't
   make it new. But if the clock was set back, a birth that it has passed again by then looks new. On

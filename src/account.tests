@@ -175,7 +175,7 @@ test "but not at a place that it may have left by then" {
   var tree = BusyTree(["new/"])
   start_upload(edit tree, "in/new/video")
   action = each(Action.remove("in/new/video"), :move("in/new/video", "out/video"), :overflow)
-  tree.script = tree.script + [(450, action), (450, :remove("in/nothing"))]  // in the last pause
+  tree.script = tree.script + [(4500, action), (4500, :remove("in/nothing"))]  // in the last pause
   expect not account_of(edit tree, time_limit: 5s).contains("video")
 }
 

@@ -56,7 +56,7 @@ pub type BusyTree {
   pub unreadable: Map<Int, FsError> = Map(),
   // Files that are written to during every reading, once they've had this many.
   pub restless: Map<Int, Int> = Map(),
-  pub always_written: List<Text> = [],  // these paths are written to before every call
+  pub always_written: List<(Int, Text)> = [],  // each is written to before every call from that one
   pub most_torn_parts: Int = 0,  // the most parts of one reading that came after its time changed
   pub longest_silence: Duration = 0s,  // the longest time between two catch-ups
   device: Int = 1,
@@ -236,7 +236,10 @@ fn BusyTree.let_agents_act(edit self) {
     if call == @calls { @act(action) }
   }
 
-  for path in copy @always_written { @act(:write(path)) }
+  for (first, path) in copy @always_written {
+    if first <= @calls { @act(:write(path)) }
+  }
+
   @calls += 1
   while @random_actions > 0 and @rng.below(3) == 0 {
     @random_actions -= 1

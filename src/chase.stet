@@ -66,13 +66,19 @@ fn Chase.follow_edits(edit self, edit tree: any Source) {
 
     // A file that has never held still may be an upload, so give it longer each time to end.
     if edited.any(((_, id)) => not @inventory.captures.has(id)) {
-      for _ in 0..(1 << (@inventory.round - 1)) {
-        _ = tasks.sleep(10ms)
-        @catch_up(edit tree)
-      }
+      @pause(edit tree, 10ms * (1 << (@inventory.round - 1)))
     }
 
     @finish_chart(edit tree)
+  }
+}
+
+// One program that moves a ticket without a pause can fill the system's queue of events in 10 ms.
+fn Chase.pause(edit self, edit tree: any Source, length: Duration) {
+  end = Clock.monotonic() + length
+  while Clock.monotonic() < end {
+    _ = tasks.sleep(1ms)
+    @catch_up(edit tree)
   }
 }
 
@@ -324,8 +330,12 @@ fn Chase.read_whole<E>(
     if size == 0 or not accept(done, @buffer[..size]) { return false }
     done += size
 
-    // The system's queue of events mustn't fill up during a long copy.
-    if size == @buffer.size { @catch_up(edit tree) }
+    // The system's queue of events mustn't fill up during a long copy, or while a large piece that
+    // turned out to be torn is removed.
+    if size == @buffer.size {
+      @catch_up(edit tree)
+      if tree.version() != version { return false }
+    }
   }
 
   done == version.size and tree.version() == version

@@ -319,10 +319,10 @@ test "a write that's reported before the first reading doesn't cause a second" {
 test "a file that's never left alone doesn't hold the chase up, and no torn reading is kept" {
   var tree = BusyTree(["log"])
   first_write = each(0, 9)
-  for call in first_write..5000 { tree.script.push((call, :write("in/log"))) }
+  tree.always_written = [(first_write, "in/log")]
   (_, inventory, _) = chased(edit tree)
   log = tree.nodes[2].id
-  expect tree.calls < 5000 and inventory.edited.has(log)
+  expect tree.calls < 11_000 and inventory.edited.has(log)  // The pauses make one each millisecond.
   expect copied_text(inventory, log) == if first_write == 0 { none } else { "2 v0" }
 }
 
@@ -345,7 +345,7 @@ test "a queue that's visited again for a new ticket has its later time in the co
 
 test "a file that changes during every reading is given about 10 s to settle" {
   var tree = BusyTree(["upload"])
-  for call in 0..5000 { tree.script.push((call, :write("in/upload"))) }
+  tree.always_written = [(0, "in/upload")]
   began = Clock.monotonic()
   (chart, inventory, _) = chased(edit tree)
   expect 10s <= Clock.monotonic() - began <= 11s
