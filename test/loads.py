@@ -13,7 +13,7 @@ import sys
 import time
 
 sys.dont_write_bytecode = True
-from agents import copied_places, make_tickets, note_of, read
+from agents import copied_places, make_tickets, note_of, read, write
 
 IS_FULL = sys.argv[1:2] == ["full"]
 TIME_LIMIT = 150
@@ -30,6 +30,13 @@ def append(path, size, pause):
         while True:
             file.write(b"+" * size)
             time.sleep(pause)
+
+
+def overwrite(*paths):
+    files = [os.open(path, os.O_WRONLY) for path in paths]
+    while True:
+        for file in files:
+            os.pwrite(file, b"x" * 512, 0)
 
 
 def move_back_and_forth(one, other):
@@ -99,7 +106,16 @@ def a_large_log_and_a_moving_ticket(count, megabytes):
     assert copy_under(jobs, places, ["queue-0/t0/log"], seconds=30) <= 11
 
 
+def quick_writers(count, busy, others=()):
+    places = make_tickets(count)
+    for path in busy:
+        write(f"in/{path}", "x" * 512)
+    jobs = [(overwrite, f"in/{path}") for path in busy]
+    assert copy_under([*jobs, *others], places, busy, seconds=20) <= 11 * len(busy)
+
+
 if __name__ == "__main__":
+    quick_writers(20_000 if IS_FULL else 1000, ["queue-0/t0/db", "queue-1/t1/db"])
     a_large_log_and_a_moving_ticket(*(3000, 2048) if IS_FULL else (300, 200))
     for megabytes, pause in [(50, 0.01), (100, 0.002)] if IS_FULL else [(5, 0.002)]:
         a_log_with_many_names(megabytes, pause)
