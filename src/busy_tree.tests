@@ -57,6 +57,8 @@ pub type BusyTree {
   // Files that are written to during every reading, once they've had this many.
   pub restless: Map<Int, Int> = Map(),
   pub always_written: List<(Int, Text)> = [],  // each is written to before every call from that one
+  pub floods: List<Flood> = [],
+  pub queue_limit: Int = 24,
   pub most_torn_parts: Int = 0,  // the most parts of one reading that came after its time changed
   pub longest_silence: Duration = 0s,  // the longest time between two catch-ups
   device: Int = 1,
@@ -75,7 +77,10 @@ pub type BusyTree {
   caught_up_at: MonotonicTime? = none,
 }
 
-const queue_limit = 24
+// Before each of these calls, the file with this serial number is saved `saves` times.
+pub data Flood { serial: Int, first_call: Int = 0, last_call: Int = max_calls, saves: Int = 300 }
+
+const max_calls = 30_000  // The pauses take a third of these.
 
 // Each touch gives an entry another group.
 pub fn Node.details(self) -> Details {
@@ -240,10 +245,26 @@ fn BusyTree.let_agents_act(edit self) {
     if first <= @calls { @act(:write(path)) }
   }
 
+  for flood in copy @floods {
+    if flood.first_call <= @calls <= flood.last_call { @pour(flood) }
+  }
+
+  if @calls == max_calls { panic("the run doesn't end") }
   @calls += 1
   while @random_actions > 0 and @rng.below(3) == 0 {
     @random_actions -= 1
     @act(@random_action())
+  }
+}
+
+// Writing and closing take turns, so no event is dropped as a repeat.
+fn BusyTree.pour(edit self, flood: Flood) {
+  path = @path_of(flood.serial) else return
+  @act(:write(path))
+  written = @event(path, :written) else return
+  for _ in 0..min(flood.saves, @queue_limit) {
+    @emit(written)
+    @emit(Change { ..written, kind: :closed_after_write })
   }
 }
 
@@ -387,9 +408,9 @@ fn BusyTree.is_repeat(self, change: Change) -> Bool {
 fn BusyTree.emit(edit self, event: Change?) {
   change = event else return
   if @is_repeat(change) { return }
-  if @queue.size < queue_limit {
+  if @queue.size < @queue_limit {
     @queue.push(change)
-  } else if @queue.size == queue_limit {
+  } else if @queue.size == @queue_limit {
     @queue.push(Change { id: -1, kind: :events_lost })
   }
 }

@@ -4,7 +4,7 @@ import random
 import system { FakeDisk }
 import unix { FakeProcess }
 import ./account
-import ./busy_tree { Action, BusyTree, Node }
+import ./busy_tree { Action, BusyTree, Flood, Node }
 import ./destination { reserve }
 import ./entries { path_below }
 import ./plan { Plan }
@@ -428,6 +428,30 @@ test "whatever happens to a busy file, it's read eleven times at most" (seed: u3
   if seed % 3 == 0 { tree.unreadable[tree.paths["in/a/t1/note"]] = :other }
   _ = chased(edit tree)
   expect tree.nodes.all(node => node.reads <= 11)
+}
+
+// There are files at the top, in a queue and in tickets. Some are written to so fast that the queue
+// of events is full at every call, or else just holds many, and some of those stop in time.
+fn with_floods(seed: Int, actions: Int) -> BusyTree {
+  var tree = BusyTree(tickets + ["db", "b/db"], seed), rng = random.new(u64(seed))
+  tree.random_actions = actions
+  tree.clock = seed % 2
+  if seed % 3 == 0 { tree.queue_limit = 3000 }
+  for serial, node in copy tree.nodes {
+    if node.is_folder or rng.below(3) > 0 { continue }
+    var flood = Flood { serial, first_call: rng.below(3) * rng.below(60) }
+    if rng.below(4) > 0 { flood.last_call = flood.first_call + rng.below(300) }
+    tree.floods.push(flood)
+  }
+
+  tree
+}
+
+test "however fast files are written to, the run ends, and lacks nothing else" {
+  set_time_limit(120s)
+  seed = each(0..300)
+  var tree = with_floods(seed, seed / 6 % 5 * 20)
+  expect_only_uploads_left_out(edit tree)
 }
 
 // The last two are left out for a folder, where they mean that it has moved and is to be sought.
