@@ -33,7 +33,9 @@ pub data Node {
   changed: Int = 0,         // the tick in which it was last made, written to, touched or moved
   reads: Int = 0,
   last_whole: Reading? = none,  // its last reading that no write disturbed
-  watched: Bool = false,
+  watch: Int? = none,
+  was_unwatched: Bool = false,  // it's a folder whose watch was ended
+  changed_in_call: Int? = none,  // when it was last moved or touched, or a name in it came or went
   listed: Bool = false,
   moves: Int = 0,
   places: Set<Place>,  // everywhere that it has been
@@ -68,6 +70,7 @@ pub type BusyTree {
   unreported: List<Change> = [],
   locked: List<Int> = [],
   pub paths_before_rename: Map<Text, Int>? = none,
+  watches_made: Int = 0,
   entered: Int = 0,
   time_when_entered: Int = 0,
   opened: Int = 0,
@@ -80,6 +83,7 @@ pub type BusyTree {
 // Before each of these calls, the file with this serial number is saved `saves` times.
 pub data Flood { serial: Int, first_call: Int = 0, last_call: Int = max_calls, saves: Int = 300 }
 
+const calls_to_settle = 8
 const max_calls = 30_000  // The pauses take a third of these.
 
 // Each touch gives an entry another group.
@@ -102,7 +106,8 @@ pub fn BusyTree.end_run(edit self) {
   @report_rename(@unreported.size)
   (@queue, @script, @calls, @random_actions) = ([], [], 0, 0)
   for edit node in @nodes {
-    (node.is_original, node.watched, node.listed, node.reads) = (true, false, false, 0)
+    (node.is_original, node.watch, node.listed, node.reads) = (true, none, false, 0)
+    node.changed_in_call = none
   }
 }
 
@@ -119,8 +124,26 @@ pub BusyTree is Source {
 
   fn watch(edit self, path: Str) -> Int {
     serial = @find_folder(path)
-    @nodes[serial].watched = true
-    serial
+    @watches_made += 1
+    number = @nodes[serial].watch else @watches_made
+    @nodes[serial].watch = number
+    number
+  }
+
+  fn unwatch(edit self, number: Int) {
+    @let_agents_act()
+    if edit @nodes.first_where(node => node.watch == number) is some(node) {
+      (node.watch, node.was_unwatched) = (none, true)
+    }
+  }
+
+  fn folder_stamp(edit self, path: Str, id: Identity) -> FileTime? {
+    serial = @find_folder(path) catch _ { return none }
+    if @nodes[serial].id != id { return none }
+    changed = @nodes[serial].changed_in_call else -calls_to_settle
+    if changed > @calls - calls_to_settle { return none }
+    if @locked.has(serial) { @report_rename(@unreported.size) }
+    FileTime.from_seconds(changed)
   }
 
   fn enter(edit self, path: Str) -> (Identity, Details) {
@@ -202,7 +225,9 @@ fn BusyTree.tell_details(edit self, folder: Int) -> Details {
 
 // A folder is modified whenever a name in it comes or goes.
 fn BusyTree.modify_folder_of(edit self, path: Str) {
-  @nodes[@paths[path.cut_last('/').0]].time += 100
+  edit folder = @nodes[@paths[path.cut_last('/').0]]
+  folder.time += 100
+  folder.changed_in_call = @calls
 }
 
 fn BusyTree.begin_reading(edit self) {
@@ -310,6 +335,7 @@ pub fn BusyTree.act(edit self, action: Action) {
     }
     :touch(path) => if path.has('/') and @paths.get(path) is some(serial) {
       @nodes[serial].touches += 1
+      @nodes[serial].changed_in_call = @calls
       @nodes[serial].changed = @clock
       @emit(@event(path, :metadata_changed))
     }
@@ -361,6 +387,7 @@ fn BusyTree.rename(edit self, moves: [(Text, Text)]) {
 
     place = @place_of(to)
     @nodes[serial].moves += 1
+    @nodes[serial].changed_in_call = @calls
     @nodes[serial].changed = @clock
     @nodes[serial].took_new_place = not @nodes.any(node => node.places.has(place))
     @nodes[serial].places.add(place)
@@ -369,7 +396,7 @@ fn BusyTree.rename(edit self, moves: [(Text, Text)]) {
     }
 
     @nodes[serial].jumped_behind = @nodes[@paths[to.cut_last('/').0]].listed
-    if @nodes[serial].watched { @unreported.push(Change { id: serial, kind: :watch_ended }) }
+    if @nodes[serial].watch is some(id) { @unreported.push(Change { id, kind: :watch_ended }) }
   }
 
   before = replace(edit @paths, Map())
@@ -397,8 +424,7 @@ fn BusyTree.report_rename(edit self, count: Int) {
 
 fn BusyTree.event(self, path: Str, kind: ChangeKind) -> Change? {
   (parent, name) = path.cut_last('/')
-  if not @nodes[@paths[parent]].watched { return none }
-  Change { id: @paths[parent], kind, name: copy (try name).bytes }
+  Change { id: try @nodes[@paths[parent]].watch, kind, name: copy (try name).bytes }
 }
 
 fn BusyTree.is_repeat(self, change: Change) -> Bool {

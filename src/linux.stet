@@ -107,6 +107,32 @@ pub LinuxSource is Source {
     number
   }
 
+  // If this fails, the watch has already ended, or its events just go on coming.
+  fn unwatch(edit self, number: Int) { _ = Watch.remove(@watcher, number) }
+
+  fn folder_stamp(edit self, path: Str, id: Identity) -> FileTime? {
+    // A stamp is that very folder's change time, over a second ago.
+    claim if result is some(stamp) {
+      last identify returned found
+        and found.0 == id
+        and last FileInfo.stat_of returned :ok(metadata)
+        and stamp == metadata.changed
+        and last Process.read_clock(:wall) returned now
+        and stamp < FileTime.from_nanos(now - 1_000_000_000)
+    }
+
+    {
+      settled = FileTime.from_nanos(Process.read_clock(:wall) - pins.max_lag)
+      folder = open_below(@top_folder.handle, system.raw_name_bytes(path))
+      metadata = metadata_of(folder)
+      if identify(folder, metadata).0 != id or metadata.changed >= settled { return none }
+      wait_for_changes_under_way(folder)
+      some(metadata.changed)
+    } catch _ {
+      none
+    }
+  }
+
   fn enter(edit self, path: Str) -> (Identity, Details) {
     folder = open_below(@top_folder.handle, system.raw_name_bytes(path))
     metadata = metadata_of(folder)

@@ -87,6 +87,35 @@ test "a file that's open for writing, as for a memory map, has no stamp" {
   expect tree.stamp_of_note() is not none
 }
 
+test "a folder has a stamp once it has been left alone, and any change to its names changes that" {
+  var tree = open_sample()
+  (id, _) = tree.enter("new/a")
+  expect tree.folder_stamp("new/a", id) is none
+  _ = tasks.sleep(2s)
+  stamp = tree.folder_stamp("new/a", id)
+  io.open_to_write("top/new/a/note").add("!")
+  expect stamp is not none and tree.folder_stamp("new/a", id) == stamp
+  expect tree.folder_stamp(each("new", "new/b", "new/a/note"), id) is none
+
+  match each(0..3) {
+    0 => io.make_folders("top/new/a/files")
+    1 => io.rename("top/new/a/note", "top/done/note")
+    else => io.remove("top/new/a/note")
+  }
+
+  _ = tasks.sleep(2s)
+  expect tree.folder_stamp("new/a", id) is some(later) and later != stamp
+}
+
+test "a watch that's ended reports what came before, and nothing after" {
+  var tree = open_sample()
+  number = tree.watch("new")
+  io.make_folders("top/new/b")
+  tree.unwatch(number)
+  io.make_folders("top/new/c")
+  expect names_in(tree.catch_up().filter(change => not change.name.is_empty())) == ["created b"]
+}
+
 test "a link is read and not followed, and a pipe isn't opened" {
   var tree = open_sample()
   file_details.make_symlink("new", "top/link")

@@ -21,6 +21,14 @@ pub trait Source {
   // Watches whichever folder has this path just now, and returns the watch's number.
   watch(edit self, path: Str) -> Int fails FsError | error.Error
 
+  // Ends a watch. The events that it has already reported are still to come.
+  unwatch(edit self, number: Int)
+
+  // Returns a mark of a folder's state, which any later change to the names in it will change. If
+  // it's watched, every earlier change has been reported. There's none if that can't be promised,
+  // or if the folder isn't at this path.
+  folder_stamp(edit self, path: Str, id: Identity) -> FileTime?
+
   // Opens whichever folder has this path just now. Later calls stay with it wherever it moves.
   enter(edit self, path: Str) -> (Identity, Details) fails FsError
 
