@@ -2,7 +2,8 @@
 //
 // Each place in a listed folder is known, in doubt, or known to be empty. A notice puts the places
 // that it names in doubt, and only a look that no notice has overtaken takes one out of doubt. So
-// the chart may be unfinished, but it's never out of date.
+// the chart may be unfinished, but it's never out of date. The exception is a folder that's no
+// longer watched, which the caller has to check, and pass to `unlist` if it may have changed.
 import ./entries { Entry, Identity, Notice, Place, path_below }
 
 // A count of notices. The caller notes it before it looks at the source, and passes it back with
@@ -147,6 +148,9 @@ fn Chart.put(edit self, place: Place, entry: Entry) {
   @forget(place)
   if entry is :folder(id) {
     if @homes.get(id) is some(home) { @doubt(home.place) }
+
+    // A folder can't be below itself, so something has left a folder that isn't watched.
+    if @folders_above(place.folder).has(id) { @doubt(@homes[place.folder].place) }
     @homes[id] = Home { place, since: @now }
     if not @is_finished(id) { @due.add(id) }
     if @parked.swap_remove(id) is some(waiting) { @due.add_all(waiting) }
@@ -167,6 +171,24 @@ pub fn Chart.record_listing(edit self, folder: Identity, names: [Text], began: T
   if began < @lost_at { return }
   for name in names { @doubt(Place { folder, name }) }
   @listed.add(folder)
+}
+
+// Forgets what's in these folders, so that they're listed again.
+pub fn Chart.unlist(edit self, folders: Set<Identity>) {
+  claim every folder in folders { not @listed.has(folder) }
+  claim every place, entry in @known {
+    not folders.has(place.folder) and (old @known).get(place) == entry
+  }
+
+  // No other folder loses anything.
+  claim every place, entry in old @known { folders.has(place.folder) or @known.get(place) == entry }
+
+  for place in @known.keys() + @awaited.keys() {
+    if folders.has(place.folder) { @forget(place) }
+  }
+
+  @listed.retain(folder => not folders.has(folder))
+  @due.add_all(folders)
 }
 
 // Records what a look found at a place that's in doubt. Returns false if the look was overtaken.
@@ -208,6 +230,17 @@ pub fn Chart.route(self, folder: Identity) -> Route? {
   home = try @homes.get(folder)
   above = try @route(home.place.folder)
   Route { path: path_below(above.path, home.place.name), since: max(home.since, above.since) }
+}
+
+// Returns the folder that this one is in, the one that that's in, and so on.
+pub fn Chart.folders_above(self, folder: Identity) -> List<Identity> {
+  var found = List<Identity>(), above = folder
+  while above != @top and @homes.get(above) is some(home) {
+    above = home.place.folder
+    found.push(above)
+  }
+
+  found
 }
 
 // Returns the folders to visit next. Pass each to `reschedule` afterward. There are none once every

@@ -90,3 +90,20 @@ test "lost notifications start the scan again, and spoil a listing that's under 
   expect chart.take_due() == [id(1)]
   expect chart.path(4) is none
 }
+
+test "a folder that's unlisted is visited again, and what's below it is kept" {
+  var chart = two_queues()
+  chart.unlist(Set.of([id(2)]))
+  expect chart.take_due() == [id(2)] and chart.path(4) is none and chart.path(3) == "done"
+  chart.fill(2, [("c", 4)])
+  expect chart.path(4) == "new/c" and chart.take_due().is_empty()
+}
+
+test "a queue can move into a ticket that has left it unreported, and neither is lost" {
+  var chart = two_queues()
+  chart.apply(:arrived(at(3, "a")))
+  chart.apply(:moved(at(1, "new"), at(4, "new")))
+  expect chart.path(2) is none and chart.path(4) is none
+  expect chart.record_look(at(3, "a"), :folder(id(4)), chart.now)
+  expect chart.path(2) == "done/a/new" and chart.names_in_doubt(id(2)) == ["a"]
+}
