@@ -1,7 +1,13 @@
 # Notes
 
 ## Open questions
-None.
+- **May fast writes and frequent moves in the very same folder hold a run up?** Here they can. Two
+  programs that write without a pause make events faster than Linux hands them over, and the
+  toolchain can't ask it to leave those out. So that folder isn't watched, and has to hold still
+  for a second. A queue with such files directly in it, and with a ticket coming or going more often
+  than that, may keep the run going until one of the two slows down. So may a ticket with such
+  files that's itself moved without a pause. Finishing anyway could miss a ticket, so rule 1 is put
+  before rule 16. Writes alone never do it, nor do moves anywhere else.
 
 ## Rules that must always hold
 1. If the copy is called complete, no ticket that was there the whole time is missing from it.
@@ -22,6 +28,7 @@ None.
     it's taken up or dropped may copy the writable files once.
 14. No copy is delivered from a source that has been removed or moved away, however it was named.
 15. No file is copied more than eleven times in a run, whatever happens to it.
+16. Writing to files, however fast, never keeps a run from ending.
 
 ## Other rules
 - Every folder and every file is chased by identity, at any depth.
@@ -62,6 +69,11 @@ None.
 - The first scan allows a file one reading, and each round allows it one more, however many names it
   has and however often it's moved, touched or scanned. A reading that fails counts too, and
   so does one that's given up, as it is within a megabyte of a change to the file's size or time.
+- A folder is flooded if 256 writes in it are reported at once, or if it has a fair share of the
+  writes that made Linux lose notifications. It's then no longer watched. Its change time (ctime)
+  has to show that it hasn't moved and that its names are the same, or else it's watched and listed
+  again, which counts as a rescan. Its entries are checked at the end of each round. A file that
+  may have been edited is compared with its copy, which `--give-up-after` doesn't cut short.
 - A file is new if it was born after the run began. It's old if its time of birth is unknown, within
   10 ms of the start, or in the future when it's first seen. Moving it, or finding it late, doesn't
   make it new. But if the clock was set back, a birth that it has passed again by then looks new. On
@@ -71,7 +83,7 @@ None.
   file like that makes the copy incomplete, and so does a new one that can't be read.
 - An edit through a memory map, or through a hard link that isn't in the copy, may be missing from
   it. So may one that keeps the file's size and time, if its notification is lost or the file moves
-  just then.
+  just then, or if it's made as a flooded folder is moved or about to be watched again.
 - The account counts only the moves that were noticed, and that are sure to be the ticket's own. So
   several quick moves may count as one, as they do before the ticket is first seen, or when a move
   back could be half of a swap.

@@ -34,7 +34,8 @@ pub data Node {
   reads: Int = 0,
   last_whole: Reading? = none,  // its last reading that no write disturbed
   watch: Int? = none,
-  was_unwatched: Bool = false,  // it's a folder whose watch was ended
+  was_read_unwatched: Bool = false,  // so some of its readings may only have been comparisons
+  written_in_call: Int = -1,
   changed_in_call: Int? = none,  // when it was last moved or touched, or a name in it came or went
   listed: Bool = false,
   moves: Int = 0,
@@ -61,6 +62,11 @@ pub type BusyTree {
   pub always_written: List<(Int, Text)> = [],  // each is written to before every call from that one
   pub floods: List<Flood> = [],
   pub queue_limit: Int = 24,
+  pub calls_at_catch_up: Int = 0,
+  pub has_dropped_watch: Bool = false,
+  // The paths as they may have stood at the last catch-up, if an entry has since come, gone or
+  // moved.
+  pub paths_at_catch_up: List<Map<Text, Int>> = [],
   pub most_torn_parts: Int = 0,  // the most parts of one reading that came after its time changed
   pub longest_silence: Duration = 0s,  // the longest time between two catch-ups
   device: Int = 1,
@@ -132,9 +138,8 @@ pub BusyTree is Source {
 
   fn unwatch(edit self, number: Int) {
     @let_agents_act()
-    if edit @nodes.first_where(node => node.watch == number) is some(node) {
-      (node.watch, node.was_unwatched) = (none, true)
-    }
+    @has_dropped_watch = true
+    if edit @nodes.first_where(node => node.watch == number) is some(node) { node.watch = none }
   }
 
   fn folder_stamp(edit self, path: Str, id: Identity) -> FileTime? {
@@ -213,7 +218,7 @@ pub BusyTree is Source {
     @wait_for_lock()
     now = Clock.monotonic()
     @longest_silence = max(@longest_silence, now - (@caught_up_at else now))
-    @caught_up_at = now
+    (@caught_up_at, @calls_at_catch_up, @paths_at_catch_up) = (now, @calls, [])
     replace(edit @queue, [])
   }
 }
@@ -234,6 +239,7 @@ fn BusyTree.begin_reading(edit self) {
   is_restless = @restless.get(@opened) is some(quiet) and @nodes[@opened].reads >= quiet
   if is_restless and @path_of(@opened) is some(path) { @act(:write(path)) }
   @nodes[@opened].reads += 1
+  if @nodes[@entered].watch is none { @nodes[@opened].was_read_unwatched = true }
   @torn_parts = 0
 }
 
@@ -286,6 +292,7 @@ fn BusyTree.let_agents_act(edit self) {
 fn BusyTree.pour(edit self, flood: Flood) {
   path = @path_of(flood.serial) else return
   @act(:write(path))
+  if @edits_keep_time { @nodes[flood.serial].time += 1 }  // A flood never hides itself.
   written = @event(path, :written) else return
   for _ in 0..min(flood.saves, @queue_limit) {
     @emit(written)
@@ -313,6 +320,11 @@ pub fn BusyTree.random_action(edit self) -> Action {
 
 // An action that the system would refuse does nothing.
 pub fn BusyTree.act(edit self, action: Action) {
+  if @has_dropped_watch and @paths_at_catch_up.is_empty() and action is not :write(_) {
+    @paths_at_catch_up = [@paths]
+    if @paths_before_rename is some(before) { @paths_at_catch_up.push(before) }
+  }
+
   if not @can_interrupt_report(action) { @report_rename(@unreported.size) }
   match action {
     :move(from, to) => if @can_move(from, to) and @can_replace(from, to) { @rename([(from, to)]) }
@@ -329,6 +341,7 @@ pub fn BusyTree.act(edit self, action: Action) {
     }
     :write(path) => if @paths.get(path) is some(serial) and not @nodes[serial].is_folder {
       @nodes[serial].writes += 1
+      @nodes[serial].written_in_call = @calls
       @nodes[serial].changed = @clock
       if not @edits_keep_time { @nodes[serial].time += 1 }
       @emit(@event(path, :written))

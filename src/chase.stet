@@ -1,15 +1,19 @@
 // Visits the source's folders, and copies the files in them, until the chart has no doubt left.
+part floods
+
 import error
+import io
 import system { FileTime, FsError }
 import tasks
+import unix { Change }
 import ./chart { Chart, Tick }
 import ./earlier { Earlier, Original }
 import ./entries { Entry, Identity, Notice, Place }
 import ./history { History }
-import ./inventory { Inventory, Origin }
+import ./inventory { Capture, Inventory, Origin }
 import ./record { Key }
 import ./source { Source, Version }
-import ./watches { Watches }
+import ./watches { Dropped, Watches }
 import ./workshop { Workshop }
 
 // More would save system calls, but give a notice longer to overtake each look.
@@ -26,6 +30,7 @@ pub type Chase {
   watches: Watches = Watches(),
   // Places that were written to while it wasn't known which file is there.
   written: Set<Place> = Set(),
+  failed_checks: Int = 0,  // in a row, of the folders whose watches were dropped
   buffer: List<u8>,
   deadline: MonotonicTime,
 }
@@ -55,7 +60,9 @@ pub fn Chase.run(edit self, edit tree: any Source) {
   {
     @finish_chart(edit tree)
     @follow_edits(edit tree)
-  } catch OutOfTime {} {}
+  } catch OutOfTime {} {
+    _ = @check_unwatched(edit tree)
+  }
 }
 
 fn Chase.follow_edits(edit self, edit tree: any Source) {
@@ -91,7 +98,7 @@ fn Chase.edited_files(self) -> List<(Place, Identity)> {
 fn Chase.finish_chart(edit self, edit tree: any Source) {
   loop {
     due = @chart.take_due()
-    if due.is_empty() { return }
+    if due.is_empty() and @check_unwatched(edit tree) { return }
     for folder in due {
       @visit(edit tree, folder)
       @chart.reschedule(folder)
@@ -104,7 +111,7 @@ fn Chase.visit(edit self, edit tree: any Source, folder: Identity) {
   began = @chart.now
   @enter(edit tree, folder, route.path) catch FsError(reason) {
     @catch_up(edit tree)
-    if @has_stayed(folder, began) { @explain_failed_visit(folder, reason) }
+    if @has_stayed(edit tree, folder, began) { @explain_failed_visit(folder, reason) }
     return
   }
 
@@ -117,15 +124,16 @@ fn Chase.visit(edit self, edit tree: any Source, folder: Identity) {
 // Enters the folder, and has it watched and listed, in that order so that no arrival is missed.
 fn Chase.enter(edit self, edit tree: any Source, folder: Identity, path: Str) {
   began = @chart.now
-  new_watch = if @watches.has(folder) { none } else { some(tree.watch(path)) }
+  needs_watch = not @watches.has(folder)
+  if needs_watch { @watches.begin_trial(tree.watch(path), folder) }
   (id, details) = tree.enter(path)
   if id != folder { fail FsError.changed }
   @inventory.note_details(folder, details)
-  if new_watch is some(number) {
+  if needs_watch {
     // If the folder went away and came back, the watch may be on another.
     @catch_up(edit tree)
-    if not @has_stayed(folder, began) { fail FsError.changed }
-    @watches.add(number, folder)
+    if not @has_stayed(edit tree, folder, began) { fail FsError.changed }
+    @watches.pass_trial()
   }
 
   if not @chart.listed.has(folder) {
@@ -137,7 +145,16 @@ fn Chase.enter(edit self, edit tree: any Source, folder: Identity, path: Str) {
   }
 }
 
-fn Chase.has_stayed(self, folder: Identity, since: Tick) -> Bool {
+fn Chase.has_stayed(edit self, edit tree: any Source, folder: Identity, since: Tick) -> Bool {
+  // No notice tells of a move in a folder whose watch has been dropped.
+  for above in @chart.folders_above(folder) {
+    if @has_lapsed(edit tree, above) {
+      _ = @find_lapsed(edit tree, [above])
+      @watch_again(Set.of([above]))
+      return false
+    }
+  }
+
   @chart.route(folder) is some(route) and route.since <= since
 }
 
@@ -165,8 +182,15 @@ fn Chase.look_at_all(edit self, edit tree: any Source, folder: Identity, names: 
   }
 
   @catch_up(edit tree)
+  has_lapsed = @has_lapsed(edit tree, folder)
   for (place, found) in looks {
     if not @chart.record_look(place, found, began) { continue }
+    if has_lapsed {
+      // What the notices said may have been about an entry that has since been replaced.
+      @history.forget_lead(place)
+      @written.swap_remove(place)
+    }
+
     @history.see(place, found)
     if @written.swap_remove(place) and found is some(:file(id)) { @inventory.note_edit(id) }
   }
@@ -310,10 +334,12 @@ fn Chase.has_same_contents(
   if version != Version { size: facts.size, modified: facts.details.modified } { return false }
   if stamp is not none and stamp == facts.stamp { return true }
   file = earlier.open_file(original) else return false
-  @read_whole(edit tree, version, (at, part) => {
-    theirs = file.read_exact(at, part.size) catch _ { none }
-    theirs is some(found) and found == part
-  })
+  @read_whole(edit tree, version, (at, part) => has_part(file, at, part))
+}
+
+fn has_part(file: io.File, at: Int, part: [u8]) -> Bool {
+  theirs = file.read_exact(at, part.size) catch _ { none }
+  theirs is some(found) and found == part
 }
 
 // Passes on each part of the open file, with its offset. Returns false as soon as `accept` does, or
@@ -348,7 +374,9 @@ fn Chase.catch_up(edit self, edit tree: any Source) {
     every notice in notices { Chart.apply(_, notice) called }
   }
 
-  heard = @watches.translate(tree.catch_up())
+  changes = tree.catch_up()
+  @drop_flooded_watches(edit tree, changes)
+  heard = @watches.translate(changes)
   for at, notice in heard {
     invariant every earlier in heard[..at] { Chart.apply(_, earlier) called }
 

@@ -124,6 +124,11 @@ fn expect_true_times(tree: BusyTree, paths: Map<Text, Int>, plan: Plan) {
   }
 }
 
+// The model can't tell a copy from a comparison, which is made where a watch has been dropped.
+fn copies_of(node: Node, inventory: Inventory) -> Int {
+  if node.was_read_unwatched { inventory.readings.get(node.id) else 0 } else { node.reads }
+}
+
 // Makes a copy. The chart has to be the tree as it stood at the end, or before a rename that's
 // still under way, and that tree's paths are returned.
 fn run_and_deliver(edit tree: BusyTree) -> (Map<Text, Int>, Plan, Inventory, History) {
@@ -132,14 +137,16 @@ fn run_and_deliver(edit tree: BusyTree) -> (Map<Text, Int>, Plan, Inventory, His
   var chase = Chase(tree.top(), workshop, buffer_size: 3)
   chase.run(edit tree)
   found = charted(chase.chart)
-  paths = if tree.paths_before_rename is some(before) and found == really_there(tree, before) {
-    before
-  } else {
-    tree.paths
+  var instants = copy tree.paths_at_catch_up
+  if instants.is_empty() {
+    if tree.paths_before_rename is some(before) { instants.push(before) }
+    instants.push(tree.paths)
   }
 
+  paths =
+    copy instants.first_where(instant => found == really_there(tree, instant)) else instants[0]
   expect found == really_there(tree, paths)
-  expect tree.nodes.all(node => node.reads <= 11)
+  expect tree.nodes.all(node => copies_of(node, chase.inventory) <= 11)
 
   // Events pile up during a sleep, and while a long torn reading is removed.
   expect tree.most_torn_parts <= 1
@@ -163,7 +170,7 @@ fn run_and_deliver(edit tree: BusyTree) -> (Map<Text, Int>, Plan, Inventory, His
 fn expect_exact(edit tree: BusyTree) {
   (paths, plan, inventory, history) = run_and_deliver(edit tree)
   found = really_there(tree, paths)
-  expect tree.nodes.all(node => node.reads <= 1 + 2 * node.writes)
+  expect tree.nodes.all(node => copies_of(node, inventory) <= 1 + 2 * node.writes)
   expect plan.is_complete()
   expect Map.of(plan.items.values(), item => (item.path, item.entry)) == found
 
@@ -183,10 +190,34 @@ fn expect_exact(edit tree: BusyTree) {
   expect_true_account(tree, copied, history, io.read_text("backup/account.txt"))
 }
 
+// Every change up to the last catch-up has to be in the copy, unless the account says otherwise. A
+// file that nobody wrote to has to have been copied just once.
+fn expect_no_change_overlooked(
+  tree: BusyTree,
+  paths: Map<Text, Int>,
+  inventory: Inventory,
+  text: Str,
+) {
+  outdated = section_of(text, "Still being edited, so copied as it was earlier")
+  for path, _ in really_there(tree, paths) {
+    serial = paths["in/{path}"]
+    node = tree.nodes[serial]
+    if (node.changed_in_call else -1) < tree.calls_at_catch_up {
+      expect inventory.details[node.id].group == node.details().group
+    }
+
+    contents = node.last_whole?.contents else continue
+    if node.writes == 0 { expect copies_of(node, inventory) == 1 }
+    if node.written_in_call < tree.calls_at_catch_up and not outdated.has(`  "` + path + `"`) {
+      expect contents == tree.contents(serial)
+    }
+  }
+}
+
 // Each file has to be in the copy as it was at its last whole reading. One that had none makes the
 // copy incomplete if it was there before the run. Otherwise it's listed as new, and nowhere else.
 fn expect_only_uploads_left_out(edit tree: BusyTree) {
-  (paths, plan, _, history) = run_and_deliver(edit tree)
+  (paths, plan, inventory, history) = run_and_deliver(edit tree)
   var copied = Map<Text, Node>(), contents = Map<Text, Text?>()
   var gaps = List<Text>(), uploads = List<Text>(), upload_starts = List<Text>()
   for path, _ in really_there(tree, paths) {
@@ -204,6 +235,7 @@ fn expect_only_uploads_left_out(edit tree: BusyTree) {
   }
 
   text = io.read_text("backup/account.txt")
+  expect_no_change_overlooked(tree, paths, inventory, text)
   expect plan.is_complete() == gaps.is_empty()
   expect delivered(if gaps.is_empty() { "copy" } else { "incomplete" }) == contents
   expect section_of(text, "Why it's incomplete").join("\n") == gaps.sorted().join("\n")
@@ -426,8 +458,8 @@ test "whatever happens to a busy file, it's read eleven times at most" (seed: u3
   var tree = with_restless_files(seed, actions)
   for number in 0..seed % 4 { tree.paths["in/c/a/{number}"] = tree.paths["in/a/t1/note"] }
   if seed % 3 == 0 { tree.unreadable[tree.paths["in/a/t1/note"]] = :other }
-  _ = chased(edit tree)
-  expect tree.nodes.all(node => node.reads <= 11)
+  (_, inventory, _) = chased(edit tree)
+  expect tree.nodes.all(node => copies_of(node, inventory) <= 11)
 }
 
 // There are files at the top, in a queue and in tickets. Some are written to so fast that the queue
@@ -452,6 +484,108 @@ test "however fast files are written to, the run ends, and lacks nothing else" {
   seed = each(0..300)
   var tree = with_floods(seed, seed / 6 % 5 * 20)
   expect_only_uploads_left_out(edit tree)
+}
+
+test "and so does one that's drawn afresh" (seed: u32, actions: u8) {
+  var tree = with_floods(seed, actions)
+  expect_only_uploads_left_out(edit tree)
+}
+
+// The queue of events has room for it, so none is lost, and the ticket's watch is soon dropped.
+fn with_a_flooded_ticket() -> BusyTree {
+  var tree = BusyTree(tickets)
+  (tree.queue_limit, tree.clock) = (3000, each(0, 1))
+  tree.floods = [Flood { serial: tree.paths["in/c/t4/log"], last_call: 90 }]
+  tree
+}
+
+test "a flood that loses no events causes no rescan, and its file is delivered as it ends" {
+  var tree = with_a_flooded_ticket()
+  (_, plan, _, history) = run_and_deliver(edit tree)
+  expect tree.has_dropped_watch and history.rescans == 0 and plan.is_complete()
+  expect io.read_text("backup/copy/c/t4/log") == tree.contents(tree.paths["in/c/t4/log"])
+}
+
+test "one change beside a flood is followed at any moment, even an edit that keeps size and time" {
+  var tree = with_a_flooded_ticket()
+  tree.edits_keep_time = true
+  tree.script = [
+    (
+      each(0..140),
+      each(
+        Action.write("in/c/t4/note"),
+        :touch("in/c/t4/note"),
+        :move("in/a/t1", "in/c/t4/t1"),
+        :move("in/c/t4/note", "in/a/note"),
+        :move("in/c/t4", "in/a/t4"),
+        :swap("in/c/t4/note", "in/a/t1/note"),
+      ),
+    ),
+  ]
+
+  expect_only_uploads_left_out(edit tree)
+}
+
+test "a write or an arrival isn't held against what replaces the file after the watch is dropped" {
+  // The folders that are visited meanwhile may be below the flooded one, or beside it.
+  t = each("a/t", "t")
+  var tree =
+    BusyTree(["a/", "a/db", "a/note", "b/", "b/x", "{t}/", "{t}/1/", "{t}/2/", "{t}/3/", "{t}/4/"])
+  (call, delay) = (each(20..70), each(10, 14, 20))
+  tree.queue_limit = 3000
+  tree.floods = [Flood { serial: tree.paths["in/a/db"], first_call: call + 8, last_call: 150 }]
+  (first, later): (List<Action>, List<Action>) = each(
+    ([:touch("in/a/note"), :write("in/a/note")], [:move("in/b/x", "in/a/note")]),
+    ([:move("in/b/x", "in/a/x")], [:remove("in/a/x"), :make_file("in/a/x")]),
+  )
+
+  tree.script = first.map(action => (call, action)) + later.map(action => (call + delay, action))
+  expect_only_uploads_left_out(edit tree)
+}
+
+test "an edit that keeps size and time is found when a new ticket shows that its folder has changed" {
+  var tree = BusyTree(["a/", "a/db", "a/note", "a/t/", "a/t/1/", "a/t/2/", "a/t/3/"])
+  (tree.queue_limit, tree.edits_keep_time) = (3000, true)
+  tree.floods = [Flood { serial: tree.paths["in/a/db"], last_call: 150 }]
+
+  // The note has been read by then, and the last tickets have yet to be watched.
+  call = each(30..45)
+  tree.script = [(call, :write("in/a/note")), (call, :make_file("in/a/x"))]
+  expect_only_uploads_left_out(edit tree)
+}
+
+test "a flooded folder that changes before every check is watched in the end" {
+  var tree = BusyTree(["db", "1", "2", "3", "4", "5", "6", "7", "8", "9", "a", "b", "c", "d", "e"])
+  tree.queue_limit = 30_000
+  tree.floods = [Flood { serial: tree.paths["in/db"], first_call: 10, saves: 128 }]
+  for turn in 1..300 {
+    tree.script.push((turn * 20, if turn % 2 == 1 { :make_file("in/x") } else { :remove("in/x") }))
+  }
+
+  (chart, inventory, _) = chased(edit tree)
+  expect tree.calls < 6000 and Plan(chart, inventory).is_complete()
+}
+
+test "a watch that lands on the wrong folder isn't trusted when the swap goes unreported either" {
+  var tree = BusyTree(tickets + ["db"])
+  tree.queue_limit = each(24, 3000)
+  tree.floods = [Flood { serial: tree.paths["in/db"], last_call: 200 }]
+  call = each(0..100)
+  swap = Action.swap("in/a", "in/c")
+  tree.script = [(call, swap), (call + 1, swap), (190, :make_folder("in/a/new"))]
+  expect_only_uploads_left_out(edit tree)
+}
+
+test "a folder that changes after its watch is dropped isn't trusted when the time runs out" {
+  var tree = BusyTree(["a/", "a/db", "a/note", "b/", "b/log"])
+  tree.floods = [Flood { serial: tree.paths["in/a/db"], last_call: 20 }]
+  (tree.queue_limit, tree.always_written) = (3000, [(0, "in/b/log")])
+  tree.script = [(900, :move("in/a/note", "in/note"))]  // in the pause that's cut short
+  backup = reserve("backup")
+  workshop = Workshop.open(backup)
+  var chase = Chase(tree.top(), workshop, 1s)
+  chase.run(edit tree)
+  expect tree.paths.has("in/note") and not charted(chase.chart).has("a/note")
 }
 
 // The last two are left out for a folder, where they mean that it has moved and is to be sought.

@@ -75,6 +75,15 @@ pub fn History.hear(edit self, notice: Notice, mover: Identity?) {
   }
 }
 
+// Nothing is reported of a folder whose watch has been dropped, so what came there may have gone.
+pub fn History.forget_lead(edit self, place: Place) { @leads.swap_remove(place) }
+
+// Counts a rescan of some folders whose watches were dropped.
+pub fn History.rescan(edit self, folders: Set<Identity>) {
+  @leads.retain((place, _) => not folders.has(place.folder))
+  @rescans += 1
+}
+
 // A move carries on the one that ended where it begins, unless the two could be a swap.
 fn History.lead_after_move(self, from: Place, to: Place) -> Lead {
   if @leads.get(from) is some(earlier) and earlier.came_from is some(origin) and origin != to {

@@ -1,10 +1,21 @@
 // Turns inotify's events, which name watches, into notices, which name folders by identity.
-import system
+import system { FileTime }
 import unix { Change }
 import ./entries { Identity, Notice, Place }
 
 // A watch stays with its folder wherever that moves, and its number is never given to another.
-pub type Watches { folders: Map<Int, Identity> = Map(), watched: Set<Identity> = Set() }
+pub type Watches {
+  folders: Map<Int, Identity> = Map(),
+  watched: Set<Identity> = Set(),  // the folders that have a watch, or whose watch was dropped
+  pub readonly dropped: Map<Identity, Dropped> = Map(),
+  trial: (Int, Identity)? = none,  // the newest watch, until it's known to be on that folder
+}
+
+// A watch that was ended, with its folder's stamp from just before.
+pub data Dropped { number: Int, stamp: FileTime? }
+
+// A folder with this many writes between two catch-ups is flooded. Linux's queue holds 16,384.
+const flood_size = 256
 
 pub fn Watches.new() -> Watches { Watches {} }
 
@@ -13,6 +24,54 @@ pub fn Watches.has(self, folder: Identity) -> Bool { @watched.has(folder) }
 pub fn Watches.add(edit self, number: Int, folder: Identity) {
   @folders[number] = folder
   @watched.add(folder)
+}
+
+pub fn Watches.begin_trial(edit self, number: Int, folder: Identity) { @trial = (number, folder) }
+
+// Adds the watch that's on trial, unless it has been dropped meanwhile.
+pub fn Watches.pass_trial(edit self) {
+  if @trial.take() is some((number, folder)) { @add(number, folder) }
+}
+
+// Returns the folder that a watch is meant for, or none if nothing relies on it.
+pub fn Watches.folder_of(self, number: Int) -> Identity? {
+  if @folders.get(number) is some(folder) {
+    return if @dropped.has(folder) { none } else { folder }
+  }
+
+  if @trial is some((tried, folder)) and tried == number { folder } else { none }
+}
+
+// The events that the watch has already reported are still translated.
+pub fn Watches.drop(edit self, folder: Identity, dropped: Dropped) {
+  if @trial is some((_, tried)) and tried == folder { @trial = none }
+  @watched.add(folder)
+  @dropped[folder] = dropped
+}
+
+// Lets a folder whose watch was dropped be given a new one.
+pub fn Watches.forget(edit self, folder: Identity) {
+  dropped = @dropped.swap_remove(folder) else return
+  @folders.swap_remove(dropped.number)
+  @watched.swap_remove(folder)
+}
+
+// Returns the watches that are flooded with writes. If the events that filled the queue were mostly
+// writes, that includes each watch with a fair share of them, however thinly they're spread.
+pub fn flooded(changes: [Change]) -> List<Int> {
+  has_loss = changes.any(change => change.kind is :events_lost)
+  if changes.size < flood_size and not has_loss { return [] }
+  var writes = Map<Int, Int>()
+  for change in changes {
+    if change.kind is :written | :closed_after_write { writes.increment(change.id) }
+  }
+
+  total = writes.values().sum()
+  is_to_blame = has_loss and 2 * total >= changes.size
+  writes.filter_map((number, count) => {
+    is_flooded = count >= flood_size or (is_to_blame and 2 * count * writes.size >= total)
+    if is_flooded { number } else { none }
+  })
 }
 
 spec fn Watches.is_about(self, change: Change, place: Place) -> Bool {

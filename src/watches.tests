@@ -38,3 +38,32 @@ test "every change to a name is passed on" {
 test "events about a watched folder itself are left out" {
   expect translated([event(1, :watch_ended, ""), event(1, :metadata_changed, "")]).is_empty()
 }
+
+test "a dropped watch's last events count, until its folder is to be watched again" {
+  var watches = Watches()
+  watches.add(1, id(10))
+  watches.drop(id(10), Dropped { number: 1, stamp: none })
+  expect watches.has(id(10)) and watches.folder_of(1) is none
+  expect watches.translate([event(1, :created, "a")]) == [:created(at(10, "a"))]
+  watches.forget(id(10))
+  expect not watches.has(id(10)) and watches.translate([event(1, :created, "a")]).is_empty()
+}
+
+fn writes_to(watch: Int, count: Int) -> List<Change> {
+  List.filled_by(
+    count,
+    at => event(watch, if at % 2 == 0 { :written } else { :closed_after_write }, "a"),
+  )
+}
+
+test "a folder is flooded by many writes, but not by moves" {
+  moves = List.filled(1000, event(3, :moved_away, "a"))
+  expect flooded(writes_to(1, 256) + writes_to(2, 255) + moves) == [1]
+  expect flooded(writes_to(2, 255) + moves + [event(-1, :events_lost, "")]).is_empty()
+}
+
+test "if writes alone fill the queue, some watch is blamed" (counts: List<u8>, first: u8) {
+  var changes = writes_to(0, Int(first) + 1)
+  for at, count in counts { changes.append(writes_to(at + 1, count)) }
+  expect not flooded(changes + [event(-1, :events_lost, "")]).is_empty()
+}

@@ -33,6 +33,8 @@ pub fn Workshop.create_piece(self, number: Int) -> io.File {
   @pieces.create_new("{number}", none, mode: 0o600)
 }
 
+pub fn Workshop.open_piece(self, number: Int) -> io.File { @pieces.open("{number}") }
+
 // Makes the piece a link to a file of the earlier copy, unless a fresh copy would have another
 // owner or mode, or no link can be made.
 pub fn Workshop.share_piece(self, number: Int, earlier: Earlier, original: Original) -> Bool {

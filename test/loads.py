@@ -80,6 +80,8 @@ def copy_under(jobs, places, busy, seconds):
         os.rename("out/incomplete", "out/copy")
     missing = [path for path in busy if not os.path.exists(f"out/copy/{path}")]
     assert gaps == {f'  "{path}": it changed each time that it was read' for path in missing}, gaps
+    for path in set(busy) - set(missing):
+        os.remove(f"out/copy/{path}")
     copied = copied_places()
     assert copied.keys() == places.keys()
     for ticket, queue in copied.items():
@@ -111,11 +113,16 @@ def quick_writers(count, busy, others=()):
     for path in busy:
         write(f"in/{path}", "x" * 512)
     jobs = [(overwrite, f"in/{path}") for path in busy]
-    assert copy_under([*jobs, *others], places, busy, seconds=20) <= 11 * len(busy)
+    assert copy_under([*jobs, *others], places, busy, seconds=25) <= 11 * len(busy)
 
 
 if __name__ == "__main__":
-    quick_writers(20_000 if IS_FULL else 1000, ["queue-0/t0/db", "queue-1/t1/db"])
+    count = 20_000 if IS_FULL else 1000
+    quick_writers(count, ["queue-0/t0/db", "queue-1/t1/db"])
+    if IS_FULL:
+        quick_writers(count, ["db", "db2", "queue-0/db", "queue-0/t0/db", "queue-0/t0/db2"])
+        mover = (move_back_and_forth, "in/queue-1/t1", "in/queue-2/t1")
+        quick_writers(count, ["queue-0/t0/db", "queue-3/t3/db"], [mover])
     a_large_log_and_a_moving_ticket(*(3000, 2048) if IS_FULL else (300, 200))
     for megabytes, pause in [(50, 0.01), (100, 0.002)] if IS_FULL else [(5, 0.002)]:
         a_log_with_many_names(megabytes, pause)

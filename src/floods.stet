@@ -1,0 +1,130 @@
+// Keeps fast writes from holding up the chase.
+//
+// Linux reports every write in a watched folder, and loses events of all kinds if they come faster
+// than they're read. So the watch on a folder that's flooded with writes is dropped. Its stamp then
+// has to show that its names haven't changed, or else it's watched and listed again.
+part of chase
+
+// After this many checks in a row have failed, watching is likelier to succeed.
+const max_failed_checks = 3
+
+// This needs the chart's routes, so it comes before any loss among the changes is applied.
+fn Chase.drop_flooded_watches(edit self, edit tree: any Source, changes: [Change]) {
+  has_loss = changes.any(change => change.kind is :events_lost)
+  if has_loss { @failed_checks = 0 }
+  if @failed_checks >= max_failed_checks { return }
+  for number in watches.flooded(changes) {
+    folder = @watches.folder_of(number)
+    stamp = if folder is some(id) { @stamp_of(edit tree, id) } else { none }
+
+    // With no stamp, the folder will have to be watched again, but the rescan can be made in peace.
+    if stamp is none and not has_loss { continue }
+    tree.unwatch(number)
+    if folder is some(id) { @watches.drop(id, Dropped { number, stamp }) }
+  }
+}
+
+fn Chase.stamp_of(self, edit tree: any Source, folder: Identity) -> FileTime? {
+  tree.folder_stamp((try @chart.route(folder)).path, folder)
+}
+
+// Whether the folder's watch has been dropped, and its names may have changed since.
+fn Chase.has_lapsed(self, edit tree: any Source, folder: Identity) -> Bool {
+  dropped = @watches.dropped.get(folder) else return false
+  dropped.stamp is none or @stamp_of(edit tree, folder) != dropped.stamp
+}
+
+// Returns false if some folder has to be visited again. Otherwise the chart is right as of the last
+// catch-up, and each file that was edited by then is marked.
+fn Chase.check_unwatched(edit self, edit tree: any Source) -> Bool {
+  folders = @watches.dropped.keys().filter(folder => @chart.route(folder) is not none)
+  lapsed = @find_lapsed(edit tree, folders)
+  if lapsed.is_empty() {
+    @failed_checks = 0
+    return true
+  }
+
+  @failed_checks += 1
+  @watch_again(Set.of(if @failed_checks < max_failed_checks { lapsed } else { folders }))
+  false
+}
+
+// Finds the edits and changes of metadata in these folders too.
+fn Chase.find_lapsed(edit self, edit tree: any Source, folders: [Identity]) -> List<Identity> {
+  if folders.is_empty() { return [] }
+  var entries = Map.of(folders, folder => (folder, List<(Text, Entry)>()))
+  for place, entry in @chart.known {
+    if edit entries.get(place.folder) is some(found) { found.push((place.name, entry)) }
+  }
+
+  var lapsed = List<Identity>(), compared = Set<Identity>()
+  for folder, known in entries {
+    is_same = @check_entries(edit tree, folder, known, edit compared) catch FsError(_) { false }
+    if not is_same or @has_lapsed(edit tree, folder) { lapsed.push(folder) }
+  }
+
+  lapsed
+}
+
+// Returns whether each entry is still there. `compared` has the files that are done.
+fn Chase.check_entries(
+  edit self,
+  edit tree: any Source,
+  folder: Identity,
+  entries: [(Text, Entry)],
+  edit compared: Set<Identity>,
+) -> Bool {
+  (entered, folder_details) = tree.enter((@chart.route(folder) else return false).path)
+  if entered != folder { return false }
+  @inventory.note_details(folder, folder_details)
+  var is_same = true
+  for (name, entry) in entries {
+    if entry is :unreadable(_) { continue }
+    match tree.look(name) {
+      :folder(id, details) if entry == :folder(id) => @inventory.note_details(id, details)
+      :file(id, details, version) if entry == :file(id) => {
+        @inventory.note_details(id, details)
+        if not compared.has(id) and not @is_as_copied(edit tree, name, id, version) {
+          @inventory.note_edit(id)
+        }
+
+        compared.add(id)
+      }
+      :other(found) if entry == found => {}
+      else => is_same = false
+    }
+  }
+
+  is_same
+}
+
+// An edit needn't change a file's size or time, so unless the stamp is the same, only the bytes can
+// tell. This doesn't catch up, since the checks so far would have to be made again.
+fn Chase.is_as_copied(
+  edit self,
+  edit tree: any Source,
+  name: Str,
+  id: Identity,
+  version: Version,
+) -> Bool {
+  if @inventory.needs_copy(id, version) { return false }
+  Capture { piece, stamp, .. } = copy @inventory.captures[id]
+  if stamp is not none and tree.stamp(name, stamp) == stamp { return true }
+  file = @workshop.open_piece(piece) catch _ { return false }
+  var done = 0
+  while done < version.size {
+    size = tree.read(done, edit @buffer)
+    is_same = size > 0 and has_part(file, done, @buffer[..size])
+    if not is_same or tree.version() != version { return false }
+    done += size
+  }
+
+  true
+}
+
+fn Chase.watch_again(edit self, folders: Set<Identity>) {
+  for folder in folders { @watches.forget(folder) }
+  @chart.unlist(folders)
+  @written.retain(place => not folders.has(place.folder))
+  @history.rescan(folders)
+}
