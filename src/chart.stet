@@ -183,10 +183,12 @@ pub fn Chart.unlist(edit self, folders: Set<Identity>) {
   // No other folder loses anything.
   claim every place, entry in old @known { folders.has(place.folder) or @known.get(place) == entry }
 
-  for place in @known.keys() + @awaited.keys() {
-    if folders.has(place.folder) { @forget(place) }
+  for place, entry in @known {
+    if folders.has(place.folder) and entry is :folder(id) { @homes.swap_remove(id) }
   }
 
+  @known.retain((place, _) => not folders.has(place.folder))
+  @awaited.retain((place, _) => not folders.has(place.folder))
   @listed.retain(folder => not folders.has(folder))
   @due.add_all(folders)
 }

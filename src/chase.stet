@@ -48,12 +48,19 @@ pub fn Chase.new(
   Chase { chart: Chart(top), workshop, earlier, buffer, deadline: Clock.monotonic() + time_limit }
 }
 
+spec fn has_checked_last() -> Bool {
+  after Watches.translate(_, _) returned _ { Chase.check_unwatched returned _ }
+}
+
 // At the time limit this returns with the chart unfinished.
 pub fn Chase.run(edit self, edit tree: any Source) {
   // Contents are copied only when the inventory asks for it, and it knows nothing of places.
   claim before Chase.copy_contents(_, _, id, version, _) {
     last Inventory.needs_copy(_, id, version) returned true
   }
+
+  // The folders that aren't watched are checked after the last catch-up, even if time has run out.
+  claim if succeeds { has_checked_last() }
 
   claim never uses Workshop.create_piece except [Chase.copy_contents]
 
@@ -66,7 +73,11 @@ pub fn Chase.run(edit self, edit tree: any Source) {
 }
 
 fn Chase.follow_edits(edit self, edit tree: any Source) {
+  claim if succeeds { has_checked_last() }
+
   loop {
+    invariant has_checked_last()
+
     edited = @edited_files()
     if edited.is_empty() or not @inventory.begin_round() { return }
     for (place, id) in edited { @chart.await_file(place, id) }
@@ -96,6 +107,8 @@ fn Chase.edited_files(self) -> List<(Place, Identity)> {
 }
 
 fn Chase.finish_chart(edit self, edit tree: any Source) {
+  claim if succeeds { Chase.check_unwatched returned true and has_checked_last() }
+
   loop {
     due = @chart.take_due()
     if due.is_empty() and @check_unwatched(edit tree) { return }
@@ -147,12 +160,11 @@ fn Chase.enter(edit self, edit tree: any Source, folder: Identity, path: Str) {
 
 fn Chase.has_stayed(edit self, edit tree: any Source, folder: Identity, since: Tick) -> Bool {
   // No notice tells of a move in a folder whose watch has been dropped.
-  for above in @chart.folders_above(folder) {
-    if @has_lapsed(edit tree, above) {
-      _ = @find_lapsed(edit tree, [above])
-      @watch_again(Set.of([above]))
-      return false
-    }
+  lapsed = @chart.folders_above(folder).filter(above => @has_lapsed(edit tree, above))
+  if not lapsed.is_empty() {
+    _ = @find_lapsed(edit tree, lapsed)  // for the edits that were made there meanwhile
+    @watch_again(Set.of(lapsed))
+    return false
   }
 
   @chart.route(folder) is some(route) and route.since <= since

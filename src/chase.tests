@@ -546,7 +546,7 @@ test "a write or an arrival isn't held against what replaces the file after the 
 test "an edit that keeps size and time is found when a new ticket shows that its folder has changed" {
   var tree = BusyTree(["a/", "a/db", "a/note", "a/t/", "a/t/1/", "a/t/2/", "a/t/3/"])
   (tree.queue_limit, tree.edits_keep_time) = (3000, true)
-  tree.floods = [Flood { serial: tree.paths["in/a/db"], last_call: 150 }]
+  tree.floods = [Flood { serial: tree.paths["in/a/db"], last_call: 25 }]
 
   // The note has been read by then, and the last tickets have yet to be watched.
   call = each(30..45)

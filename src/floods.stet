@@ -30,6 +30,11 @@ fn Chase.stamp_of(self, edit tree: any Source, folder: Identity) -> FileTime? {
 
 // Whether the folder's watch has been dropped, and its names may have changed since.
 fn Chase.has_lapsed(self, edit tree: any Source, folder: Identity) -> Bool {
+  // Only a stamp that's the same as it was can stand in for a watch.
+  claim if not result and @watches.dropped.get(folder) is some(dropped) {
+    dropped.stamp is not none and Chase.stamp_of(_, _, folder) returned dropped.stamp
+  }
+
   dropped = @watches.dropped.get(folder) else return false
   dropped.stamp is none or @stamp_of(edit tree, folder) != dropped.stamp
 }
@@ -37,6 +42,18 @@ fn Chase.has_lapsed(self, edit tree: any Source, folder: Identity) -> Bool {
 // Returns false if some folder has to be visited again. Otherwise the chart is right as of the last
 // catch-up, and each file that was edited by then is marked.
 fn Chase.check_unwatched(edit self, edit tree: any Source) -> Bool {
+  // Each such folder that's in sight passes its check, or else no longer counts as listed.
+  claim if succeeds {
+    every folder, _ in old @watches.dropped {
+      (old @chart).route(folder) is none
+        or Chase.has_lapsed(_, _, folder) returned false
+        or not @chart.listed.has(folder)
+    }
+  }
+
+  // The chart takes in nothing later meanwhile, so all the checks are about one instant.
+  claim never uses Chase.catch_up
+
   folders = @watches.dropped.keys().filter(folder => @chart.route(folder) is not none)
   lapsed = @find_lapsed(edit tree, folders)
   if lapsed.is_empty() {
@@ -51,6 +68,12 @@ fn Chase.check_unwatched(edit self, edit tree: any Source) -> Bool {
 
 // Finds the edits and changes of metadata in these folders too.
 fn Chase.find_lapsed(edit self, edit tree: any Source, folders: [Identity]) -> List<Identity> {
+  claim if succeeds {
+    every folder in folders {
+      result.has(folder) or Chase.has_lapsed(_, _, folder) returned false
+    }
+  }
+
   if folders.is_empty() { return [] }
   var entries = Map.of(folders, folder => (folder, List<(Text, Entry)>()))
   for place, entry in @chart.known {
@@ -58,7 +81,12 @@ fn Chase.find_lapsed(edit self, edit tree: any Source, folders: [Identity]) -> L
   }
 
   var lapsed = List<Identity>(), compared = Set<Identity>()
-  for folder, known in entries {
+  for at, folder in folders {
+    invariant every done in folders[..at] {
+      lapsed.has(done) or Chase.has_lapsed(_, _, done) returned false
+    }
+
+    known = entries[folder]
     is_same = @check_entries(edit tree, folder, known, edit compared) catch FsError(_) { false }
     if not is_same or @has_lapsed(edit tree, folder) { lapsed.push(folder) }
   }
