@@ -1,13 +1,12 @@
 # Notes
 
 ## Open questions
-- **May fast writes and frequent moves in the very same folder hold a run up?** Here they can. Two
+- **May fast writes and constant moves in the very same queue hold a run up?** Here they can. Two
   programs that write without a pause make events faster than Linux hands them over, and the
-  toolchain can't ask it to leave those out. So that folder isn't watched, and has to hold still
-  for a second. A queue with such files directly in it, and with a ticket coming or going more often
-  than that, may keep the run going until one of the two slows down. So may a ticket with such
-  files that's itself moved without a pause. Finishing anyway could miss a ticket, so rule 1 is put
-  before rule 16. Writes alone never do it, nor do moves anywhere else.
+  toolchain can't ask it to leave those out. So a flooded folder either has to hold still for a
+  second, or be watched for long enough to look at all that's in it. With both files directly in a
+  queue of 2,500, a run took 26 s at 100 moves a second there. With a mover that never paused, it
+  was stopped after 40 s. Finishing anyway could miss a ticket, so rule 1 is put before rule 16.
 
 ## Rules that must always hold
 1. If the copy is called complete, no ticket that was there the whole time is missing from it.

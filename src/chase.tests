@@ -554,6 +554,15 @@ test "an edit that keeps size and time is found when a new ticket shows that its
   expect_only_uploads_left_out(edit tree)
 }
 
+test "a flooded folder that has just changed is left unwatched too, and is listed again later" {
+  var tree = BusyTree(["a/", "a/db", "b/", "b/1/", "b/2/", "b/3/"])
+  tree.queue_limit = 3000
+  tree.floods = [Flood { serial: tree.paths["in/a/db"], first_call: 30, last_call: 32 }]
+  tree.script = [(30, :make_file("in/a/x"))]
+  expect_only_uploads_left_out(edit tree)
+  expect tree.has_dropped_watch and io.read_text("backup/account.txt").contains("Rescans: 1.")
+}
+
 test "a flooded folder that changes before every check is watched in the end" {
   var tree = BusyTree(["db", "1", "2", "3", "4", "5", "6", "7", "8", "9", "a", "b", "c", "d", "e"])
   tree.queue_limit = 30_000

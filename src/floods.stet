@@ -17,8 +17,8 @@ fn Chase.drop_flooded_watches(edit self, edit tree: any Source, changes: [Change
     folder = @watches.folder_of(number)
     stamp = if folder is some(id) { @stamp_of(edit tree, id) } else { none }
 
-    // With no stamp, the folder will have to be watched again, but the rescan can be made in peace.
-    if stamp is none and not has_loss { continue }
+    // With no stamp, the folder will have to be watched again, but the other work is done in peace.
+    if stamp is none and @failed_checks > 0 { continue }
     tree.unwatch(number)
     if folder is some(id) { @watches.drop(id, Dropped { number, stamp }) }
   }
@@ -61,8 +61,7 @@ fn Chase.check_unwatched(edit self, edit tree: any Source) -> Bool {
     return true
   }
 
-  @failed_checks += 1
-  @watch_again(Set.of(if @failed_checks < max_failed_checks { lapsed } else { folders }))
+  @watch_again(Set.of(if @failed_checks + 1 < max_failed_checks { lapsed } else { folders }))
   false
 }
 
@@ -151,6 +150,7 @@ fn Chase.is_as_copied(
 }
 
 fn Chase.watch_again(edit self, folders: Set<Identity>) {
+  @failed_checks += 1
   for folder in folders { @watches.forget(folder) }
   @chart.unlist(folders)
   @written.retain(place => not folders.has(place.folder))

@@ -63,7 +63,7 @@ pub fn flooded(changes: [Change]) -> List<Int> {
   if changes.size < flood_size and not has_loss { return [] }
   var writes = Map<Int, Int>()
   for change in changes {
-    if change.kind is :written | :closed_after_write { writes.increment(change.id) }
+    if is_write(change) { writes.increment(change.id) }
   }
 
   total = writes.values().sum()
@@ -99,8 +99,8 @@ spec fn Watches.is_move(self, first: Change, second: Change, from: Place, to: Pl
     and @is_about(second, to)
 }
 
-// The two halves of a move are joined only if they're side by side. Halves that are apart each put
-// their place in doubt, and the entry is then recognized by its identity.
+// The two halves of a move are joined only if nothing but writes comes between them. Other halves
+// each put their place in doubt, and the entry is then recognized by its identity.
 pub fn Watches.translate(self, changes: [Change]) -> List<Notice> {
   // No loss goes unreported, and no change to a name in a watched folder.
   claim every change in changes { @is_passed_on(change, result) }
@@ -108,25 +108,46 @@ pub fn Watches.translate(self, changes: [Change]) -> List<Notice> {
   // A move is reported only if both of its halves were.
   claim every notice in result {
     if notice is :moved(from, to) {
-      any at in 1..changes.size { @is_move(changes[at - 1], changes[at], from, to) }
+      any first in 0..changes.size {
+        skip_writes(changes, first + 1) is some(second)
+          and @is_move(changes[first], changes[second], from, to)
+      }
     }
   }
 
-  var notices = List<Notice>(), index = 0
-  while index < changes.size {
+  var notices = List<Notice>(), joined = -1  // the second half of the last move
+  for index, change in changes {
     invariant every at in 0..index { @is_passed_on(changes[at], notices) }
+    invariant joined < 0 or (joined < changes.size and @is_passed_on(changes[joined], notices))
 
-    if changes.get(index + 1) is some(next) and @move_of(changes[index], next) is some(move) {
+    if index == joined { continue }
+    if change.kind is :moved_away
+        and skip_writes(changes, index + 1) is some(next)
+        and @move_of(change, changes[next]) is some(move) {
       notices.push(move)
-      index += 2
-    } else {
-      if @notice_of(changes[index]) is some(notice) { notices.push(notice) }
-      index += 1
+      joined = next
+    } else if @notice_of(change) is some(notice) {
+      notices.push(notice)
     }
   }
 
   notices
 }
+
+fn skip_writes(changes: [Change], start: Size) -> Int? {
+  claim if result is some(found) {
+    start <= found < changes.size
+      and every at in start..found { changes[at].kind is :written | :closed_after_write }
+  }
+
+  for at in start..changes.size {
+    if not is_write(changes[at]) { return at }
+  }
+
+  none
+}
+
+fn is_write(change: Change) -> Bool { change.kind is :written | :closed_after_write }
 
 fn Watches.move_of(self, first: Change, second: Change) -> Notice? {
   is_pair = first.kind is :moved_away and second.kind is :moved_here

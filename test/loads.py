@@ -2,18 +2,20 @@
 """Runs the built program on a real disk while files are written to without a pause.
 
 The sizes are small, and no time is checked, since other scripts run beside this one. With the
-argument `full`, they're the ticket's sizes and times.
+argument `full`, which slow/loads.sh gives, they're the ticket's sizes and times.
 """
 import contextlib
+import glob
 import multiprocessing
 import os
+import random
 import re
 import subprocess
 import sys
 import time
 
 sys.dont_write_bytecode = True
-from agents import copied_places, make_tickets, note_of, read, write
+from agents import QUEUES, copied_places, make_tickets, note_of, read, write
 
 IS_FULL = sys.argv[1:2] == ["full"]
 TIME_LIMIT = 150
@@ -43,6 +45,15 @@ def move_back_and_forth(one, other):
     while True:
         os.rename(one, other)
         os.rename(other, one)
+
+
+def move_all(places):
+    time.sleep(0.2)  # The writers have to open their files first.
+    tickets = list(places)
+    while True:
+        ticket, queue = random.choice(tickets), random.choice(QUEUES)
+        os.rename(f"in/{places[ticket]}/{ticket}", f"in/{queue}/{ticket}")
+        places[ticket] = queue
 
 
 @contextlib.contextmanager
@@ -78,10 +89,14 @@ def copy_under(jobs, places, busy, seconds):
     assert result.returncode == (1 if gaps else 0), result
     if gaps:
         os.rename("out/incomplete", "out/copy")
-    missing = [path for path in busy if not os.path.exists(f"out/copy/{path}")]
-    assert gaps == {f'  "{path}": it changed each time that it was read' for path in missing}, gaps
-    for path in set(busy) - set(missing):
-        os.remove(f"out/copy/{path}")
+
+    # A busy file may have moved along with its ticket.
+    delivered = glob.glob("out/copy/**/db*", recursive=True) + glob.glob("out/copy/*/*/log")
+    assert len(delivered) + len(gaps) == len(busy)
+    for gap in gaps:
+        assert re.fullmatch(r'  "(.*/)?(db2?|log)": it changed each time that it was read', gap), gap
+    for path in delivered:
+        os.remove(path)
     copied = copied_places()
     assert copied.keys() == places.keys()
     for ticket, queue in copied.items():
@@ -108,21 +123,50 @@ def a_large_log_and_a_moving_ticket(count, megabytes):
     assert copy_under(jobs, places, ["queue-0/t0/log"], seconds=30) <= 11
 
 
-def quick_writers(count, busy, others=()):
+def quick_writers(count, busy, do_tickets_move=False):
     places = make_tickets(count)
     for path in busy:
         write(f"in/{path}", "x" * 512)
     jobs = [(overwrite, f"in/{path}") for path in busy]
-    assert copy_under([*jobs, *others], places, busy, seconds=25) <= 11 * len(busy)
+    if do_tickets_move:
+        jobs.append((move_all, places))
+    assert copy_under(jobs, places, busy, seconds=25) <= 11 * len(busy)
+
+
+def changes_beside_quick_writers():
+    """Changes are made in two flooded folders, while a log that never holds still is waited for."""
+    places = make_tickets(100)
+    busy = ["queue-0/db", "queue-0/db2", "queue-1/t1/db", "queue-1/t1/db2", "queue-2/t2/log"]
+    for path in busy[:4]:
+        write(f"in/{path}", "x" * 512)
+    make_file("in/queue-2/t2/log", 50)
+    write("in/queue-1/t1/note", note_of("outdated"))
+    time.sleep(1.1)
+
+    def change():
+        while not os.path.exists("out/work/pieces/99"):
+            time.sleep(0.01)
+        time.sleep(0.5)
+        old = os.stat("in/queue-1/t1/note")
+        write("in/queue-1/t1/note", note_of("t1"))
+        os.utime("in/queue-1/t1/note", ns=(old.st_atime_ns, old.st_mtime_ns))
+        os.rename("in/queue-3/t3", "in/queue-0/t3")
+        os.rename("in/queue-0/t8", "in/queue-0/t8-urgent")
+        os.rename("in/queue-0/t8-urgent", "in/queue-4/t8")
+        time.sleep(TIME_LIMIT + 60)
+
+    jobs = [(overwrite, *(f"in/{path}" for path in busy[first:4:2])) for first in range(2)]
+    copy_under([*jobs, (overwrite, f"in/{busy[4]}"), (change,)], places, busy, seconds=25)
+    assert copied_places() == {**places, "t3": "queue-0", "t8": "queue-4"}
 
 
 if __name__ == "__main__":
+    changes_beside_quick_writers()
     count = 20_000 if IS_FULL else 1000
     quick_writers(count, ["queue-0/t0/db", "queue-1/t1/db"])
     if IS_FULL:
         quick_writers(count, ["db", "db2", "queue-0/db", "queue-0/t0/db", "queue-0/t0/db2"])
-        mover = (move_back_and_forth, "in/queue-1/t1", "in/queue-2/t1")
-        quick_writers(count, ["queue-0/t0/db", "queue-3/t3/db"], [mover])
+        quick_writers(count, ["queue-0/t0/db", "queue-1/t1/db"], do_tickets_move=True)
     a_large_log_and_a_moving_ticket(*(3000, 2048) if IS_FULL else (300, 200))
     for megabytes, pause in [(50, 0.01), (100, 0.002)] if IS_FULL else [(5, 0.002)]:
         a_log_with_many_names(megabytes, pause)
