@@ -10,6 +10,10 @@ const max_failed_checks = 3
 
 // This needs the chart's routes, so it comes before any loss among the changes is applied.
 fn Chase.drop_flooded_watches(edit self, edit tree: any Source, changes: [Change]) {
+  claim before Watches.drop(_, folder, dropped) {
+    last Chase.stamp_of(_, _, folder) returned dropped.stamp
+  }
+
   has_loss = changes.any(change => change.kind is :events_lost)
   if has_loss { @failed_checks = 0 }
   if @failed_checks >= max_failed_checks { return }

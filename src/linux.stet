@@ -51,6 +51,9 @@ pub fn LinuxSource.open(
   }
 
   claim if succeeds { result.began == began and result.real_path == real_path }
+  claim if succeeds and result.synced_at is not none {
+    Marker.sync_disk(_, result.top_id.device) returned result.synced_at
+  }
 
   top_folder = io.Folder.open_to_read(path)
   metadata = file_details.metadata_of(top_folder)

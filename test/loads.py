@@ -94,7 +94,7 @@ def copy_under(jobs, places, busy, seconds):
     delivered = glob.glob("out/copy/**/db*", recursive=True) + glob.glob("out/copy/*/*/log")
     assert len(delivered) + len(gaps) == len(busy)
     for gap in gaps:
-        assert re.fullmatch(r'  "(.*/)?(db2?|log)": it changed each time that it was read', gap), gap
+        assert re.fullmatch(r'  "(.*/)?(db2?|log)": it changed each time that it was read', gap)
     for path in delivered:
         os.remove(path)
     copied = copied_places()
