@@ -66,8 +66,8 @@
   has changed during every reading, the rounds have pauses, of about 10 s in all. All files share
   them, so one that first appears in the last round may get a single reading.
 - The first scan allows a file one reading, and each round allows it one more, however many names it
-  has and however often it's moved, touched or scanned. A reading that fails counts too, and
-  so does one that's given up, as it is within a megabyte of a change to the file's size or time.
+  has and however often it's moved, touched or scanned. A reading that fails counts too, and so does
+  one that's given up, as it is within a megabyte of a change to the file's size or time.
 - A folder is flooded if 256 writes in it are reported at once, or if it has a fair share of the
   writes that made Linux lose notifications. It's then no longer watched. Its change time (ctime)
   has to show that it hasn't moved and that its names are the same, or else it's watched and listed
@@ -95,8 +95,9 @@
   reports a single arrival. The account then gives the newcomer the place where the other began.
 - `--give-up-after` limits the chase, and not the arranging and syncing that follow it. What's in
   doubt at that moment is left out with all that's below it, even if it had been copied, and after
-  lost notifications so is all that the rescan hasn't reached. An upload that's only waiting for its
-  next reading then is still listed as new, though its folder counts as unfinished.
+  lost notifications so is all that the rescan hasn't reached. So is what's in a flooded folder that
+  may have changed. An upload that's only waiting for its next reading then is still listed as new,
+  though its folder counts as unfinished.
 
 ## Building on an earlier copy
 - Between runs, an entry is known by its inode number and time of birth, and not by its device's
@@ -113,9 +114,9 @@
   disk at the start if the destination is on it too. A file that can't be synced is compared on the
   next night. A single write that's under way from before a file's reading until after the run can
   go unnoticed.
-- On tmpfs, ZFS and overlays a sync can't be relied on for that, so a file that's open for writing is
-  always compared. Linux tells that only to the file's owner and to root, by a lease that's held for
-  an instant. Such an edit can go unnoticed there for anyone else, and on tmpfs for anyone.
+- On tmpfs, ZFS and overlays a sync can't be relied on for that, so a file that's open for writing
+  is always compared. Linux tells that only to the file's owner and to root, by a lease that's held
+  for an instant. Such an edit can go unnoticed there for anyone else, and on tmpfs for anyone.
 - A file's owner is its user and its group. If a fresh copy would give an unchanged file another
   owner or mode than it has in the earlier copy, as when only one of the runs is root's or has
   `--read-only`, it's copied and doesn't count as changed.
