@@ -34,7 +34,7 @@ pub data Node {
   reads: Int = 0,
   last_whole: Reading? = none,  // its last reading that no write disturbed
   watch: Int? = none,
-  was_read_unwatched: Bool = false,  // so some of its readings may only have been comparisons
+  was_read_after_drop: Bool = false,  // so some of its readings may only have been comparisons
   written_in_call: Int = -1,
   changed_in_call: Int? = none,  // when it was last moved or touched, or a name in it came or went
   listed: Bool = false,
@@ -239,7 +239,7 @@ fn BusyTree.begin_reading(edit self) {
   is_restless = @restless.get(@opened) is some(quiet) and @nodes[@opened].reads >= quiet
   if is_restless and @path_of(@opened) is some(path) { @act(:write(path)) }
   @nodes[@opened].reads += 1
-  if @nodes[@entered].watch is none { @nodes[@opened].was_read_unwatched = true }
+  if @has_dropped_watch { @nodes[@opened].was_read_after_drop = true }
   @torn_parts = 0
 }
 

@@ -124,9 +124,9 @@ fn expect_true_times(tree: BusyTree, paths: Map<Text, Int>, plan: Plan) {
   }
 }
 
-// The model can't tell a copy from a comparison, which is made where a watch has been dropped.
+// The model can't tell a copy from a comparison, which is made once a watch has been dropped.
 fn copies_of(node: Node, inventory: Inventory) -> Int {
-  if node.was_read_unwatched { inventory.readings.get(node.id) else 0 } else { node.reads }
+  if node.was_read_after_drop { inventory.readings.get(node.id) else 0 } else { node.reads }
 }
 
 // Makes a copy. The chart has to be the tree as it stood at the end, or before a rename that's
@@ -486,7 +486,12 @@ test "however fast files are written to, the run ends, and lacks nothing else" {
   expect_only_uploads_left_out(edit tree)
 }
 
-test "and so does one that's drawn afresh" (seed: u32, actions: u8) {
+test "a folder whose watch was dropped may still have one that was meant for another" {
+  var tree = with_floods(3108090734, 172)
+  expect_only_uploads_left_out(edit tree)
+}
+
+test "flooded runs that are drawn afresh end too, and lack nothing else" (seed: u32, actions: u8) {
   var tree = with_floods(seed, actions)
   expect_only_uploads_left_out(edit tree)
 }
