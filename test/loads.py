@@ -137,9 +137,9 @@ def changes_beside_quick_writers():
     """Changes are made in two flooded folders, while a log that never holds still is waited for."""
     places = make_tickets(100)
     busy = ["queue-0/db", "queue-0/db2", "queue-1/t1/db", "queue-1/t1/db2", "queue-2/t2/log"]
-    for path in busy[:4]:
+    for path in busy:
         write(f"in/{path}", "x" * 512)
-    make_file("in/queue-2/t2/log", 50)
+    os.truncate("in/queue-2/t2/log", 4 << 30)  # It's too long to be read while its writer is idle.
     write("in/queue-1/t1/note", note_of("outdated"))
     time.sleep(1.1)
 
