@@ -1,13 +1,5 @@
 # Notes
 
-## Open questions
-- **May fast writes and constant moves in the very same queue hold a run up?** Here they can. Two
-  programs that write without a pause make events faster than Linux hands them over, and the
-  toolchain can't ask it to leave those out. So a flooded folder either has to hold still for a
-  second, or be watched for long enough to look at all that's in it. With both files directly in a
-  queue of 2,500, a run took 26 s at 100 moves a second there. With a mover that never paused, it
-  was stopped after 40 s. Finishing anyway could miss a ticket, so rule 1 is put before rule 16.
-
 ## Rules that must always hold
 1. If the copy is called complete, no ticket that was there the whole time is missing from it.
 2. No ticket is in the copy twice, and each is in a queue where it really was.
@@ -27,7 +19,9 @@
     it's taken up or dropped may copy the writable files once.
 14. No copy is delivered from a source that has been removed or moved away, however it was named.
 15. No file is copied more than eleven times in a run, whatever happens to it.
-16. Writing to files, however fast, never keeps a run from ending.
+16. Writing to files, however fast, never keeps a run from ending, with one exception, since missing
+    no ticket comes first. A queue can keep a run going if files directly in it are written to
+    without a pause while tickets keep moving through it.
 
 ## Other rules
 - Every folder and every file is chased by identity, at any depth.
