@@ -3,7 +3,7 @@ import file_details
 import sim
 import system
 import tasks
-import server/scenarios { CommandResult, main_host, read_file, run_command }
+import server/scenarios { CommandResult, main_host, read_file, run_command, write_file }
 import ./entries { Details, Mode, details_of }
 import ./fake_births { Births }
 
@@ -590,5 +590,67 @@ test "whichever one call on the disk fails, a read-only run delivers no writable
         }
       }
     }
+  })
+}
+
+fn expect_one_file_copied(arguments: Str, counts: Str, since: Str? = none) {
+  var stdout = """
+    COMPLETE: the copy is in "copy".
+    It has {counts} and 0 links.
+    Entries chased: 0. File contents copied: 1. Rescans: 0.
+
+    """
+
+  if since is some(changes) { stdout.add("Since the earlier copy: {changes}.\n") }
+  expect run_command(arguments) == CommandResult { exit_code: 0, stdout }
+}
+
+fn expect_nothing_made(arguments: Str, message: Str) {
+  before = contents_of(".")
+  result = run_command(arguments)
+  expect result.exit_code == 2 and result.stdout == "" and result.stderr.contains(message)
+  expect contents_of(".") == before
+}
+
+test "nightly copies build on each other, and the runs that are refused between them make nothing"
+    with scenarios, FileInfo = Births {} {
+  files: List<(Str, [u8])> = [
+    ("queues/مرتجعات/رد العميل.txt", "الأكل بارد\n"),
+    ("backups/about.txt", "nightly copies\n"),
+    ("/proc/self/mountinfo", "1 0 8:1 / / rw - ext4 /dev/sda1 rw\n"),
+  ]
+
+  scenarios.run(main, autostart: false, files: files, () => {
+    main_host().run_function(() => file_details.chmod("queues/مرتجعات/رد العميل.txt", 0o664))
+    expect_one_file_copied(
+      "queues backups/monday --read-only --give-up-after 10m",
+      "1 folder, 1 file",
+    )
+    expect mode_of("backups/monday/copy/مرتجعات/رد العميل.txt") == 0o444
+    expect_one_file_copied(
+      "queues backups/tuesday --since backups/monday",
+      "1 folder, 1 file",
+      "0 moved, 0 new, 0 changed, 0 gone. Files shared: 0",
+    )
+    expect mode_of("backups/tuesday/copy/مرتجعات/رد العميل.txt") == 0o664
+
+    expect_nothing_made(
+      "queues backups/tuesday/copy/again --since backups/tuesday",
+      "would hold the destination",
+    )
+    expect_nothing_made("backups out --since backups/tuesday", "inside the source")
+    write_file("backups/tuesday/record", "scribbled over\n")
+    expect_nothing_made("queues out --since backups/tuesday", "its record is damaged")
+    expect_nothing_made("queues out --give-up-after soon", "--give-up-after")
+    expect_nothing_made("queues nowhere/out", "no such file or folder")
+
+    write_file("queues/new/t2/thread.txt", "")
+    expect_one_file_copied(
+      "queues out --since backups/monday --read-only",
+      "3 folders, 2 files",
+      "0 moved, 1 new, 0 changed, 0 gone. Files shared: 1",
+    )
+    expect mode_of("out/copy/مرتجعات/رد العميل.txt") == 0o444
+    expect mode_of("out/copy/new/t2/thread.txt") & 0o222 == 0
   })
 }
