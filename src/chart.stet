@@ -234,6 +234,11 @@ pub fn Chart.route(self, folder: Identity) -> Route? {
   Route { path: path_below(above.path, home.place.name), since: max(home.since, above.since) }
 }
 
+// Whether the folder is in sight, and neither it nor any above it has moved after this tick.
+pub fn Chart.has_stayed(self, folder: Identity, since: Tick) -> Bool {
+  @route(folder) is some(route) and route.since <= since
+}
+
 // Returns the folder that this one is in, the one that that's in, and so on.
 pub fn Chart.folders_above(self, folder: Identity) -> List<Identity> {
   var found = List<Identity>(), above = folder

@@ -28,6 +28,16 @@ test "a folder that moves to an empty place is followed without a look" {
   expect chart.take_due().is_empty()
 }
 
+test "a folder hasn't stayed if one above it has moved, or has been unlisted" {
+  var chart = two_queues()
+  began = chart.now
+  chart.apply(:moved(at(1, "new"), at(1, "open")))
+  expect chart.has_stayed(id(3), began) and not chart.has_stayed(id(4), began)
+  expect chart.has_stayed(id(4), chart.now)
+  chart.unlist(Set.of([id(1)]))
+  expect not chart.has_stayed(id(4), chart.now)
+}
+
 test "a swap leaves both places in doubt" {
   var chart = two_queues()
   chart.apply(:moved(at(2, "a"), at(2, "b")))

@@ -123,8 +123,8 @@ fn Chase.visit(edit self, edit tree: any Source, folder: Identity) {
   route = @chart.route(folder) else return
   began = @chart.now
   @enter(edit tree, folder, route.path) catch FsError(reason) {
-    @catch_up(edit tree)
-    if @has_stayed(edit tree, folder, began) { @explain_failed_visit(folder, reason) }
+    @update_route(edit tree, folder)
+    if @chart.has_stayed(folder, began) { @explain_failed_visit(folder, reason) }
     return
   }
 
@@ -144,8 +144,8 @@ fn Chase.enter(edit self, edit tree: any Source, folder: Identity, path: Str) {
   @inventory.note_details(folder, details)
   if needs_watch {
     // If the folder went away and came back, the watch may be on another.
-    @catch_up(edit tree)
-    if not @has_stayed(edit tree, folder, began) { fail FsError.changed }
+    @update_route(edit tree, folder)
+    if not @chart.has_stayed(folder, began) { fail FsError.changed }
     @watches.pass_trial()
   }
 
@@ -158,16 +158,10 @@ fn Chase.enter(edit self, edit tree: any Source, folder: Identity, path: Str) {
   }
 }
 
-fn Chase.has_stayed(edit self, edit tree: any Source, folder: Identity, since: Tick) -> Bool {
-  // No notice tells of a move in a folder whose watch has been dropped.
-  lapsed = @chart.folders_above(folder).filter(above => @has_lapsed(edit tree, above))
-  if not lapsed.is_empty() {
-    _ = @find_lapsed(edit tree, lapsed)  // for the edits that were made there meanwhile
-    @watch_again(Set.of(lapsed))
-    return false
-  }
-
-  @chart.route(folder) is some(route) and route.since <= since
+// Brings the chart's way down to a folder up to date, with or without notices.
+fn Chase.update_route(edit self, edit tree: any Source, folder: Identity) {
+  @catch_up(edit tree)
+  @rewatch_lapsed_above(edit tree, folder)
 }
 
 // No notice says that the folder has moved. Either one is still to come, or it can't be read.

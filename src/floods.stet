@@ -43,6 +43,15 @@ fn Chase.has_lapsed(self, edit tree: any Source, folder: Identity) -> Bool {
   dropped.stamp is none or @stamp_of(edit tree, folder) != dropped.stamp
 }
 
+// No notice tells of a move in a folder whose watch has been dropped. So if one above this folder
+// has lapsed, it's to be watched and listed again, and until then this one is out of sight.
+fn Chase.rewatch_lapsed_above(edit self, edit tree: any Source, folder: Identity) {
+  lapsed = @chart.folders_above(folder).filter(above => @has_lapsed(edit tree, above))
+  if lapsed.is_empty() { return }
+  _ = @find_lapsed(edit tree, lapsed)  // for the edits that were made there meanwhile
+  @watch_again(Set.of(lapsed))
+}
+
 // Returns false if some folder has to be visited again. Otherwise the chart is right as of the last
 // catch-up, and each file that was edited by then is marked.
 fn Chase.check_unwatched(edit self, edit tree: any Source) -> Bool {
