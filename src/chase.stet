@@ -30,7 +30,7 @@ pub type Chase {
   watches: Watches = Watches(),
   // Places that were written to while it wasn't known which file is there.
   written: Set<Place> = Set(),
-  failed_checks: Int = 0,  // in a row, of the folders whose watches were dropped
+  flood_policy: FloodPolicy = :eager,
   buffer: List<u8>,
   deadline: MonotonicTime,
 }

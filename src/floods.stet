@@ -5,8 +5,24 @@
 // has to show that its names haven't changed, or else it's watched and listed again.
 part of chase
 
-// After this many checks in a row have failed, watching is likelier to succeed.
-const max_failed_checks = 3
+// Going without a watch only pays if the folder's names hold still until it's checked. So each
+// check that fails leads to the next row, where more is watched. A check that passes leads back to
+// the first, and so does a loss of events, which shows that watching doesn't work either.
+//
+// A folder with no stamp is sure to fail its check, but dropping its watch once lets the other work
+// be done in peace. A failed check brings back the watches of the folders that lapsed, or all.
+table FloodPolicy | drops_stamped: Bool | drops_unstamped: Bool | rewatches_all: Bool {
+  eager           | true                | true                  | false
+  wary            | true                | false                 | false
+  last_try        | true                | false                 | true
+  watch_all       | false               | false                 | true
+}
+
+table after_failed_check(policy: FloodPolicy) -> FloodPolicy {
+  :eager                  => :wary
+  :wary                   => :last_try
+  :last_try or :watch_all => :watch_all
+}
 
 // This needs the chart's routes, so it comes before any loss among the changes is applied.
 fn Chase.drop_flooded_watches(edit self, edit tree: any Source, changes: [Change]) {
@@ -14,15 +30,12 @@ fn Chase.drop_flooded_watches(edit self, edit tree: any Source, changes: [Change
     last Chase.stamp_of(_, _, folder) returned dropped.stamp
   }
 
-  has_loss = changes.any(change => change.kind is :events_lost)
-  if has_loss { @failed_checks = 0 }
-  if @failed_checks >= max_failed_checks { return }
+  if changes.any(change => change.kind is :events_lost) { @flood_policy = :eager }
+  if not @flood_policy.drops_stamped { return }
   for number in watches.flooded(changes) {
     folder = @watches.folder_of(number)
     stamp = if folder is some(id) { @stamp_of(edit tree, id) } else { none }
-
-    // With no stamp, the folder will have to be watched again, but the other work is done in peace.
-    if stamp is none and @failed_checks > 0 { continue }
+    if stamp is none and not @flood_policy.drops_unstamped { continue }
     tree.unwatch(number)
     if folder is some(id) { @watches.drop(id, Dropped { number, stamp }) }
   }
@@ -70,11 +83,11 @@ fn Chase.check_unwatched(edit self, edit tree: any Source) -> Bool {
   folders = @watches.dropped.keys().filter(folder => @chart.route(folder) is not none)
   lapsed = @find_lapsed(edit tree, folders)
   if lapsed.is_empty() {
-    @failed_checks = 0
+    @flood_policy = :eager
     return true
   }
 
-  @watch_again(Set.of(if @failed_checks + 1 < max_failed_checks { lapsed } else { folders }))
+  @watch_again(Set.of(if @flood_policy.rewatches_all { folders } else { lapsed }))
   false
 }
 
@@ -162,8 +175,9 @@ fn Chase.is_as_copied(
   true
 }
 
+// Ends a check that has failed.
 fn Chase.watch_again(edit self, folders: Set<Identity>) {
-  @failed_checks += 1
+  @flood_policy = after_failed_check(@flood_policy)
   for folder in folders { @watches.forget(folder) }
   @chart.unlist(folders)
   @written.retain(place => not folders.has(place.folder))
