@@ -302,7 +302,7 @@ fn Chase.fill_piece(
   }
 
   file = @workshop.create_piece(piece)
-  is_whole = @read_whole(edit tree, version, (at, part) => {
+  is_whole = @read_whole(edit tree, version, Chase.catch_up, (at, part) => {
     file.write_at(at, part)
     true
   })
@@ -340,7 +340,7 @@ fn Chase.has_same_contents(
   if version != Version { size: facts.size, modified: facts.details.modified } { return false }
   if stamp is not none and stamp == facts.stamp { return true }
   file = earlier.open_file(original) else return false
-  @read_whole(edit tree, version, (at, part) => has_part(file, at, part))
+  @read_whole(edit tree, version, Chase.catch_up, (at, part) => has_part(file, at, part))
 }
 
 fn has_part(file: io.File, at: Int, part: [u8]) -> Bool {
@@ -350,10 +350,15 @@ fn has_part(file: io.File, at: Int, part: [u8]) -> Bool {
 
 // Passes on each part of the open file, with its offset. Returns false as soon as `accept` does, or
 // if the file changed while it was read.
-fn Chase.read_whole<E>(
+//
+// `between_parts` is called after each full buffer. It should catch up if it may, so that the
+// system's queue of events doesn't fill up during a long reading, or while a large piece that
+// turned out to be torn is removed.
+fn Chase.read_whole<S: Source, E>(
   edit self,
-  edit tree: any Source,
+  edit tree: S,
   version: Version,
+  between_parts: fn(edit Chase, edit S) fails E,
   accept: fn(Int, [u8]) -> Bool fails E,
 ) -> Bool {
   var done = 0
@@ -361,11 +366,8 @@ fn Chase.read_whole<E>(
     size = tree.read(done, edit @buffer)
     if size == 0 or not accept(done, @buffer[..size]) { return false }
     done += size
-
-    // The system's queue of events mustn't fill up during a long copy, or while a large piece that
-    // turned out to be torn is removed.
     if size == @buffer.size {
-      @catch_up(edit tree)
+      between_parts(edit self, edit tree)
       if tree.version() != version { return false }
     }
   }

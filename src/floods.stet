@@ -164,15 +164,7 @@ fn Chase.is_as_copied(
   Capture { piece, stamp, .. } = copy @inventory.captures[id]
   if stamp is not none and tree.stamp(name, stamp) == stamp { return true }
   file = @workshop.open_piece(piece) catch _ { return false }
-  var done = 0
-  while done < version.size {
-    size = tree.read(done, edit @buffer)
-    is_same = size > 0 and has_part(file, done, @buffer[..size])
-    if not is_same or tree.version() != version { return false }
-    done += size
-  }
-
-  true
+  @read_whole(edit tree, version, (edit _, edit _) => {}, (at, part) => has_part(file, at, part))
 }
 
 // Ends a check that has failed.
