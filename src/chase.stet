@@ -13,7 +13,7 @@ import ./history { History }
 import ./inventory { Capture, Inventory, Origin }
 import ./record { Key }
 import ./source { Source, Version }
-import ./watches { Dropped, Watches }
+import ./watches { Watches }
 import ./workshop { Workshop }
 
 // More would save system calls, but give a notice longer to overtake each look.
@@ -137,7 +137,7 @@ fn Chase.visit(edit self, edit tree: any Source, folder: Identity) {
 // Enters the folder, and has it watched and listed, in that order so that no arrival is missed.
 fn Chase.enter(edit self, edit tree: any Source, folder: Identity, path: Str) {
   began = @chart.now
-  needs_watch = not @watches.has(folder)
+  needs_watch = @watches.needs_watch(folder)
   if needs_watch { @watches.begin_trial(tree.watch(path), folder) }
   (id, details) = tree.enter(path)
   if id != folder { fail FsError.changed }

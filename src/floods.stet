@@ -10,7 +10,7 @@ part of chase
 // the first, and so does a loss of events, which shows that watching doesn't work either.
 //
 // A folder with no stamp is sure to fail its check, but dropping its watch once lets the other work
-// be done in peace. A failed check brings back the watches of the folders that lapsed, or all.
+// be done in peace. A round's last check brings back the watches of the lapsed folders, or of all.
 table FloodPolicy | drops_stamped: Bool | drops_unstamped: Bool | rewatches_all: Bool {
   eager           | true                | true                  | false
   wary            | true                | false                 | false
@@ -26,9 +26,7 @@ table after_failed_check(policy: FloodPolicy) -> FloodPolicy {
 
 // This needs the chart's routes, so it comes before any loss among the changes is applied.
 fn Chase.drop_flooded_watches(edit self, edit tree: any Source, changes: [Change]) {
-  claim before Watches.drop(_, folder, dropped) {
-    last Chase.stamp_of(_, _, folder) returned dropped.stamp
-  }
+  claim before Watches.drop(_, folder, _, kept) { last Chase.stamp_of(_, _, folder) returned kept }
 
   if changes.any(change => change.kind is :events_lost) { @flood_policy = :eager }
   if not @flood_policy.drops_stamped { return }
@@ -37,7 +35,7 @@ fn Chase.drop_flooded_watches(edit self, edit tree: any Source, changes: [Change
     stamp = if folder is some(id) { @stamp_of(edit tree, id) } else { none }
     if stamp is none and not @flood_policy.drops_unstamped { continue }
     tree.unwatch(number)
-    if folder is some(id) { @watches.drop(id, Dropped { number, stamp }) }
+    if folder is some(id) { @watches.drop(id, number, stamp) }
   }
 }
 
@@ -48,12 +46,12 @@ fn Chase.stamp_of(self, edit tree: any Source, folder: Identity) -> FileTime? {
 // Whether the folder's watch has been dropped, and its names may have changed since.
 fn Chase.has_lapsed(self, edit tree: any Source, folder: Identity) -> Bool {
   // Only a stamp that's the same as it was can stand in for a watch.
-  claim if not result and @watches.dropped.get(folder) is some(dropped) {
-    dropped.stamp is not none and Chase.stamp_of(_, _, folder) returned dropped.stamp
+  claim if not result and @watches.states.get(folder) is some(:dropped(_, kept)) {
+    kept is not none and Chase.stamp_of(_, _, folder) returned kept
   }
 
-  dropped = @watches.dropped.get(folder) else return false
-  dropped.stamp is none or @stamp_of(edit tree, folder) != dropped.stamp
+  some(:dropped(_, stamp)) = @watches.states.get(folder) else return false
+  stamp is none or @stamp_of(edit tree, folder) != stamp
 }
 
 // No notice tells of a move in a folder whose watch has been dropped. So if one above this folder
@@ -70,8 +68,9 @@ fn Chase.rewatch_lapsed_above(edit self, edit tree: any Source, folder: Identity
 fn Chase.check_unwatched(edit self, edit tree: any Source) -> Bool {
   // Each such folder that's in sight passes its check, or else no longer counts as listed.
   claim if succeeds {
-    every folder, _ in old @watches.dropped {
-      (old @chart).route(folder) is none
+    every folder, state in old @watches.states {
+      state is :watched
+        or (old @chart).route(folder) is none
         or Chase.has_lapsed(_, _, folder) returned false
         or not @chart.listed.has(folder)
     }
@@ -80,7 +79,7 @@ fn Chase.check_unwatched(edit self, edit tree: any Source) -> Bool {
   // The chart takes in nothing later meanwhile, so all the checks are about one instant.
   claim never uses Chase.catch_up
 
-  folders = @watches.dropped.keys().filter(folder => @chart.route(folder) is not none)
+  folders = @watches.dropped_folders().filter(folder => @chart.route(folder) is not none)
   lapsed = @find_lapsed(edit tree, folders)
   if lapsed.is_empty() {
     @flood_policy = :eager

@@ -5,55 +5,59 @@ import ./entries { Identity, Notice, Place }
 
 // A watch stays with its folder wherever that moves, and its number is never given to another.
 pub type Watches {
-  folders: Map<Int, Identity> = Map(),
-  watched: Set<Identity> = Set(),  // the folders that have a watch, or whose watch was dropped
-  pub readonly dropped: Map<Identity, Dropped> = Map(),
-  trial: (Int, Identity)? = none,  // the newest watch, until it's known to be on that folder
+  pub readonly states: Map<Identity, State> = Map(),  // A folder that has none needs a watch.
+  folders: Map<Int, Identity> = Map(),  // the folder that each number's events are about
+  trial: Trial? = none,
 }
 
-// A watch that was ended, with its folder's stamp from just before.
-pub data Dropped { number: Int, stamp: FileTime? }
+// A folder is watched, or else its watch was ended, and this is its stamp from just before.
+pub type State = watched | dropped(number: Int, stamp: FileTime?)
+
+// The newest watch, until it's known to be on the folder that it's meant for.
+data Trial { number: Int, folder: Identity }
 
 // A folder with this many writes between two catch-ups is flooded. Linux's queue holds 16,384.
 const flood_size = 256
 
 pub fn Watches.new() -> Watches { Watches {} }
 
-pub fn Watches.has(self, folder: Identity) -> Bool { @watched.has(folder) }
+pub fn Watches.needs_watch(self, folder: Identity) -> Bool { not @states.has(folder) }
 
-pub fn Watches.add(edit self, number: Int, folder: Identity) {
-  @folders[number] = folder
-  @watched.add(folder)
+pub fn Watches.dropped_folders(self) -> List<Identity> {
+  @states.filter_map((folder, state) => if state is :dropped(_, _) { folder } else { none })
 }
 
-pub fn Watches.begin_trial(edit self, number: Int, folder: Identity) { @trial = (number, folder) }
+pub fn Watches.begin_trial(edit self, number: Int, folder: Identity) {
+  @trial = Trial { number, folder }
+}
 
 // Adds the watch that's on trial, unless it has been dropped meanwhile.
 pub fn Watches.pass_trial(edit self) {
-  if @trial.take() is some((number, folder)) { @add(number, folder) }
+  Trial { number, folder } = @trial.take() else return
+  @folders[number] = folder
+  @states[folder] = :watched
 }
 
 // Returns the folder that a watch is meant for, or none if nothing relies on it.
 pub fn Watches.folder_of(self, number: Int) -> Identity? {
   if @folders.get(number) is some(folder) {
-    return if @dropped.has(folder) { none } else { folder }
+    return if @states.get(folder) is some(:dropped(_, _)) { none } else { folder }
   }
 
-  if @trial is some((tried, folder)) and tried == number { folder } else { none }
+  if @trial?.number == number { @trial?.folder } else { none }
 }
 
 // The events that the watch has already reported are still translated.
-pub fn Watches.drop(edit self, folder: Identity, dropped: Dropped) {
-  if @trial is some((_, tried)) and tried == folder { @trial = none }
-  @watched.add(folder)
-  @dropped[folder] = dropped
+pub fn Watches.drop(edit self, folder: Identity, number: Int, stamp: FileTime?) {
+  if @trial?.folder == folder { @trial = none }
+  @states[folder] = :dropped(number, stamp)
 }
 
 // Lets a folder whose watch was dropped be given a new one.
 pub fn Watches.forget(edit self, folder: Identity) {
-  dropped = @dropped.swap_remove(folder) else return
-  @folders.swap_remove(dropped.number)
-  @watched.swap_remove(folder)
+  some(:dropped(number, _)) = @states.get(folder) else return
+  @folders.swap_remove(number)
+  @states.swap_remove(folder)
 }
 
 // Returns the watches that are flooded with writes. If the events that filled the queue were mostly

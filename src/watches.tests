@@ -5,6 +5,11 @@ fn event(watch: Int, kind: ChangeKind, name: Str, move_id: Int = 0) -> Change {
   Change { id: watch, kind, name: copy name.bytes, move_id }
 }
 
+fn Watches.add(edit self, number: Int, folder: Identity) {
+  @begin_trial(number, folder)
+  @pass_trial()
+}
+
 // The watches 1 and 2 are on the folders 10 and 20.
 fn translated(changes: [Change]) -> List<Notice> {
   var watches = Watches()
@@ -50,11 +55,20 @@ test "events about a watched folder itself are left out" {
 test "a dropped watch's last events count, until its folder is to be watched again" {
   var watches = Watches()
   watches.add(1, id(10))
-  watches.drop(id(10), Dropped { number: 1, stamp: none })
-  expect watches.has(id(10)) and watches.folder_of(1) is none
+  watches.drop(id(10), 1, stamp: none)
+  expect not watches.needs_watch(id(10)) and watches.folder_of(1) is none
   expect watches.translate([event(1, :created, "a")]) == [:created(at(10, "a"))]
   watches.forget(id(10))
-  expect not watches.has(id(10)) and watches.translate([event(1, :created, "a")]).is_empty()
+  expect watches.needs_watch(id(10)) and watches.translate([event(1, :created, "a")]).is_empty()
+}
+
+test "a watch that's dropped while it's on trial never passes" {
+  var watches = Watches()
+  watches.begin_trial(1, id(10))
+  expect watches.needs_watch(id(10)) and watches.folder_of(1) == id(10)
+  watches.drop(id(10), 1, stamp: none)
+  watches.pass_trial()
+  expect watches.dropped_folders() == [id(10)] and watches.folder_of(1) is none
 }
 
 fn writes_to(watch: Int, count: Int) -> List<Change> {
