@@ -1,11 +1,9 @@
 import system { FakeDisk }
+import unix { FakeProcess }
 import ./busy_tree { Action, BusyTree }
-import ./chase { Chase }
-import ./destination { reserve }
-import ./source { Source }
-import ./workshop { Workshop }
+import ./model_run { Options, run_on }
 
-with Fs, Disk, FileInfo, FileControl = FakeDisk.new()
+with Fs, Disk, FileInfo, FileControl = FakeDisk.new(), Process = FakeProcess.new()
 
 // The actions come together, when everything has been seen but the last ticket's file. The later
 // ones come at the same point of a rescan.
@@ -18,11 +16,7 @@ fn account_after(actions: [Action], later: [Action] = []) -> Text {
 }
 
 fn account_of(edit tree: BusyTree, time_limit: Duration = forever) -> Text {
-  backup = reserve("backup")
-  workshop = Workshop.open(backup)
-  var chase = Chase(tree.top(), workshop, time_limit)
-  chase.run(edit tree)
-  describe(Plan(chase.chart, chase.inventory), chase.inventory, chase.history).full_text
+  run_on(edit tree, Options { time_limit, buffer_size: 64 }).account
 }
 
 fn sections_after(actions: [Action], later: [Action] = []) -> List<Text> {

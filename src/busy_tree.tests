@@ -89,6 +89,7 @@ pub type BusyTree {
 // Before each of these calls, the file with this serial number is saved `saves` times.
 pub data Flood { serial: Int, first_call: Int = 0, last_call: Int = max_calls, saves: Int = 300 }
 
+pub const read_size = 3  // the most bytes that one read gives
 const calls_to_settle = 8
 const max_calls = 30_000  // The pauses take a third of these.
 
@@ -194,7 +195,7 @@ pub BusyTree is Source {
     if at == 0 { @begin_reading() }
     if @unreadable.get(@opened) is some(reason) { fail reason }
     contents = @contents(@opened)
-    rest = contents.bytes[min(at, contents.size)..].first_items(3)
+    rest = contents.bytes[min(at, contents.size)..].first_items(read_size)
     for index, byte in rest { into[index] = byte }
     @is_at_end = at + rest.size == contents.size
     if @nodes[@opened].writes != @writes_when_opened and not @edits_keep_time { @torn_parts += 1 }

@@ -3,12 +3,10 @@ import io
 import random
 import system { FakeDisk }
 import unix { FakeProcess }
-import ./account
 import ./busy_tree { Action, BusyTree, Flood, Node }
-import ./destination { reserve }
 import ./entries { path_below }
+import ./model_run { Options, Run, run_and_pause, run_on }
 import ./plan { Plan }
-import ./record { Record }
 
 with Fs, Disk, FileInfo, FileControl = FakeDisk.new(), Process = FakeProcess.new()
 
@@ -16,18 +14,6 @@ const tickets: List<Str> = [
   "a/", "a/t1/", "a/t1/note", "b/", "b/t2/", "b/t2/note", "b/t3/", "b/t3/files/",
   "b/t3/files/photo", "c/", "c/t4/", "c/t4/note", "c/t4/log", "c/a/",
 ]
-
-fn chased(edit tree: BusyTree) -> (Chart, Inventory, History) {
-  backup = reserve("backup")
-  workshop = Workshop.open(backup)
-  var chase = Chase(tree.top(), workshop, buffer_size: 3)
-  chase.run(edit tree)
-  (chase.chart, chase.inventory, chase.history)
-}
-
-fn copied_text(inventory: Inventory, id: Identity) -> Text? {
-  io.read_text("backup/work/pieces/{(try inventory.captures.get(id)).piece}")
-}
 
 fn charted(chart: Chart) -> Map<Text, Entry> {
   var found = Map<Text, Entry>()
@@ -131,12 +117,9 @@ fn copies_of(node: Node, inventory: Inventory) -> Int {
 
 // Makes a copy. The chart has to be the tree as it stood at the end, or before a rename that's
 // still under way, and that tree's paths are returned.
-fn run_and_deliver(edit tree: BusyTree) -> (Map<Text, Int>, Plan, Inventory, History) {
-  backup = reserve("backup")
-  workshop = Workshop.open(backup)
-  var chase = Chase(tree.top(), workshop, buffer_size: 3)
-  chase.run(edit tree)
-  found = charted(chase.chart)
+fn checked_run(edit tree: BusyTree) -> (Map<Text, Int>, Run) {
+  run = run_on(edit tree)
+  found = charted(run.chart)
   var instants = copy tree.paths_at_catch_up
   if instants.is_empty() {
     if tree.paths_before_rename is some(before) { instants.push(before) }
@@ -146,29 +129,20 @@ fn run_and_deliver(edit tree: BusyTree) -> (Map<Text, Int>, Plan, Inventory, His
   paths =
     copy instants.first_where(instant => found == really_there(tree, instant)) else instants[0]
   expect found == really_there(tree, paths)
-  expect tree.nodes.all(node => copies_of(node, chase.inventory) <= 11)
+  expect tree.nodes.all(node => copies_of(node, run.inventory) <= 11)
 
   // Events pile up during a sleep, and while a long torn reading is removed.
   expect tree.most_torn_parts <= 1
   expect tree.longest_silence <= 1ms
 
-  plan = Plan(chase.chart, chase.inventory)
-  report = account.describe(plan, chase.inventory, chase.history)
-  stored = workshop.arrange(plan, edit chase.inventory, tree.top())
-  workshop.deliver(
-    plan,
-    report.full_text,
-    Record(plan, chase.inventory, tree.top(), stored),
-    () => {},
-  )
-  expect_true_times(tree, paths, plan)
-  (paths, plan, chase.inventory, chase.history)
+  expect_true_times(tree, paths, run.plan)
+  (paths, run)
 }
 
 // The copy has to be that whole tree, and a file that nobody wrote to has to have been copied just
 // once. A write may cost two more readings: one when it's seen, and one when it's reported.
 fn expect_exact(edit tree: BusyTree) {
-  (paths, plan, inventory, history) = run_and_deliver(edit tree)
+  (paths, Run { plan, inventory, history, .. }) = checked_run(edit tree)
   found = really_there(tree, paths)
   expect tree.nodes.all(node => copies_of(node, inventory) <= 1 + 2 * node.writes)
   expect plan.is_complete()
@@ -217,7 +191,7 @@ fn expect_no_change_overlooked(
 // Each file has to be in the copy as it was at its last whole reading. One that had none makes the
 // copy incomplete if it was there before the run. Otherwise it's listed as new, and nowhere else.
 fn expect_only_uploads_left_out(edit tree: BusyTree) {
-  (paths, plan, inventory, history) = run_and_deliver(edit tree)
+  (paths, Run { plan, inventory, history, .. }) = checked_run(edit tree)
   var copied = Map<Text, Node>(), contents = Map<Text, Text?>()
   var gaps = List<Text>(), uploads = List<Text>(), upload_starts = List<Text>()
   for path, _ in really_there(tree, paths) {
@@ -352,17 +326,21 @@ test "a file that's never left alone doesn't hold the chase up, and no torn read
   var tree = BusyTree(["log"])
   first_write = each(0, 9)
   tree.always_written = [(first_write, "in/log")]
-  (_, inventory, _) = chased(edit tree)
+  inventory = run_on(edit tree).inventory
   log = tree.nodes[2].id
   expect tree.calls < 11_000 and inventory.edited.has(log)  // The pauses make one each millisecond.
-  expect copied_text(inventory, log) == if first_write == 0 { none } else { "2 v0" }
+  if first_write == 0 {
+    expect not inventory.captures.has(log) and io.list_names("backup/incomplete").is_empty()
+  } else {
+    expect io.read_text("backup/copy/log") == "2 v0"
+  }
 }
 
 test "a file that goes on changing has the time of its whole reading in the copy" {
   var tree = BusyTree(["thread"])
   tree.nodes[2].time = 100
   for call in 9..109 { tree.script.push((call, :write("in/thread"))) }
-  (_, _, inventory, _) = run_and_deliver(edit tree)
+  inventory = checked_run(edit tree).1.inventory
   expect 100 < inventory.details[tree.nodes[2].id].modified.seconds <= 200
   expect io.read_text("backup/copy/thread") == "2 v0" and time_of("backup/copy/thread") == 100
 }
@@ -379,16 +357,15 @@ test "a file that changes during every reading is given about 10 s to settle" {
   var tree = BusyTree(["upload"])
   tree.always_written = [(0, "in/upload")]
   began = Clock.monotonic()
-  (chart, inventory, _) = chased(edit tree)
+  expect not run_on(edit tree).plan.is_complete()
   expect 10s <= Clock.monotonic() - began <= 11s
-  expect not Plan(chart, inventory).is_complete()
 }
 
 test "a busy file is read no more often for having many names" {
   var tree = BusyTree(["a/", "a/log", "b/"])
   for number in 0..each(0, 30) { tree.paths["in/b/{number}"] = 3 }
   tree.restless[3] = 0
-  _ = chased(edit tree)
+  _ = run_on(edit tree)
   expect tree.nodes[3].reads == 11
 }
 
@@ -401,16 +378,16 @@ test "a busy file whose edits stop in time is delivered as it ends, however ofte
     if call % 50 == 0 { tree.script.push((call, upset)) }
   }
 
-  (_, inventory, _) = chased(edit tree)
-  expect copied_text(inventory, tree.nodes[3].id) == "3 v600" and inventory.edited.is_empty()
+  expect run_on(edit tree).inventory.edited.is_empty()
+  expect io.read_text("backup/copy/a/log") == "3 v600"
 }
 
 test "a file that wasn't new when it was first seen doesn't become new" {
   var tree = BusyTree(["log"])
   tree.restless[2] = 0
   tree.future_births_pass = true
-  (chart, inventory, _) = chased(edit tree)
-  expect tree.is_new(tree.nodes[2].id) and not Plan(chart, inventory).is_complete()
+  plan = run_on(edit tree).plan
+  expect tree.is_new(tree.nodes[2].id) and not plan.is_complete()
 }
 
 test "a write isn't held against a file that takes the place while notifications are lost" {
@@ -458,7 +435,7 @@ test "whatever happens to a busy file, it's read eleven times at most" (seed: u3
   var tree = with_restless_files(seed, actions)
   for number in 0..seed % 4 { tree.paths["in/c/a/{number}"] = tree.paths["in/a/t1/note"] }
   if seed % 3 == 0 { tree.unreadable[tree.paths["in/a/t1/note"]] = :other }
-  (_, inventory, _) = chased(edit tree)
+  inventory = run_on(edit tree).inventory
   expect tree.nodes.all(node => copies_of(node, inventory) <= 11)
 }
 
@@ -506,7 +483,7 @@ fn with_a_flooded_ticket() -> BusyTree {
 
 test "a flood that loses no events causes no rescan, and its file is delivered as it ends" {
   var tree = with_a_flooded_ticket()
-  (_, plan, _, history) = run_and_deliver(edit tree)
+  (_, Run { plan, history, .. }) = checked_run(edit tree)
   expect tree.has_dropped_watch and history.rescans == 0 and plan.is_complete()
   expect io.read_text("backup/copy/c/t4/log") == tree.contents(tree.paths["in/c/t4/log"])
 }
@@ -576,8 +553,8 @@ test "a flooded folder that changes before every check is watched in the end" {
     tree.script.push((turn * 20, if turn % 2 == 1 { :make_file("in/x") } else { :remove("in/x") }))
   }
 
-  (chart, inventory, _) = chased(edit tree)
-  expect tree.calls < 6000 and Plan(chart, inventory).is_complete()
+  plan = run_on(edit tree).plan
+  expect tree.calls < 6000 and plan.is_complete()
 }
 
 test "a watch that lands on the wrong folder isn't trusted when the swap goes unreported either" {
@@ -595,11 +572,8 @@ test "a folder that changes after its watch is dropped isn't trusted when the ti
   tree.floods = [Flood { serial: tree.paths["in/a/db"], last_call: 20 }]
   (tree.queue_limit, tree.always_written) = (3000, [(0, "in/b/log")])
   tree.script = [(900, :move("in/a/note", "in/note"))]  // in the pause that's cut short
-  backup = reserve("backup")
-  workshop = Workshop.open(backup)
-  var chase = Chase(tree.top(), workshop, 1s)
-  chase.run(edit tree)
-  expect tree.paths.has("in/note") and not charted(chase.chart).has("a/note")
+  run = run_on(edit tree, Options { time_limit: 1s, buffer_size: 64 })
+  expect tree.paths.has("in/note") and not charted(run.chart).has("a/note")
 }
 
 // The last two are left out for a folder, where they mean that it has moved and is to be sought.
@@ -618,14 +592,14 @@ test "a folder that can't be read is charted as such" {
   var tree = BusyTree(tickets)
   reason = failures[each(0..failures.size - 2)]
   tree.unreadable[tree.paths["in/b/t3"]] = reason
-  expect charted(chased(edit tree).0)["b/t3"] == :unreadable("{reason.error()}")
+  expect charted(run_on(edit tree).chart)["b/t3"] == :unreadable("{reason.error()}")
 }
 
 test "a file that can't be read is charted as such under each name, and is tried once" {
   var tree = BusyTree(["a"])
   tree.paths["in/b"] = 2
   tree.unreadable[2] = :other
-  found = charted(chased(edit tree).0)
+  found = charted(run_on(edit tree).chart)
   expect found["a"] is :unreadable(_) and found["b"] == found["a"] and tree.nodes[2].reads == 1
 }
 
@@ -633,6 +607,9 @@ test "a file that can't be read is charted as such, and leaves no piece" {
   var tree = BusyTree(["note"])
   reason = failures[each(0..failures.size)]
   tree.unreadable[tree.paths["in/note"]] = reason
-  expect charted(chased(edit tree).0)["note"] == :unreadable("{reason.error()}")
-  expect io.list_names("backup/work/pieces").is_empty()
+  run = run_and_pause(edit tree, Options {}, () => {
+    expect io.list_names("backup/work/pieces").is_empty()
+  })
+
+  expect charted(run.chart)["note"] == :unreadable("{reason.error()}")
 }

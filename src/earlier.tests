@@ -1,11 +1,9 @@
 import system { FakeDisk, FileTime, OpenFile }
 import unix { FakeProcess }
-import ./account
 import ./busy_tree { Action, BusyTree, Node }
-import ./chase { Chase }
 import ./destination { reserve }
 import ./entries { Details }
-import ./plan { Plan }
+import ./model_run { Options, Run, run_and_pause, run_on }
 import ./source { Source }
 import ./workshop { Workshop }
 
@@ -20,44 +18,17 @@ fn two_tickets() -> BusyTree {
   tree
 }
 
-// Returns the account, and the serial number of each entry in the copy.
-fn make_copy(
-  edit tree: BusyTree,
-  path: Path,
-  since: Path? = none,
-  is_read_only: Bool = false,
-) -> (Text, Map<Text, Int>) {
-  earlier = if since is some(base) { some(Earlier.open(base)) } else { none }
-  if earlier is some(base) { base.check_source(tree.top()) }
-  backup = reserve(path)
-  workshop = Workshop.open(backup, is_read_only)
-  var chase = Chase(tree.top(), workshop, buffer_size: 3, earlier: earlier)
-  chase.run(edit tree)
-  plan = Plan(chase.chart, chase.inventory)
-  stored = workshop.arrange(plan, edit chase.inventory, tree.top())
-  record = Record(plan, chase.inventory, tree.top(), stored)
-  since_earlier = earlier.map(base => base.changes_in(record, chase.inventory, tree.top()))
-  report = account.describe(plan, chase.inventory, chase.history, since_earlier)
-  workshop.deliver(plan, report.full_text, record, () => {})
-  serials = Map.of(plan.items.values(), item => {
-    serial = tree.nodes.find_where(node => node.id == item.entry.identity())
-    (item.path, serial else panic("it's in the model"))
-  })
-
-  (report.full_text, serials)
-}
-
 fn first_night(edit tree: BusyTree, is_read_only: Bool = false) {
-  _ = make_copy(edit tree, "monday", is_read_only: is_read_only)
+  _ = run_on(edit tree, Options { destination: "monday", is_read_only })
   tree.end_run()
 }
 
 // Returns the account. The earlier copy has to be as it was.
 fn second_night(edit tree: BusyTree, is_read_only: Bool = false) -> Text {
   before = snapshot("monday")
-  (text, _) = make_copy(edit tree, "tuesday", since: "monday", is_read_only: is_read_only)
+  run = run_on(edit tree, Options { destination: "tuesday", since: "monday", is_read_only })
   expect snapshot("monday") == before
-  text
+  run.account
 }
 
 fn metadata_at(folder: Path, path: Str) -> Metadata {
@@ -85,7 +56,7 @@ fn original_in(path: Path, tree: BusyTree) -> Original {
 
 fn expect_same_as_fresh(edit tree: BusyTree, is_read_only: Bool = false) {
   tree.end_run()
-  _ = make_copy(edit tree, "fresh", is_read_only: is_read_only)
+  _ = run_on(edit tree, Options { destination: "fresh", is_read_only })
   expect snapshot("tuesday/copy") == snapshot("fresh/copy")
 }
 
@@ -172,7 +143,8 @@ test "one that has itself moved is compared, and linked, and the next night isn'
 
   tree.end_run()
   io.remove_tree("monday")
-  expect make_copy(edit tree, "wednesday", since: "tuesday").0.contains("copied: 0.")
+  run = run_on(edit tree, Options { destination: "wednesday", since: "tuesday" })
+  expect run.account.contains("copied: 0.")
   expect tree.nodes.all(node => node.reads == 0)
   expect io.read_text("wednesday/copy/done/old") == "5 v0"
 }
@@ -372,16 +344,14 @@ test "a shared file that the disk can't give all its names is copied, and has th
 test "and that holds even if the chase left a reading unfinished" {
   var tree = with_three_names()
   first_night(edit tree)
-  (earlier, backup) = (Earlier.open("monday"), reserve("tuesday"))
-  workshop = Workshop.open(backup)
-  var chase = Chase(tree.top(), workshop, earlier: earlier)
-  chase.run(edit tree)
-  workshop.create_piece(chase.inventory.kept).add("half of a vi")
-  with FileControl = FewLinks { inode: metadata_at("monday/copy", note).inode, left: 0 } {
-    _ = workshop.arrange(Plan(chase.chart, chase.inventory), edit chase.inventory, tree.top())
+  with FileControl = FewLinks { inode: metadata_at("monday/copy", note).inode, left: 1 } {
+    _ = run_and_pause(edit tree, Options { destination: "tuesday", since: "monday" }, () => {
+      expect io.list_names("tuesday/work/pieces") == ["0", "1"]
+      io.save("tuesday/work/pieces/2", "half of a vi")
+    })
   }
 
-  expect io.read_text("tuesday/incomplete/done/b") == "5 v0"
+  expect io.read_text("tuesday/copy/done/b") == "5 v0" and not is_shared(note, "done/b")
 }
 
 test "taking up --read-only, or dropping it, copies the writable files once, and changes none" {
@@ -397,8 +367,8 @@ test "taking up --read-only, or dropping it, copies the writable files once, and
   expect_same_as_fresh(edit tree, is_read_only)
 
   tree.end_run()
-  (text, _) = make_copy(edit tree, "wednesday", since: "tuesday", is_read_only: is_read_only)
-  expect text.ends_with("copied: 0. Rescans: 0.\n" + since_line(changed: 0, shared_files: 2))
+  run = run_on(edit tree, Options { destination: "wednesday", since: "tuesday", is_read_only })
+  expect run.account.ends_with("copied: 0. Rescans: 0.\n" + since_line(changed: 0, shared_files: 2))
 }
 
 test "a read-only run sees a change of write permission, in the source or in the earlier copy" {
@@ -429,6 +399,15 @@ test "a file that's copied for having too many names is read-only too" {
 
 // What the model says that a copy should hold.
 data Night { serials: Map<Text, Int>, nodes: List<Node>, is_read_only: Bool }
+
+fn Night.new(tree: BusyTree, run: Run, is_read_only: Bool) -> Night {
+  serials = Map.of(run.plan.items.values(), item => {
+    serial = tree.nodes.find_where(node => node.id == item.entry.identity())
+    (item.path, serial else panic("it's in the model"))
+  })
+
+  Night { serials, nodes: tree.nodes, is_read_only }
+}
 
 fn Night.file_details(self, serial: Int) -> Details {
   var details = @nodes[serial].details()
@@ -553,8 +532,8 @@ fn expect_true_nights(seed: Int, actions: Int, read_only: [Bool; 3] = [false; 3]
   tree.nodes[tree.paths["in/b/c"]].mode = 0o6666
   tree.clock = seed % 2
   tree.random_actions = actions % 20
-  (_, first_serials) = make_copy(edit tree, "0", is_read_only: read_only[0])
-  var before = Night { serials: first_serials, nodes: tree.nodes, is_read_only: read_only[0] }
+  first = run_on(edit tree, Options { destination: "0", is_read_only: read_only[0] })
+  var before = Night(tree, first, read_only[0])
   for night in 1..=2 {
     tree.end_run()
     tree.edits_keep_time = seed % 3 > 0
@@ -566,12 +545,12 @@ fn expect_true_nights(seed: Int, actions: Int, read_only: [Bool; 3] = [false; 3]
 
     (earlier_path, path): (Path, Path) = ("./{night - 1}", "./{night}")
     as_it_was = snapshot(earlier_path)
-    (text, serials) =
-      make_copy(edit tree, path, since: earlier_path, is_read_only: read_only[night])
+    is_read_only = read_only[night]
+    run = run_on(edit tree, Options { destination: path, since: earlier_path, is_read_only })
     expect snapshot(earlier_path) == as_it_was
-    after = Night { serials, nodes: tree.nodes, is_read_only: read_only[night] }
+    after = Night(tree, run, is_read_only)
     shared_files = expect_true_files("{path}/copy", "{earlier_path}/copy", tree, before, after)
-    expect_true_changes(text, before, after, shared_files)
+    expect_true_changes(run.account, before, after, shared_files)
     io.remove_tree(earlier_path)
     before = after
   }

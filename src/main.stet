@@ -4,15 +4,13 @@ import error
 import io
 import system
 import unix
-import ./account
 import ./chart { Chart }
 import ./chase { Chase }
 import ./destination { Destination, reserve }
 import ./earlier { Earlier }
 import ./inventory { Inventory }
 import ./linux { LinuxSource }
-import ./plan { Plan }
-import ./record { Record }
+import ./outcome { Outcome, lay_out }
 import ./source { Source }
 import ./watches { Watches }
 import ./workshop { Workshop }
@@ -186,16 +184,12 @@ fn copy_tree(
 
   tree.check_in_place()
 
-  plan = Plan(chase.chart, chase.inventory)
-  stored = workshop.arrange(plan, edit chase.inventory, tree.top())
-  record = Record(plan, chase.inventory, tree.top(), stored)
-  changes = earlier.map(base => base.changes_in(record, chase.inventory, tree.top()))
-  report = account.describe(plan, chase.inventory, chase.history, changes)
+  Outcome { plan, record, account } = lay_out(workshop, edit chase, earlier)
   tree.outlast_births()
-  workshop.deliver(plan, report.full_text, record, () => tree.check_in_place())
+  workshop.deliver(plan, account.full_text, record, () => tree.check_in_place())
 
   // The account has the summary too, and the exit code has to say what was delivered.
-  io.write_stdout("{report.summary}\n") catch e {
+  io.write_stdout("{account.summary}\n") catch e {
     _ = report_failure("can't print the summary: {e}")
   }
 

@@ -1,23 +1,16 @@
 import system { FakeDisk, FileTime }
 import unix { FakeProcess }
 import ./busy_tree { BusyTree }
-import ./chase { Chase }
-import ./destination { reserve }
+import ./model_run { run_on }
 import ./samples { id }
-import ./source { Source, Version }
+import ./source { Version }
 
 with Fs, Disk, FileInfo, FileControl = FakeDisk.new(), Process = FakeProcess.new()
 
 fn copy_two_tickets() {
   var tree = BusyTree(["new/", "new/t1/", "new/t1/note", "new/t2/", "new/t2/note"])
   tree.clock = 1
-  backup = reserve("backup")
-  workshop = Workshop.open(backup)
-  var chase = Chase(tree.top(), workshop)
-  chase.run(edit tree)
-  plan = Plan(chase.chart, chase.inventory)
-  stored = workshop.arrange(plan, edit chase.inventory, tree.top())
-  workshop.deliver(plan, "COMPLETE", Record(plan, chase.inventory, tree.top(), stored), () => {})
+  _ = run_on(edit tree)
 }
 
 fn expect_whole_or_unannounced() {
@@ -27,7 +20,14 @@ fn expect_whole_or_unannounced() {
     expect Record.decode(io.read("backup/record"))?.members.size == 5
   }
 
-  if io.exists("backup/account.txt") { expect io.read_text("backup/account.txt") == "COMPLETE" }
+  if io.exists("backup/account.txt") {
+    expect io.read_text("backup/account.txt") == """
+      COMPLETE: the copy is in "copy".
+      It has 3 folders, 2 files and 0 links.
+      Entries chased: 0. File contents copied: 2. Rescans: 0.
+
+      """
+  }
 }
 
 test "after a power cut at any moment, a copy that has its name or its account is whole" {
