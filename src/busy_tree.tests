@@ -2,10 +2,12 @@
 // reuses inode numbers at once, shows a rename before it reports it, lets other events into that
 // report, drops an event that repeats the one before, and loses events when its queue is full.
 import random
-import system { FileTime, FsError }
+import system { FakeDisk, FileTime, FsError }
 import unix { Change, ChangeKind }
 import ./entries { Details, Identity, Mode, Place }
 import ./source { Sighting, Source, Version }
+
+with Fs, Disk, FileInfo, FileControl = FakeDisk.new()
 
 // Paths begin with "in", which is the source, or "out", which is elsewhere on its disk.
 pub type Action =
@@ -32,9 +34,9 @@ pub data Node {
   time_last_told: Int = 0,  // and when it was last entered or looked at, for whatever reason
   changed: Int = 0,         // the tick in which it was last made, written to, touched or moved
   reads: Int = 0,
+  copies: Int = 0,  // those of its readings that went into a new file, and weren't comparisons
   last_whole: Reading? = none,  // its last reading that no write disturbed
   watch: Int? = none,
-  was_read_after_drop: Bool = false,  // so some of its readings may only have been comparisons
   written_in_call: Int = -1,
   changed_in_call: Int? = none,  // when it was last moved or touched, or a name in it came or went
   listed: Bool = false,
@@ -64,6 +66,7 @@ pub type BusyTree {
   pub queue_limit: Int = 24,
   pub calls_at_catch_up: Int = 0,
   pub has_dropped_watch: Bool = false,
+  pub comparisons_before_drop: Int = 0,
   // The paths as they may have stood at the last catch-up, if an entry has since come, gone or
   // moved.
   pub paths_at_catch_up: List<Map<Text, Int>> = [],
@@ -114,7 +117,7 @@ pub fn BusyTree.end_run(edit self) {
   (@queue, @script, @calls, @random_actions) = ([], [], 0, 0)
   for edit node in @nodes {
     (node.is_original, node.watch, node.listed, node.reads) = (true, none, false, 0)
-    node.changed_in_call = none
+    (node.copies, node.changed_in_call) = (0, none)
   }
 }
 
@@ -240,8 +243,18 @@ fn BusyTree.begin_reading(edit self) {
   is_restless = @restless.get(@opened) is some(quiet) and @nodes[@opened].reads >= quiet
   if is_restless and @path_of(@opened) is some(path) { @act(:write(path)) }
   @nodes[@opened].reads += 1
-  if @has_dropped_watch { @nodes[@opened].was_read_after_drop = true }
+  if has_piece_to_fill() {
+    @nodes[@opened].copies += 1
+  } else if not @has_dropped_watch {
+    @comparisons_before_drop += 1
+  }
+
   @torn_parts = 0
+}
+
+// No file in this tree is empty, so an empty piece is one that the program is about to fill.
+fn has_piece_to_fill() -> Bool {
+  Fs.files.any((path, contents) => contents.is_empty() and path.contains("/pieces/"))
 }
 
 fn BusyTree.opened_version(self) -> Version {

@@ -110,9 +110,12 @@ fn expect_true_times(tree: BusyTree, paths: Map<Text, Int>, plan: Plan) {
   }
 }
 
-// The model can't tell a copy from a comparison, which is made once a watch has been dropped.
-fn copies_of(node: Node, inventory: Inventory) -> Int {
-  if node.was_read_after_drop { inventory.readings.get(node.id) else 0 } else { node.reads }
+// The model counts the copies for itself, and the program's count has to agree. Until a watch has
+// been dropped, there's no cause to read a file but to copy it.
+fn expect_few_copies(tree: BusyTree, inventory: Inventory) {
+  expect tree.nodes.all(node => node.copies <= 11)
+  expect tree.nodes.all(node => node.copies == (inventory.readings.get(node.id) else 0))
+  expect tree.comparisons_before_drop == 0
 }
 
 // Makes a copy. The chart has to be the tree as it stood at the end, or before a rename that's
@@ -129,7 +132,7 @@ fn checked_run(edit tree: BusyTree) -> (Map<Text, Int>, Run) {
   paths =
     copy instants.first_where(instant => found == really_there(tree, instant)) else instants[0]
   expect found == really_there(tree, paths)
-  expect tree.nodes.all(node => copies_of(node, run.inventory) <= 11)
+  expect_few_copies(tree, run.inventory)
 
   // Events pile up during a sleep, and while a long torn reading is removed.
   expect tree.most_torn_parts <= 1
@@ -144,7 +147,7 @@ fn checked_run(edit tree: BusyTree) -> (Map<Text, Int>, Run) {
 fn expect_exact(edit tree: BusyTree) {
   (paths, Run { plan, inventory, history, .. }) = checked_run(edit tree)
   found = really_there(tree, paths)
-  expect tree.nodes.all(node => copies_of(node, inventory) <= 1 + 2 * node.writes)
+  expect tree.nodes.all(node => node.copies <= 1 + 2 * node.writes)
   expect plan.is_complete()
   expect Map.of(plan.items.values(), item => (item.path, item.entry)) == found
 
@@ -181,7 +184,7 @@ fn expect_no_change_overlooked(
     }
 
     contents = node.last_whole?.contents else continue
-    if node.writes == 0 { expect copies_of(node, inventory) == 1 }
+    if node.writes == 0 { expect node.copies == 1 }
     if node.written_in_call < tree.calls_at_catch_up and not outdated.has(`  "` + path + `"`) {
       expect contents == tree.contents(serial)
     }
@@ -436,7 +439,7 @@ test "whatever happens to a busy file, it's read eleven times at most" (seed: u3
   for number in 0..seed % 4 { tree.paths["in/c/a/{number}"] = tree.paths["in/a/t1/note"] }
   if seed % 3 == 0 { tree.unreadable[tree.paths["in/a/t1/note"]] = :other }
   inventory = run_on(edit tree).inventory
-  expect tree.nodes.all(node => copies_of(node, inventory) <= 11)
+  expect_few_copies(tree, inventory)
 }
 
 // There are files at the top, in a queue and in tickets. Some are written to so fast that the queue
