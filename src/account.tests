@@ -1,6 +1,6 @@
 import system { FakeDisk }
 import unix { FakeProcess }
-import ./busy_tree { Action, BusyTree }
+import ./busy_tree { Action, BusyTree, Writer }
 import ./model_run { Options, run_on }
 
 with Fs, Disk, FileInfo, FileControl = FakeDisk.new(), Process = FakeProcess.new()
@@ -91,7 +91,7 @@ test "a file that's still being edited is listed" {
   var tree = BusyTree(["log"])
 
   // The writes begin just after the first reading.
-  for call in 8..5000 { tree.script.push((call, :write("in/log"))) }
+  tree.keep_busy("in/log", Writer { first: 8, last: 4999 })
   expect account_of(edit tree).lines()[4..]
     == ["Still being edited, so copied as it was earlier:", `  "log"`]
 }
@@ -99,7 +99,7 @@ test "a file that's still being edited is listed" {
 // Makes a file just after the run has begun, which changes during every reading. These have to be
 // the script's first actions.
 fn start_upload(edit tree: BusyTree, path: Str) {
-  tree.restless[tree.nodes.size + tree.script.size] = 0
+  tree.writers[tree.nodes.size + tree.script.size] = Writer { at_each: :reading }
   tree.script.push((1, :make_file(path)))
 }
 
@@ -120,8 +120,8 @@ test "an upload that's under way is left out and listed, and the copy is complet
 test "uploads are listed only where they end, sorted, even if an old file makes the copy incomplete" {
   var tree = BusyTree(["done/", "log", "new/", "new/t1/", "old"])
   for path in ["in/new/t1/b", "in/new/a", "in/c"] { start_upload(edit tree, path) }
-  tree.restless[tree.paths["in/log"]] = 1
-  tree.restless[tree.paths["in/old"]] = 0
+  tree.keep_busy("in/log", Writer { at_each: :reading, first: 1 })
+  tree.keep_busy("in/old", Writer { at_each: :reading })
   tree.script.push((100, :write("in/log")))
   tree.script.push((200, :move("in/c", "in/done/c")))
   tree.script.push((200, :move("in/new/t1", "in/done/t1")))

@@ -59,10 +59,7 @@ pub type BusyTree {
   // The old files' births are in the future at first, and look new once they've been read.
   pub future_births_pass: Bool = false,
   pub unreadable: Map<Int, FsError> = Map(),
-  // Files that are written to during every reading, once they've had this many.
-  pub restless: Map<Int, Int> = Map(),
-  pub always_written: List<(Int, Text)> = [],  // each is written to before every call from that one
-  pub floods: List<Flood> = [],
+  pub writers: Map<Int, Writer> = Map(),  // what keeps each file busy, by its serial number
   pub queue_limit: Int = 24,
   pub calls_at_catch_up: Int = 0,
   pub has_dropped_watch: Bool = false,
@@ -89,9 +86,18 @@ pub type BusyTree {
   caught_up_at: MonotonicTime? = none,
 }
 
-// Before each of these calls, the file with this serial number is saved `saves` times.
-pub data Flood { serial: Int, first_call: Int = 0, last_call: Int = max_calls, saves: Int = 300 }
+// Writes to a file at each of its turns from `first` to `last`, which are counted from 0.
+pub data Writer {
+  at_each: Turn = :call,
+  first: Int = 0,
+  last: Int = max_calls,
+  saves: Int = 0,  // how many more times it writes and closes the file at each turn
+}
 
+// A turn comes before every call on the tree, or in every reading of the writer's own file.
+pub type Turn = call | reading
+
+pub const flood = 300    // So many saves flood a folder.
 pub const read_size = 3  // the most bytes that one read gives
 const calls_to_settle = 8
 const max_calls = 30_000  // The pauses take a third of these.
@@ -128,6 +134,10 @@ pub fn BusyTree.restart(edit self) {
 }
 
 pub fn BusyTree.contents(self, serial: Int) -> Text { "{serial} v{@nodes[serial].writes}" }
+
+pub fn BusyTree.keep_busy(edit self, path: Str, writer: Writer = Writer {}) {
+  @writers[@paths[path]] = writer
+}
 
 pub BusyTree is Source {
   fn top(self) -> Identity { @nodes[0].id }
@@ -240,8 +250,7 @@ fn BusyTree.modify_folder_of(edit self, path: Str) {
 }
 
 fn BusyTree.begin_reading(edit self) {
-  is_restless = @restless.get(@opened) is some(quiet) and @nodes[@opened].reads >= quiet
-  if is_restless and @path_of(@opened) is some(path) { @act(:write(path)) }
+  @give_turn(@opened, :reading, @nodes[@opened].reads)
   @nodes[@opened].reads += 1
   if has_piece_to_fill() {
     @nodes[@opened].copies += 1
@@ -286,14 +295,7 @@ fn BusyTree.let_agents_act(edit self) {
     if call == @calls { @act(action) }
   }
 
-  for (first, path) in copy @always_written {
-    if first <= @calls { @act(:write(path)) }
-  }
-
-  for flood in copy @floods {
-    if flood.first_call <= @calls <= flood.last_call { @pour(flood) }
-  }
-
+  for serial in @writers.keys() { @give_turn(serial, :call, @calls) }
   if @calls == max_calls { panic("the run doesn't end") }
   @calls += 1
   while @random_actions > 0 and @rng.below(3) == 0 {
@@ -302,13 +304,16 @@ fn BusyTree.let_agents_act(edit self) {
   }
 }
 
-// Writing and closing take turns, so no event is dropped as a repeat.
-fn BusyTree.pour(edit self, flood: Flood) {
-  path = @path_of(flood.serial) else return
+fn BusyTree.give_turn(edit self, serial: Int, turn: Turn, number: Int) {
+  Writer { at_each, first, last, saves } = @writers.get(serial) else return
+  if at_each != turn or not first <= number <= last { return }
+  path = @path_of(serial) else return
   @act(:write(path))
-  if @edits_keep_time { @nodes[flood.serial].time += 1 }  // A flood never hides itself.
+  if @edits_keep_time { @nodes[serial].time += 1 }  // A busy file never hides itself.
+
+  // Writing and closing alternate, so no event is dropped as a repeat.
   written = @event(path, :written) else return
-  for _ in 0..min(flood.saves, @queue_limit) {
+  for _ in 0..min(saves, @queue_limit) {
     @emit(written)
     @emit(Change { ..written, kind: :closed_after_write })
   }

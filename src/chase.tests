@@ -3,7 +3,7 @@ import io
 import random
 import system { FakeDisk }
 import unix { FakeProcess }
-import ./busy_tree { Action, BusyTree, Flood, Node }
+import ./busy_tree { Action, BusyTree, Node, Writer, flood }
 import ./entries { path_below }
 import ./model_run { Options, Run, run_and_pause, run_on }
 import ./plan { Plan }
@@ -239,7 +239,8 @@ fn with_restless_files(seed: Int, actions: Int) -> BusyTree {
   for serial in 0..tree.nodes.size + actions {
     is_old = serial < tree.nodes.size
     if rng.below(2) == 0 {
-      tree.restless[serial] = min(rng.below(if is_old { 6 } else { 2 }), 1)
+      first = min(rng.below(if is_old { 6 } else { 2 }), 1)
+      tree.writers[serial] = Writer { at_each: :reading, first }
     }
   }
 
@@ -328,7 +329,7 @@ test "a write that's reported before the first reading doesn't cause a second" {
 test "a file that's never left alone doesn't hold the chase up, and no torn reading is kept" {
   var tree = BusyTree(["log"])
   first_write = each(0, 9)
-  tree.always_written = [(first_write, "in/log")]
+  tree.keep_busy("in/log", Writer { first: first_write })
   inventory = run_on(edit tree).inventory
   log = tree.nodes[2].id
   expect tree.calls < 11_000 and inventory.edited.has(log)  // The pauses make one each millisecond.
@@ -342,7 +343,7 @@ test "a file that's never left alone doesn't hold the chase up, and no torn read
 test "a file that goes on changing has the time of its whole reading in the copy" {
   var tree = BusyTree(["thread"])
   tree.nodes[2].time = 100
-  for call in 9..109 { tree.script.push((call, :write("in/thread"))) }
+  tree.keep_busy("in/thread", Writer { first: 9, last: 108 })
   inventory = checked_run(edit tree).1.inventory
   expect 100 < inventory.details[tree.nodes[2].id].modified.seconds <= 200
   expect io.read_text("backup/copy/thread") == "2 v0" and time_of("backup/copy/thread") == 100
@@ -358,7 +359,7 @@ test "a queue that's visited again for a new ticket has its later time in the co
 
 test "a file that changes during every reading is given about 10 s to settle" {
   var tree = BusyTree(["upload"])
-  tree.always_written = [(0, "in/upload")]
+  tree.keep_busy("in/upload")
   began = Clock.monotonic()
   expect not run_on(edit tree).plan.is_complete()
   expect 10s <= Clock.monotonic() - began <= 11s
@@ -367,7 +368,7 @@ test "a file that changes during every reading is given about 10 s to settle" {
 test "a busy file is read no more often for having many names" {
   var tree = BusyTree(["a/", "a/log", "b/"])
   for number in 0..each(0, 30) { tree.paths["in/b/{number}"] = 3 }
-  tree.restless[3] = 0
+  tree.keep_busy("in/a/log", Writer { at_each: :reading })
   _ = run_on(edit tree)
   expect tree.nodes[3].reads == 11
 }
@@ -387,7 +388,7 @@ test "a busy file whose edits stop in time is delivered as it ends, however ofte
 
 test "a file that wasn't new when it was first seen doesn't become new" {
   var tree = BusyTree(["log"])
-  tree.restless[2] = 0
+  tree.keep_busy("in/log", Writer { at_each: :reading })
   tree.future_births_pass = true
   plan = run_on(edit tree).plan
   expect tree.is_new(tree.nodes[2].id) and not plan.is_complete()
@@ -451,9 +452,9 @@ fn with_floods(seed: Int, actions: Int) -> BusyTree {
   if seed % 3 == 0 { tree.queue_limit = 3000 }
   for serial, node in copy tree.nodes {
     if node.is_folder or rng.below(3) > 0 { continue }
-    var flood = Flood { serial, first_call: rng.below(3) * rng.below(60) }
-    if rng.below(4) > 0 { flood.last_call = flood.first_call + rng.below(300) }
-    tree.floods.push(flood)
+    var writer = Writer { first: rng.below(3) * rng.below(60), saves: flood }
+    if rng.below(4) > 0 { writer.last = writer.first + rng.below(300) }
+    tree.writers[serial] = writer
   }
 
   tree
@@ -480,7 +481,7 @@ test "flooded runs that are drawn afresh end too, and lack nothing else" (seed: 
 fn with_a_flooded_ticket() -> BusyTree {
   var tree = BusyTree(tickets)
   (tree.queue_limit, tree.clock) = (3000, each(0, 1))
-  tree.floods = [Flood { serial: tree.paths["in/c/t4/log"], last_call: 90 }]
+  tree.keep_busy("in/c/t4/log", Writer { last: 90, saves: flood })
   tree
 }
 
@@ -518,7 +519,7 @@ test "a write or an arrival isn't held against what replaces the file after the 
     BusyTree(["a/", "a/db", "a/note", "b/", "b/x", "{t}/", "{t}/1/", "{t}/2/", "{t}/3/", "{t}/4/"])
   (call, delay) = (each(20..70), each(10, 14, 20))
   tree.queue_limit = 3000
-  tree.floods = [Flood { serial: tree.paths["in/a/db"], first_call: call + 8, last_call: 150 }]
+  tree.keep_busy("in/a/db", Writer { first: call + 8, last: 150, saves: flood })
   (first, later): (List<Action>, List<Action>) = each(
     ([:touch("in/a/note"), :write("in/a/note")], [:move("in/b/x", "in/a/note")]),
     ([:move("in/b/x", "in/a/x")], [:remove("in/a/x"), :make_file("in/a/x")]),
@@ -531,7 +532,7 @@ test "a write or an arrival isn't held against what replaces the file after the 
 test "an edit that keeps size and time is found when a new ticket shows that its folder has changed" {
   var tree = BusyTree(["a/", "a/db", "a/note", "a/t/", "a/t/1/", "a/t/2/", "a/t/3/"])
   (tree.queue_limit, tree.edits_keep_time) = (3000, true)
-  tree.floods = [Flood { serial: tree.paths["in/a/db"], last_call: 25 }]
+  tree.keep_busy("in/a/db", Writer { last: 25, saves: flood })
 
   // The note has been read by then, and the last tickets have yet to be watched.
   call = each(30..45)
@@ -542,7 +543,7 @@ test "an edit that keeps size and time is found when a new ticket shows that its
 test "a flooded folder that has just changed is left unwatched too, and is listed again later" {
   var tree = BusyTree(["a/", "a/db", "b/", "b/1/", "b/2/", "b/3/"])
   tree.queue_limit = 3000
-  tree.floods = [Flood { serial: tree.paths["in/a/db"], first_call: 30, last_call: 32 }]
+  tree.keep_busy("in/a/db", Writer { first: 30, last: 32, saves: flood })
   tree.script = [(30, :make_file("in/a/x"))]
   expect_only_uploads_left_out(edit tree)
   expect tree.has_dropped_watch and io.read_text("backup/account.txt").contains("Rescans: 1.")
@@ -551,7 +552,7 @@ test "a flooded folder that has just changed is left unwatched too, and is liste
 test "a flooded folder that changes before every check is watched in the end" {
   var tree = BusyTree(["db", "1", "2", "3", "4", "5", "6", "7", "8", "9", "a", "b", "c", "d", "e"])
   tree.queue_limit = 30_000
-  tree.floods = [Flood { serial: tree.paths["in/db"], first_call: 10, saves: 128 }]
+  tree.keep_busy("in/db", Writer { first: 10, saves: 128 })
   for turn in 1..300 {
     tree.script.push((turn * 20, if turn % 2 == 1 { :make_file("in/x") } else { :remove("in/x") }))
   }
@@ -563,7 +564,7 @@ test "a flooded folder that changes before every check is watched in the end" {
 test "a watch that lands on the wrong folder isn't trusted when the swap goes unreported either" {
   var tree = BusyTree(tickets + ["db"])
   tree.queue_limit = each(24, 3000)
-  tree.floods = [Flood { serial: tree.paths["in/db"], last_call: 200 }]
+  tree.keep_busy("in/db", Writer { last: 200, saves: flood })
   call = each(0..100)
   swap = Action.swap("in/a", "in/c")
   tree.script = [(call, swap), (call + 1, swap), (190, :make_folder("in/a/new"))]
@@ -572,8 +573,9 @@ test "a watch that lands on the wrong folder isn't trusted when the swap goes un
 
 test "a folder that changes after its watch is dropped isn't trusted when the time runs out" {
   var tree = BusyTree(["a/", "a/db", "a/note", "b/", "b/log"])
-  tree.floods = [Flood { serial: tree.paths["in/a/db"], last_call: 20 }]
-  (tree.queue_limit, tree.always_written) = (3000, [(0, "in/b/log")])
+  tree.keep_busy("in/a/db", Writer { last: 20, saves: flood })
+  tree.keep_busy("in/b/log")
+  tree.queue_limit = 3000
   tree.script = [(900, :move("in/a/note", "in/note"))]  // in the pause that's cut short
   run = run_on(edit tree, Options { time_limit: 1s, buffer_size: 64 })
   expect tree.paths.has("in/note") and not charted(run.chart).has("a/note")

@@ -1,6 +1,6 @@
 import system { FakeDisk, FileTime, OpenFile }
 import unix { FakeProcess }
-import ./busy_tree { Action, BusyTree, Node }
+import ./busy_tree { Action, BusyTree, Node, Writer }
 import ./destination { reserve }
 import ./entries { Details }
 import ./model_run { Options, Run, run_and_pause, run_on }
@@ -185,7 +185,7 @@ test "an edit or a new owner at any moment of the run reaches this copy, and not
 test "a shared file that gets a new owner, and then never holds still, is delivered as it was" {
   var tree = two_tickets()
   first_night(edit tree)
-  tree.restless[5] = 0
+  tree.keep_busy("in/{note}", Writer { at_each: :reading })
   tree.script = [(33, :touch("in/{note}"))]  // It has been linked by then.
   expect second_night(edit tree).contains("Still being edited") and is_shared(note, note)
   expect original_in("tuesday", tree).facts.details == original_in("monday", tree).facts.details
