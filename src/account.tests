@@ -57,7 +57,7 @@ test "a move whose notification was lost is listed too" {
     == ["Chased:", `  folder "new/t1" -> "done/t1", found by its identity`]
 }
 
-test "so is a ticket that's found elsewhere and then back, with both notifications lost" {
+test "a ticket that's found elsewhere and then back is listed, with both notifications lost" {
   away: List<Action> = [:move("in/new/t1", "in/done/t1"), :overflow]
   expect sections_after(away, later: [:move("in/done/t1", "in/new/t1"), :overflow])
     == ["Chased:", `  folder "new/t1" -> "new/t1", found by its identity`]
@@ -82,7 +82,7 @@ test "what was chased out of the tree is listed, but not what only went along" {
     == ["Seen, but not in the copy:", `  folder "new"`, `  folder "new/t1"`]
 }
 
-test "so is a file that was moved and then removed before it could be looked at" {
+test "a file that was moved and then removed before it could be looked at is listed" {
   expect sections_after([:move("in/new/t1/note", "in/done/note"), :remove("in/done/note")])
     == ["Seen, but not in the copy:", `  file "new/t1/note"`]
 }
@@ -165,7 +165,7 @@ test "an upload is listed even if the time runs out while it's waited for" {
     """
 }
 
-test "but not at a place that it may have left by then" {
+test "when the time runs out, an upload isn't listed at a place that it may have left" {
   var tree = BusyTree(["new/"])
   start_upload(edit tree, "in/new/video")
   action = each(Action.remove("in/new/video"), :move("in/new/video", "out/video"), :overflow)

@@ -311,7 +311,7 @@ test "an edit at any moment is copied, even if it keeps the file's size and time
   expect_exact(edit tree)
 }
 
-test "and even if its time is then set back, as by touch -r" {
+test "an edit at any moment is copied, even if its time is then set back, as by touch -r" {
   var tree = BusyTree(tickets)
   tree.edits_keep_time = true
   call = each(0..100)
@@ -416,7 +416,7 @@ test "whatever the agents do, the chart ends as the tree really stood" {
 }
 
 // With `stet test --for`, this one goes on to new runs.
-test "the same holds of runs that are drawn afresh" (seed: u32, actions: u8) {
+test "in runs that are drawn afresh, the copy is the tree as it stood" (seed: u32, actions: u8) {
   var tree = BusyTree(tickets, seed)
   tree.random_actions = actions
   expect_exact(edit tree)
@@ -429,7 +429,7 @@ test "however files are written to, a complete copy lacks only new ones, which a
   expect_only_uploads_left_out(edit tree)
 }
 
-test "that too holds of runs that are drawn afresh" (seed: u32, actions: u8) {
+test "complete copies that are drawn afresh lack only new busy files" (seed: u32, actions: u8) {
   var tree = with_restless_files(seed, actions)
   expect_only_uploads_left_out(edit tree)
 }
@@ -460,7 +460,7 @@ fn with_floods(seed: Int, actions: Int) -> BusyTree {
   tree
 }
 
-test "however fast files are written to, the run ends, and lacks nothing else" {
+test "however fast files are written to, the run ends, and lacks only busy files" {
   set_time_limit(120s)
   seed = each(0..300)
   var tree = with_floods(seed, seed / 6 % 5 * 20)
@@ -472,7 +472,7 @@ test "a folder whose watch was dropped may still have one that was meant for ano
   expect_only_uploads_left_out(edit tree)
 }
 
-test "flooded runs that are drawn afresh end too, and lack nothing else" (seed: u32, actions: u8) {
+test "flooded runs that are drawn afresh end, and lack only busy files" (seed: u32, actions: u8) {
   var tree = with_floods(seed, actions)
   expect_only_uploads_left_out(edit tree)
 }
@@ -561,7 +561,7 @@ test "a flooded folder that changes before every check is watched in the end" {
   expect tree.calls < 6000 and plan.is_complete()
 }
 
-test "a watch that lands on the wrong folder isn't trusted when the swap goes unreported either" {
+test "a watch that lands on the wrong folder isn't trusted, even if the swap goes unreported" {
   var tree = BusyTree(tickets + ["db"])
   tree.queue_limit = each(24, 3000)
   tree.keep_busy("in/db", Writer { last: 200, saves: flood })

@@ -133,7 +133,7 @@ test "a file that has lain untouched is linked without being read, even after a 
   expect_same_as_fresh(edit tree)
 }
 
-test "one that has itself moved is compared, and linked, and the next night isn't read" {
+test "a file that has itself moved is compared, and linked, and the next night isn't read" {
   var tree = two_tickets()
   first_night(edit tree)
   tree.act(:move("in/{note}", "in/done/old"))
@@ -341,7 +341,7 @@ test "a shared file that the disk can't give all its names is copied, and has th
   expect_same_as_fresh(edit tree)
 }
 
-test "and that holds even if the chase left a reading unfinished" {
+test "a shared file with too many names is copied, even if the chase left a reading unfinished" {
   var tree = with_three_names()
   first_night(edit tree)
   with FileControl = FewLinks { inode: metadata_at("monday/copy", note).inode, left: 1 } {
@@ -562,11 +562,11 @@ test "whatever the agents do, just the unchanged files are shared, and the accou
   expect_true_nights(seed, seed / 3)
 }
 
-test "the same holds of nights that are drawn afresh" (seed: u32, actions: u8) {
+test "nights that are drawn afresh share just the unchanged files" (seed: u32, actions: u8) {
   expect_true_nights(seed, actions)
 }
 
-test "and of nights with --read-only, on all of them or only on some" {
+test "with --read-only on all nights or on some, the copies and the accounts are true" {
   set_time_limit(120s)
   seed = each(0..280)
   nights = 1 + seed % 7

@@ -60,7 +60,7 @@ test "what replaces a ticket unannounced doesn't get that ticket's trail" {
   expect history.trail_at(done, 9) == (none, 1)
 }
 
-test "nor does what's swapped in from outside, when only the other's departure is reported" {
+test "what's swapped in from outside doesn't get the trail of the ticket that's seen to leave" {
   var history = History()
   history.hear_all([:moved(new, done), :changed(done)])
   expect history.trail_at(done, 9) == (none, 1)

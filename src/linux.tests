@@ -254,7 +254,7 @@ test "a source on each kind of local disk that NOTES.md names is accepted"
   )
 }
 
-test "a source on any other kind is refused" with FileInfo = Births {} {
+test "a source on a kind of disk that NOTES.md doesn't name is refused" with FileInfo = Births {} {
   kind = each(
     "cifs",
     "smb3",
@@ -286,7 +286,7 @@ test "no lease is taken on a disk that can do without, whether or not the file h
   expect stamp is not none
 }
 
-test "there, a file is synced before it gets a stamp, unless it already had that one"
+test "on ext4, a file is synced before it gets a stamp, unless it already had that one"
     with FileInfo = Births {} {
   var tree = open_sample_on_ext4()
   _ = tasks.sleep(2s)
@@ -316,7 +316,7 @@ test "one sync of the whole disk does for the files that were last changed befor
   expect Disk.sync.calls.size == syncs + if is_on_same_disk and not does_sync_fail { 0 } else { 1 }
 }
 
-test "on any other disk, a writer takes away even a stamp that the file had"
+test "where a sync won't do, a writer takes away even a stamp that the file had"
     with FileInfo = Births {} {
   var tree = open_sample_on(each("tmpfs", "overlay", "zfs"))
   _ = tasks.sleep(2s)

@@ -6,7 +6,7 @@ const sample = """
 
 test "a local disk is trusted" { check_is_trusted(sample, 32) }
 
-test "a network mount isn't, and nor is one that isn't listed" {
+test "a network mount isn't trusted, and nor is one that isn't listed" {
   expect kind_of(sample, 3) == "nfs4"
   expect check_is_trusted(sample, each(3, 40, 4)) fails error.Error { .. }
 }

@@ -23,7 +23,7 @@ test "the halves of a move are joined" {
     == [:moved(at(10, "a"), at(20, "b"))]
 }
 
-test "so they are with writes between them, but with nothing else" {
+test "the halves of a move are joined across writes, but across nothing else" {
   (away, here) = (event(1, :moved_away, "a", 7), event(2, :moved_here, "b", 7))
   expect translated([away, event(1, :written, "c"), event(1, :closed_after_write, "c"), here])
     == [:moved(at(10, "a"), at(20, "b")), :written(at(10, "c"))]
@@ -31,7 +31,7 @@ test "so they are with writes between them, but with nothing else" {
     == [:changed(at(10, "a")), :created(at(10, "c")), :arrived(at(20, "b"))]
 }
 
-test "the halves of different moves aren't" {
+test "the halves of different moves aren't joined" {
   expect translated([event(1, :moved_away, "a", 7), event(2, :moved_here, "a", 8)])
     == [:changed(at(10, "a")), :arrived(at(20, "a"))]
 }

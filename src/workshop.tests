@@ -39,7 +39,7 @@ test "after a power cut at any moment, a copy that has its name or its account i
   if changes == 60 { expect io.exists("backup/account.txt") }  // So no moment was left out.
 }
 
-test "the same holds if any one change to the disk fails" {
+test "whichever one change to the disk fails, a copy that has its name or its account is whole" {
   Fs.failing_changes = [each(0..=60)]
   copy_two_tickets() catch _ {}
   Disk.restart(each(0..3))
