@@ -2,77 +2,27 @@
 """Runs the built program on a real disk while agents move tickets, and checks what it delivers."""
 import collections
 import ctypes
-import fcntl
 import multiprocessing
 import os
 import random
 import re
-import shutil
-import signal
-import subprocess
 import sys
 import time
 
-QUEUES = [f"queue-{number}" for number in range(8)]
-NOTE_SIZE = 2000
+sys.dont_write_bytecode = True
+from program import IN_TO_OUT, complete_account, finish, held_up, run, start
+from trees import (
+    NOTE_SIZE, QUEUES, SETTLED, copied_places, make_tickets, note_of, read,
+    replace_with_same_inode, write,
+)
+
 LIBC = ctypes.CDLL(None, use_errno=True)
 AT_FDCWD, RENAME_EXCHANGE = -100, 2
 
 
-def note_of(ticket):
-    return f"{ticket} ".ljust(NOTE_SIZE, ".")
-
-
-def write(path, text):
-    with open(path, "w") as file:
-        file.write(text)
-
-
-def read(path):
-    with open(path) as file:
-        return file.read()
-
-
-def make_tickets(count):
-    """Returns each ticket's queue."""
-    for folder in ["in", "out"]:
-        shutil.rmtree(folder, ignore_errors=True)
-    for queue in QUEUES:
-        os.makedirs(f"in/{queue}")
-    places = {f"t{number}": QUEUES[number % len(QUEUES)] for number in range(count)}
-    for ticket, queue in places.items():
-        os.mkdir(f"in/{queue}/{ticket}")
-        write(f"in/{queue}/{ticket}/note", note_of(ticket))
-    return places
-
-
-def start():
-    command = [os.environ["PROGRAM"], "in", "out", "--give-up-after", "5m"]
-    return subprocess.Popen(command, stdout=subprocess.PIPE, text=True)
-
-
-def finish(program):
-    """Returns the account, and the kernel's count of the bytes that the program wrote."""
-    os.waitid(os.P_PID, program.pid, os.WEXITED | os.WNOWAIT)
-    counts = dict(line.split(": ") for line in read(f"/proc/{program.pid}/io").splitlines())
-    summary = program.communicate()[0]
-    print(summary, end="")
-    assert program.returncode == 0 and summary.startswith("COMPLETE"), summary
-    return read("out/account.txt"), int(counts["wchar"])
-
-
-def copied_places():
-    places = {}
-    for queue in os.listdir("out/copy"):
-        for ticket in os.listdir(f"out/copy/{queue}"):
-            assert ticket not in places, f"{ticket} is in the copy twice"
-            places[ticket] = queue
-    return places
-
-
-def assert_each_note_written_once(count, account, written):
-    reports = len(account) + os.path.getsize("out/record")
-    assert 0 <= written - count * NOTE_SIZE - reports < NOTE_SIZE, written
+def assert_each_note_written_once(count, result):
+    reports = len(read("out/account.txt")) + os.path.getsize("out/record")
+    assert 0 <= result.bytes_written - count * NOTE_SIZE - reports < NOTE_SIZE, result
 
 
 def agent(places, stop, results):
@@ -97,7 +47,8 @@ def agents_that_never_stop(count):
     for share in shares:
         multiprocessing.Process(target=agent, args=(share, stop, results), daemon=True).start()
 
-    account, written = finish(start())
+    result = run(IN_TO_OUT)
+    account = complete_account(result)
     stop.set()
     visited = {ticket: queues for _ in shares for ticket, queues in results.get().items()}
     copied = copied_places()
@@ -106,7 +57,7 @@ def agents_that_never_stop(count):
         assert queue in visited[ticket], (ticket, queue)
         assert read(f"out/copy/{queue}/{ticket}/note") == note_of(ticket)
     assert "Chased:" in account
-    assert_each_note_written_once(count, account, written)
+    assert_each_note_written_once(count, result)
 
 
 def swap(one, other):
@@ -120,7 +71,7 @@ def an_agent_that_also_swaps(count):
     tickets = list(paths)
     visited = {ticket: {path} for ticket, path in paths.items()}
     moves = collections.Counter()
-    program = start()
+    program = start(IN_TO_OUT)
     for step in range(200 * count):
         # On a slow machine, the agent mustn't be done before the copying has begun.
         if step >= 2 * count and os.path.exists("out/work/pieces/0"):
@@ -137,7 +88,8 @@ def an_agent_that_also_swaps(count):
             paths[ticket] = path
             visited[ticket].add(path)
 
-    account, written = finish(program)
+    result = finish(program)
+    account = complete_account(result)
     ends = [f"{queue}/{name}" for name, queue in copied_places().items()]
     copied = {end: read(f"out/copy/{end}/note").split()[0] for end in ends}
     assert sorted(copied.values()) == sorted(tickets)
@@ -147,52 +99,16 @@ def an_agent_that_also_swaps(count):
     for first, end, counted in lines:
         assert not first or first in visited[copied[end]], (first, end)
         assert int(counted or 1) <= moves[copied[end]], (first, end, counted)
-    assert_each_note_written_once(count, account, written)
-
-
-def start_and_hold_up(places):
-    """Holds the program up with a lease. Also returns a ticket that it has copied by then."""
-    signal.signal(signal.SIGIO, signal.SIG_IGN)
-    leases = {ticket: open(f"in/{places[ticket]}/{ticket}/note") for ticket in ["t0", "t1"]}
-    for lease in leases.values():
-        fcntl.fcntl(lease, fcntl.F_SETLEASE, fcntl.F_WRLCK)
-    program = start()
-
-    def take_wanted_lease():
-        while program.poll() is None:
-            for ticket, lease in leases.items():
-                if fcntl.fcntl(lease, fcntl.F_GETLEASE) != fcntl.F_WRLCK:
-                    return ticket, leases.pop(ticket)
-            time.sleep(0.001)
-        raise AssertionError("the program ended without opening a note")
-
-    copied, lease = take_wanted_lease()
-    lease.close()
-    return program, copied, take_wanted_lease()[1]
-
-
-def replace_with_same_inode(path, make, remove):
-    """Replaces an entry with a new one, which has its inode number if the disk reuses that."""
-    inode = os.stat(path).st_ino
-    remove(path)
-    spares = []
-    for number in range(2000):
-        spares.append(f"{path}-{number}")
-        make(spares[-1])
-        if os.stat(spares[-1]).st_ino == inode:
-            break
-    os.rename(spares.pop(), path)
-    for spare in spares:
-        remove(spare)
-    print(f"{path} has its old inode:", os.stat(path).st_ino == inode)
+    assert_each_note_written_once(count, result)
 
 
 def lost_notifications_and_a_reused_inode(count):
     places = make_tickets(count)
     # Young entries are held open, which would keep their inodes from being reused.
-    time.sleep(1.1)
-    program, victim, lease = start_and_hold_up(places)
-    with lease:
+    time.sleep(SETTLED)
+    notes = {f"in/{places[ticket]}/{ticket}/note": ticket for ticket in ["t0", "t1"]}
+    with held_up(IN_TO_OUT, notes) as (program, [copied_note]):
+        victim = notes[copied_note]
         write("in/flood", "")
         for _ in range(int(read("/proc/sys/fs/inotify/max_queued_events")) // 4 + 1):
             os.rename("in/flood", "in/flood-2")
@@ -215,7 +131,8 @@ def lost_notifications_and_a_reused_inode(count):
             places[ticket] = QUEUES[QUEUES.index(queue) - 1]
             os.rename(f"in/{queue}/{ticket}", f"in/{places[ticket]}/{ticket}")
 
-    account, written = finish(program)
+    result = finish(program)
+    account = complete_account(result)
     assert "Rescans: 1." in account
     assert copied_places() == places
     assert read(f"out/copy/{places[victim]}/{victim}/note") == note_of("impostor")
@@ -225,7 +142,7 @@ def lost_notifications_and_a_reused_inode(count):
         end = f"{places[ticket]}/{ticket}"
         assert read(f"out/copy/{end}/note") == note_of(ticket)
         assert f'  folder "{queue}/{ticket}" -> "{end}", found by its identity' in lines
-    assert_each_note_written_once(count + 1, account, written)
+    assert_each_note_written_once(count + 1, result)
 
 
 if __name__ == "__main__":

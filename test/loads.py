@@ -10,12 +10,12 @@ import multiprocessing
 import os
 import random
 import re
-import subprocess
 import sys
 import time
 
 sys.dont_write_bytecode = True
-from agents import QUEUES, copied_places, make_tickets, note_of, read, write
+from program import run
+from trees import QUEUES, SETTLED, copied_places, make_tickets, note_of, read, write
 
 IS_FULL = sys.argv[1:2] == ["full"]
 TIME_LIMIT = 150
@@ -78,15 +78,14 @@ def copy_under(jobs, places, busy, seconds):
     """
     with running(*jobs):
         began = time.monotonic()
-        command = [os.environ["PROGRAM"], "in", "out", "--give-up-after", f"{TIME_LIMIT}s"]
-        result = subprocess.run(command, capture_output=True, text=True)
+        result = run(f"in out --give-up-after {TIME_LIMIT}s")
         took = time.monotonic() - began
 
     print(f"{result.stdout}It took {took:.1f} s.", flush=True)
     assert took < (seconds if IS_FULL else TIME_LIMIT)
     section = read("out/account.txt").partition("\nWhy it's incomplete:\n")[2].partition("\n\n")[0]
     gaps = set(section.splitlines())
-    assert result.returncode == (1 if gaps else 0), result
+    assert result.code == (1 if gaps else 0), result
     if gaps:
         os.rename("out/incomplete", "out/copy")
 
@@ -141,7 +140,7 @@ def changes_beside_quick_writers():
         write(f"in/{path}", "x" * 512)
     os.truncate("in/queue-2/t2/log", 4 << 30)  # It's too long to be read while its writer is idle.
     write("in/queue-1/t1/note", note_of("outdated"))
-    time.sleep(1.1)
+    time.sleep(SETTLED)
 
     def change():
         while not os.path.exists("out/work/pieces/99"):

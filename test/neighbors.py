@@ -8,8 +8,8 @@ import sys
 import time
 
 sys.dont_write_bytecode = True
-from agents import read
-from nights import SETTLED, put, run
+from program import run
+from trees import SETTLED, put, read
 
 NAMES = [f"in/new/t{number}/thread.txt" for number in range(4)]
 
@@ -33,7 +33,7 @@ def no_open_is_refused():
     for number in range(300):
         since = f" --since out-{number - 1}" if number % 4 == 3 else ""
         result = run(f"in out-{number}{since}")
-        assert result.returncode == 0, result
+        assert result.code == 0, result
         if time.monotonic() > deadline:
             break
 
@@ -54,7 +54,7 @@ def edits_through_a_memory_map():
             mapped[7:] = b"%03d" % (int(mapped[7:]) + 100)
         time.sleep(SETTLED)
         since = f" --since night-{night - 1}" if night else ""
-        assert run(f"mapped night-{night}{since}").returncode == 0
+        assert run(f"mapped night-{night}{since}").code == 0
         for name in nights:
             assert read(f"night-{night}/copy/{name}") == read(f"mapped/{name}"), (night, name)
 

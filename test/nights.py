@@ -4,88 +4,18 @@ import mmap
 import multiprocessing
 import os
 import shutil
-import stat
-import subprocess
 import sys
 import time
 
 sys.dont_write_bytecode = True
-from agents import (
-    NOTE_SIZE, QUEUES, agent, copied_places, finish, make_tickets, note_of, read,
-    replace_with_same_inode, write,
+from agents import agent
+from program import (
+    IN_TO_OUT, complete_account, expect_copy, expect_out_of_time, expect_refusal, run,
 )
-
-SETTLED = 1.1  # After this many seconds, a file has long lain untouched.
-
-
-def put(files):
-    for path, text in files.items():
-        os.makedirs(os.path.dirname(path), exist_ok=True)
-        write(path, text)
-
-
-def run(arguments):
-    command = [os.environ["PROGRAM"], *arguments.split()]
-    return subprocess.run(command, capture_output=True, text=True)
-
-
-def expect(arguments, folders, files, copied, since=None):
-    result = run(arguments)
-    assert (result.returncode, result.stdout, result.stderr) == (
-        0,
-        'COMPLETE: the copy is in "copy".\n'
-        f"It has {folders:,} folders, {files:,} files and 0 links.\n"
-        f"Entries chased: 0. File contents copied: {copied}. Rescans: 0.\n"
-        + (f"Since the earlier copy: {since}.\n" if since else ""),
-        "",
-    ), result
-
-
-def expect_out_of_time(arguments):
-    result = run(arguments)
-    assert (result.returncode, result.stdout) == (
-        1,
-        'INCOMPLETE: what could be copied is in "incomplete".\n'
-        "It has 0 folders, 0 files and 0 links.\n"
-        "Entries chased: 0. File contents copied: 0. Rescans: 0.\n"
-        "Since the earlier copy: not compared. Files shared: 0.\n",
-    ), result
-
-
-def expect_refusal(arguments):
-    result = run(arguments)
-    assert (result.returncode, result.stdout) == (2, ""), result
-    assert "can't build on" in result.stderr, result
-    assert not os.path.exists(arguments.split()[1])
-
-
-def state_of(top):
-    """Returns each path's details, and a hash of its contents if it's a file."""
-    state = {}
-    for folder, folders, files in os.walk(top):
-        for name in folders + files:
-            path = f"{folder}/{name}"
-            found = os.lstat(path)
-            contents = None
-            if stat.S_ISREG(found.st_mode):
-                with open(path, "rb") as file:
-                    contents = hash(file.read())
-            details = (found.st_mode, found.st_uid, found.st_gid, found.st_mtime_ns)
-            state[path[len(top):]] = (details, contents)
-    return state
-
-
-def read_only(state):
-    """Returns the state that a read-only copy of a tree should have."""
-    return {
-        path: ((mode & ~0o222 if stat.S_ISREG(mode) else mode, *others), contents)
-        for path, ((mode, *others), contents) in state.items()
-    }
-
-
-def start_afresh():
-    for name in os.listdir("."):
-        shutil.rmtree(name)
+from trees import (
+    NOTE_SIZE, QUEUES, SETTLED, copied_places, make_tickets, note_of, put, read_only,
+    replace_with_same_inode, start_afresh, state_of, write,
+)
 
 
 def the_tickets_cases():
@@ -95,9 +25,9 @@ def the_tickets_cases():
         "queues/new/t2/thread.txt": "refund 100 EGP\n",
         "queues/closed/t3/thread.txt": "refunded\n",
     })
-    expect("queues monday", 5, 4, 4)
+    expect_copy("queues monday", 5, 4, 4)
     since = "0 moved, 0 new, 0 changed, 0 gone. Files shared: 4"
-    expect("queues tuesday --since monday", 5, 4, 0, since)
+    expect_copy("queues tuesday --since monday", 5, 4, 0, since)
     put({
         "queues/new/t1/thread.txt": "cold food\nwe are sorry\n",
         "queues/new/t2/receipt.jpg": "a receipt",
@@ -105,27 +35,27 @@ def the_tickets_cases():
         "queues/new/t4/photo.jpg": "a cold pizza",
     })
     since = "0 moved, 2 new, 1 changed, 0 gone. Files shared: 3"
-    expect("queues wednesday --since tuesday", 6, 7, 4, since)
+    expect_copy("queues wednesday --since tuesday", 6, 7, 4, since)
     put({"queues/new/t2/thread.txt": "refund 900 EGP\n"})
     since = "0 moved, 2 new, 2 changed, 0 gone. Files shared: 2"
-    expect("queues thursday --since monday", 6, 7, 5, since)
+    expect_copy("queues thursday --since monday", 6, 7, 5, since)
     put({"thursday/copy/new/t4/thread.txt": "scribbled over in the backup\n"})
     since = "0 moved, 0 new, 1 changed, 0 gone. Files shared: 6"
-    expect("queues friday --since thursday", 6, 7, 1, since)
+    expect_copy("queues friday --since thursday", 6, 7, 1, since)
     assert state_of("friday/copy") == state_of("queues")
 
     expect_out_of_time("queues saturday --since friday --give-up-after 0s")
-    expect_refusal("queues sunday --since saturday")
-    expect_refusal("queues/new sunday --since friday")
+    expect_refusal("queues sunday --since saturday", "can't build on")
+    expect_refusal("queues/new sunday --since friday", "can't build on")
 
     # A link can't hide where the earlier copy is, and a new folder isn't the old source.
     os.symlink("friday", "latest")
-    expect_refusal("queues friday/sunday --since latest")
+    expect_refusal("queues friday/sunday --since latest", "can't build on")
     os.remove("latest")
     for queue in os.listdir("queues"):
         os.rename(f"queues/{queue}", queue)
     replace_with_same_inode("queues", os.mkdir, os.rmdir)
-    expect_refusal("queues sunday --since friday")
+    expect_refusal("queues sunday --since friday", "can't build on")
 
 
 def read_only_nights():
@@ -138,27 +68,27 @@ def read_only_nights():
     os.chmod("queues/new/t1/photo.jpg", 0o600)
     os.chmod("queues/closed/t2/thread.txt", 0o6755 if os.geteuid() == 0 else 0o755)
     monday = read_only(state_of("queues"))
-    expect("queues monday --read-only", 4, 3, 3)
+    expect_copy("queues monday --read-only", 4, 3, 3)
     since = "0 moved, 0 new, 0 changed, 0 gone. Files shared: 3"
-    expect("queues tuesday --since monday --read-only", 4, 3, 0, since)
+    expect_copy("queues tuesday --since monday --read-only", 4, 3, 0, since)
     put({
         "queues/new/t1/thread.txt": "cold food\nwe are sorry\n",
         "queues/new/t3/thread.txt": "late rider\n",
     })
     since = "0 moved, 1 new, 1 changed, 0 gone. Files shared: 2"
-    expect("--read-only queues wednesday --since tuesday", 5, 4, 2, since)
+    expect_copy("--read-only queues wednesday --since tuesday", 5, 4, 2, since)
     since = "0 moved, 0 new, 0 changed, 0 gone. Files shared: 4"
-    expect("queues thursday --read-only --since wednesday", 5, 4, 0, since)
-    expect("thursday/copy/new/t1 one-ticket", 0, 2, 2)
+    expect_copy("queues thursday --read-only --since wednesday", 5, 4, 0, since)
+    expect_copy("thursday/copy/new/t1 one-ticket", 0, 2, 2)
     assert state_of("one-ticket/copy") == read_only(state_of("queues/new/t1"))
     expect_out_of_time("queues friday --read-only --since thursday --give-up-after 0s")
     result = run("queues monday --read-only")
-    assert (result.returncode, result.stdout) == (2, "") and "exists" in result.stderr, result
+    assert (result.code, result.stdout) == (2, "") and "exists" in result.stderr, result
 
     # Dropping the option, or taking it up again, leaves the earlier copies' modes alone.
     since = "0 moved, 0 new, 0 changed, 0 gone. Files shared: 0"
-    expect("queues saturday --since thursday", 5, 4, 4, since)
-    expect("queues sunday --since saturday --read-only", 5, 4, 4, since)
+    expect_copy("queues saturday --since thursday", 5, 4, 4, since)
+    expect_copy("queues sunday --since saturday --read-only", 5, 4, 4, since)
     assert state_of("monday/copy") == state_of("tuesday/copy") == monday
     assert state_of("saturday/copy") == state_of("queues")
     assert state_of("thursday/copy") == state_of("sunday/copy") == read_only(state_of("queues"))
@@ -170,7 +100,7 @@ def changes_that_keep_size_and_time():
     with open("in/a/t/mapped", "r+b") as file, mmap.mmap(file.fileno(), 0) as mapped:
         mapped[7:8] = b"2"
         time.sleep(SETTLED)
-        expect("in monday", 2, 5, 5)
+        expect_copy("in monday", 2, 5, 5)
         mapped[7:8] = b"9"
 
     earlier = state_of("monday")
@@ -183,7 +113,7 @@ def changes_that_keep_size_and_time():
     os.rename("in/a/t/\udcff", "in/moved")
     time.sleep(SETTLED)
     since = "1 moved, 0 new, 4 changed, 0 gone. Files shared: 1"
-    expect("in tuesday --since monday", 2, 5, 4, since)
+    expect_copy("in tuesday --since monday", 2, 5, 4, since)
     assert os.path.samefile("monday/copy/a/t/\udcff", "tuesday/copy/moved")
     assert state_of("monday") == earlier
     shutil.rmtree("monday")
@@ -196,7 +126,7 @@ def a_file_with_too_many_names():
     os.mkdir("in/b")
     for number in range(1, 33000):
         os.link("in/a/0", f"in/b/{number}")
-    expect("in monday", 2, 33000, 1)
+    expect_copy("in monday", 2, 33000, 1)
     result = run("in tuesday --since monday")
     shared = int(os.path.samefile("monday/copy/a/0", "tuesday/copy/a/0"))
     assert f"copied: {1 - shared}." in result.stdout, result
@@ -205,16 +135,11 @@ def a_file_with_too_many_names():
     assert state_of("tuesday/copy") == state_of("in")
 
 
-def start_on(earlier, options=""):
-    command = [os.environ["PROGRAM"], "in", "out", "--since", earlier, "--give-up-after", "5m"]
-    return subprocess.Popen(command + options.split(), stdout=subprocess.PIPE, text=True)
-
-
 def a_day_of_work(count, options=""):
     """The ticket's day: 2% of the tickets are moved, 1% are answered, and 1% more are new."""
     places = make_tickets(count)
     time.sleep(SETTLED)
-    expect(f"in monday {options}", count + 8, count, count)
+    expect_copy(f"in monday {options}", count + 8, count, count)
     few = count // 100
     for ticket, queue in list(places.items())[:2 * few]:
         places[ticket] = QUEUES[QUEUES.index(queue) - 1]
@@ -225,17 +150,15 @@ def a_day_of_work(count, options=""):
         places[f"t{number}"] = QUEUES[0]
         put({f"in/{QUEUES[0]}/t{number}/note": note_of(f"t{number}")})
 
-    program = start_on("monday", options)
-    os.waitid(os.P_PID, program.pid, os.WEXITED | os.WNOWAIT)
-    bytes_read = int(read(f"/proc/{program.pid}/io").split()[1])
-    account, _ = finish(program)
+    result = run(f"{IN_TO_OUT} --since monday {options}")
+    account = complete_account(result)
     assert f"copied: {2 * few}." in account
     since = f"{2 * few} moved, {few} new, {few} changed, 0 gone. Files shared: {count - few}"
     assert f"Since the earlier copy: {since}." in account
 
     # Besides the files, it reads the record and a few events for each folder.
     besides = os.path.getsize("monday/record") + 200 * count
-    assert bytes_read < 2 * few * NOTE_SIZE + besides, bytes_read
+    assert result.bytes_read < 2 * few * NOTE_SIZE + besides, result
     source = state_of("in")
     assert state_of("out/copy") == (read_only(source) if "--read-only" in options else source)
     os.rename("out", "tuesday")
@@ -248,7 +171,7 @@ def agents_that_never_stop(places):
     for share in shares:
         multiprocessing.Process(target=agent, args=(share, stop, results), daemon=True).start()
 
-    account, _ = finish(start_on("tuesday"))
+    account = complete_account(run(f"{IN_TO_OUT} --since tuesday"))
     stop.set()
     visited = {ticket: queues for _ in shares for ticket, queues in results.get().items()}
     copied = copied_places()

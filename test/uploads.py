@@ -10,7 +10,8 @@ import sys
 import time
 
 sys.dont_write_bytecode = True
-from agents import copied_places, finish, make_tickets, start
+from program import IN_TO_OUT, complete_account, run
+from trees import copied_places, make_tickets
 
 PIECE = b"v" * 16384
 VIDEO_SIZE = 1280 * len(PIECE)
@@ -61,7 +62,7 @@ def uploads_that_always_overlap(count):
     with three_customers(folders):
         time.sleep(1.5)
         before = files_in("in")
-        account, _ = finish(start())
+        account = complete_account(run(IN_TO_OUT))
 
     copied, listed = files_in("out/copy"), listed_as_new(account)
     print("left out:", listed)
