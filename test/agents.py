@@ -2,7 +2,6 @@
 """Runs the built program on a real disk while agents move tickets, and checks what it delivers."""
 import collections
 import ctypes
-import multiprocessing
 import os
 import random
 import re
@@ -10,11 +9,12 @@ import sys
 import time
 
 sys.dont_write_bytecode = True
-from program import IN_TO_OUT, complete_account, finish, held_up, run, start
+from program import IN_TO_OUT, complete_account, finish, held_up, start
 from trees import (
     NOTE_SIZE, QUEUES, SETTLED, copied_places, make_tickets, note_of, read,
     replace_with_same_inode, write,
 )
+from workers import run_among_agents
 
 LIBC = ctypes.CDLL(None, use_errno=True)
 AT_FDCWD, RENAME_EXCHANGE = -100, 2
@@ -25,38 +25,11 @@ def assert_each_note_written_once(count, result):
     assert 0 <= result.bytes_written - count * NOTE_SIZE - reports < NOTE_SIZE, result
 
 
-def agent(places, stop, results):
-    """Moves its own tickets without a pause, and reports each queue that each has been in."""
-    tickets = list(places)
-    visited = {ticket: {queue} for ticket, queue in places.items()}
-    deadline = time.monotonic() + 330
-    while not stop.is_set() and time.monotonic() < deadline:
-        for ticket in random.choices(tickets, k=50):
-            # A ticket keeps to three queues, so that a wrong one can be told.
-            queue = QUEUES[(int(ticket[1:]) + random.choice([0, 3, 5])) % len(QUEUES)]
-            os.rename(f"in/{places[ticket]}/{ticket}", f"in/{queue}/{ticket}")
-            places[ticket] = queue
-            visited[ticket].add(queue)
-    results.put(visited)
-
-
 def agents_that_never_stop(count):
-    places = make_tickets(count)
-    stop, results = multiprocessing.Event(), multiprocessing.Queue()
-    shares = [dict(list(places.items())[first::3]) for first in range(3)]
-    for share in shares:
-        multiprocessing.Process(target=agent, args=(share, stop, results), daemon=True).start()
-
-    result = run(IN_TO_OUT)
-    account = complete_account(result)
-    stop.set()
-    visited = {ticket: queues for _ in shares for ticket, queues in results.get().items()}
-    copied = copied_places()
-    assert copied.keys() == places.keys(), places.keys() - copied.keys()
-    for ticket, queue in copied.items():
-        assert queue in visited[ticket], (ticket, queue)
+    result = run_among_agents(IN_TO_OUT, make_tickets(count))
+    assert "Chased:" in complete_account(result)
+    for ticket, queue in copied_places().items():
         assert read(f"out/copy/{queue}/{ticket}/note") == note_of(ticket)
-    assert "Chased:" in account
     assert_each_note_written_once(count, result)
 
 

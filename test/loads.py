@@ -4,9 +4,7 @@
 The sizes are small, and no time is checked, since other scripts run beside this one. With the
 argument `full`, which slow/loads.sh gives, they're the ticket's sizes and times.
 """
-import contextlib
 import glob
-import multiprocessing
 import os
 import random
 import re
@@ -16,6 +14,7 @@ import time
 sys.dont_write_bytecode = True
 from program import run
 from trees import QUEUES, SETTLED, copied_places, make_tickets, note_of, read, write
+from workers import running
 
 IS_FULL = sys.argv[1:2] == ["full"]
 TIME_LIMIT = 150
@@ -56,27 +55,13 @@ def move_all(places):
         places[ticket] = queue
 
 
-@contextlib.contextmanager
-def running(*jobs):
-    processes = [multiprocessing.Process(target=job, args=args, daemon=True) for job, *args in jobs]
-    for process in processes:
-        process.start()
-    try:
-        time.sleep(0.3)
-        yield
-        assert all(process.is_alive() for process in processes)
-    finally:
-        for process in processes:
-            process.kill()
-            process.join()
-
-
 def copy_under(jobs, places, busy, seconds):
     """The run has to end by itself with every note, and may lack only the busy files.
 
     Returns how many contents it copied besides the notes.
     """
     with running(*jobs):
+        time.sleep(0.3)  # The jobs have to be under way.
         began = time.monotonic()
         result = run(f"in out --give-up-after {TIME_LIMIT}s")
         took = time.monotonic() - began
@@ -152,7 +137,6 @@ def changes_beside_quick_writers():
         os.rename("in/queue-3/t3", "in/queue-0/t3")
         os.rename("in/queue-0/t8", "in/queue-0/t8-urgent")
         os.rename("in/queue-0/t8-urgent", "in/queue-4/t8")
-        time.sleep(TIME_LIMIT + 60)
 
     jobs = [(overwrite, *(f"in/{path}" for path in busy[first:4:2])) for first in range(2)]
     copy_under([*jobs, (overwrite, f"in/{busy[4]}"), (change,)], places, busy, seconds=25)

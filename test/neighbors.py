@@ -10,13 +10,14 @@ import time
 sys.dont_write_bytecode = True
 from program import run
 from trees import SETTLED, put, read
+from workers import running
 
 NAMES = [f"in/new/t{number}/thread.txt" for number in range(4)]
 
 
-def keep_opening(stop, refusals):
-    while not stop.is_set():
-        for path in NAMES * 100:
+def keep_opening(refusals):
+    while True:
+        for path in NAMES:
             try:
                 os.close(os.open(path, os.O_WRONLY | os.O_NONBLOCK))
             except BlockingIOError:
@@ -26,20 +27,17 @@ def keep_opening(stop, refusals):
 def no_open_is_refused():
     put({path: "cold food\n" for path in NAMES})
     time.sleep(SETTLED)
-    stop, refusals = multiprocessing.Event(), multiprocessing.Value("i")
-    opener = multiprocessing.Process(target=keep_opening, args=(stop, refusals), daemon=True)
-    opener.start()
-    deadline = time.monotonic() + 20
-    for number in range(300):
-        since = f" --since out-{number - 1}" if number % 4 == 3 else ""
-        result = run(f"in out-{number}{since}")
-        assert result.code == 0, result
-        if time.monotonic() > deadline:
-            break
+    refusals = multiprocessing.RawValue("i")
+    with running((keep_opening, refusals)):
+        deadline = time.monotonic() + 20
+        for number in range(300):
+            since = f" --since out-{number - 1}" if number % 4 == 3 else ""
+            result = run(f"in out-{number}{since}")
+            assert result.code == 0, result
+            if time.monotonic() > deadline:
+                break
 
-    stop.set()
-    opener.join()
-    assert opener.exitcode == 0 and refusals.value == 0, refusals.value
+    assert refusals.value == 0, refusals.value
 
 
 def edits_through_a_memory_map():

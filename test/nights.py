@@ -1,14 +1,12 @@
 #!/usr/bin/env python3
 """Runs the built program on a real disk night after night, each time on an earlier copy."""
 import mmap
-import multiprocessing
 import os
 import shutil
 import sys
 import time
 
 sys.dont_write_bytecode = True
-from agents import agent
 from program import (
     IN_TO_OUT, complete_account, expect_copy, expect_out_of_time, expect_refusal, run,
 )
@@ -16,6 +14,7 @@ from trees import (
     NOTE_SIZE, QUEUES, SETTLED, copied_places, make_tickets, note_of, put, read_only,
     replace_with_same_inode, start_afresh, state_of, write,
 )
+from workers import run_among_agents
 
 
 def the_tickets_cases():
@@ -165,19 +164,10 @@ def a_day_of_work(count, options=""):
     return places
 
 
-def agents_that_never_stop(places):
-    stop, results = multiprocessing.Event(), multiprocessing.Queue()
-    shares = [dict(list(places.items())[first::3]) for first in range(3)]
-    for share in shares:
-        multiprocessing.Process(target=agent, args=(share, stop, results), daemon=True).start()
-
-    account = complete_account(run(f"{IN_TO_OUT} --since tuesday"))
-    stop.set()
-    visited = {ticket: queues for _ in shares for ticket, queues in results.get().items()}
+def a_night_among_agents(places):
+    account = complete_account(run_among_agents(f"{IN_TO_OUT} --since tuesday", places))
     copied = copied_places()
-    assert copied.keys() == places.keys()
     for ticket, queue in copied.items():
-        assert queue in visited[ticket], (ticket, queue)
         earlier = f"tuesday/copy/{places[ticket]}/{ticket}/note"
         assert os.path.samefile(f"out/copy/{queue}/{ticket}/note", earlier)
     moved = sum(queue != places[ticket] for ticket, queue in copied.items())
@@ -197,4 +187,4 @@ if __name__ == "__main__":
     count = int(sys.argv[1]) if len(sys.argv) > 1 else 3000
     a_day_of_work(count, "--read-only")
     start_afresh()
-    agents_that_never_stop(a_day_of_work(count))
+    a_night_among_agents(a_day_of_work(count))

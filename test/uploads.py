@@ -1,8 +1,6 @@
 #!/usr/bin/env python3
 """Runs the built program on a real disk while videos are being uploaded into the tickets."""
-import contextlib
 import itertools
-import multiprocessing
 import os
 import random
 import re
@@ -12,13 +10,14 @@ import time
 sys.dont_write_bytecode = True
 from program import IN_TO_OUT, complete_account, run
 from trees import copied_places, make_tickets
+from workers import running
 
 PIECE = b"v" * 16384
 VIDEO_SIZE = 1280 * len(PIECE)
 BYTES_PER_SECOND = 10 << 20
 
 
-def upload(folders, customer, stop):
+def upload(folders, customer):
     """Writes one new video after another, out of step with the other customers."""
     time.sleep(0.7 * customer)
     for number in range(30):
@@ -26,24 +25,8 @@ def upload(folders, customer, stop):
         with open(path, "wb", buffering=0) as video:
             began = time.monotonic()
             while video.tell() < VIDEO_SIZE:
-                if stop.is_set():
-                    return
                 video.write(PIECE)
                 time.sleep(max(0, began + video.tell() / BYTES_PER_SECOND - time.monotonic()))
-
-
-@contextlib.contextmanager
-def three_customers(folders):
-    stop = multiprocessing.Event()
-    writers = [multiprocessing.Process(target=upload, args=(folders, n, stop)) for n in range(3)]
-    for writer in writers:
-        writer.start()
-    try:
-        yield
-    finally:
-        stop.set()
-        for writer in writers:
-            writer.join()
 
 
 def files_in(top):
@@ -59,7 +42,7 @@ def listed_as_new(account):
 def uploads_that_always_overlap(count):
     places = make_tickets(count)
     folders = [f"{queue}/{ticket}" for ticket, queue in places.items()]
-    with three_customers(folders):
+    with running(*[(upload, folders, customer) for customer in range(3)]):
         time.sleep(1.5)
         before = files_in("in")
         account = complete_account(run(IN_TO_OUT))
