@@ -443,7 +443,8 @@ fn is_unchanged(serial: Int, before: Night, after: Night) -> Bool {
   (was.writes, was.touches) == (now.writes, now.touches)
 }
 
-// The ticket's rules, spelled out slowly. Returns the moved, the new, the changed and the gone.
+// The rules for what the account says has happened since the earlier copy, spelled out slowly.
+// Returns the moved, the new, the changed and the gone.
 fn expected_lines(before: Night, after: Night) -> List<List<Text>> {
   var moved = List<Text>(), new = List<Text>(), changed = List<Text>(), gone = List<Text>()
   for path, serial in after.serials {

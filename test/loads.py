@@ -2,7 +2,8 @@
 """Runs the built program on a real disk while files are written to without a pause.
 
 The sizes are small, and no time is checked, since other scripts run beside this one. With the
-argument `full`, which slow/loads.sh gives, they're the ticket's sizes and times.
+argument `full`, which slow/loads.sh gives, the trees and files are large, and each run has to end
+in its time.
 """
 import glob
 import os

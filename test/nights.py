@@ -17,7 +17,7 @@ from trees import (
 from workers import run_among_agents
 
 
-def the_tickets_cases():
+def a_week_of_nights():
     put({
         "queues/new/t1/thread.txt": "cold food\n",
         "queues/new/t1/photo.jpg": "a cold pizza",
@@ -135,7 +135,7 @@ def a_file_with_too_many_names():
 
 
 def a_day_of_work(count, options=""):
-    """The ticket's day: 2% of the tickets are moved, 1% are answered, and 1% more are new."""
+    """In a usual day, 2% of the tickets are moved, 1% are answered, and 1% more are new."""
     places = make_tickets(count)
     time.sleep(SETTLED)
     expect_copy(f"in monday {options}", count + 8, count, count)
@@ -179,7 +179,7 @@ if __name__ == "__main__":
     os.mkdir("nights")
     os.chdir("nights")
     for case in [
-        the_tickets_cases, read_only_nights, changes_that_keep_size_and_time,
+        a_week_of_nights, read_only_nights, changes_that_keep_size_and_time,
         a_file_with_too_many_names,
     ]:
         case()

@@ -1,11 +1,14 @@
 #!/bin/sh
-# Copies a quiet tree of awkward entries with the built program, and compares it with the source.
+# Runs the built program on trees that hold still: one with awkward entries, sources and
+# destinations that are refused, output that can't be written, a chase with no time, and a path
+# that's too long.
 set -eu
 
 describe() {
   (cd "$1" && find . ! -type p -printf '%y %m %U:%G %T@ %p -> %l\n' | LC_ALL=C sort)
 }
 
+# Awkward names, links and modes are copied exactly.
 mkdir -p in/new/t1/empty in/closed/t2 'in/مرتجعات/تذكرة ٣'
 echo 'cold food' > in/new/t1/note
 : > in/new/t1/blank
@@ -28,6 +31,7 @@ diff -r --no-dereference -x pipe in out/copy
 [ out/copy/new/t1/note -ef out/copy/closed/t2/same-note ]
 [ "$(stat -c %a out)" = 700 ]
 
+# A destination mustn't exist, or be inside the source.
 ln -s in/new shortcut
 for destination in out in/out shortcut/out; do
   code=0
@@ -35,6 +39,7 @@ for destination in out in/out shortcut/out; do
   [ "$code" = 2 ]
 done
 
+# A source has to be on a kind of disk that reports every move.
 code=0
 "$PROGRAM" /dev/pts terminals 2> errors || code=$?
 [ "$code" = 2 ] && grep -q 'may go unnoticed' errors && [ ! -e terminals ] || exit 1
@@ -47,6 +52,7 @@ mkfifo unread
 (exec 3<> unread 4> unread 3>&-; "$PROGRAM" in/new closed-pipe >&4 2> errors)
 [ -d full-log/copy ] && [ -d full-logs/copy ] && [ -d closed-pipe/copy ] || exit 1
 
+# None of those runs has changed the source.
 describe in | diff expected -
 
 # A file that was made just before the run is no excuse for a chase that had no time.
