@@ -6,7 +6,11 @@ import system { FileTime, FsError, OpenFile }
 import tasks
 import unix { Change, Metadata, Watcher }
 import ./births
+import ./calls {
+  add_watch, identify, link_target, metadata_of, open_below, wait_for_changes_under_way,
+}
 import ./entries { Details, Identity, details_of }
+import ./marker { Marker }
 import ./mounts
 import ./pins { Pins }
 import ./source { Sighting, Source, Version }
@@ -31,11 +35,6 @@ pub type LinuxSource {
   max_pins: Int,
 }
 
-// A file of our own in a watched folder. Events arrive in order, so once its renaming has been
-// reported, everything that happened earlier has been too. That takes no timeout, and doesn't need
-// the source to fall quiet.
-type Marker { folder: io.Folder, metadata: Metadata, watch: Int, number: Int = 0 }
-
 // `real_path` is where `path` led when the run began, and `began` is the real time then, in
 // nanoseconds. `marker_folder` is an empty folder that nothing else uses, and is at `marker_path`.
 pub fn LinuxSource.open(
@@ -52,7 +51,7 @@ pub fn LinuxSource.open(
 
   claim if succeeds { result.began == began and result.real_path == real_path }
   claim if succeeds and result.synced_at is not none {
-    Marker.sync_disk(_, result.top_id.device) returned result.synced_at
+    sync_disk(_, result.top_id.device) returned result.synced_at
   }
 
   top_folder = io.Folder.open_to_read(path)
@@ -75,7 +74,7 @@ pub fn LinuxSource.open(
   :ok(max_open, _) =
     Process.resource_limit(:files) else fail error.other("can't tell how many files may be open")
 
-  synced_at = if protects_synced_pages { marker.sync_disk(top_id.device) } else { none }
+  synced_at = if protects_synced_pages { sync_disk(marker, top_id.device) } else { none }
   LinuxSource {
     path,
     real_path,
@@ -245,48 +244,20 @@ pub LinuxSource is Source {
   fn version(edit self) -> Version { version_of(metadata_of(@open_file())) }
 
   fn catch_up(edit self) -> List<Change> {
-    // First it waits for the entered folder's lock, then it moves the marker, and then it reads.
+    // It waits for the entered folder's lock before it moves the marker.
     claim before io.Folder.rename(_, _, _, _, _) {
       (old @entered) is none or last FileInfo.read_names returned :ok(_) | :failed(:missing)
     }
 
-    claim before Watch.read(_) { io.Folder.rename returned _ }
-
-    // It goes on until that move is reported, or events are lost.
+    // What that reads is passed on, and nothing else is read.
     claim if succeeds {
-      last Marker.advance returned name
-        and last Watch.read returned :ok(batch)
-        and batch.any(
-          change => change.kind is :events_lost
-            or (change.id == @marker.watch and change.name == name.bytes)
-        )
+      Marker.catch_up returned result and Marker.catch_up.calls.size == 1
     }
 
-    // Every event that it reads is passed on, but for the marker's.
-    claim if succeeds {
-      every Watch.read(_) returned answer {
-        answer is :ok(batch)
-          and every change in batch { change.id == @marker.watch or result.has(change) }
-      }
-    }
+    claim never uses Watch.read except [Marker.catch_up]
 
     if @entered is some(folder) { wait_for_changes_under_way(folder) }
-    marker_name = @marker.advance()
-    var changes = List<Change>(), is_done = false
-    while not is_done {
-      :ok(batch) = Watch.read(@watcher) else fail error.other("can't read the notifications")
-      for change in take batch {
-        // When events are lost, the marker's may be among them.
-        is_marker = change.id == @marker.watch
-        if change.kind is :events_lost or (is_marker and change.name == marker_name.bytes) {
-          is_done = true
-        }
-
-        if not is_marker { changes.push(change) }
-      }
-    }
-
-    changes
+    @marker.catch_up(@watcher)
   }
 }
 
@@ -379,98 +350,20 @@ fn LinuxSource.close_or_pin(edit self, id: Identity, take handle: OpenFile) {
   }
 }
 
-// Linux shows a rename's result just before it reports it, and keeps the folder locked until it
-// has. Reading from the folder waits for that lock, even if the folder has been removed.
-fn wait_for_changes_under_way(folder: OpenFile) {
-  if FileInfo.read_names(folder, false) is :failed(reason) and reason is not :missing {
-    fail error.other("a folder in the source can no longer be read: {reason}")
-  }
-}
-
-fn Marker.new(take folder: io.Folder, path: Path, watcher: Watcher) -> Marker {
-  _ = folder.create_new("0", none)
-  metadata = file_details.metadata_of(folder)
-  watch = add_watch(watcher, path) catch FsError(reason) { fail io.error(path, reason) }
-
-  // If the watch were on another folder, catching up would never end.
-  if not (file_details.metadata(path, follow: false) is some(there)
-      and there.is_same_file(metadata)) {
-    fail error.other("the destination was moved or removed")
-  }
-
-  Marker { folder, metadata, watch }
-}
-
 // Syncing a whole disk is far quicker than syncing each file, but takes a folder there that may be
 // edited. Returns a time from before the sync, or none if the disk wasn't synced.
-fn Marker.sync_disk(self, device: Int) -> FileTime? {
+fn sync_disk(marker: Marker, device: Int) -> FileTime? {
   claim if result is some(time) {
-    @metadata.device == device
+    marker.metadata.device == device
       and FileControl.sync_filesystem returned :done
-      and time == @metadata.changed
+      and time == marker.metadata.changed
   }
 
-  if @metadata.device != device { return none }
-  if FileControl.sync_filesystem(@folder.handle) is :done { @metadata.changed } else { none }
-}
-
-// Renames the marker, and returns its new name.
-fn Marker.advance(edit self) -> Text {
-  name = "{@number + 1}"
-  @folder.rename("{@number}", name, durable: false)
-  @number += 1
-  name
-}
-
-fn add_watch(watcher: Watcher, path: Path) -> Int {
-  match Watch.add(watcher, path) {
-    :ok(number) => number
-    :failed(:full) => fail error.other("out of watches, so raise fs.inotify.max_user_watches")
-    :failed(reason) => fail reason
-  }
-}
-
-// Follows no link, and opens only a folder or a regular file.
-fn open_below(folder: OpenFile, path: [u8]) -> OpenFile {
-  match Disk.open(folder.below(path), :read, :default) {
-    :ok(handle) => handle
-    :failed(reason) => fail reason
-  }
-}
-
-fn link_target(folder: OpenFile, name: [u8]) -> List<u8> {
-  match FileInfo.read_link_in(folder, name) {
-    :ok(target) => target
-    :failed(reason) => fail reason
-  }
-}
-
-fn metadata_of(handle: OpenFile) -> Metadata {
-  match FileInfo.stat_of(handle) {
-    :ok(metadata) => metadata
-    :failed(reason) => fail reason
-  }
-}
-
-// Also returns the number of the entry's mount. Linux before 5.8 gives neither that nor a birth.
-fn identify(handle: OpenFile, metadata: Metadata) -> (Identity, Int?) {
-  // Whatever kind of entry it is, its identity has all that Linux tells of it.
-  claim if succeeds {
-    result.0.device == metadata.device and result.0.inode == metadata.inode
-  }
-
-  claim if succeeds {
-    last FileInfo.id_of returned answer and match answer {
-      :ok(told) => result.0.born == told.created and result.1 == told.mount
-      else => answer is :unsupported and result.0.born is none
-    }
-  }
-
-  id = Identity { device: metadata.device, inode: metadata.inode, born: none }
-  match FileInfo.id_of(handle) {
-    :ok(more) => (Identity { ..id, born: more.created }, more.mount)
-    :unsupported => (id, none)
-    :failed(reason) => fail reason
+  if marker.metadata.device != device { return none }
+  if FileControl.sync_filesystem(marker.folder.handle) is :done {
+    marker.metadata.changed
+  } else {
+    none
   }
 }
 
