@@ -1,6 +1,5 @@
 // The real source: a folder on a local disk, watched with inotify.
 import error
-import file_details
 import io
 import system { FileTime, FsError, OpenFile }
 import tasks
@@ -14,15 +13,12 @@ import ./marker { Marker }
 import ./mounts
 import ./pins { Pins }
 import ./source { Sighting, Source, Version }
+import ./top_folder { TopFolder }
 
 const spare_descriptors = 32  // for everything but pins
 
 pub type LinuxSource {
-  path: Path,
-  real_path: Text,
-  top_folder: io.Folder,
-  top_id: Identity,
-  mount: Int?,
+  pub readonly top_folder: TopFolder,
   keeps_births: Bool,
   protects_synced_pages: Bool,
   synced_at: FileTime?,  // the time by the disk's own clock, just before all of it was synced
@@ -45,20 +41,21 @@ pub fn LinuxSource.open(
   began: Int,
 ) -> LinuxSource {
   // If Linux tells which mount the source is on, that very mount has passed the check.
-  claim if succeeds and result.mount is some(number) {
+  claim if succeeds and result.top_folder.mount is some(number) {
     mounts.check_is_trusted(_, number) returned _
   }
 
-  claim if succeeds { result.began == began and result.real_path == real_path }
-  claim if succeeds and result.synced_at is not none {
-    sync_disk(_, result.top_id.device) returned result.synced_at
+  claim if succeeds {
+    result.began == began and result.top_folder.real_path == real_path
   }
 
-  top_folder = io.Folder.open_to_read(path)
-  metadata = file_details.metadata_of(top_folder)
-  (top_id, mount) = identify(top_folder.handle, metadata) catch e { fail io.error(path, e) }
+  claim if succeeds and result.synced_at is not none {
+    sync_disk(_, result.top_folder.id.device) returned result.synced_at
+  }
+
+  top_folder = TopFolder.open(path, real_path)
   var keeps_births = false, protects_synced_pages = false
-  if mount is some(number) {
+  if top_folder.mount is some(number) {
     mount_table = io.read("/proc/self/mountinfo").utf8_lossy()
     mounts.check_is_trusted(mount_table, number)
     keeps_births = mounts.keeps_births(mount_table, number)
@@ -74,13 +71,9 @@ pub fn LinuxSource.open(
   :ok(max_open, _) =
     Process.resource_limit(:files) else fail error.other("can't tell how many files may be open")
 
-  synced_at = if protects_synced_pages { sync_disk(marker, top_id.device) } else { none }
+  synced_at = if protects_synced_pages { sync_disk(marker, top_folder.id.device) } else { none }
   LinuxSource {
-    path,
-    real_path,
     top_folder,
-    top_id,
-    mount,
     keeps_births,
     protects_synced_pages,
     synced_at,
@@ -92,20 +85,20 @@ pub fn LinuxSource.open(
 }
 
 pub LinuxSource is Source {
-  fn top(self) -> Identity { @top_id }
+  fn top(self) -> Identity { @top_folder.id }
 
   fn watch(edit self, path: Str) -> Int {
     claim if succeeds {
-      after Watch.add(_, _) returned _ { LinuxSource.check_in_place returned _ }
+      after Watch.add(_, _) returned _ { TopFolder.check_in_place returned _ }
     }
 
-    full_path = if path.is_empty() { @path } else { @path.inside(path) else fail FsError.invalid }
+    full_path = @top_folder.path_to(path)
     number = add_watch(@watcher, full_path) catch FsError(reason) {
-      @check_in_place()
+      @top_folder.check_in_place()
       fail reason
     }
 
-    @check_in_place()
+    @top_folder.check_in_place()
     number
   }
 
@@ -125,7 +118,7 @@ pub LinuxSource is Source {
 
     {
       settled = FileTime.from_nanos(Process.read_clock(:wall) - pins.max_lag)
-      folder = open_below(@top_folder.handle, system.raw_name_bytes(path))
+      folder = open_below(@top_folder.folder.handle, system.raw_name_bytes(path))
       metadata = metadata_of(folder)
       if identify(folder, metadata).0 != id or metadata.changed >= settled { return none }
       wait_for_changes_under_way(folder)
@@ -136,7 +129,7 @@ pub LinuxSource is Source {
   }
 
   fn enter(edit self, path: Str) -> (Identity, Details) {
-    folder = open_below(@top_folder.handle, system.raw_name_bytes(path))
+    folder = open_below(@top_folder.folder.handle, system.raw_name_bytes(path))
     metadata = metadata_of(folder)
     if metadata.kind is not :folder { fail FsError.not_folder }
     (id, _) = identify(folder, metadata)
@@ -161,7 +154,7 @@ pub LinuxSource is Source {
 
     // A folder or a file has the identity that Linux gives it, and is on the source's own mount.
     claim if succeeds and result is :folder(id, _) | :file(id, _, _) {
-      last identify returned found and found == (id, @mount)
+      last identify returned found and found == (id, @top_folder.mount)
     }
 
     // It's still open, or else it has been handed to the pins.
@@ -261,36 +254,10 @@ pub LinuxSource is Source {
   }
 }
 
-pub fn LinuxSource.check_in_place(self) {
-  // Linux has said that the folder is where it was at the start.
-  claim if succeeds {
-    last FileInfo.real_path_of returned :ok(now) and now == @real_path
-  }
-
-  if not (@is_at_real_path() and @is_at_own_path()) {
-    fail error.other("the source itself was moved or removed")
-  }
-}
-
-// A path such as "." goes along with the folder, and leads to it even once it has been removed.
-fn LinuxSource.is_at_real_path(self) -> Bool {
-  match FileInfo.real_path_of(@top_folder.handle) {
-    :ok(now) => now == @real_path
-    :failed(:missing) => false
-    :failed(reason) => fail error.other("can't tell where the source is: {reason}")
-  }
-}
-
-// Watches are added by path, and nothing reports that the source's own path leads somewhere else.
-fn LinuxSource.is_at_own_path(self) -> Bool {
-  stat = io.stat(@path) catch e { fail error.other("{e}") }
-  stat is some(found) and found.device == @top_id.device and found.inode == @top_id.inode
-}
-
 // The record outlasts the pins. So a run mustn't end in the tick of a birth that it has seen, or
 // the next run could take a newcomer with the same inode for that entry.
 pub fn LinuxSource.outlast_births(self) {
-  var held = @pins.ids() + [@top_id]
+  var held = @pins.ids() + [@top_folder.id]
   if @opened is some((id, _)) { held.push(id) }
   now = Process.read_clock(:wall)
   if held.any(id => births.is_recent(id, now)) {
@@ -320,7 +287,7 @@ fn LinuxSource.sight(edit self, name: [u8]) -> Sighting {
   handle = open_below(folder, name)
   metadata = metadata_of(handle)
   (id, mount) = identify(handle, metadata)
-  if mount != @mount { return :other(:unreadable("something else is mounted here")) }
+  if mount != @top_folder.mount { return :other(:unreadable("something else is mounted here")) }
 
   // A bind mount can hide this from the check of the paths, and the copy would then copy itself.
   if metadata.is_same_file(@marker.metadata) {

@@ -1,3 +1,4 @@
+import file_details
 import system { Disks, FakeDisk }
 import unix { FakeProcess, FakeWatch }
 import ./fake_births { Births, long_ago }

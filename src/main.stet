@@ -12,6 +12,7 @@ import ./inventory { Inventory }
 import ./linux { LinuxSource }
 import ./outcome { Outcome, lay_out }
 import ./source { Source }
+import ./top_folder { TopFolder }
 import ./watches { Watches }
 import ./workshop { Workshop }
 
@@ -153,12 +154,12 @@ fn copy_tree(
   // Nothing is delivered unless the source was still in place when the chase had ended.
   claim before Workshop.deliver(_, _, _, _, _) {
     Chase.run returned _
-      and after Chase.run(_, _) returned _ { LinuxSource.check_in_place returned _ }
+      and after Chase.run(_, _) returned _ { TopFolder.check_in_place returned _ }
   }
 
   // Arranging and syncing can take long, so nothing is named unless it's in place after those too.
   claim before io.Folder.rename_new(_, _, _, _, _) {
-    after io.Folder.sync_tree(_, _) returned _ { LinuxSource.check_in_place returned _ }
+    after io.Folder.sync_tree(_, _) returned _ { TopFolder.check_in_place returned _ }
   }
 
   // No record is left until the births in it have been waited out.
@@ -178,15 +179,15 @@ fn copy_tree(
   if earlier is some(base) { base.check_source(tree.top()) }
   var chase = Chase(tree.top(), workshop, options.give_up_after else forever, earlier: earlier)
   chase.run(edit tree) catch e {
-    tree.check_in_place()  // If the source has gone, that's the cause.
+    tree.top_folder.check_in_place()  // If the source has gone, that's the cause.
     fail e
   }
 
-  tree.check_in_place()
+  tree.top_folder.check_in_place()
 
   Outcome { plan, record, account } = lay_out(workshop, edit chase, earlier)
   tree.outlast_births()
-  workshop.deliver(plan, account.full_text, record, () => tree.check_in_place())
+  workshop.deliver(plan, account.full_text, record, () => tree.top_folder.check_in_place())
 
   // The account has the summary too, and the exit code has to say what was delivered.
   io.write_stdout("{account.summary}\n") catch e {
