@@ -1,11 +1,10 @@
 // Tells a file that was made during the run from one that may have been there before it.
+import ./disk_clock { tick }
 import ./entries { Identity }
 
-// Births are stamped by a clock that moves in ticks of at most this many nanoseconds, so one within
-// a tick of the start is too near to tell. That clock may also lag, which only makes a file older.
-pub const tick = 10_000_000
-
-// `began` and `now` are real times, and `now` has to be from after the file was seen.
+// A birth within a tick of the start is too near to tell. The disk's clock may also lag, which only
+// makes a file older. `began` and `now` are real times, and `now` has to be from after the file was
+// seen.
 pub fn is_new(id: Identity, began: Int, now: Int) -> Bool {
   claim result == (id.born is some(born) and began + 10_000_000 < born <= now)
 

@@ -1,4 +1,5 @@
-// The real source: a folder on a local disk, watched with inotify.
+// The real source: a folder on a local disk, watched with inotify. This module makes the looks, and
+// leaves catching up to `marker`, stamps to `stamps`, and the source's own place to `top_folder`.
 import error
 import io
 import system { FileTime, FsError, OpenFile }
@@ -8,11 +9,13 @@ import ./births
 import ./calls {
   add_watch, identify, link_target, metadata_of, open_below, wait_for_changes_under_way,
 }
+import ./disk_clock
 import ./entries { Details, Identity, details_of }
 import ./marker { Marker }
 import ./mounts
 import ./pins { Pins }
 import ./source { Sighting, Source, Version }
+import ./stamps { MapGuard }
 import ./top_folder { TopFolder }
 
 const spare_descriptors = 32  // for everything but pins
@@ -20,8 +23,7 @@ const spare_descriptors = 32  // for everything but pins
 pub type LinuxSource {
   pub readonly top_folder: TopFolder,
   keeps_births: Bool,
-  protects_synced_pages: Bool,
-  synced_at: FileTime?,  // the time by the disk's own clock, just before all of it was synced
+  map_guard: MapGuard,
   began: Int,
   watcher: Watcher,
   marker: Marker,
@@ -49,8 +51,8 @@ pub fn LinuxSource.open(
     result.began == began and result.top_folder.real_path == real_path
   }
 
-  claim if succeeds and result.synced_at is not none {
-    sync_disk(_, result.top_folder.id.device) returned result.synced_at
+  claim if succeeds and result.map_guard is :sync(time) {
+    stamps.sync_disk(_, result.top_folder.id.device) returned time
   }
 
   top_folder = TopFolder.open(path, real_path)
@@ -71,12 +73,16 @@ pub fn LinuxSource.open(
   :ok(max_open, _) =
     Process.resource_limit(:files) else fail error.other("can't tell how many files may be open")
 
-  synced_at = if protects_synced_pages { sync_disk(marker, top_folder.id.device) } else { none }
+  map_guard = if protects_synced_pages {
+    MapGuard.sync(stamps.sync_disk(marker, top_folder.id.device))
+  } else {
+    MapGuard.lease
+  }
+
   LinuxSource {
     top_folder,
     keeps_births,
-    protects_synced_pages,
-    synced_at,
+    map_guard,
     began,
     watcher,
     marker,
@@ -106,26 +112,10 @@ pub LinuxSource is Source {
   fn unwatch(edit self, number: Int) { _ = Watch.remove(@watcher, number) }
 
   fn folder_stamp(edit self, path: Str, id: Identity) -> FileTime? {
-    // A stamp is that very folder's change time, over a second ago.
-    claim if result is some(stamp) {
-      last identify returned found
-        and found.0 == id
-        and last FileInfo.stat_of returned :ok(metadata)
-        and stamp == metadata.changed
-        and last Process.read_clock(:wall) returned now
-        and stamp < FileTime.from_nanos(now - 1_000_000_000)
-    }
+    // The claims in `stamps` hold of what this returns.
+    claim stamps.of_folder(_, path, id) returned result
 
-    {
-      settled = FileTime.from_nanos(Process.read_clock(:wall) - pins.max_lag)
-      folder = open_below(@top_folder.folder.handle, system.raw_name_bytes(path))
-      metadata = metadata_of(folder)
-      if identify(folder, metadata).0 != id or metadata.changed >= settled { return none }
-      wait_for_changes_under_way(folder)
-      some(metadata.changed)
-    } catch _ {
-      none
-    }
+    stamps.of_folder(@top_folder, path, id)
   }
 
   fn enter(edit self, path: Str) -> (Identity, Details) {
@@ -187,44 +177,14 @@ pub LinuxSource is Source {
     @keeps_births and births.is_new(id, @began, Process.read_clock(:wall))
   }
 
-  // The stamp is the change time, which no program can set. An edit may leave it alone only if it
-  // comes in the same tick of the disk's clock, or through a memory map that's already in use.
   fn stamp(edit self, name: Str, known: FileTime?) -> FileTime? {
-    // A stamp is the file's change time, over a second ago.
-    claim if succeeds and result is some(stamp) {
-      last FileInfo.stat_of returned :ok(metadata)
-        and stamp == metadata.changed
-        and last Process.read_clock(:wall) returned now
-        and stamp < FileTime.from_nanos(now - 1_000_000_000)
+    // The claims in `stamps` hold of what this returns, and of this disk's own guard.
+    claim if succeeds { stamps.of_file returned result }
+    claim before stamps.of_file(guard, _, _, _, earlier) {
+      guard == old @map_guard and earlier == known
     }
 
-    // Either the file has been synced since then, or nobody is known to be writing to it.
-    claim if succeeds and result is some(stamp) {
-      if old @protects_synced_pages {
-        stamp == known
-          or last Disk.sync returned :done
-          or ((old @synced_at) is some(time) and stamp < time)
-      } else {
-        last FileInfo.has_writer_in returned :no | :unknown
-      }
-    }
-
-    // Asking about writers takes a lease, which can make another program's open fail.
-    claim if old @protects_synced_pages { FileInfo.has_writer_in never called }
-
-    changed = metadata_of(@open_file()).changed
-    if changed >= FileTime.from_nanos(Process.read_clock(:wall) - pins.max_lag) { return none }
-    if @protects_synced_pages {
-      is_synced = known == changed
-        or (@synced_at is some(time) and changed < time)
-        or Disk.sync(@open_file(), false) is :done
-      return if is_synced { changed } else { none }
-    }
-
-    match FileInfo.has_writer_in(@entered_folder(), system.raw_name_bytes(name)) {
-      :no | :unknown => changed
-      :yes | :failed(_) => none
-    }
+    stamps.of_file(@map_guard, @open_file(), @entered_folder(), name, known)
   }
 
   fn read(edit self, at: Int, edit into: [u8]) -> Int {
@@ -261,7 +221,7 @@ pub fn LinuxSource.outlast_births(self) {
   if @opened is some((id, _)) { held.push(id) }
   now = Process.read_clock(:wall)
   if held.any(id => births.is_recent(id, now)) {
-    _ = tasks.sleep(Duration.from_ms(2 * births.tick / 1_000_000))
+    _ = tasks.sleep(Duration.from_ms(2 * disk_clock.tick / 1_000_000))
   }
 }
 
@@ -308,29 +268,12 @@ fn LinuxSource.close_or_pin(edit self, id: Identity, take handle: OpenFile) {
   if @pins.count() < @max_pins { return }
   @pins.close_old(Process.read_clock(:wall))
   if @pins.count() < @max_pins { return }
-  _ = tasks.sleep(Duration.from_ms(pins.max_lag / 1_000_000 + 1))
+  _ = tasks.sleep(Duration.from_ms(disk_clock.max_lag / 1_000_000 + 1))
   @pins.close_old(Process.read_clock(:wall))
   if @pins.count() >= @max_pins {
     fail error.other(
       "too many entries have no birth time in the past, so raise the limit on open files"
     )
-  }
-}
-
-// Syncing a whole disk is far quicker than syncing each file, but takes a folder there that may be
-// edited. Returns a time from before the sync, or none if the disk wasn't synced.
-fn sync_disk(marker: Marker, device: Int) -> FileTime? {
-  claim if result is some(time) {
-    marker.metadata.device == device
-      and FileControl.sync_filesystem returned :done
-      and time == marker.metadata.changed
-  }
-
-  if marker.metadata.device != device { return none }
-  if FileControl.sync_filesystem(marker.folder.handle) is :done {
-    marker.metadata.changed
-  } else {
-    none
   }
 }
 

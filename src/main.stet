@@ -12,6 +12,7 @@ import ./inventory { Inventory }
 import ./linux { LinuxSource }
 import ./outcome { Outcome, lay_out }
 import ./source { Source }
+import ./stamps
 import ./top_folder { TopFolder }
 import ./watches { Watches }
 import ./workshop { Workshop }
@@ -45,7 +46,8 @@ claim never uses io.Folder.open_or_create
 // stamp.
 claim never uses Disk.lock
 claim never uses FileControl.flock
-claim never uses FileInfo.has_writer_in except [LinuxSource.stamp]
+claim never uses FileInfo.has_writer_in except [stamps.of_file]
+claim never uses stamps.of_file except [LinuxSource.stamp]
 
 // Events are read in just one place, and once each time, so none can be read and then dropped.
 claim before LinuxSource.catch_up(_) inside Chase.catch_up { LinuxSource.catch_up never called }

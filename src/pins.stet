@@ -3,11 +3,8 @@
 // Birth times come from a clock that moves in ticks. So an entry that's deleted in the tick of its
 // birth can pass both its inode number and its birth time to a new one. An inode isn't reused while
 // it's open, so a young entry is held open until that tick is long past.
+import ./disk_clock { max_lag }
 import ./entries { Identity }
-
-// How far the clock that stamps births may lag behind the real one, in nanoseconds. A tick is 10 ms
-// at most, and the rest allows for a machine that stalls.
-pub const max_lag = 1_000_000_000
 
 // Whether everything that's born from now on will have a later birth time. On a disk that keeps no
 // birth times, that's never so.
