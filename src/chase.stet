@@ -123,7 +123,8 @@ fn Chase.visit(edit self, edit tree: any Source, folder: Identity) {
   route = @chart.route(folder) else return
   began = @chart.now
   @enter(edit tree, folder, route.path) catch FsError(reason) {
-    @update_route(edit tree, folder)
+    @catch_up(edit tree)
+    if not @check_unwatched_above(edit tree, folder) { return }
     if @chart.has_stayed(folder, began) { @explain_failed_visit(folder, reason) }
     return
   }
@@ -144,7 +145,8 @@ fn Chase.enter(edit self, edit tree: any Source, folder: Identity, path: Str) {
   @inventory.note_details(folder, details)
   if needs_watch {
     // If the folder went away and came back, the watch may be on another.
-    @update_route(edit tree, folder)
+    @catch_up(edit tree)
+    if not @check_unwatched_above(edit tree, folder) { fail FsError.changed }
     if not @chart.has_stayed(folder, began) { fail FsError.changed }
     @watches.pass_trial()
   }
@@ -156,12 +158,6 @@ fn Chase.enter(edit self, edit tree: any Source, folder: Identity, path: Str) {
     @catch_up(edit tree)
     @chart.record_listing(folder, names, listing_began)
   }
-}
-
-// Brings the chart's way down to a folder up to date, with or without notices.
-fn Chase.update_route(edit self, edit tree: any Source, folder: Identity) {
-  @catch_up(edit tree)
-  @rewatch_lapsed_above(edit tree, folder)
 }
 
 // No notice says that the folder has moved. Either one is still to come, or it can't be read.

@@ -54,13 +54,14 @@ fn Chase.has_lapsed(self, edit tree: any Source, folder: Identity) -> Bool {
   stamp is none or @stamp_of(edit tree, folder) != stamp
 }
 
-// No notice tells of a move in a folder whose watch has been dropped. So if one above this folder
-// has lapsed, it's to be watched and listed again, and until then this one is out of sight.
-fn Chase.rewatch_lapsed_above(edit self, edit tree: any Source, folder: Identity) {
+// No notice tells of a move in a folder whose watch has been dropped. Returns false if one above
+// this folder has lapsed, and is now to be watched and listed again.
+fn Chase.check_unwatched_above(edit self, edit tree: any Source, folder: Identity) -> Bool {
   lapsed = @chart.folders_above(folder).filter(above => @has_lapsed(edit tree, above))
-  if lapsed.is_empty() { return }
+  if lapsed.is_empty() { return true }
   _ = @find_lapsed(edit tree, lapsed)  // for the edits that were made there meanwhile
   @watch_again(Set.of(lapsed))
+  false
 }
 
 // Returns false if some folder has to be visited again. Otherwise the chart is right as of the last
