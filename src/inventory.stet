@@ -22,24 +22,24 @@ pub type Inventory {
   // The files that have been written to since their last reading began.
   pub readonly edited: Set<Identity> = Set(),
   pub readonly new_files: Set<Identity> = Set(),  // those that were born after the run began
-  pub readonly kept: Int = 0,  // how many readings were kept, counting those since replaced
-  pub readonly copied: Int = 0,  // and how many of those weren't shared
+  pub readonly copied: Int = 0,  // how many copies were kept, counting those since replaced
   pub readonly round: Int = 0,  // how many rounds have begun since the first scan
   pub readonly readings: Map<Identity, Int> = Map(),  // how many each file has had, whole or not
   failures: Map<Identity, FsError> = Map(),  // the files whose last reading failed
+  next_piece: Int = 0,
 }
   // No file has more than eleven readings, and none can use up those of the rounds to come.
   claim 0 <= @round <= 10 and every _, count in @readings { count <= @round + 1 }
   claim every method except [begin_reading] { @readings == old @readings }
 
   // No two files share their copied contents.
-  claim every _, capture in @captures { capture.piece < @kept }
+  claim every _, capture in @captures { capture.piece < @next_piece }
   claim every one, first in @captures {
     every other, second in @captures { one == other or first.piece != second.piece }
   }
 
   // Nothing that was copied is forgotten, and only a newer reading takes its place.
-  claim every method except [keep] { @captures == old @captures }
+  claim every method except [keep, note_unshared] { @captures == old @captures }
 
   // A file counts as new only if it's been noted as such.
   claim every method except [note_new] { @new_files == old @new_files }
@@ -135,7 +135,7 @@ pub fn Inventory.begin_reading(edit self, id: Identity) -> Int {
   @edited.swap_remove(id)
   @failures.swap_remove(id)
   @readings.increment(id)
-  @kept
+  @next_piece
 }
 
 // Keeps the piece that was just read, and returns the capture that it replaces.
@@ -149,7 +149,20 @@ pub fn Inventory.keep(
   claim @captures.get(id)?.version == version
   claim every other, capture in old @captures { other == id or @captures.get(other) == capture }
 
-  @kept += 1
+  piece = @next_piece
+  @next_piece += 1
   if origin is not :shared(_, _) { @copied += 1 }
-  @captures.put(id, Capture { piece: @kept - 1, version, stamp, origin })
+  @captures.put(id, Capture { piece, version, stamp, origin })
+}
+
+// Notes that a shared file's piece has been replaced by a copy of it.
+pub fn Inventory.note_unshared(edit self, id: Identity) {
+  // It's still the same reading, and no other file's is touched.
+  claim @captures.get(id) == Capture { ..(old @captures)[id], origin: :copied_again }
+  claim every other: Identity {
+    other == id or @captures.get(other) == (old @captures).get(other)
+  }
+
+  @captures[id].origin = :copied_again
+  @copied += 1
 }

@@ -9,7 +9,7 @@ import ./destination {
 }
 import ./earlier { Earlier, Original }
 import ./entries { Details, Identity, Mode, details_of }
-import ./inventory { Inventory }
+import ./inventory { Capture, Inventory }
 import ./plan { Plan }
 import ./record { FileFacts, Record }
 
@@ -73,7 +73,12 @@ pub fn Workshop.arrange(
     }
   }
 
-  for id, paths in plan.files() { @place_file(tree, edit inventory, id, paths) }
+  for id, paths in plan.files() {
+    if not @place_file(tree, inventory.captures[id], paths) {
+      @replace_with_copy(tree, inventory.captures[id].piece, paths)
+      inventory.note_unshared(id)
+    }
+  }
 
   // A folder comes after what's in it, since its mode may shut us out.
   var stored = Map<Identity, Details>()
@@ -90,29 +95,25 @@ pub fn Workshop.arrange(
   stored
 }
 
-// A disk allows a file only so many names, and a shared one also has those in the earlier copies.
-fn Workshop.place_file(
-  self,
-  tree: io.Folder,
-  edit inventory: Inventory,
-  id: Identity,
-  paths: [Text],
-) {
-  capture = copy inventory.captures[id]
+// Returns false if the file is shared, and has only been given some of its names. A disk allows a
+// file only so many, and a shared one also has those in the earlier copies.
+fn Workshop.place_file(self, tree: io.Folder, capture: Capture, paths: [Text]) -> Bool {
   @pieces.rename_new("{capture.piece}", paths[0], durable: false, into: tree)
   add_names(tree, paths) catch e {
-    if capture.origin is not :shared(_, _) { fail e }
-
-    // If the chase ran out of time, it may have left part of a reading under this number.
-    piece = inventory.kept
-    @discard_piece(piece)
-    file = @create_piece(piece)
-    tree.open(paths[0]).read_with(part => file.add(part))
-    _ = inventory.keep(id, capture.version, capture.stamp, :copied_again)
-    for path in paths { tree.remove(path, durable: false) }
-    @pieces.rename_new("{piece}", paths[0], durable: false, into: tree)
-    add_names(tree, paths)
+    if capture.origin is :shared(_, _) { return false }
+    fail e
   }
+
+  true
+}
+
+// Gives a shared file's names to a copy of it. Its piece has been placed, so that number is free.
+fn Workshop.replace_with_copy(self, tree: io.Folder, piece: Int, paths: [Text]) {
+  file = @create_piece(piece)
+  tree.open(paths[0]).read_with(part => file.add(part))
+  for path in paths { tree.remove(path, durable: false) }
+  @pieces.rename_new("{piece}", paths[0], durable: false, into: tree)
+  add_names(tree, paths)
 }
 
 fn add_names(tree: io.Folder, paths: [Text]) {
