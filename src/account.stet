@@ -35,7 +35,7 @@ pub fn describe(
   })
 
   gone = history.gone(plan).map(id => "{kind_of(history, id)} {quoted(history.first_path(id))}")
-  outdated = items.filter(item => item.entry is :file(id) and inventory.edited.has(id))
+  outdated = items.filter(item => item.entry is :file(id) and inventory.to_reread.has(id))
   special = items.filter(item => item.entry is :special)
   var sections: List<Text> = [
     section("Why it's incomplete", gaps),

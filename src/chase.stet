@@ -78,12 +78,12 @@ fn Chase.follow_edits(edit self, edit tree: any Source) {
   loop {
     invariant has_checked_last()
 
-    edited = @edited_files()
-    if edited.is_empty() or not @inventory.begin_round() { return }
-    for (place, id) in edited { @chart.await_file(place, id) }
+    files = @files_to_reread()
+    if files.is_empty() or not @inventory.begin_round() { return }
+    for (place, id) in files { @chart.await_file(place, id) }
 
     // A file that has never held still may be an upload, so give it longer each time to end.
-    if edited.any(((_, id)) => not @inventory.captures.has(id)) {
+    if files.any(((_, id)) => not @inventory.captures.has(id)) {
       @pause(edit tree, 10ms * (1 << (@inventory.round - 1)))
     }
 
@@ -100,9 +100,9 @@ fn Chase.pause(edit self, edit tree: any Source, length: Duration) {
   }
 }
 
-fn Chase.edited_files(self) -> List<(Place, Identity)> {
+fn Chase.files_to_reread(self) -> List<(Place, Identity)> {
   @chart.known.filter_map((place, entry) => {
-    if entry is :file(id) and @inventory.edited.has(id) { (place, id) } else { none }
+    if entry is :file(id) and @inventory.to_reread.has(id) { (place, id) } else { none }
   })
 }
 
@@ -396,15 +396,15 @@ fn Chase.hear(edit self, notice: Notice) {
   claim if notice is not :written(_) { identical(@inventory, old @inventory) }
 
   // A write marks only the file that's known to be at its place.
-  claim every id in @inventory.edited {
-    (old @inventory.edited).has(id)
+  claim every id in @inventory.to_reread {
+    (old @inventory.to_reread).has(id)
       or (notice is :written(place) and (old @chart.known).get(place) == :file(id))
   }
 
   // No write is overlooked. It marks that file, or else waits for a look at its place.
   claim if notice is :written(place) {
     if (old @chart.known).get(place) is some(:file(id)) {
-      @inventory.edited.has(id)
+      @inventory.to_reread.has(id)
     } else {
       @written.has(place)
     }

@@ -332,7 +332,9 @@ test "a file that's never left alone doesn't hold the chase up, and no torn read
   tree.keep_busy("in/log", Writer { first: first_write })
   inventory = run_on(edit tree).inventory
   log = tree.nodes[2].id
-  expect tree.calls < 11_000 and inventory.edited.has(log)  // The pauses make one each millisecond.
+
+  // The pauses make one each millisecond.
+  expect tree.calls < 11_000 and inventory.to_reread.has(log)
   if first_write == 0 {
     expect not inventory.captures.has(log) and io.list_names("backup/incomplete").is_empty()
   } else {
@@ -382,7 +384,7 @@ test "a busy file whose edits stop in time is delivered as it ends, however ofte
     if call % 50 == 0 { tree.script.push((call, upset)) }
   }
 
-  expect run_on(edit tree).inventory.edited.is_empty()
+  expect run_on(edit tree).inventory.to_reread.is_empty()
   expect io.read_text("backup/copy/a/log") == "3 v600"
 }
 

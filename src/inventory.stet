@@ -19,8 +19,9 @@ pub type Origin =
 pub type Inventory {
   pub readonly captures: Map<Identity, Capture> = Map(),
   pub readonly details: Map<Identity, Details> = Map(),
-  // The files that have been written to since their last reading began.
-  pub readonly edited: Set<Identity> = Set(),
+  // The files that need another reading. Each may have been written to since its last one began, or
+  // that one was torn or failed, or the next has been put off.
+  pub readonly to_reread: Set<Identity> = Set(),
   pub readonly new_files: Set<Identity> = Set(),  // those that were born after the run began
   pub readonly copied: Int = 0,  // how many copies were kept, counting those since replaced
   pub readonly round: Int = 0,  // how many rounds have begun since the first scan
@@ -47,17 +48,17 @@ pub type Inventory {
 pub fn Inventory.new() -> Inventory { Inventory {} }
 
 pub fn Inventory.needs_copy(self, id: Identity, version: Version) -> Bool {
-  // A file that was copied and hasn't been edited isn't copied again.
+  // A file that was copied and is neither changed nor marked isn't copied again.
   claim if @captures.get(id) is some(capture)
       and capture.version == version
-      and not @edited.has(id)
+      and not @to_reread.has(id)
       and capture.origin is not :shared(_, _) {
     not result
   }
 
   // Nor is one that's shared, unless its details have changed.
   claim if @captures.get(id) is some(capture) and capture.origin is :shared(details, _) {
-    result == (@edited.has(id) or capture.version != version or @details.get(id) != details)
+    result == (@to_reread.has(id) or capture.version != version or @details.get(id) != details)
   }
 
   // A file that has only the inode number of one that was copied is copied itself.
@@ -67,7 +68,7 @@ pub fn Inventory.needs_copy(self, id: Identity, version: Version) -> Bool {
 
   capture = @captures.get(id) else return true
   if capture.origin is :shared(details, _) and @details.get(id) != details { return true }
-  @edited.has(id) or capture.version != version
+  @to_reread.has(id) or capture.version != version
 }
 
 pub fn Inventory.note_details(edit self, id: Identity, details: Details) { @details[id] = details }
@@ -91,10 +92,10 @@ pub fn Inventory.is_upload(self, id: Identity) -> Bool {
   @new_files.has(id) and not @captures.has(id)
 }
 
-pub fn Inventory.note_edit(edit self, id: Identity) { @edited.add(id) }
+pub fn Inventory.note_edit(edit self, id: Identity) { @to_reread.add(id) }
 
 pub fn Inventory.note_failure(edit self, id: Identity, reason: FsError) {
-  @edited.add(id)
+  @to_reread.add(id)
   @failures[id] = reason
 }
 
@@ -113,7 +114,7 @@ pub fn Inventory.may_read(self, id: Identity) -> Bool { (@readings.get(id) else 
 
 // Leaves a file for the next round. If its last reading failed, that still stands.
 pub fn Inventory.put_off(edit self, id: Identity) {
-  @edited.add(id)
+  @to_reread.add(id)
   if @failures.get(id) is some(reason) { fail reason }
 }
 
@@ -127,12 +128,12 @@ pub fn Inventory.begin_reading(edit self, id: Identity) -> Int {
     other == id or @readings.get(other) == (old @readings).get(other)
   }
 
-  // One reading answers all the edits so far, and only this file's.
+  // One reading answers all the calls for another so far, and only this file's.
   claim every other: Identity {
-    @edited.has(other) == (other != id and (old @edited).has(other))
+    @to_reread.has(other) == (other != id and (old @to_reread).has(other))
   }
 
-  @edited.swap_remove(id)
+  @to_reread.swap_remove(id)
   @failures.swap_remove(id)
   @readings.increment(id)
   @next_piece
