@@ -31,6 +31,50 @@ fn contents_of(folder: Path) -> List<(Text, Text?)> {
 
 fn names_in(folder: Path) -> List<Text> { main_host().run_function(() => io.list_names(folder)) }
 
+// Holds the program up just before one of its file operations, for as long as `meanwhile` takes.
+// That has no result if the program ends first.
+fn run_paused<T>(
+  arguments: Str,
+  operation: Int,
+  meanwhile: concurrent fn() -> T,
+) -> (CommandResult, T?) {
+  sim.pause_at_file_operation(operation, 1m, () => run_command(arguments), _ => meanwhile())
+}
+
+// Repeats the test with a pause before each file operation in turn, whose number is returned too.
+fn pause_at_each_operation<T>(
+  arguments: Str,
+  limit: Int,
+  meanwhile: concurrent fn() -> T,
+) -> (Int, CommandResult, T?) {
+  operation = each(1..=limit)
+  (result, answer) = run_paused(arguments, operation, meanwhile)
+  if operation == limit { expect answer is none }  // So no operation was left out.
+  (operation, result, answer)
+}
+
+// Repeats the test with each call on the disk failing in turn. A run has to leave in out what its
+// exit code says. Also returns whether it's the last run, in which nothing fails.
+fn fail_each_call(arguments: Str, limit: Int) -> (CommandResult, Bool) {
+  call = each(0..=limit)
+  main_host().edit_disk(disk => { disk.failing_calls = [call] })
+  result = run_command(arguments)
+  main_host().edit_disk(disk => {
+    if call == limit { expect not disk.failing_calls.is_empty() }  // So no call was left out.
+    disk.failing_calls = []
+  })
+
+  match result.exit_code {
+    0 => { expect names_in("out") == ["account.txt", "copy", "record"] }
+    1 => { expect names_in("out") == ["account.txt", "incomplete"] }
+    else => {
+      expect result.exit_code == 2 and not names_in(".").has("out")
+    }
+  }
+
+  (result, call == limit)
+}
+
 test "a quiet tree is copied" with scenarios {
   with_tickets(() => {
     result = run_command("in out")
@@ -45,15 +89,12 @@ test "a ticket that moves before any one of the program's file operations is cop
     with scenarios {
   with_tickets(() => {
     before = contents_of("in")
-    operation = each(1..=500)
-    (result, moved) = sim.pause_at_file_operation(
-      operation,
-      1m,
-      () => run_command("in out"),
-      _ => main_host().run_function(() => io.rename("in/refunds/t3", "in/new/t3")),
+    (_, result, _) = pause_at_each_operation(
+      "in out",
+      500,
+      () => main_host().run_function(() => io.rename("in/refunds/t3", "in/new/t3")),
     )
 
-    if operation == 500 { expect moved is none }  // So no operation was left out.
     expect result.exit_code == 0
     expect [before, contents_of("in")].has(contents_of("out/copy"))
   })
@@ -63,12 +104,10 @@ test "the run fails if the source itself is replaced or removed during the chase
   with_tickets(() => {
     before = contents_of("in")
     is_removed = each(false, true)
-    operation = each(1..=500)
-    (result, was_chasing) = sim.pause_at_file_operation(
-      operation,
-      1m,
-      () => run_command("in out"),
-      _ => main_host().run_function(() => {
+    (operation, result, was_chasing) = pause_at_each_operation(
+      "in out",
+      500,
+      () => main_host().run_function(() => {
         if is_removed { io.remove_tree("in") } else { io.rename("in", "elsewhere") }
         io.make_folders("in")
 
@@ -81,7 +120,6 @@ test "the run fails if the source itself is replaced or removed during the chase
     )
 
     if operation == 100 { expect was_chasing == true }
-    if operation == 500 { expect was_chasing is none }  // So no operation was left out.
     if was_chasing == true or result.exit_code != 0 {
       expect result.exit_code == 2 and not names_in(".").has("out")
     } else {
@@ -112,19 +150,16 @@ test "however the source is named, nothing is delivered once it has been taken a
   scenarios.run(main, autostart: false, files: files, () => {
     name = each(".", "./", "in/..", "/here", "in", "in/new/..")
     is_removed = each(false, true)
-    operation = each(1..=300)
-    (result, stage) = sim.pause_at_file_operation(
-      operation,
-      1m,
-      () => run_command("{name} /out"),
-      _ => main_host().run_function(() => {
+    (operation, result, stage) = pause_at_each_operation(
+      "{name} /out",
+      300,
+      () => main_host().run_function(() => {
         if is_removed { io.remove_tree("/here") } else { io.rename("/here", "/elsewhere") }
         stage_of("/out")
       }),
     )
 
     if operation == 100 { expect stage == :copying }
-    if operation == 300 { expect stage is none }  // So no operation was left out.
     if stage is some(:preparing | :copying) { expect result.exit_code == 2 }
     if stage == :copying {
       expect result.stderr == "ticket-copy: the source itself was moved or removed\n"
@@ -167,34 +202,16 @@ test "whichever one call on the disk fails, a copy that's called complete has ev
     with scenarios {
   with_tickets(() => {
     source = contents_of("in")
-    call = each(0..=500)
-    main_host().edit_disk(disk => { disk.failing_calls = [call] })
-    result = run_command("in out")
-    main_host().edit_disk(disk => {
-      if call == 500 { expect not disk.failing_calls.is_empty() }  // So no call was left out.
-      disk.failing_calls = []
-    })
-
+    (result, _) = fail_each_call("in out", 500)
     expect contents_of("in") == source
-    match result.exit_code {
-      0 => { expect contents_of("out/copy") == source }
-      1 => { expect names_in("out") == ["account.txt", "incomplete"] }
-      else => {
-        expect result.exit_code == 2 and not names_in(".").has("out")
-      }
-    }
+    if result.exit_code == 0 { expect contents_of("out/copy") == source }
   })
 }
 
 test "a run that's held up past its time limit is never wrongly called complete" with scenarios {
   with_tickets(() => {
-    operation = each(1..=500)
-    (result, _) = sim.pause_at_file_operation(
-      operation,
-      1m,
-      () => run_command("in out --give-up-after 10s"),
-      _ => tasks.sleep(20s),
-    )
+    (operation, result, _) =
+      pause_at_each_operation("in out --give-up-after 10s", 500, () => tasks.sleep(20s))
 
     if operation == 100 { expect result.exit_code == 1 }
     if result.exit_code == 0 {
@@ -253,15 +270,10 @@ test "running out of watches is a failure" with scenarios {
 test "a run that fails doesn't remove the copy that a later run has made in its place"
     with scenarios {
   with_tickets(() => {
-    (first, second) = sim.pause_at_file_operation(
-      100,
-      1m,
-      () => run_command("in out"),
-      _ => {
-        main_host().run_function(() => io.remove_tree("out"))
-        run_command("in out")
-      },
-    )
+    (first, second) = run_paused("in out", 100, () => {
+      main_host().run_function(() => io.remove_tree("out"))
+      run_command("in out")
+    })
 
     expect first.exit_code == 2 and second?.exit_code == 0
     expect names_in(".").has("out") and contents_of("out/copy") == contents_of("in")
@@ -283,12 +295,10 @@ test "whatever is put in the destination, or in its place, and whenever, is left
 
     (from, to): (Path, Path) = each(("theirs", "out"), ("in", "out"), ("in", "out/in"))
     before = contents_of(from)
-    operation = each(1..=500)
-    (_, was_put) = sim.pause_at_file_operation(
-      operation,
-      1m,
-      () => run_command("in out"),
-      _ => main_host().run_function(() => {
+    (operation, _, was_put) = pause_at_each_operation(
+      "in out",
+      500,
+      () => main_host().run_function(() => {
         if not io.exists("out") { return false }
         if io.exists(to) { io.rename(to, "aside") }
         io.rename(from, to)
@@ -297,7 +307,6 @@ test "whatever is put in the destination, or in its place, and whenever, is left
     )
 
     if operation == 100 { expect was_put == true }
-    if operation == 500 { expect was_put is none }  // So no operation was left out.
     if was_put == true {
       expect main_host().run_function(() => io.exists(to)) and contents_of(to) == before
     }
@@ -425,26 +434,13 @@ test "whichever one call on the disk fails, the earlier copy is left alone, and 
   set_time_limit(120s)
   with_an_earlier_copy(() => {
     (earlier, source) = (state_of("monday"), state_of("in"))
-    call = each(0..=600)
-    main_host().edit_disk(disk => { disk.failing_calls = [call] })
-    result = run_command("in out --since monday")
-    main_host().edit_disk(disk => {
-      if call == 600 { expect not disk.failing_calls.is_empty() }  // So no call was left out.
-      disk.failing_calls = []
-    })
-
+    (result, is_last) = fail_each_call("in out --since monday", 600)
     expect state_of("monday") == earlier
-    if call == 600 {
+    if is_last {
       expect result.stdout.ends_with("1 moved, 0 new, 1 changed, 0 gone. Files shared: 2.\n")
     }
 
-    match result.exit_code {
-      0 => { expect state_of("out/copy") == source }
-      1 => { expect names_in("out") == ["account.txt", "incomplete"] }
-      else => {
-        expect result.exit_code == 2 and not names_in(".").has("out")
-      }
-    }
+    if result.exit_code == 0 { expect state_of("out/copy") == source }
   })
 }
 
@@ -452,18 +448,15 @@ test "the earlier copy may be deleted at any moment, and the run is refused or m
     with scenarios, FileInfo = Births {} {
   set_time_limit(120s)
   with_an_earlier_copy(() => {
-    operation = each(1..=600)
-    (result, removed) = sim.pause_at_file_operation(
-      operation,
-      1m,
-      () => run_command("in out --since monday"),
-      _ => main_host().run_function(() => {
+    (operation, result, _) = pause_at_each_operation(
+      "in out --since monday",
+      600,
+      () => main_host().run_function(() => {
         file_details.chmod("monday/copy/new/t1", 0o755)
         io.remove_tree("monday")
       }),
     )
 
-    if operation == 600 { expect removed is none }  // So no operation was left out.
     if result.exit_code == 0 {
       expect state_of("out/copy") == state_of("in")
     } else {
@@ -476,12 +469,9 @@ test "the earlier copy may be deleted at any moment, and the run is refused or m
 test "two runs can build on one copy at the same time" with scenarios, FileInfo = Births {} {
   with_an_earlier_copy(() => {
     earlier = state_of("monday")
-    (first, second) = sim.pause_at_file_operation(
-      each(1..=30) * 10,
-      1m,
-      () => run_command("in one --since monday"),
-      _ => run_command("in two --since monday"),
-    )
+    (first, second) = run_paused("in one --since monday", each(1..=30) * 10, () => {
+      run_command("in two --since monday")
+    })
 
     expect first.stdout.ends_with("Files shared: 2.\n") and second == first
     expect state_of("one/copy") == state_of("in") and state_of("two/copy") == state_of("in")
@@ -566,22 +556,13 @@ test "whichever one call on the disk fails, a read-only run delivers no writable
     })
 
     earlier = state_of("tuesday")
-    call = each(0..=600)
-    main_host().edit_disk(disk => { disk.failing_calls = [call] })
-    result = run_command("in out --since tuesday --read-only")
-    main_host().edit_disk(disk => {
-      if call == 600 { expect not disk.failing_calls.is_empty() }  // So no call was left out.
-      disk.failing_calls = []
-    })
-
+    (result, is_last) = fail_each_call("in out --since tuesday --read-only", 600)
     expect state_of("tuesday") == earlier
-    if call == 600 {
+    if is_last {
       expect result.stdout.ends_with("2 changed, 0 gone. Files shared: 1.\n")
     }
 
-    if result.exit_code == 2 {
-      expect not names_in(".").has("out")
-    } else {
+    if result.exit_code != 2 {
       tree: Path = if result.exit_code == 0 { "out/copy" } else { "out/incomplete" }
       (entries, details) = state_of(tree)
       for at, (_, contents) in entries {
