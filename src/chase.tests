@@ -7,6 +7,7 @@ import ./busy_tree { Action, BusyTree, Node, Writer, flood }
 import ./entries { path_below }
 import ./model_run { Options, Run, run_and_pause, run_on }
 import ./plan { Plan }
+import ./snapshots { snapshot }
 
 with Fs, Disk, FileInfo, FileControl = FakeDisk.new(), Process = FakeProcess.new()
 
@@ -82,12 +83,8 @@ fn expect_true_account(tree: BusyTree, copied: Map<Text, Node>, history: History
   }
 }
 
-// Returns every path in the copy on the disk, with the contents of those that are files.
-fn delivered(name: Str) -> Map<Text, Text?> {
-  folder = io.Folder.open_to_read("backup/{name}")
-  Map.of(io.walk("backup/{name}", _ => true), entry => {
-    (entry.name, if entry.stat.kind is :file { some(folder.read_text(entry.name)) } else { none })
-  })
+fn tree_of(plan: Plan) -> Path {
+  if plan.is_complete() { "backup/copy" } else { "backup/incomplete" }
 }
 
 fn time_of(path: Path) -> Int {
@@ -97,7 +94,7 @@ fn time_of(path: Path) -> Int {
 // A file in the copy has to have the time of the contents that were copied. A folder has to
 // have its time at its last visit, unless the program has seen a later one since.
 fn expect_true_times(tree: BusyTree, paths: Map<Text, Int>, plan: Plan) {
-  top: Path = if plan.is_complete() { "backup/copy" } else { "backup/incomplete" }
+  top = tree_of(plan)
   expect time_of(top) == tree.nodes[0].time_at_visit
   for _, item in plan.items {
     node = tree.nodes[paths["in/{item.path}"]]
@@ -163,7 +160,7 @@ fn expect_exact(edit tree: BusyTree) {
     contents[path] = if tree.nodes[serial].is_folder { none } else { some(tree.contents(serial)) }
   }
 
-  expect delivered("copy") == contents
+  expect snapshot("backup/copy").contents == contents
   expect_true_account(tree, copied, history, io.read_text("backup/account.txt"))
 }
 
@@ -214,7 +211,7 @@ fn expect_only_uploads_left_out(edit tree: BusyTree) {
   text = io.read_text("backup/account.txt")
   expect_no_change_overlooked(tree, paths, inventory, text)
   expect plan.is_complete() == gaps.is_empty()
-  expect delivered(if gaps.is_empty() { "copy" } else { "incomplete" }) == contents
+  expect snapshot(tree_of(plan)).contents == contents
   expect section_of(text, "Why it's incomplete").join("\n") == gaps.sorted().join("\n")
   expect section_of(text, "New and still being written, so not in the copy").join("\n")
     == uploads.sorted().join("\n")

@@ -4,6 +4,7 @@ import ./busy_tree { Action, BusyTree, Node, Writer }
 import ./destination { reserve }
 import ./entries { Details }
 import ./model_run { Options, Run, run_and_pause, run_on }
+import ./snapshots { snapshot }
 import ./source { Source }
 import ./workshop { Workshop }
 
@@ -33,15 +34,6 @@ fn second_night(edit tree: BusyTree, is_read_only: Bool = false) -> Text {
 
 fn metadata_at(folder: Path, path: Str) -> Metadata {
   file_details.metadata_in(io.Folder.open_to_read(folder), path) else panic("it exists")
-}
-
-// Returns each path below the folder, with its details and any contents.
-fn snapshot(folder: Path) -> Map<Text, (Details, List<u8>?)> {
-  top = io.Folder.open_to_read(folder)
-  Map.of(top.walk("", _ => true), entry => {
-    contents = if entry.stat.kind is :file { some(top.read(entry.name)) } else { none }
-    (entry.name, (details_of(metadata_at(folder, entry.name)), contents))
-  })
 }
 
 fn is_shared(earlier_path: Str, path: Str) -> Bool {
@@ -497,16 +489,17 @@ fn expect_true_files(
   after: Night,
 ) -> Int {
   delivered = snapshot(folder)
-  expect delivered.keys().sorted() == after.serials.keys().sorted()
+  expect delivered.contents.keys().sorted() == after.serials.keys().sorted()
   var shared_files = 0
   for path, serial in after.serials {
     node = after.nodes[serial]
     if node.is_folder {
-      expect delivered[path].0.mode == node.mode
+      expect delivered.details[path].mode == node.mode
       continue
     }
 
-    expect delivered[path] == (after.file_details(serial), tree.contents(serial).into_bytes())
+    expect delivered.details[path] == after.file_details(serial)
+    expect delivered.contents[path] == tree.contents(serial)
     if before.path_of(serial) is some(old_path)
         and is_unchanged(serial, before, after)
         and before.file_details(serial).mode == after.file_details(serial).mode {

@@ -1,11 +1,11 @@
 // These tests run the real main on a simulated machine.
 import file_details
 import sim
-import system
 import tasks
 import server/scenarios { CommandResult, main_host, read_file, run_command, write_file }
-import ./entries { Details, Mode, details_of }
+import ./entries { Mode }
 import ./fake_births { Births }
+import ./snapshots { Snapshot, snapshot }
 
 fn with_tickets(scene: fn()) {
   files: List<(Str, [u8])> = [
@@ -17,17 +17,9 @@ fn with_tickets(scene: fn()) {
   scenarios.run(main, autostart: false, files: files, scene)
 }
 
-// Returns every path below the folder, with the contents of those that are files. A record isn't
-// UTF-8, so bytes are decoded as in a name, which loses none.
-fn contents_of(folder: Path) -> List<(Text, Text?)> {
-  main_host().run_function(() => io.walk(folder, _ => true).map(entry => {
-    path = folder.inside(entry.name) else panic("a listed name is valid")
-    (
-      entry.name,
-      if entry.stat.kind is :file { some(system.decode_file_name(io.read(path))) } else { none },
-    )
-  }))
-}
+fn snapshot_of(folder: Path) -> Snapshot { main_host().run_function(() => snapshot(folder)) }
+
+fn contents_of(folder: Path) -> Map<Text, Text?> { snapshot_of(folder).contents }
 
 fn names_in(folder: Path) -> List<Text> { main_host().run_function(() => io.list_names(folder)) }
 
@@ -219,7 +211,8 @@ test "a run that's held up past its time limit is never wrongly called complete"
     } else {
       expect result.exit_code == 1 and result.stdout.starts_with("INCOMPLETE")
       expect names_in("out") == ["account.txt", "incomplete"]
-      expect contents_of("out/incomplete").all(entry => contents_of("in").has(entry))
+      source = contents_of("in")
+      for path, contents in contents_of("out/incomplete") { expect source[path] == contents }
     }
   })
 }
@@ -419,28 +412,18 @@ fn with_an_earlier_copy(scene: fn()) {
   })
 }
 
-fn state_of(folder: Path) -> (List<(Text, Text?)>, List<Details?>) {
-  contents = contents_of(folder)
-  details = main_host().run_function(() => {
-    top = io.Folder.open_to_read(folder)
-    contents.map(((name, _)) => file_details.metadata_in(top, name).map(details_of))
-  })
-
-  (contents, details)
-}
-
 test "whichever one call on the disk fails, the earlier copy is left alone, and a complete copy is true"
     with scenarios, FileInfo = Births {} {
   set_time_limit(120s)
   with_an_earlier_copy(() => {
-    (earlier, source) = (state_of("monday"), state_of("in"))
+    (earlier, source) = (snapshot_of("monday"), snapshot_of("in"))
     (result, is_last) = fail_each_call("in out --since monday", 600)
-    expect state_of("monday") == earlier
+    expect snapshot_of("monday") == earlier
     if is_last {
       expect result.stdout.ends_with("1 moved, 0 new, 1 changed, 0 gone. Files shared: 2.\n")
     }
 
-    if result.exit_code == 0 { expect state_of("out/copy") == source }
+    if result.exit_code == 0 { expect snapshot_of("out/copy") == source }
   })
 }
 
@@ -458,7 +441,7 @@ test "the earlier copy may be deleted at any moment, and the run is refused or m
     )
 
     if result.exit_code == 0 {
-      expect state_of("out/copy") == state_of("in")
+      expect snapshot_of("out/copy") == snapshot_of("in")
     } else {
       expect result.exit_code == 2 and result.stderr.contains("can't build on")
       expect operation < 100 and not names_in(".").has("out")
@@ -468,14 +451,15 @@ test "the earlier copy may be deleted at any moment, and the run is refused or m
 
 test "two runs can build on one copy at the same time" with scenarios, FileInfo = Births {} {
   with_an_earlier_copy(() => {
-    earlier = state_of("monday")
+    earlier = snapshot_of("monday")
     (first, second) = run_paused("in one --since monday", each(1..=30) * 10, () => {
       run_command("in two --since monday")
     })
 
     expect first.stdout.ends_with("Files shared: 2.\n") and second == first
-    expect state_of("one/copy") == state_of("in") and state_of("two/copy") == state_of("in")
-    expect state_of("monday") == earlier
+    expect snapshot_of("one/copy") == snapshot_of("in")
+      and snapshot_of("two/copy") == snapshot_of("in")
+    expect snapshot_of("monday") == earlier
   })
 }
 
@@ -498,9 +482,9 @@ test "--read-only takes away a file's write permission, and changes nothing else
       file_details.make_symlink_below(io.Folder.open_to_edit("in"), "new/latest", "new/t1/note")
     })
 
-    source = state_of("in")
+    source = snapshot_of("in")
     expect run_command("in out --read-only") == run_command("in plain")
-    expect state_of("in") == source and state_of("plain/copy") == source
+    expect snapshot_of("in") == source and snapshot_of("plain/copy") == source
     expect read_file("out/account.txt") == read_file("plain/account.txt")
     for name in ["account.txt", "record", "copy"] {
       expect mode_of("out/{name}") == mode_of("plain/{name}")
@@ -510,7 +494,7 @@ test "--read-only takes away a file's write permission, and changes nothing else
 
     // Giving it back under one name gives it back under both.
     main_host().run_function(() => file_details.chmod("out/copy/new/t1/note", mode))
-    expect state_of("out/copy") == source
+    expect snapshot_of("out/copy") == source
   })
 }
 
@@ -555,21 +539,17 @@ test "whichever one call on the disk fails, a read-only run delivers no writable
       file_details.chmod("tuesday/copy/new/t4/note", 0o600)
     })
 
-    earlier = state_of("tuesday")
+    earlier = snapshot_of("tuesday")
     (result, is_last) = fail_each_call("in out --since tuesday --read-only", 600)
-    expect state_of("tuesday") == earlier
+    expect snapshot_of("tuesday") == earlier
     if is_last {
       expect result.stdout.ends_with("2 changed, 0 gone. Files shared: 1.\n")
     }
 
     if result.exit_code != 2 {
       tree: Path = if result.exit_code == 0 { "out/copy" } else { "out/incomplete" }
-      (entries, details) = state_of(tree)
-      for at, (_, contents) in entries {
-        if contents is not none {
-          expect details[at] is some(found) and found.mode & 0o222 == 0
-        }
-      }
+      Snapshot { contents, details } = snapshot_of(tree)
+      expect details.all((path, found) => contents[path] is none or found.mode & 0o222 == 0)
     }
   })
 }
