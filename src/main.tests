@@ -23,6 +23,15 @@ fn contents_of(folder: Path) -> Map<Text, Text?> { snapshot_of(folder).contents 
 
 fn names_in(folder: Path) -> List<Text> { main_host().run_function(() => io.list_names(folder)) }
 
+// The run has to exit with 2 and change nothing. Returns its message.
+fn refusal_of(arguments: Str) -> Text {
+  before = contents_of(".")
+  result = run_command(arguments)
+  expect result == CommandResult { exit_code: 2, stderr: result.stderr }
+  expect contents_of(".") == before
+  result.stderr
+}
+
 // Holds the program up just before one of its file operations, for as long as `meanwhile` takes.
 // That has no result if the program ends first.
 fn run_paused<T>(
@@ -219,16 +228,13 @@ test "a run that's held up past its time limit is never wrongly called complete"
 
 test "a run that fails leaves nothing behind, and touches nothing that was there" with scenarios {
   with_tickets(() => {
-    before = contents_of(".")
     (arguments, message) = each(
       ("in/new in/refunds", "\"in/refunds\": it already exists"),
       ("in in/new/out", "the destination can't be inside the source"),
       ("missing out", "\"missing\": no such file or folder"),
     )
 
-    expect run_command(arguments)
-      == CommandResult { exit_code: 2, stderr: "ticket-copy: {message}\n" }
-    expect contents_of(".") == before
+    expect refusal_of(arguments) == "ticket-copy: {message}\n"
   })
 }
 
@@ -306,15 +312,16 @@ test "whatever is put in the destination, or in its place, and whenever, is left
   })
 }
 
-fn complete_summary(folders: Int, files: Int) -> CommandResult {
-  stdout = """
+fn expect_copy(arguments: Str, counts: Str, copied: Int, since: Str? = none) {
+  var stdout = """
     COMPLETE: the copy is in "copy".
-    It has {folders} folders, {files} files and 0 links.
-    Entries chased: 0. File contents copied: {files}. Rescans: 0.
+    It has {counts} and 0 links.
+    Entries chased: 0. File contents copied: {copied}. Rescans: 0.
 
     """
 
-  CommandResult { exit_code: 0, stdout }
+  if since is some(changes) { stdout.add("Since the earlier copy: {changes}.\n") }
+  expect run_command(arguments) == CommandResult { exit_code: 0, stdout }
 }
 
 test "an upload that stopped before the run is copied like any file, and so is a fresh copy"
@@ -327,19 +334,15 @@ test "an upload that stopped before the run is copied like any file, and so is a
   ]
 
   scenarios.run(main, autostart: false, files: files, () => {
-    expect run_command("queues monday") == complete_summary(5, 4)
-    expect run_command("monday/copy/new/t1 one-ticket") == complete_summary(0, 2)
-    expect run_command("monday with-account") == complete_summary(6, 6)
-    again = run_command("queues monday")
-    expect again.exit_code == 2 and again.stdout == "" and again.stderr.contains("exists")
+    expect_copy("queues monday", "5 folders, 4 files", copied: 4)
+    expect_copy("monday/copy/new/t1 one-ticket", "0 folders, 2 files", copied: 2)
+    expect_copy("monday with-account", "6 folders, 6 files", copied: 6)
+    expect refusal_of("queues monday").contains("exists")
   })
 }
 
 fn expect_refusal(arguments: Str, message: Str) {
-  before = contents_of(".")
-  expect run_command(arguments)
-    == CommandResult { exit_code: 2, stderr: "ticket-copy: can't build on {message}\n" }
-  expect contents_of(".") == before
+  expect refusal_of(arguments) == "ticket-copy: can't build on {message}\n"
 }
 
 test "only a complete copy with a whole record can be built on" with scenarios {
@@ -554,25 +557,6 @@ test "whichever one call on the disk fails, a read-only run delivers no writable
   })
 }
 
-fn expect_one_file_copied(arguments: Str, counts: Str, since: Str? = none) {
-  var stdout = """
-    COMPLETE: the copy is in "copy".
-    It has {counts} and 0 links.
-    Entries chased: 0. File contents copied: 1. Rescans: 0.
-
-    """
-
-  if since is some(changes) { stdout.add("Since the earlier copy: {changes}.\n") }
-  expect run_command(arguments) == CommandResult { exit_code: 0, stdout }
-}
-
-fn expect_nothing_made(arguments: Str, message: Str) {
-  before = contents_of(".")
-  result = run_command(arguments)
-  expect result.exit_code == 2 and result.stdout == "" and result.stderr.contains(message)
-  expect contents_of(".") == before
-}
-
 test "nightly copies build on each other, and the runs that are refused between them make nothing"
     with scenarios, FileInfo = Births {} {
   files: List<(Str, [u8])> = [
@@ -583,33 +567,34 @@ test "nightly copies build on each other, and the runs that are refused between 
 
   scenarios.run(main, autostart: false, files: files, () => {
     main_host().run_function(() => file_details.chmod("queues/مرتجعات/رد العميل.txt", 0o664))
-    expect_one_file_copied(
+    expect_copy(
       "queues backups/monday --read-only --give-up-after 10m",
       "1 folder, 1 file",
+      copied: 1,
     )
     expect mode_of("backups/monday/copy/مرتجعات/رد العميل.txt") == 0o444
-    expect_one_file_copied(
+    expect_copy(
       "queues backups/tuesday --since backups/monday",
       "1 folder, 1 file",
-      "0 moved, 0 new, 0 changed, 0 gone. Files shared: 0",
+      copied: 1,
+      since: "0 moved, 0 new, 0 changed, 0 gone. Files shared: 0",
     )
     expect mode_of("backups/tuesday/copy/مرتجعات/رد العميل.txt") == 0o664
 
-    expect_nothing_made(
-      "queues backups/tuesday/copy/again --since backups/tuesday",
-      "would hold the destination",
-    )
-    expect_nothing_made("backups out --since backups/tuesday", "inside the source")
+    expect refusal_of("queues backups/tuesday/copy/again --since backups/tuesday")
+      .contains("would hold the destination")
+    expect refusal_of("backups out --since backups/tuesday").contains("inside the source")
     write_file("backups/tuesday/record", "scribbled over\n")
-    expect_nothing_made("queues out --since backups/tuesday", "its record is damaged")
-    expect_nothing_made("queues out --give-up-after soon", "--give-up-after")
-    expect_nothing_made("queues nowhere/out", "no such file or folder")
+    expect refusal_of("queues out --since backups/tuesday").contains("its record is damaged")
+    expect refusal_of("queues out --give-up-after soon").contains("--give-up-after")
+    expect refusal_of("queues nowhere/out").contains("no such file or folder")
 
     write_file("queues/new/t2/thread.txt", "")
-    expect_one_file_copied(
+    expect_copy(
       "queues out --since backups/monday --read-only",
       "3 folders, 2 files",
-      "0 moved, 1 new, 0 changed, 0 gone. Files shared: 1",
+      copied: 1,
+      since: "0 moved, 1 new, 0 changed, 0 gone. Files shared: 1",
     )
     expect mode_of("out/copy/مرتجعات/رد العميل.txt") == 0o444
     expect mode_of("out/copy/new/t2/thread.txt") & 0o222 == 0
