@@ -248,14 +248,14 @@ fn open_sample_on(kind: Str) -> LinuxSource {
 
 fn open_sample_on_ext4() -> LinuxSource { open_sample_on("ext4") }
 
-test "a source on each kind of local disk that NOTES.md names is accepted"
+test "a source on each kind of local disk that README.md names is accepted"
     with FileInfo = Births {} {
   _ = open_sample_on(
     each("ext2", "ext3", "ext4", "xfs", "btrfs", "zfs", "f2fs", "bcachefs", "tmpfs", "overlay")
   )
 }
 
-test "a source on a kind of disk that NOTES.md doesn't name is refused" with FileInfo = Births {} {
+test "a source on a kind of disk that README.md doesn't name is refused" with FileInfo = Births {} {
   kind = each(
     "cifs",
     "smb3",

@@ -8,8 +8,8 @@ const trusted_kinds: List<Str> = [
 
 // `mount_table` is the text of /proc/self/mountinfo.
 pub fn check_is_trusted(mount_table: Str, mount: Int) {
-  // Just the kinds that NOTES.md names are accepted. They're spelled out again here, so that a slip
-  // in the list above can't let another through.
+  // Just the kinds that README.md names are accepted. They're spelled out again here, so that a
+  // slip in the list above can't let another through.
   claim succeeds
     == (kind_of(mount_table, mount) is some(
       "ext2" | "ext3" | "ext4" | "xfs" | "btrfs" | "zfs" | "f2fs" | "bcachefs" | "tmpfs" | "overlay"
