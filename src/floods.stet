@@ -6,8 +6,8 @@
 part of chase
 
 // Going without a watch only pays if the folder's names hold still until it's checked. So each
-// check that fails leads to the next row, where more is watched. A check that passes leads back to
-// the first, and so does a loss of events, which shows that watching doesn't work either.
+// check that fails leads to the next row, where more is watched. Passing a round's last check leads
+// back to the first, and so does a loss of events, which shows that watching doesn't work either.
 //
 // A folder with no stamp is sure to fail its check, but dropping its watch once lets the other work
 // be done in peace. A round's last check brings back the watches of the lapsed folders, or of all.
